@@ -1,0 +1,80 @@
+// The combine's running list of weights and moistures.
+import ./sheet { Row, Unreadable }
+
+pub type Thousandths = Decimal(3)
+pub type Hundredths = Decimal(2)
+
+// In pounds or kilograms. An empty hopper can read a little under zero.
+pub type Weight = Thousandths where -100_000 <= it <= 100_000
+
+// The percentage of the wet weight that's water.
+pub type Moisture = Hundredths where 0 <= it < 100, "Give a percentage from 0 to 99."
+
+// A weighing that lacks a reading still has its place in the list.
+pub data Weighing { weight: Weight?, moisture: Moisture? }
+
+pub data HarvestLog { weighings: List<Weighing> = [], notes: List<Text> = [] }
+
+pub fn read(text: Str) -> HarvestLog {
+  pasted = sheet.read(text)
+  first = pasted.rows.first() else fail Unreadable { message: "There are no weighings yet." }
+  columns = columns_of(first)
+  rows = pasted.rows[if columns.has_headings { 1 } else { 0 }..]
+  if rows.is_empty() {
+    fail Unreadable { message: "There are headings, but no weighings." }
+  }
+
+  HarvestLog { weighings: rows.map(row => read_weighing(row, columns)), notes: pasted.notes }
+}
+
+data Columns { weight: Int, moisture: Int, count: Int, has_headings: Bool }
+
+fn columns_of(first: Row) -> Columns {
+  weight = first.column_named(["weight", "plot weight", "grain weight", "wet weight", "wt", "mass"])
+  moisture = first.column_named(["moisture", "grain moisture", "moist", "mst", "mc", "h2o"])
+  if weight is none and moisture is none {
+    return Columns { weight: 0, moisture: 1, count: 2, has_headings: false }
+  }
+
+  Columns {
+    weight: weight else fail first.problem("no column is headed “weight”."),
+    moisture: moisture else fail first.problem("no column is headed “moisture”."),
+    count: first.cells.size,
+    has_headings: true,
+  }
+}
+
+fn read_weighing(row: Row, columns: Columns) -> Weighing {
+  // A third number could be a counter or a test weight, and a guess would spoil every yield.
+  if row.cells.find_last_where(cell => not cell.is_empty()) is some(last)
+      and last >= columns.count {
+    fail row.problem(
+      "there are more than {columns.count} columns. Give each one a heading, such as “weight” or “moisture”."
+    )
+  }
+
+  Weighing {
+    weight: read_weight(row, row.cell(columns.weight)),
+    moisture: read_moisture(row, row.cell(columns.moisture)),
+  }
+}
+
+fn read_weight(row: Row, cell: Str) -> Weight? {
+  if sheet.is_missing(cell) { return none }
+  if sheet.number<Thousandths>(cell) is some(number) and Weight.of(number) is some(weight) {
+    return weight
+  }
+
+  fail row.problem("“{cell}” isn't a plot's weight.")
+}
+
+// A moisture sensor reads 0 when it has too little grain to measure.
+fn read_moisture(row: Row, cell: Str) -> Moisture? {
+  if sheet.is_missing(cell) { return none }
+  digits = (cell.strip_suffix("%") else cell).trim()
+  if sheet.number<Hundredths>(digits) is some(number) and Moisture.of(number) is some(moisture) {
+    return if moisture == 0 { none } else { moisture }
+  }
+
+  fail row.problem("“{cell}” isn't a moisture from 0 to 99%.")
+}

@@ -1,0 +1,49 @@
+fn problem(text: Str) -> Text {
+  _ = read(text) catch e { return e.message }
+  "none"
+}
+
+const two: List<Weighing> = [
+  Weighing { weight: 31.2, moisture: 18.4 },
+  Weighing { weight: -0.1, moisture: none },
+]
+
+test "a list reads alike from a spreadsheet, a CSV file or a printout" {
+  text = each(
+    "31.2\t18.4\n-0.1\t0\n",
+    "31.2,18.4\r\n\r\n-0.1,\r\n",
+    "31,2;18,4\r-0,1;0,0",
+    "  31.2   18.4%\n -0.1\n",
+    "31.20004, 18.399\n-0.1, NA",
+  )
+  expect read(text).weighings == two
+}
+
+test "headings pick the columns, and a test weight isn't taken for the weight" {
+  text = "\u{feff}Seq,Test Weight,Moisture (%),Plot_Weight_lb\n1,56.1,18.4,31.2\n2,0,0,-0.1"
+  expect read(text).weighings == two
+}
+
+test "a weighing with no reading keeps its place" {
+  weighings = read("30,18\n#N/A,#N/A\n32,19").weighings
+  expect weighings.map(it => it.weight) == [30, none, 32]
+}
+
+test "notes are kept, and take no place in the list" {
+  log = read("# Dry; windy\n31.2,18.4\n  # Stopped\tfor fuel\n-0.1,0")
+  expect log == HarvestLog { weighings: two, notes: ["Dry; windy", "Stopped\tfor fuel"] }
+}
+
+test "a line that can't be read is refused, since dropping it would shift every later plot" {
+  expect problem("30,18\n\n3O.5,18") == "Line 3: “3O.5” isn't a plot's weight."
+  expect problem("1e30,18") == "Line 1: “1e30” isn't a plot's weight."
+  expect problem("30,100") == "Line 1: “100” isn't a moisture from 0 to 99%."
+  expect problem("30,\"18") == "Line 1 has a quotation mark out of place."
+  expect problem("1,30,18").starts_with("Line 1: there are more than 2 columns.")
+  expect problem("weight,moisture\n31,2,18,4").starts_with("Line 2: there are more than 2")
+  expect problem("weight,water\n30,18") == "Line 1: no column is headed “moisture”."
+  expect problem("weight,moisture") == "There are headings, but no weighings."
+  expect problem(" \n") == "There are no weighings yet."
+}
+
+test "any text is read or refused" (text: Text) { expect not problem(text).is_empty() }

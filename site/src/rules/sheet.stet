@@ -1,0 +1,105 @@
+// Splits pasted text into cells, whether it came from a spreadsheet, a CSV file or a printout.
+import csv
+import unicode
+
+// Why a paste can't be used, as a sentence for the person who pasted it.
+pub data Unreadable { message: Text }
+
+pub data Row { line: Int, cells: List<Text> }
+
+// A line that starts with # is a note, and not a row.
+pub data Sheet { rows: List<Row>, notes: List<Text>, is_split_at_spaces: Bool }
+
+pub fn read(text: Str) -> Sheet {
+  lines = text.replace("\u{feff}", "").replace("\r\n", "\n").replace("\r", "\n")
+  separator = separator_of(lines)
+  var rows = List<Row>(), notes = List<Text>()
+  for index, line in lines.lines() {
+    if is_note(line) {
+      notes.push(line.trim().strip_prefix("#")?.trim() else line)
+      continue
+    }
+
+    cells = split(line, separator) catch _ {
+      fail Unreadable { message: "Line {index + 1} has a quotation mark out of place." }
+    }
+
+    if cells.any(cell => not cell.is_empty()) { rows.push(Row { line: index + 1, cells }) }
+  }
+
+  Sheet { rows, notes, is_split_at_spaces: separator is none }
+}
+
+// The rows under the headings. Where spaces part the cells, a heading of two words would put every
+// later heading over the wrong column.
+pub fn Sheet.body(self) -> List<Row> {
+  headings = @rows.first() else return []
+  body = @rows[1..]
+  if body.is_empty() {
+    fail Unreadable { message: "There are headings, but nothing under them." }
+  }
+
+  if @is_split_at_spaces and body.all(row => row.cells.size < headings.cells.size) {
+    fail headings.problem("there are more headings than columns. Make each heading one word.")
+  }
+
+  body
+}
+
+// The space matters, since a spreadsheet's #N/A is a cell that has to keep its place.
+fn is_note(line: Str) -> Bool { line.trim().starts_with("# ") }
+
+// Commas come last, since they may be decimal commas. With none of these, spaces part the cells.
+fn separator_of(text: Str) -> csv.Separator? {
+  lines = text.lines().filter(line => not is_note(line))
+  if lines.any(line => line.has('\t')) { return '\t' }
+  first = try lines.first_where(line => not line.is_blank())
+  if first.has(';') { return ';' }
+  if first.has(',') { ',' } else { none }
+}
+
+fn split(line: Str, separator: csv.Separator?) -> List<Text> {
+  between = separator else return line.words().list().map(word => unicode.trim(word))
+  csv.rows(line, between).flat_map(cells => cells.map(cell => Text(unicode.trim(cell))))
+}
+
+// A row may leave off its last cells.
+pub fn Row.cell(self, column: Int?) -> Str { @cells.get(column else return "") else "" }
+
+pub fn Row.problem(self, reason: Str) -> Unreadable {
+  Unreadable { message: "Line {@line}: {reason}" }
+}
+
+const unit_words: List<Text> = [
+  "lb", "lbs", "kg", "pct", "percent", "ft", "feet", "m", "sq", "sqft", "ft2", "m2", "no", "id",
+]
+
+// The words of a heading, so that "Weight (lb)" and "weight_lb" are alike.
+pub fn words_of(heading: Str) -> List<Text> {
+  var spaced = ""
+  for c in heading.lower_ascii().chars {
+    spaced.push_char(if c is 'a'..='z' | '0'..='9' { c } else { ' ' })
+  }
+
+  spaced.words().list().map(word => Text(word))
+}
+
+// Finds the column that has the earliest of these headings, whatever unit follows it.
+pub fn Row.column_named(self, names: [Str]) -> Int? {
+  headings = @cells.map(cell => words_of(cell).filter(word => not unit_words.has(word)).join(" "))
+  for name in names {
+    if headings.find_where(heading => heading == name) is some(column) { return column }
+  }
+
+  none
+}
+
+// These are the ways in which statistics programs and spreadsheets write that there's no value.
+pub fn is_missing(cell: Str) -> Bool {
+  cell.lower_ascii() is "" | "." | "-" | "na" | "n/a" | "#n/a"
+}
+
+// Reads a number with a decimal point or a decimal comma, rounded to the places that D has.
+pub fn number<D: Decimal>(cell: Str) -> D? {
+  D.from_float(try cell.replace(",", ".").to_float(), :half_up)
+}
