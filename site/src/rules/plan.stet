@@ -1,0 +1,60 @@
+// The field plan: what was planted where.
+import json { Json }
+import ./log { Hundredths }
+
+// Ranges count up from the bottom of the picture, and columns from its left.
+pub data Spot { range: Int, column: Int }
+pub Spot is Json
+
+// The combine weighs at all three. An alley is bare ground, and a border is corn outside the trial.
+pub type Kind = plot | alley | border
+
+// A length or an area, in feet or meters.
+pub type Measure = Hundredths where 0 < it <= 1_000_000, "Give a number above 0."
+
+// A plot has measures of its own only where the plan gives them.
+pub data Cell {
+  kind: Kind,
+  name: Text,
+  variety: Text = "",
+  length: Measure? = none,
+  width: Measure? = none,
+  area: Measure? = none,
+}
+
+pub fn Cell.title(self) -> Text { "{@kind.name} {@name}" }
+
+// `ranges` and `columns` are the numbers in use, in order. The combine doesn't stop at a spot that
+// has no cell.
+pub type Plan {
+  pub readonly cells: Map<Spot, Cell>,
+  pub readonly ranges: List<Int>,
+  pub readonly columns: List<Int>,
+}
+
+pub fn Plan.new(take cells: Map<Spot, Cell>) -> Plan {
+  spots = cells.keys()
+  Plan {
+    cells,
+    ranges: distinct(spots.map(spot => spot.range)),
+    columns: distinct(spots.map(spot => spot.column)),
+  }
+}
+
+fn distinct(numbers: [Int]) -> List<Int> {
+  var found = List<Int>()
+  for number in numbers.sorted() {
+    if found.last() != number { found.push(number) }
+  }
+
+  found
+}
+
+// How many columns are to the left of a spot, and how many ranges are below it.
+pub fn Plan.offsets(self, spot: Spot) -> (Int, Int) {
+  (@columns.partition_point(it => it < spot.column), @ranges.partition_point(it => it < spot.range))
+}
+
+pub fn Plan.title_at(self, spot: Spot) -> Text {
+  @cells.get(spot)?.title() else "range {spot.range}, column {spot.column}"
+}
