@@ -19,10 +19,7 @@ pub fn read(text: Str) -> HarvestLog {
   pasted = sheet.read(text)
   first = pasted.rows.first() else fail Unreadable { message: "There are no weighings yet." }
   columns = columns_of(first)
-  rows = pasted.rows[if columns.has_headings { 1 } else { 0 }..]
-  if rows.is_empty() {
-    fail Unreadable { message: "There are headings, but no weighings." }
-  }
+  rows = if columns.has_headings { pasted.body() } else { pasted.rows }
 
   HarvestLog { weighings: rows.map(row => read_weighing(row, columns)), notes: pasted.notes }
 }

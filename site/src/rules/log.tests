@@ -42,7 +42,8 @@ test "a line that can't be read is refused, since dropping it would shift every 
   expect problem("1,30,18").starts_with("Line 1: there are more than 2 columns.")
   expect problem("weight,moisture\n31,2,18,4").starts_with("Line 2: there are more than 2")
   expect problem("weight,water\n30,18") == "Line 1: no column is headed “moisture”."
-  expect problem("weight,moisture") == "There are headings, but no weighings."
+  expect problem("weight,moisture") == "There are headings, but nothing under them."
+  expect problem("plot weight moisture\n30 18").starts_with("Line 1: there are more headings")
   expect problem(" \n") == "There are no weighings yet."
 }
 
