@@ -28,6 +28,7 @@ pub data Clash { earlier: Repair }
 
 // In the order in which they were made.
 pub type Repairs { pub readonly all: List<Repair> = [] }
+  // allow(slow-guard): Each repair is made by hand, so there are few.
   claim every a in @all {
     every b in @all { a == b or not clash(a, b) }
   }

@@ -1,0 +1,161 @@
+// Puts the log onto the field: takes the skips out of the route and the doubles out of the log, and
+// aligns what's left.
+import ./alignment { Place, Stretch }
+import ./plan { Spot }
+import ./repairs { Repairs }
+import ./route { Route }
+
+// One stop's grain, which is the weighings `first..end`. There are several where they were joined.
+pub data Load { first: Size, end: Size }
+
+pub fn Load.has(self, weighing: Int) -> Bool { @first <= weighing < @end }
+
+pub type Fate = weighed(Load) | held(preview: Load?) | skipped
+
+pub fn Fate.shown(self) -> Load? {
+  match self {
+    :weighed(load) => load
+    :held(preview) => preview
+    :skipped => none
+  }
+}
+
+// A stretch that's held back, with the pins on either side of it. It has no pin where it reaches an
+// end of the route.
+pub data Hold {
+  pin_before: Spot?,
+  pin_after: Spot?,
+  spots: List<Spot>,
+  loads: List<Load>,
+  is_crossed: Bool,
+}
+
+pub type Layout { fates: Map<Spot, Fate>, pub readonly holds: List<Hold> }
+
+pub fn Layout.fate(self, spot: Spot) -> Fate { @fates.get(spot) else :skipped }
+
+pub fn Layout.new(route: Route, weighing_count: Size, repairs: Repairs) -> Layout {
+  // No weighing is on two plots, even as a preview.
+  claim every a: Spot {
+    every b: Spot { a == b or share_no_weighing(result.fate(a), result.fate(b)) }
+  }
+
+  // A pinned plot has its weighing, whatever the route and the other repairs are.
+  claim every spot in route.spots {
+    every weighing in 0..weighing_count {
+      if repairs.has(:pin(spot, weighing)) {
+        result.fate(spot) is :weighed(load) and load.first == weighing and load.has(weighing)
+      }
+    }
+  }
+
+  // A plot is skipped just if she said so, and a weighing that she dropped is on no plot.
+  claim every spot in route.spots { (result.fate(spot) == :skipped) == repairs.has(:skip(spot)) }
+  claim every spot: Spot {
+    if result.fate(spot).shown() is some(load) { is_load(load, weighing_count, repairs) }
+  }
+
+  stops = route.spots.filter(spot => not repairs.has(:skip(spot)))
+  loads = loads_of(weighing_count, repairs)
+  pins = stops.map(spot => pinned_load(spot, loads, repairs))
+  aligned = alignment.align(pins, loads.size)
+  held = aligned.stretches.filter(stretch => stretch.is_held())
+
+  Layout {
+    fates: fates_of(stops, aligned.places, loads),
+    holds: held.map(stretch => hold_of(stretch, stops, loads)),
+  }
+}
+
+spec fn share_no_weighing(a: Fate, b: Fate) -> Bool {
+  if a.shown() is some(one) and b.shown() is some(other) {
+    one.end <= other.first or other.end <= one.first
+  }
+}
+
+// A load is a weighing in the log, together with all that are joined to it. None was dropped.
+spec fn is_load(load: Load, weighing_count: Int, repairs: Repairs) -> Bool {
+  load.first < load.end <= weighing_count
+    and (load.end == weighing_count or not repairs.has(:join(load.end)))
+    and every weighing in load.first..load.end {
+      not repairs.has(:drop(weighing)) and repairs.has(:join(weighing)) == (weighing > load.first)
+    }
+}
+
+fn loads_of(weighing_count: Size, repairs: Repairs) -> List<Load> {
+  claim every load in result { is_load(load, weighing_count, repairs) }
+  claim every a in 0..result.size {
+    every b in 0..a { result[b].end <= result[a].first }
+  }
+
+  claim every first in 0..weighing_count {
+    if starts_load(first, repairs) {
+      any load in result { load.first == first }
+    }
+  }
+
+  var loads = List<Load>()
+  for first in 0..weighing_count {
+    invariant every load in loads {
+      load.first < first and is_load(load, weighing_count, repairs)
+    }
+
+    if starts_load(first, repairs) { loads.push(load_from(first, weighing_count, repairs)) }
+  }
+
+  loads
+}
+
+fn starts_load(weighing: Size, repairs: Repairs) -> Bool {
+  not repairs.has(:join(weighing)) and not repairs.has(:drop(weighing))
+}
+
+fn load_from(first: Size, weighing_count: Size, repairs: Repairs) -> Load {
+  proved require first < weighing_count and starts_load(first, repairs)
+  claim result.first == first and is_load(result, weighing_count, repairs)
+
+  var end = first + 1
+  while end < weighing_count and repairs.has(:join(end)) { end += 1 }
+  Load { first, end }
+}
+
+fn pinned_load(spot: Spot, loads: [Load], repairs: Repairs) -> Size? {
+  weighing = try repairs.pin_at(spot)
+  loads.find_where(load => load.first == weighing)
+}
+
+fn fates_of(stops: [Spot], places: [Place], loads: [Load]) -> Map<Spot, Fate> {
+  proved require places.size == stops.size
+  proved require every a in 0..stops.size {
+    every b in 0..a { stops[a] != stops[b] }
+  }
+
+  proved require every place in places {
+    if place.shown() is some(load) { load < loads.size }
+  }
+
+  claim every spot: Spot { result.has(spot) == stops.has(spot) }
+  claim every stop in 0..stops.size { result.get(stops[stop]) == fate_of(places[stop], loads) }
+
+  var fates = Map<Spot, Fate>()
+  for stop, spot in stops { fates[spot] = fate_of(places[stop], loads) }
+  fates
+}
+
+fn fate_of(place: Place, loads: [Load]) -> Fate {
+  match place {
+    :settled(load) => :weighed(loads[load])
+    :held(some(load)) => :held(loads[load])
+    :held(none) => :held(none)
+  }
+}
+
+fn hold_of(stretch: Stretch, stops: [Spot], loads: [Load]) -> Hold {
+  Hold {
+    pin_before: stops.get(stretch.from - 1),
+    pin_after: stops.get(stretch.to),
+    spots: stops[stretch.from..stretch.to],
+    loads: if stretch.is_crossed { [] } else { loads[stretch.first_load..stretch.end_load] },
+    is_crossed: stretch.is_crossed,
+  }
+}

@@ -1,0 +1,96 @@
+import ./plan { Cell, Plan }
+import ./repairs { Repair }
+import ./route { Driving }
+
+fn at(column: Int) -> Spot { Spot { range: 1, column } }
+
+fn strip(length: Int, driving: Driving = Driving {}) -> Route {
+  var cells = Map<Spot, Cell>()
+  for column in 0..length { cells[at(column)] = Cell { kind: :plot, name: "{column}" } }
+  Route(Plan(cells), driving)
+}
+
+fn made(list: [Repair]) -> Repairs {
+  var repairs = Repairs()
+  for repair in list { repairs.add(repair) }
+  repairs
+}
+
+fn weighed(first: Size, count: Size = 1) -> Fate { :weighed(Load { first, end: first + count }) }
+
+test "a skip moves later weighings on, and a join or a drop moves them back" {
+  layout = Layout(strip(4), 5, made([:skip(at(1)), :join(2), :drop(3)]))
+  expect strip(4).spots.map(spot => layout.fate(spot))
+    == [weighed(0), :skipped, weighed(1, count: 2), weighed(4)]
+  expect layout.holds == []
+}
+
+test "a pinned plot keeps its weighing when the route turns round" {
+  layout = Layout(strip(4, Driving { corner: :bottom_right }), 4, made([:pin(at(1), 1)]))
+  expect layout.fate(at(1)) == weighed(1)
+  expect layout.holds.map(hold => (hold.pin_before, hold.pin_after))
+    == [(none, at(1)), (at(1), none)]
+  expect layout.holds.map(hold => (hold.spots.size, hold.loads.size)) == [(2, 1), (1, 2)]
+}
+
+type Event = plain | known | missed | split | repeated
+
+// Drives a harvest, and returns where each plot's grain really went, the repairs that say so, and
+// the number of weighings.
+fn drive(events: [Event]) -> (List<Fate>, List<Repair>, Size) {
+  var truth = List<Fate>(), needed = List<Repair>(), count = 0
+  for column, event in events {
+    match event {
+      :plain => {}
+      :known => needed.push(:pin(at(column), count))
+      :missed => needed.push(:skip(at(column)))
+      :split => needed.push(:join(count + 1))
+      :repeated => needed.push(:drop(count + 1))
+    }
+
+    truth.push(match event {
+      :missed => :skipped
+      :split => weighed(count, count: 2)
+      else => weighed(count)
+    })
+
+    count += match event {
+      :missed => 0
+      :split | :repeated => 2
+      else => 1
+    }
+  }
+
+  (truth, needed, count)
+}
+
+test "the true repairs recover any harvest" (events: List<Event>) {
+  (truth, needed, count) = drive(events)
+  layout = Layout(strip(events.size), count, made(needed))
+  expect layout.holds == []
+  for column, fate in truth { expect layout.fate(at(column)) == fate }
+}
+
+test "a mistake that isn't repaired holds back just the plots between its two pins" (
+  before: List<Event>,
+  after: List<Event>,
+) {
+  events = before + [each(Event.missed, :split, :repeated)] + after
+  (truth, needed, count) = drive(events)
+  var repairs = made(needed)
+  repairs.remove(needed[before.count(event => event != :plain)])
+  from = before.find_last_where(event => event == :known) else -1
+  to = before.size + 1 + (after.find(:known) else after.size)
+
+  layout = Layout(strip(events.size), count, repairs)
+  expect layout.holds.size == 1
+  for column, fate in truth {
+    is_held = from < column < to and not repairs.has(:skip(at(column)))
+    expect layout.holds[0].spots.has(at(column)) == is_held
+    expect if is_held {
+      layout.fate(at(column)) is :held(_)
+    } else {
+      layout.fate(at(column)) == fate
+    }
+  }
+}
