@@ -1,0 +1,61 @@
+// Turns wet weights into yields that can be compared: at one moisture, and for one area.
+import json { Json }
+import ./log { Moisture, Thousandths, Weighing }
+import ./plan { Cell, Measure }
+
+// `factor` turns weight per area into yield. A bushel of corn is 56 lb, and an acre is 43,560 ft².
+pub table Units | label: Str                   | weight: Str | length: Str | yield: Str | places: Size | factor: F64 {
+  us            | "Pounds, feet and bu/ac"     | "lb"        | "ft"        | "bu/ac"    | 1            | 43_560.0 / 56.0
+  metric        | "Kilograms, meters and t/ha" | "kg"        | "m"         | "t/ha"     | 2            | 10.0
+}
+
+// `length` and `width` are for the plots that the plan gives no size. Anything that weighs less
+// than `least_weight` is chaff or the scale's drift, and counts as nothing.
+pub data Settings {
+  units: Units = :us,
+  length: Measure = 17.5,
+  width: Measure = 5,
+  standard_moisture: Moisture = 15.5,
+  least_weight: Measure = 1,
+}
+
+pub Settings is Json
+
+pub fn Settings.is_nothing(self, weight: Thousandths) -> Bool {
+  weight.units < @least_weight.units * 10
+}
+
+pub fn Settings.area_of(self, cell: Cell) -> F64 {
+  if cell.area is some(area) { return F64(area) }
+  F64(cell.length else @length) * F64(cell.width else @width)
+}
+
+// One stop's weighings, taken together.
+pub data Grain { weight: Thousandths, moisture: F64? }
+
+// Weights add up, and each moisture counts by its weight. The last few pounds of a plot are often
+// too few for a moisture reading, so they're taken to be like the rest. If any weight is missing,
+// the total is unknown.
+pub fn combine(weighings: [Weighing]) -> Grain? {
+  var total: Thousandths = 0, sampled = 0.0, water = 0.0
+  for weighing in weighings {
+    weight = try weighing.weight
+    total += weight
+    if weighing.moisture is some(moisture) and weight > 0 {
+      sampled += F64(weight)
+      water += F64(weight) * F64(moisture)
+    }
+  }
+
+  Grain { weight: total, moisture: if sampled > 0.0 { water / sampled } else { none } }
+}
+
+// Yields keep more places than are ever shown, so that an average isn't of rounded figures.
+pub type Precise = Decimal(6)
+pub type Yield = Precise where 0 < it <= 1_000_000
+
+// It's none if the weight and the size give a yield that no field could have.
+pub fn Settings.yield_of(self, cell: Cell, weight: Thousandths, moisture: F64) -> Yield? {
+  adjusted = F64(weight) * (100.0 - moisture) / (100.0 - F64(@standard_moisture))
+  Yield.of(try Precise.from_float(adjusted / @area_of(cell) * @units.factor, :half_up))
+}

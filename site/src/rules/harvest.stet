@@ -1,0 +1,99 @@
+// A whole harvest, worked out: what each stop weighed, and what each plot yielded.
+import ./grain { Grain, Settings, Yield }
+import ./layout { Fate, Hold, Layout, Load }
+import ./log { Weighing }
+import ./plan { Cell, Plan, Spot }
+import ./repairs { Repairs }
+import ./route { Driving, Route }
+
+// Why a stop has no yield.
+pub table Gap | label: Str {
+  held        | "Held back"
+  skipped     | "Skipped"
+  left_out    | "Left out"
+  no_weight   | "No weight"
+  empty       | "Weighs nothing"
+  no_moisture | "No moisture"
+  impossible  | "Impossible yield"
+  not_a_plot  | "Not in the trial"
+}
+
+pub type Outcome = measured(Yield) | missing(Gap)
+
+pub fn Outcome.yield(self) -> Yield? {
+  if self is :measured(amount) { amount } else { none }
+}
+
+// In a stretch that's held back, `grain` is only the preview's.
+pub type Stop {
+  pub readonly spot: Spot,
+  pub readonly cell: Cell,
+  pub readonly fate: Fate,
+  pub readonly grain: Grain?,
+  pub readonly outcome: Outcome,
+}
+  // Only a plot whose weighing is settled has a yield.
+  claim if @outcome is :measured(_) { @cell.kind == :plot and @fate is :weighed(_) }
+
+// `stops` are in the order of the route, and include those that were skipped.
+pub data Harvest {
+  plan: Plan,
+  weighings: List<Weighing>,
+  repairs: Repairs,
+  settings: Settings,
+  stops: List<Stop>,
+  holds: List<Hold>,
+}
+
+pub fn Harvest.new(
+  plan: Plan,
+  weighings: [Weighing],
+  driving: Driving,
+  repairs: Repairs,
+  settings: Settings,
+) -> Harvest {
+  route = Route(plan, driving)
+  layout = Layout(route, weighings.size, repairs)
+  var stops = List<Stop>()
+  for spot in route.spots {
+    cell = plan.cells.get(spot) else panic("a route has only the plan's spots")
+    fate = layout.fate(spot)
+    weighed = grain_of(fate.shown(), weighings)
+    outcome = outcome_of(cell, fate, weighed, repairs.has(:leave_out(spot)), settings)
+    stops.push(Stop { spot, cell, fate, grain: weighed, outcome })
+  }
+
+  Harvest { plan, weighings, repairs, settings, stops, holds: layout.holds }
+}
+
+pub fn grain_of(load: Load?, weighings: [Weighing]) -> Grain? {
+  Load { first, end } = try load
+  grain.combine(weighings[first..end])
+}
+
+fn outcome_of(
+  cell: Cell,
+  fate: Fate,
+  weighed: Grain?,
+  is_left_out: Bool,
+  settings: Settings,
+) -> Outcome {
+  if fate is :held(_) { return :missing(:held) }
+  if fate is :skipped { return :missing(:skipped) }
+  if cell.kind != :plot { return :missing(:not_a_plot) }
+  if is_left_out { return :missing(:left_out) }
+
+  sample = weighed else return :missing(:no_weight)
+  if settings.is_nothing(sample.weight) { return :missing(:empty) }
+  moisture = sample.moisture else return :missing(:no_moisture)
+  :measured(settings.yield_of(cell, sample.weight, moisture) else return :missing(:impossible))
+}
+
+pub fn Harvest.stop_at(self, spot: Spot) -> read Stop? {
+  @stops.first_where(stop => stop.spot == spot)
+}
+
+// An alley with grain in it, or corn that weighs nothing, is a sign that the list has slipped.
+pub fn Harvest.looks_wrong(self, stop: Stop) -> Bool {
+  stop.grain is some(sample) and @settings.is_nothing(sample.weight) != (stop.cell.kind == :alley)
+}
