@@ -1,0 +1,89 @@
+// Yields by variety.
+import ./grain { Precise, Yield }
+import ./harvest { Stop }
+
+// `yields` has one item for each plot that was measured, and `mean` is their average.
+pub data Variety { name: Text, plots: List<Stop>, yields: List<Yield>, mean: Precise? }
+
+// The highest mean comes first, and those with none come last.
+pub fn ranked(stops: [Stop]) -> List<Variety> {
+  claim every variety in result { is_summary(variety, stops) }
+
+  // No variety goes unreported, even if all of its plots are missing.
+  claim every stop in stops {
+    if stop.cell.kind == :plot {
+      any variety in result { variety.name == stop.cell.variety }
+    }
+  }
+
+  var found = List<Variety>()
+  for stop in stops {
+    if stop.cell.kind == :plot and not found.any(variety => variety.name == stop.cell.variety) {
+      found.push(summarize(stop.cell.variety, stops))
+    }
+  }
+
+  found.sorted_by(variety => (-(variety.mean?.units else 0), variety.name[..]))
+}
+
+fn summarize(name: Str, stops: [Stop]) -> Variety {
+  claim result.name == name and is_summary(result, stops)
+
+  plots = stops.filter(stop => stop.cell.kind == :plot and stop.cell.variety == name)
+  yields = plots.filter_map(plot => plot.outcome.yield())
+  Variety { name, plots, yields, mean: mean_of(yields) }
+}
+
+spec fn is_summary(variety: Variety, stops: [Stop]) -> Bool {
+  own = stops.filter(stop => stop.cell.kind == :plot and stop.cell.variety == variety.name)
+  variety.yields == own.filter_map(plot => plot.outcome.yield())
+    and is_mean(variety.mean, variety.yields)
+}
+
+// It's the sum over the count, to its last place. With nothing to average, there's no mean.
+spec fn is_mean(mean: Precise?, yields: [Yield]) -> Bool {
+  total = yields.sum(amount => amount.units)
+  match mean {
+    none => yields.is_empty()
+    some(value) => value.units * yields.size <= total < (value.units + 1) * yields.size
+  }
+}
+
+pub fn mean_of(yields: [Yield]) -> Precise? {
+  claim is_mean(result, yields)
+
+  // Nothing drags a variety below the worst plot that was really measured.
+  claim if result is some(mean) {
+    any amount in yields { amount <= mean }
+  }
+
+  if yields.is_empty() { return none }
+  Precise.units(yields.sum(amount => amount.units) / yields.size)
+}
+
+// The mean of every measured plot in the trial.
+pub fn trial_mean(stops: [Stop]) -> Precise? {
+  mean_of(stops.filter_map(stop => stop.outcome.yield()))
+}
+
+// Varieties that tie share a rank.
+pub fn Variety.rank_among(self, all: [Variety]) -> Int? {
+  mean = try @mean
+  1 + all.count(other => other.mean is some(theirs) and theirs > mean)
+}
+
+pub fn Variety.standard_error(self) -> F64? {
+  if @yields.size < 2 { return none }
+  (mean, count) = (F64(try @mean), F64(@yields.size))
+  squares = @yields.sum(amount => (F64(amount) - mean) * (F64(amount) - mean))
+  (squares / (count - 1.0) / count).sqrt()
+}
+
+// The mean moisture at harvest of the plots that were measured.
+pub fn Variety.moisture(self) -> F64? {
+  measured = @plots.filter(plot => plot.outcome is :measured(_))
+  readings = measured.filter_map(plot => plot.grain?.moisture)
+  if readings.is_empty() { none } else { readings.sum() / F64(readings.size) }
+}
+
+pub fn Variety.held_count(self) -> Int { @plots.count(plot => plot.outcome == :missing(:held)) }
