@@ -1,0 +1,46 @@
+// What the page tests share: a small trial whose figures can be worked out by hand.
+import json
+import test_tabs { BrowserTab, css, open_tab }
+import ./rules/fixtures { even_settings }
+import ./rules/repairs { Repair, Repairs }
+import ./rules/trial { Trial }
+
+// From the bottom left, the combine snakes through 101, 201, 202, 102, 103 and 203, and crosses the
+// alley in each column. Plot 203 is half the size of the others.
+pub const plan_text = """
+  plot,range,column,variety,length
+  201,3,1,Oak
+  202,3,2,Ash
+  203,3,3,Elm,2.5
+  ,2,1,alley
+  ,2,2,alley
+  ,2,3,alley
+  101,1,1,Ash
+  102,1,2,Elm
+  103,1,3,Oak
+  """
+
+// In t/ha, Ash yields 10 and 11, Oak 12 and 12.5, and Elm 7 and 9.
+pub const clean_log = "10 20|0|12 20|11 20|0.1|8 30|12.5 20|0.2|4.5 20"
+
+// The same, with nothing recorded for plot 202.
+pub const short_log = "10 20|0|12 20|0.1|8 30|12.5 20|0.2|4.5 20"
+
+// The same, with plot 201 weighed in two parts.
+pub const split_log = "10 20|0|6.5 20|5.5 20|11 20|0.1|8 30|12.5 20|0.2|4.5 20"
+
+pub fn open_trial(log: Str, made: [Repair] = []) -> BrowserTab {
+  var repairs = Repairs()
+  for repair in made { repairs.add(repair) }
+  log_text = log.replace("|", "\n")
+  trial = Trial { name: "Top field", plan_text, log_text, settings: even_settings, repairs }
+  tab = open_tab("/")
+  tab.store(:unsent, "trial", json.encode(trial))
+  tab.reload()
+  tab
+}
+
+// What's written on each tile, in the order of the route.
+pub fn figures(tab: BrowserTab) -> Text { tab.texts(css(".tile .figure")).join(" ") }
+
+pub fn names(tab: BrowserTab, tiles: Str) -> Text { tab.texts(css("{tiles} .name")).join(" ") }

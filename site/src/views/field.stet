@@ -1,0 +1,109 @@
+// The picture of the field.
+import extra/zoomable { Zoomable }
+import ../rules/harvest { Harvest }
+import ../rules/picture { Layer, Picture, Tile, tile_height, tile_width }
+import ../rules/plan { Plan }
+
+const margin = 46
+
+pub view Field(harvest: Harvest) {
+  var layer = Layer.weight
+  live drawn = picture.draw(harvest, @layer)
+  live width = harvest.plan.columns.size * tile_width + 2 * margin
+  live height = harvest.plan.ranges.size * tile_height + 2 * margin
+
+  <section class="card field-card" aria-label="Field">
+    <div class="toolbar">
+      <div class="segmented end" role="group" aria-label="Figure on each plot">
+        for choice in Layer.all {
+          <button aria-pressed={@layer == choice} on.click={@layer = choice}>{choice.label}</button>
+        }
+      </div>
+    </div>
+    <div class="field-frame" style.aspect-ratio="{@width} / {@height}">
+      <Zoomable label="Field picture" fills={true}>
+        <svg
+          class="field"
+          viewBox="{-margin} {-margin} {@width} {@height}"
+          role="listbox"
+          aria-label="Plots in the field"
+        >
+          <pattern
+            id="hatch"
+            width="7"
+            height="7"
+            patternUnits="userSpaceOnUse"
+            patternTransform="rotate(45)"
+          >
+            <rect class="hatch-ground" width="7" height="7"/>
+            <rect class="hatch-line" width="2.5" height="7"/>
+          </pattern>
+          <Axes plan={harvest.plan}/>
+          for tile in @drawn.tiles { <PlotTile tile={tile}/> }
+        </svg>
+      </Zoomable>
+    </div>
+    <Legend harvest={harvest} drawn={@drawn} layer={@layer}/>
+  </section>
+}
+
+view Axes(plan: Plan) {
+  <g class="axes" aria-hidden="true">
+    for across, column in plan.columns key column {
+      <text x={across * tile_width + tile_width / 2} y={plan.ranges.size * tile_height + 39}>
+        "C{column}"
+      </text>
+    }
+    for up, range in plan.ranges key range {
+      <text x="-34" y={(plan.ranges.size - up) * tile_height - 14}>"R{range}"</text>
+    }
+  </g>
+}
+
+view PlotTile(tile: Tile) {
+  <g
+    id="tile-{tile.spot.range}-{tile.spot.column}"
+    class="tile look-{tile.look.name} shade-{tile.shade}"
+    transform="translate({tile.x} {tile.y})"
+    role="option"
+    aria-label={tile.description}
+  >
+    <rect
+      x={2 - tile_width / 2}
+      y={2 - tile_height / 2}
+      width={tile_width - 4}
+      height={tile_height - 4}
+      rx="4"
+    />
+    <text class="name" y="-5">{tile.name}</text>
+    <text class="figure" y="10">{tile.figure}</text>
+    if tile.is_pinned {
+      <path class="pin" d="M20 -5 l-4.5 -7.5 a5.2 5.2 0 1 1 9 0 z"/>
+    }
+    if tile.is_joined { <path class="joined" d="M-22 -10 h7 m-3.5 -3.5 v7"/> }
+  </g>
+}
+
+view Legend(harvest: Harvest, drawn: Picture, layer: Layer) {
+  unit = match layer {
+    :weight => harvest.settings.units.weight
+    :moisture => "%"
+    :yield => harvest.settings.units.yield
+  }
+
+  <ul class="legend">
+    if drawn.tiles.any(tile => tile.look == :crop) {
+      <li class="scale">
+        "{drawn.low.to_fixed(1)} "
+        <span>
+          for shade in 0..picture.shade_count { <i class="look-crop shade-{shade}"></i> }
+        </span>
+        "{drawn.high.to_fixed(1)} {unit}"
+      </li>
+    }
+    <li><i class="look-held"></i>"Held back"</li>
+    <li><i class="look-wrong"></i>"Grain in an alley, or none in a plot"</li>
+    <li><i class="look-missing"></i>"Missing"</li>
+    <li><i class="pin"></i>"Pinned"</li>
+  </ul>
+}
