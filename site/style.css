@@ -26,7 +26,7 @@
 .look-missing { --ground: var(--card); --ink: var(--muted-foreground) }
 .look-wrong { --ground: #c7381f; --ink: #fff }
 
-body { background: var(--paper) }
+html, body { background: var(--paper) }
 
 .app { max-width: 110rem; margin-inline: auto; padding: 0 clamp(.5rem, 2vw, 1.5rem) 1.5rem }
 

@@ -1,18 +1,60 @@
 import icons { Icon }
 import site
+import widgets/shortcuts { Command }
+import widgets/tooltips
 import ./session
 import ./views/field { Field }
 
 const config = site.Config { base: "./" }
 
+type Step = back | forward
+
+const commands = [
+  Command { id: Step.back, label: "Undo", keys: "mod+z" },
+  Command { id: Step.forward, label: "Redo", keys: "mod+shift+z" },
+]
+
 view Page() {
-  <div class="app">
-    <header class="top">
-      <Icon name={icons.wheat}/>
-      <hgroup><h1>"Harvest Weights to Plots"</h1><p>{session.trial.name}</p></hgroup>
-    </header>
+  var listener = shortcuts.Listener()
+
+  <div
+    class="app"
+    on.keydown={match @listener.press(event, commands) else return {
+      :back => session.step_back()
+      :forward => session.step_forward()
+    }}
+  >
+    <TopBar/>
     <main>
       if session.harvest is some(harvest) { <Field harvest={harvest}/> }
     </main>
+    <tooltips.Tooltips/>
   </div>
+}
+
+view TopBar() {
+  <header class="top">
+    <Icon name={icons.tractor}/>
+    <hgroup><h1>"Harvest Weights to Plots"</h1><p>{session.trial.name}</p></hgroup>
+    <div class="row end">
+      <button
+        class="ghost icon"
+        aria-label="Undo"
+        data-tip="Undo"
+        disabled={not session.can_undo}
+        on.click={session.step_back()}
+      >
+        <Icon name={icons.undo_2}/>
+      </button>
+      <button
+        class="ghost icon"
+        aria-label="Redo"
+        data-tip="Redo"
+        disabled={not session.can_redo}
+        on.click={session.step_forward()}
+      >
+        <Icon name={icons.redo_2}/>
+      </button>
+    </div>
+  </header>
 }

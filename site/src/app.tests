@@ -28,3 +28,34 @@ test "a short log is held back, and its picture shows where the alleys slipped" 
   tab.click("Yield")
   expect figures(tab) == "– – – – – – – – –"
 }
+
+test "the corner and the pattern decide the route, and its arrows" {
+  tab = open_trial(clean_log)
+  expect tab.texts(css(".pass.up")) == ["1", "3"]
+  expect tab.attribute(css(".pass.first"), "transform") == "translate(27 121)"
+
+  tab.type("Starting corner", "Top right")
+  expect names(tab, ".tile") == "203 alley 103 102 alley 202 201 alley 101"
+  expect tab.texts(css("#tile-3-3 .figure")) == ["10.0"]
+  expect tab.attribute(css(".pass.first.down"), "transform") == "translate(135 -13)"
+
+  tab.type("Driving", "Along the ranges")
+  tab.type("Pattern", "Same way each pass")
+  tab.reload()
+  expect names(tab, ".tile") == "203 202 201 alley alley alley 103 102 101"
+  expect tab.texts(css(".pass.left")) == ["1", "2", "3"]
+  expect tab.attribute(css(".pass.first"), "transform") == "translate(175 18)"
+}
+
+test "a change can be undone and redone, until another tab makes one" {
+  tab = open_trial(clean_log)
+  expect tab.is_disabled("Undo")
+  tab.type("Starting corner", "Top right")
+  tab.press("ctrl+z")
+  expect tab.value("Starting corner") == "bottom_left"
+  tab.click("Redo")
+  expect tab.value("Starting corner") == "top_right" and not tab.is_disabled("Undo")
+
+  open_tab("/").type("Starting corner", "Top left")
+  expect tab.value("Starting corner") == "top_left" and tab.is_disabled("Undo")
+}

@@ -1,11 +1,39 @@
-// The open trial, which the browser keeps.
+// The open trial, which the browser keeps, and the changes that can be made to it.
 import storage
+import extra/undo
 import ./rules/harvest { Harvest }
+import ./rules/route { Driving }
 import ./rules/sample
+import ./rules/trial { Trial }
 
-live saved = storage.slot("trial", sample.trial(), area: :unsent)
+// An Undo from before another tab's change would erase that tab's work.
+live saved =
+  storage.slot("trial", sample.trial(), area: :unsent, on.outside_change: @history.clear())
+
+var history = undo.History<Trial>.new(max_steps: 200)
 
 pub live trial = @saved.value
+pub live can_undo = @history.can_undo()
+pub live can_redo = @history.can_redo()
 
 // It's none only if the saved plan or log has been damaged.
 pub live harvest: Harvest? = @trial.harvest() catch _ { none }
+
+pub fn drive(driving: Driving) { save(Trial { ..@trial, driving }) }
+
+// Makes one step for Undo.
+pub fn save(changed: Trial) {
+  if changed == @trial { return }
+  @history.record(@trial)
+  @saved.set(changed)
+}
+
+pub fn step_back() {
+  var earlier = copy @trial
+  if @history.undo(edit earlier) { @saved.set(earlier) }
+}
+
+pub fn step_forward() {
+  var later = copy @trial
+  if @history.redo(edit later) { @saved.set(later) }
+}

@@ -44,19 +44,34 @@ pub fn Route.new(plan: Plan, driving: Driving) -> Route {
 // On which of its passes the combine reaches a spot, and then how far along that pass.
 fn turn_of(plan: Plan, driving: Driving, spot: Spot) -> (Int, Int) {
   (from_left, from_bottom) = plan.offsets(spot)
-  across = if driving.corner.is_right { plan.columns.size - 1 - from_left } else { from_left }
-  up = if driving.corner.is_top { plan.ranges.size - 1 - from_bottom } else { from_bottom }
-  (lane, lane_count, along) = match driving.heading {
-    :along_columns => (across, plan.columns.size, up)
-    :along_ranges => (up, plan.ranges.size, across)
+  pass = pass_of(plan, driving, spot)
+  direction = driving.direction_on(pass)
+  (pass, direction.across * from_left + direction.upward * from_bottom)
+}
+
+// Passes count from 0.
+pub fn pass_of(plan: Plan, driving: Driving, spot: Spot) -> Int {
+  (from_left, from_bottom) = plan.offsets(spot)
+  (offset, lane_count, starts_at_far_side) = match driving.heading {
+    :along_columns => (from_left, plan.columns.size, driving.corner.is_right)
+    :along_ranges => (from_bottom, plan.ranges.size, driving.corner.is_top)
   }
 
-  pass = if driving.pattern == :circling {
-    min(2 * lane, 2 * (lane_count - lane) - 1)
-  } else {
-    lane
-  }
+  lane = if starts_at_far_side { lane_count - 1 - offset } else { offset }
+  if driving.pattern == :circling { min(2 * lane, 2 * (lane_count - lane) - 1) } else { lane }
+}
 
-  is_coming_back = driving.pattern != :one_way and pass % 2 == 1
-  (pass, if is_coming_back { -along } else { along })
+pub table Direction | across: Int | upward: Int {
+  up                | 0           | 1
+  down              | 0           | -1
+  left              | -1          | 0
+  right             | 1           | 0
+}
+
+pub fn Driving.direction_on(self, pass: Int) -> Direction {
+  is_coming_back = @pattern != :one_way and pass % 2 == 1
+  match @heading {
+    :along_columns => if @corner.is_top == is_coming_back { :up } else { :down }
+    :along_ranges => if @corner.is_right == is_coming_back { :right } else { :left }
+  }
 }

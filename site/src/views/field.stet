@@ -3,6 +3,8 @@ import extra/zoomable { Zoomable }
 import ../rules/harvest { Harvest }
 import ../rules/picture { Layer, Picture, Tile, tile_height, tile_width }
 import ../rules/plan { Plan }
+import ../session
+import ./driving { DrivingControls, Track }
 
 const margin = 46
 
@@ -14,6 +16,7 @@ pub view Field(harvest: Harvest) {
 
   <section class="card field-card" aria-label="Field">
     <div class="toolbar">
+      <DrivingControls driving={session.trial.driving}/>
       <div class="segmented end" role="group" aria-label="Figure on each plot">
         for choice in Layer.all {
           <button aria-pressed={@layer == choice} on.click={@layer = choice}>{choice.label}</button>
@@ -39,6 +42,7 @@ pub view Field(harvest: Harvest) {
             <rect class="hatch-line" width="2.5" height="7"/>
           </pattern>
           <Axes plan={harvest.plan}/>
+          <Track plan={harvest.plan} driving={session.trial.driving}/>
           for tile in @drawn.tiles { <PlotTile tile={tile}/> }
         </svg>
       </Zoomable>
