@@ -35,3 +35,12 @@ html, body { background: var(--paper) }
 .top hgroup { min-width: 0; max-width: min(26rem, 80vw) }
 .top h1 { margin: 0; font-size: 1.25rem; line-height: 1.2 }
 .top p { margin: 0; overflow: hidden; text-overflow: ellipsis; white-space: nowrap }
+
+.workbench { display: grid; grid-template-columns: minmax(0, 1fr) 23rem; align-items: start; gap: .75rem }
+.workbench .stack { --gap: .75rem }
+.workbench .card { padding: .875rem 1rem }
+.card h2 { margin: 0; font-size: 1.0625rem }
+
+@media (max-width: 60rem) {
+  .workbench { grid-template-columns: minmax(0, 1fr) }
+}

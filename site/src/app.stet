@@ -1,9 +1,13 @@
 import icons { Icon }
 import site
 import widgets/shortcuts { Command }
+import widgets/toasts
 import widgets/tooltips
 import ./session
 import ./views/field { Field }
+import ./views/inspector { Inspector }
+import ./views/repair_list { RepairList }
+import ./rules/harvest { Harvest }
 
 const config = site.Config { base: "./" }
 
@@ -26,9 +30,20 @@ view Page() {
   >
     <TopBar/>
     <main>
-      if session.harvest is some(harvest) { <Field harvest={harvest}/> }
+      if session.harvest is some(harvest) { <Workbench harvest={harvest}/> }
     </main>
     <tooltips.Tooltips/>
+    <toasts.ToastList/>
+  </div>
+}
+
+view Workbench(harvest: Harvest) {
+  <div class="workbench">
+    <Field harvest={harvest}/>
+    <aside class="stack">
+      <Inspector harvest={harvest}/>
+      <RepairList harvest={harvest}/>
+    </aside>
   </div>
 }
 

@@ -44,3 +44,5 @@ pub fn open_trial(log: Str, made: [Repair] = []) -> BrowserTab {
 pub fn figures(tab: BrowserTab) -> Text { tab.texts(css(".tile .figure")).join(" ") }
 
 pub fn names(tab: BrowserTab, tiles: Str) -> Text { tab.texts(css("{tiles} .name")).join(" ") }
+
+pub fn tile(plot: Str) -> Text { css(".tile[aria-label^='Plot {plot},']") }

@@ -1,7 +1,11 @@
 // The open trial, which the browser keeps, and the changes that can be made to it.
 import storage
 import extra/undo
+import widgets/toasts
 import ./rules/harvest { Harvest }
+import ./rules/plan { Spot }
+import ./rules/repairs { Repair }
+import ./rules/wording
 import ./rules/route { Driving }
 import ./rules/sample
 import ./rules/trial { Trial }
@@ -18,6 +22,30 @@ pub live can_redo = @history.can_redo()
 
 // It's none only if the saved plan or log has been damaged.
 pub live harvest: Harvest? = @trial.harvest() catch _ { none }
+
+pub var chosen: Spot? = none
+
+pub fn choose(spot: Spot?) { @chosen = spot }
+
+// Makes all of the repairs, or none.
+pub fn make(repairs: [Repair]) {
+  var changed = copy @trial
+  for repair in repairs {
+    changed.repairs.add(repair) catch clash {
+      plan = @harvest?.plan else return
+      toasts.show("{wording.repair(clash.earlier, plan)}. Remove that first.", kind: :warning)
+      return
+    }
+  }
+
+  save(changed)
+}
+
+pub fn take_back(repair: Repair) {
+  var changed = copy @trial
+  changed.repairs.remove(repair)
+  save(changed)
+}
 
 pub fn drive(driving: Driving) { save(Trial { ..@trial, driving }) }
 

@@ -93,6 +93,11 @@ pub fn Harvest.stop_at(self, spot: Spot) -> read Stop? {
   @stops.first_where(stop => stop.spot == spot)
 }
 
+pub fn Harvest.variety_at(self, spot: Spot?) -> Text? {
+  cell = try @plan.cells.get(try spot)
+  if cell.kind == :plot { cell.variety } else { none }
+}
+
 // An alley with grain in it, or corn that weighs nothing, is a sign that the list has slipped.
 pub fn Harvest.looks_wrong(self, stop: Stop) -> Bool {
   stop.grain is some(sample) and @settings.is_nothing(sample.weight) != (stop.cell.kind == :alley)

@@ -58,3 +58,15 @@ pub fn Plan.offsets(self, spot: Spot) -> (Int, Int) {
 pub fn Plan.title_at(self, spot: Spot) -> Text {
   @cells.get(spot)?.title() else "range {spot.range}, column {spot.column}"
 }
+
+// The nearest cell in a straight line from a spot, past any gaps.
+pub fn Plan.neighbor(self, from: Spot, across: Int, upward: Int) -> Spot? {
+  require across != 0 or upward != 0
+
+  var (column, range) = @offsets(from)
+  loop {
+    (column, range) = (column + across, range + upward)
+    spot = Spot { range: try @ranges.get(range), column: try @columns.get(column) }
+    if @cells.has(spot) { return spot }
+  }
+}

@@ -1,8 +1,15 @@
 // How figures and weighings are written. People count weighings from 1.
 import ./grain { Grain, Precise, Units }
 import ./layout { Load }
+import ./plan { Plan }
+import ./repairs { Repair }
 
 pub fn number(weighing: Int) -> Text { "#{weighing + 1}" }
+
+pub fn read_number(typed: Str, weighing_count: Size) -> Size? {
+  given = try typed.trim().to_int()
+  if 1 <= given <= weighing_count { given - 1 } else { none }
+}
 
 pub fn numbers(load: Load) -> Text {
   List.filled_by(load.end - load.first, offset => number(load.first + offset)).join(" + ")
@@ -22,4 +29,14 @@ pub fn reading(grain: Grain?, units: Units) -> Text {
 pub fn capitalized(text: Str) -> Text {
   first = text.first_bytes(1)
   first.upper_ascii() + (text.strip_prefix(first) else text)
+}
+
+pub fn repair(made: Repair, plan: Plan) -> Text {
+  capitalized(match made {
+    :pin(spot, weighing) => "{plan.title_at(spot)} is pinned to {number(weighing)}"
+    :skip(spot) => "{plan.title_at(spot)} was skipped"
+    :join(weighing) => "{number(weighing)} is joined to {number(weighing - 1)}"
+    :drop(weighing) => "{number(weighing)} is dropped"
+    :leave_out(spot) => "{plan.title_at(spot)} is left out"
+  })
 }

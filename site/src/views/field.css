@@ -2,7 +2,9 @@
 .toolbar { display: flex; flex-wrap: wrap; align-items: end; gap: .5rem .75rem }
 .field-frame { width: 100%; min-height: 18rem; max-height: max(26rem, 100dvh - 20.5rem) }
 
-.field { width: 100%; height: 100%; text-anchor: middle; font-variant-numeric: tabular-nums; outline: none }
+.field { width: 100%; height: 100%; text-anchor: middle; font-variant-numeric: tabular-nums }
+.field:focus:not(:focus-visible) { outline: none }
+.field:focus-visible { outline-offset: -2px }
 .axes { font-size: 10px; fill: var(--muted-foreground) }
 .hatch-ground { fill: var(--held) }
 .hatch-line { fill: var(--held-line) }
@@ -15,6 +17,8 @@
 .tile.look-held rect { fill: url(#hatch) }
 .tile.look-missing rect { stroke: var(--ink); stroke-dasharray: 3 3 }
 .tile.look-alley .figure, .tile.look-missing .figure { font-weight: 400 }
+.tile:hover rect, .tile.kin rect { stroke: var(--foreground); stroke-width: 1.25 }
+.tile[aria-selected=true] rect { stroke: var(--foreground); stroke-width: 3.5; stroke-dasharray: none }
 .tile .pin { fill: var(--pin); stroke: var(--card); stroke-width: 1.5 }
 .tile .joined { stroke: var(--ink); stroke-width: 1.8 }
 

@@ -2,7 +2,8 @@
 import extra/zoomable { Zoomable }
 import ../rules/harvest { Harvest }
 import ../rules/picture { Layer, Picture, Tile, tile_height, tile_width }
-import ../rules/plan { Plan }
+import ../rules/plan { Plan, Spot }
+import ../rules/route { Direction }
 import ../session
 import ./driving { DrivingControls, Track }
 
@@ -11,8 +12,19 @@ const margin = 46
 pub view Field(harvest: Harvest) {
   var layer = Layer.weight
   live drawn = picture.draw(harvest, @layer)
+  live variety = harvest.variety_at(session.chosen)
   live width = harvest.plan.columns.size * tile_width + 2 * margin
   live height = harvest.plan.ranges.size * tile_height + 2 * margin
+
+  fn move(event: KeyEvent) {
+    direction = direction_of(event.key) else return
+
+    // The frame would otherwise pan with the same keys.
+    event.stop_propagation()
+    event.prevent_default()
+    from = session.chosen else return session.choose(harvest.stops.first()?.spot)
+    session.choose(harvest.plan.neighbor(from, direction.across, direction.upward) else from)
+  }
 
   <section class="card field-card" aria-label="Field">
     <div class="toolbar">
@@ -30,6 +42,9 @@ pub view Field(harvest: Harvest) {
           viewBox="{-margin} {-margin} {@width} {@height}"
           role="listbox"
           aria-label="Plots in the field"
+          tabindex="0"
+          aria-activedescendant={if session.chosen is some(spot) { tile_id(spot) } else { none }}
+          on.keydown={move(event)}
         >
           <pattern
             id="hatch"
@@ -43,12 +58,26 @@ pub view Field(harvest: Harvest) {
           </pattern>
           <Axes plan={harvest.plan}/>
           <Track plan={harvest.plan} driving={session.trial.driving}/>
-          for tile in @drawn.tiles { <PlotTile tile={tile}/> }
+          for tile in @drawn.tiles {
+            <PlotTile
+              tile={tile}
+              is_chosen={session.chosen == tile.spot}
+              is_kin={@variety == tile.variety}
+            />
+          }
         </svg>
       </Zoomable>
     </div>
     <Legend harvest={harvest} drawn={@drawn} layer={@layer}/>
   </section>
+}
+
+table direction_of(key: Str) -> Direction? {
+  "ArrowUp"    => :up
+  "ArrowDown"  => :down
+  "ArrowLeft"  => :left
+  "ArrowRight" => :right
+  else         => none
 }
 
 view Axes(plan: Plan) {
@@ -64,13 +93,19 @@ view Axes(plan: Plan) {
   </g>
 }
 
-view PlotTile(tile: Tile) {
+fn tile_id(spot: Spot) -> HtmlName { "tile-{spot.range}-{spot.column}" }
+
+// A tile is kin if it has the chosen plot's variety.
+view PlotTile(tile: Tile, is_chosen: Bool, is_kin: Bool) {
   <g
-    id="tile-{tile.spot.range}-{tile.spot.column}"
+    id={tile_id(tile.spot)}
     class="tile look-{tile.look.name} shade-{tile.shade}"
     transform="translate({tile.x} {tile.y})"
     role="option"
     aria-label={tile.description}
+    aria-selected={is_chosen}
+    class.kin={is_kin}
+    on.click={session.choose(tile.spot)}
   >
     <rect
       x={2 - tile_width / 2}
