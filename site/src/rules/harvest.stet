@@ -1,6 +1,6 @@
 // A whole harvest, worked out: what each stop weighed, and what each plot yielded.
 import ./grain { Grain, Settings, Yield }
-import ./layout { Fate, Hold, Layout, Load }
+import ./layout { Fate, Layout, Leg, Load }
 import ./log { Weighing }
 import ./plan { Cell, Plan, Spot }
 import ./repairs { Repairs }
@@ -42,7 +42,7 @@ pub data Harvest {
   repairs: Repairs,
   settings: Settings,
   stops: List<Stop>,
-  holds: List<Hold>,
+  legs: List<Leg>,
 }
 
 pub fn Harvest.new(
@@ -63,7 +63,7 @@ pub fn Harvest.new(
     stops.push(Stop { spot, cell, fate, grain: weighed, outcome })
   }
 
-  Harvest { plan, weighings, repairs, settings, stops, holds: layout.holds }
+  Harvest { plan, weighings, repairs, settings, stops, legs: layout.legs }
 }
 
 pub fn grain_of(load: Load?, weighings: [Weighing]) -> Grain? {

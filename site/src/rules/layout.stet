@@ -20,17 +20,20 @@ pub fn Fate.shown(self) -> Load? {
   }
 }
 
-// A stretch that's held back, with the pins on either side of it. It has no pin where it reaches an
-// end of the route.
-pub data Hold {
+// A stretch of the route, with the pins on either side of it. It has no pin where it reaches an end
+// of the route.
+pub data Leg {
   pin_before: Spot?,
   pin_after: Spot?,
   spots: List<Spot>,
   loads: List<Load>,
   is_crossed: Bool,
+  is_held: Bool,
 }
 
-pub type Layout { fates: Map<Spot, Fate>, pub readonly holds: List<Hold> }
+pub fn Leg.surplus(self) -> Int { @loads.size - @spots.size }
+
+pub type Layout { fates: Map<Spot, Fate>, pub readonly legs: List<Leg> }
 
 pub fn Layout.fate(self, spot: Spot) -> Fate { @fates.get(spot) else :skipped }
 
@@ -59,11 +62,10 @@ pub fn Layout.new(route: Route, weighing_count: Size, repairs: Repairs) -> Layou
   loads = loads_of(weighing_count, repairs)
   pins = stops.map(spot => pinned_load(spot, loads, repairs))
   aligned = alignment.align(pins, loads.size)
-  held = aligned.stretches.filter(stretch => stretch.is_held())
 
   Layout {
     fates: fates_of(stops, aligned.places, loads),
-    holds: held.map(stretch => hold_of(stretch, stops, loads)),
+    legs: aligned.stretches.map(stretch => leg_of(stretch, stops, loads)),
   }
 }
 
@@ -150,12 +152,13 @@ fn fate_of(place: Place, loads: [Load]) -> Fate {
   }
 }
 
-fn hold_of(stretch: Stretch, stops: [Spot], loads: [Load]) -> Hold {
-  Hold {
+fn leg_of(stretch: Stretch, stops: [Spot], loads: [Load]) -> Leg {
+  Leg {
     pin_before: stops.get(stretch.from - 1),
     pin_after: stops.get(stretch.to),
     spots: stops[stretch.from..stretch.to],
     loads: if stretch.is_crossed { [] } else { loads[stretch.first_load..stretch.end_load] },
     is_crossed: stretch.is_crossed,
+    is_held: stretch.is_held(),
   }
 }

@@ -16,21 +16,23 @@ fn made(list: [Repair]) -> Repairs {
   repairs
 }
 
+fn holds(layout: Layout) -> List<Leg> { layout.legs.filter(leg => leg.is_held) }
+
 fn weighed(first: Size, count: Size = 1) -> Fate { :weighed(Load { first, end: first + count }) }
 
 test "a skip moves later weighings on, and a join or a drop moves them back" {
   layout = Layout(strip(4), 5, made([:skip(at(1)), :join(2), :drop(3)]))
   expect strip(4).spots.map(spot => layout.fate(spot))
     == [weighed(0), :skipped, weighed(1, count: 2), weighed(4)]
-  expect layout.holds == []
+  expect holds(layout) == []
 }
 
 test "a pinned plot keeps its weighing when the route turns round" {
   layout = Layout(strip(4, Driving { corner: :bottom_right }), 4, made([:pin(at(1), 1)]))
   expect layout.fate(at(1)) == weighed(1)
-  expect layout.holds.map(hold => (hold.pin_before, hold.pin_after))
+  expect holds(layout).map(hold => (hold.pin_before, hold.pin_after))
     == [(none, at(1)), (at(1), none)]
-  expect layout.holds.map(hold => (hold.spots.size, hold.loads.size)) == [(2, 1), (1, 2)]
+  expect holds(layout).map(hold => (hold.spots.size, hold.loads.size)) == [(2, 1), (1, 2)]
 }
 
 type Event = plain | known | missed | split | repeated
@@ -67,7 +69,7 @@ fn drive(events: [Event]) -> (List<Fate>, List<Repair>, Size) {
 test "the true repairs recover any harvest" (events: List<Event>) {
   (truth, needed, count) = drive(events)
   layout = Layout(strip(events.size), count, made(needed))
-  expect layout.holds == []
+  expect holds(layout) == []
   for column, fate in truth { expect layout.fate(at(column)) == fate }
 }
 
@@ -83,10 +85,10 @@ test "a mistake that isn't repaired holds back just the plots between its two pi
   to = before.size + 1 + (after.find(:known) else after.size)
 
   layout = Layout(strip(events.size), count, repairs)
-  expect layout.holds.size == 1
+  expect holds(layout).size == 1
   for column, fate in truth {
     is_held = from < column < to and not repairs.has(:skip(at(column)))
-    expect layout.holds[0].spots.has(at(column)) == is_held
+    expect holds(layout)[0].spots.has(at(column)) == is_held
     expect if is_held {
       layout.fate(at(column)) is :held(_)
     } else {

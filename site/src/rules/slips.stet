@@ -1,0 +1,155 @@
+// Looks for the place where the list slipped, and for a likely cause. These are only suggestions:
+// nothing here changes the layout until the agronomist accepts it.
+import ./harvest { Harvest, grain_of }
+import ./layout { Leg, Load }
+import ./plan { Spot }
+import ./repairs { Repair }
+
+pub type Clue =
+  | split(first: Load, second: Load)  // Two light loads make one usual one.
+  | repeat(first: Load, second: Load)
+  | merged(load: Load, first: Spot, second: Spot)  // One load is heavy enough for two plots.
+  | fence(pins: List<Repair>)  // There's no cause in sight, but pinned alleys would hold back less.
+
+pub fn Clue.repairs(self) -> List<Repair> {
+  match self {
+    :split(_, second) => [:join(second.first)]
+    :repeat(_, second) => [:drop(second.first)]
+    :merged(_, first, second) => [:skip(first), :leave_out(second)]
+    :fence(pins) => pins
+  }
+}
+
+// `suspects` are the stops after the last alley that's right, and before the first that's wrong.
+pub data Slip { leg: Leg, suspects: List<Spot>, clue: Clue? }
+
+// There's one for each stretch whose counts disagree. There's also one if the counts agree but an
+// alley has grain, since a skip and a double can cancel out.
+pub fn find(harvest: Harvest) -> List<Slip> {
+  usual = usual_weight(harvest)
+  var found = List<Slip>()
+  for leg in harvest.legs {
+    (from, to) = suspect_range(harvest, leg)
+    if leg.is_crossed or (to == leg.spots.size and not leg.is_held) { continue }
+    clue = cause(harvest, leg, from, to, usual) else fence(harvest, leg, from, to)
+    found.push(Slip { leg, suspects: leg.spots[from..to], clue })
+  }
+
+  found
+}
+
+// The median of the weighings that have grain.
+pub fn usual_weight(harvest: Harvest) -> F64 {
+  weights = harvest.weighings.filter_map(weighing => weighing.weight)
+  full = weights.filter(weight => not harvest.settings.is_nothing(weight)).sorted()
+  F64(full.get(full.size / 2) else 0)
+}
+
+fn suspect_range(harvest: Harvest, leg: Leg) -> (Int, Int) {
+  var from = 0
+  for index, spot in leg.spots {
+    if is_alley(harvest, spot) {
+      if weight_at(harvest, leg, index) is not none { return (from, index) }
+    } else if 0 < index <= leg.loads.size and confirms_count(harvest, leg, index - 1) {
+      from = index
+    }
+  }
+
+  (from, leg.spots.size)
+}
+
+// Alleys come at even steps, so one can be empty by luck, as when a whole pass was missed. It only
+// confirms the count if counting back from the next pin wouldn't fit there just as well.
+fn confirms_count(harvest: Harvest, leg: Leg, index: Int) -> Bool {
+  if not is_alley(harvest, leg.spots[index]) { return false }
+  shift = leg.surplus()
+  shift == 0 or (index + shift >= 0 and not looks_right(harvest, leg, index, index + 2, shift))
+}
+
+fn is_alley(harvest: Harvest, spot: Spot) -> Bool { harvest.plan.cells.get(spot)?.kind == :alley }
+
+// It's none unless the stretch has such a load, with grain in it.
+fn weight_at(harvest: Harvest, leg: Leg, index: Int) -> F64? {
+  weight = try grain_of(try leg.loads.get(index), harvest.weighings)?.weight
+  if harvest.settings.is_nothing(weight) { none } else { F64(weight) }
+}
+
+// Two plots can weigh the same by chance, so a cause has to move the list the way that it slipped.
+fn cause(harvest: Harvest, leg: Leg, from: Int, to: Int, usual: F64) -> Clue? {
+  slipped_by = shift_at(harvest, leg, to) else leg.surplus()
+  for index in from..to {
+    clue = if slipped_by < 0 {
+      merge_at(harvest, leg, index, usual)
+    } else {
+      double_at(harvest, leg, index, usual)
+    }
+
+    if clue is some(found) and found.repairs().all(it => harvest.repairs.clash_with(it) is none) {
+      return found
+    }
+  }
+
+  none
+}
+
+fn double_at(harvest: Harvest, leg: Leg, index: Int, usual: F64) -> Clue? {
+  total = (try weight_at(harvest, leg, index)) + (try weight_at(harvest, leg, index + 1))
+  (first, second) = (leg.loads[index], leg.loads[index + 1])
+  if 0.7 * usual <= total <= 1.3 * usual { return :split(first, second) }
+  is_same = grain_of(first, harvest.weighings) == grain_of(second, harvest.weighings)
+  if is_same { :repeat(first, second) } else { none }
+}
+
+fn merge_at(harvest: Harvest, leg: Leg, index: Int, usual: F64) -> Clue? {
+  (first, second) = (leg.spots[index], try leg.spots.get(index + 1))
+  if is_alley(harvest, second) or (try weight_at(harvest, leg, index)) < 1.6 * usual { return none }
+  :merged(leg.loads[index], first, second)
+}
+
+// How many stops from a wrong alley on have to look right before a shift is believed.
+const stops_to_agree = 6
+
+// How many loads too many came before the stop at `index`, to judge by the stops that follow it.
+fn shift_at(harvest: Harvest, leg: Leg, index: Int) -> Int? {
+  if index == leg.spots.size { return none }
+  likelier = if leg.surplus() < 0 { -1 } else { 1 }
+  for shift in [likelier, -likelier, leg.surplus()] {
+    end = min(index + stops_to_agree, min(leg.spots.size, leg.loads.size - shift))
+    if index + shift >= 0 and index < end and looks_right(harvest, leg, index, end, shift) {
+      return shift
+    }
+  }
+
+  none
+}
+
+fn looks_right(harvest: Harvest, leg: Leg, from: Int, to: Int, shift: Int) -> Bool {
+  for index in from..to {
+    is_empty = weight_at(harvest, leg, index + shift) is none
+    if is_empty != is_alley(harvest, leg.spots[index]) { return false }
+  }
+
+  true
+}
+
+fn fence(harvest: Harvest, leg: Leg, from: Int, to: Int) -> Clue? {
+  var pins = List<Repair>()
+  if from > 0 and leg.is_held {
+    pins.push(:pin(leg.spots[from - 1], leg.loads[from - 1].first))
+  }
+
+  if shift_at(harvest, leg, to) is some(shift) {
+    pins.push(:pin(leg.spots[to], leg.loads[to + shift].first))
+  }
+
+  if pins.is_empty() { none } else { :fence(pins) }
+}
+
+// Neighboring pins that come in one order along the route, and in the other in the log.
+pub fn crossed_pins(harvest: Harvest) -> List<(Spot, Spot)> {
+  harvest.legs.filter_map(leg => {
+    (before, after) = (try leg.pin_before, try leg.pin_after)
+    is_backward = (try harvest.repairs.pin_at(before)) > (try harvest.repairs.pin_at(after))
+    if is_backward { some((before, after)) } else { none }
+  })
+}

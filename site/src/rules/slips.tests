@@ -1,0 +1,76 @@
+import ./fixtures { at, strip }
+import ./sample
+
+const field = "A B - C D E - F G"
+
+fn advice(harvest: Harvest) -> List<Repair> {
+  find(harvest).flat_map(slip => slip.clue?.repairs() else [])
+}
+
+test "a clean harvest has no slips, though two plots weigh the same" {
+  expect find(strip(field, "10|10|0|9|11|12|0|10|9")) == []
+}
+
+test "a split, a repeat and two plots in one weighing are told apart" {
+  expect advice(strip(field, "10|11|0|9|5|5|12|0|10|9")) == [:join(5)]
+  expect advice(strip(field, "10|10|0|9|11|11|12|0|10|9")) == [:drop(5)]
+  expect advice(strip(field, "10|11|0|9|11|12|0|10|9|9")) == [:drop(9)]
+  expect advice(strip(field, "10|11|0|9|21|0|10|9")) == [:skip(at(5)), :leave_out(at(6))]
+}
+
+test "a skip that left no trace is fenced in by its alleys, and isn't guessed at" {
+  lines = "10|11|0|9|9|0|10|9"
+  pins = advice(strip(field, lines))
+  expect pins == [:pin(at(3), 2), :pin(at(7), 5)]
+
+  [slip] = find(strip(field, lines, made: pins)) else panic("there's one slip")
+  expect slip.leg.spots == [at(4), at(5), at(6)] and slip.suspects == slip.leg.spots
+  expect slip.clue is none
+}
+
+test "a skip is fenced in before a run of alleys too" {
+  expect advice(strip("A - B C - - - D", "10|0|9|0|0|0|11")) == [:pin(at(2), 1), :pin(at(7), 5)]
+}
+
+test "alleys that would be empty wherever the slip was don't narrow it down" {
+  [slip] = find(strip("A - B - C - D", "10|0|9|0|11")) else panic("there's one slip")
+  expect slip.suspects.size == 7 and slip.clue is none
+}
+
+test "a double and a skip that cancel out are still noticed" {
+  [slip] = find(strip(field, "10|10|11|0|9|12|0|10|9")) else panic("there's one slip")
+  expect not slip.leg.is_held and slip.clue?.repairs() == [:drop(1)]
+}
+
+test "crossed pins are named" {
+  harvest = strip("A B C", "9|10|11", made: [:pin(at(1), 2), :pin(at(3), 0)])
+  expect crossed_pins(harvest) == [(at(1), at(3))] and find(harvest) == []
+}
+
+test "each of the sample's slips is among the suspects" {
+  slips = find(sample.trial().harvest())
+  for index, spot in [sample.split_at, sample.repeated_at, sample.skipped_at] {
+    expect slips[index].suspects.has(spot) and slips[index].suspects.size == 3
+  }
+}
+
+table Reading | line: Str {
+  nothing     | "0"
+  half        | "5"
+  usual       | "10"
+  double      | "20"
+  blank       | "NA"
+}
+
+test "whatever the log, the advice can be followed to an end" (
+  alleys: List<Bool>,
+  log: List<Reading>,
+) {
+  map = "A " + alleys.map(is_alley => if is_alley { "-" } else { "A" }).join(" ")
+  lines = "10|" + log.map(reading => reading.line).join("|")
+  var made = List<Repair>()
+  while find(strip(map, lines, made: made)).filter_map(slip => slip.clue).first() is some(clue) {
+    made.append(clue.repairs())
+    expect made.size <= 2 * (alleys.size + 1) + log.size
+  }
+}
