@@ -7,6 +7,7 @@ import ./session
 import ./views/field { Field }
 import ./views/inspector { Inspector }
 import ./views/repair_list { RepairList }
+import ./views/worklist { Worklist }
 import ./rules/harvest { Harvest }
 
 const config = site.Config { base: "./" }
@@ -42,6 +43,7 @@ view Workbench(harvest: Harvest) {
     <Field harvest={harvest}/>
     <aside class="stack">
       <Inspector harvest={harvest}/>
+      <Worklist harvest={harvest}/>
       <RepairList harvest={harvest}/>
     </aside>
   </div>

@@ -3,6 +3,7 @@ import storage
 import extra/undo
 import widgets/toasts
 import ./rules/harvest { Harvest }
+import ./rules/log
 import ./rules/plan { Spot }
 import ./rules/repairs { Repair }
 import ./rules/wording
@@ -22,6 +23,7 @@ pub live can_redo = @history.can_redo()
 
 // It's none only if the saved plan or log has been damaged.
 pub live harvest: Harvest? = @trial.harvest() catch _ { none }
+pub live notes: List<Text> = (log.read(@trial.log_text).notes) catch _ { [] }
 
 pub var chosen: Spot? = none
 

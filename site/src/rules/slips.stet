@@ -23,6 +23,15 @@ pub fn Clue.repairs(self) -> List<Repair> {
 // `suspects` are the stops after the last alley that's right, and before the first that's wrong.
 pub data Slip { leg: Leg, suspects: List<Spot>, clue: Clue? }
 
+// The stop to look at first.
+pub fn Slip.place(self) -> Spot? {
+  match @clue {
+    some(:split(load, _) | :repeat(load, _)) => @leg.spots.get(try @leg.loads.find(load))
+    some(:merged(_, spot, _)) => spot
+    else => if @suspects.is_empty() { @leg.pin_before else @leg.pin_after } else { @suspects[0] }
+  }
+}
+
 // There's one for each stretch whose counts disagree. There's also one if the counts agree but an
 // alley has grain, since a skip and a double can cancel out.
 pub fn find(harvest: Harvest) -> List<Slip> {
@@ -77,6 +86,7 @@ fn weight_at(harvest: Harvest, leg: Leg, index: Int) -> F64? {
 // Two plots can weigh the same by chance, so a cause has to move the list the way that it slipped.
 fn cause(harvest: Harvest, leg: Leg, from: Int, to: Int, usual: F64) -> Clue? {
   slipped_by = shift_at(harvest, leg, to) else leg.surplus()
+  var clues = List<Clue>()
   for index in from..to {
     clue = if slipped_by < 0 {
       merge_at(harvest, leg, index, usual)
@@ -85,17 +95,26 @@ fn cause(harvest: Harvest, leg: Leg, from: Int, to: Int, usual: F64) -> Clue? {
     }
 
     if clue is some(found) and found.repairs().all(it => harvest.repairs.clash_with(it) is none) {
-      return found
+      clues.push(found)
     }
   }
 
-  none
+  clues.min_by(clue => misfit(clue, harvest, usual))
+}
+
+// Two poor plots can pass for a split, so the pair that's nearest to a usual plot is preferred.
+fn misfit(clue: Clue, harvest: Harvest, usual: F64) -> F64 {
+  :split(first, second) = clue else return 0.0
+  weights = [first, second].filter_map(load => grain_of(load, harvest.weighings)?.weight)
+  (weights.sum(weight => F64(weight)) - usual).abs()
 }
 
 fn double_at(harvest: Harvest, leg: Leg, index: Int, usual: F64) -> Clue? {
   total = (try weight_at(harvest, leg, index)) + (try weight_at(harvest, leg, index + 1))
   (first, second) = (leg.loads[index], leg.loads[index + 1])
-  if 0.7 * usual <= total <= 1.3 * usual { return :split(first, second) }
+
+  // Together they're nearer to one plot than to two.
+  if total <= 1.5 * usual { return :split(first, second) }
   is_same = grain_of(first, harvest.weighings) == grain_of(second, harvest.weighings)
   if is_same { :repeat(first, second) } else { none }
 }

@@ -18,6 +18,11 @@ test "a split, a repeat and two plots in one weighing are told apart" {
   expect advice(strip(field, "10|11|0|9|21|0|10|9")) == [:skip(at(5)), :leave_out(at(6))]
 }
 
+test "a heavy plot's split is found, and the likelier of two splits is chosen" {
+  expect advice(strip(field, "10|11|0|9|7|7|12|0|10|10")) == [:join(5)]
+  expect advice(strip(field, "10|11|0|7|7.5|6|4|0|10|10")) == [:join(6)]
+}
+
 test "a skip that left no trace is fenced in by its alleys, and isn't guessed at" {
   lines = "10|11|0|9|9|0|10|9"
   pins = advice(strip(field, lines))

@@ -1,6 +1,7 @@
 // How figures and weighings are written. People count weighings from 1.
 import ./grain { Grain, Precise, Units }
 import ./layout { Load }
+import ./log { Thousandths }
 import ./plan { Plan }
 import ./repairs { Repair }
 
@@ -20,10 +21,14 @@ pub fn yield(amount: Precise, units: Units) -> Text {
   F64(rounded).to_fixed(units.places)
 }
 
+pub fn weight(amount: Thousandths, units: Units) -> Text {
+  "{amount.text().without_trailing_zeros()} {units.weight}"
+}
+
 pub fn reading(grain: Grain?, units: Units) -> Text {
   sample = grain else return "no weight"
-  weight = "{sample.weight.text().without_trailing_zeros()} {units.weight}"
-  if sample.moisture is some(moisture) { "{weight} at {moisture.to_fixed(1)}%" } else { weight }
+  weighed = weight(sample.weight, units)
+  if sample.moisture is some(moisture) { "{weighed} at {moisture.to_fixed(1)}%" } else { weighed }
 }
 
 pub fn capitalized(text: Str) -> Text {

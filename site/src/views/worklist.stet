@@ -1,0 +1,65 @@
+// What still has to be settled.
+import ../rules/advice
+import ../rules/harvest { Harvest }
+import ../rules/slips { Slip }
+import ../session
+import ./repair_list { OnceButton }
+
+pub view Worklist(harvest: Harvest) {
+  live found = slips.find(harvest)
+  live crossed = slips.crossed_pins(harvest)
+
+  <section class="card worklist" aria-label="To settle" tabindex="-1">
+    if @found.is_empty() and @crossed.is_empty() {
+      <h2 class="success">"The counts agree"</h2>
+      <p>"Nothing is held back, and no alley has grain in it."</p>
+      <p class="muted">
+        "Alleys can look right from a wrong corner too. A pin on a plot that you know will tell."
+      </p>
+    } else {
+      <h2>"To settle"</h2>
+    }
+    <ul>
+      for i, (before, after) in @crossed key i {
+        <li>
+          <h3>"Pins out of order"</h3>
+          <p>
+            "This route reaches {harvest.plan.title_at(before)} before {harvest.plan.title_at(after)}, "
+            "but their weighings come the other way round. Check the corner and the pattern, or remove a pin."
+          </p>
+          <button class="small ghost" on.click={session.choose(after)}>"Show"</button>
+        </li>
+      }
+      for i, slip in @found key i { <SlipCard harvest={harvest} slip={slip}/> }
+    </ul>
+    if not session.notes.is_empty() {
+      <div class="notes">
+        <h3>"Driver's notes"</h3>
+        for i, note in session.notes key i { <p>{note}</p> }
+      </div>
+    }
+  </section>
+}
+
+view SlipCard(harvest: Harvest, slip: Slip) {
+  <li>
+    <h3>
+      {advice.headline(slip.leg)}
+      if slip.leg.is_held {
+        <span class="badge">"Held back"</span>
+      } else {
+        <span class="badge danger">"Still counted"</span>
+      }
+    </h3>
+    <p class="muted extent">{advice.extent(slip.leg, harvest.plan)}</p>
+    <p>{advice.explanation(slip, harvest)}</p>
+    <div class="row">
+      if slip.clue is some(clue) {
+        <OnceButton on.press={session.make(clue.repairs())}>{advice.remedy(clue)}</OnceButton>
+      }
+      if slip.place() is some(spot) {
+        <button class="small ghost" on.click={session.choose(spot)}>"Show"</button>
+      }
+    </div>
+  </li>
+}

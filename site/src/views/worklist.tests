@@ -1,0 +1,50 @@
+import test_tabs { css, open_tab }
+import ../pages { clean_log, figures, names, open_trial, short_log, split_log, tile }
+import ../rules/fixtures { at }
+
+with test_tabs
+
+test "a split weighing is explained, shown and joined" {
+  tab = open_trial(split_log)
+  expect tab.texts(css(".worklist li p")) == [
+    "Between the start and the end: 10 weighings for 9 stops.",
+    "#3 (6.5 kg) and #4 (5.5 kg) look like one plot, weighed in two parts.",
+  ]
+  expect tab.has_text(css(".worklist h3"), "1 weighing too many")
+  tab.click("Show")
+  expect names(tab, ".tile[aria-selected=true]") == "201"
+  tab.click("Join them")
+  expect figures(tab) == "10.0 0.0 12.0 11.0 0.1 8.0 12.5 0.2 4.5"
+  expect tab.is_visible("The counts agree")
+}
+
+test "pinning the alleys round a skip holds back only the plots between them" {
+  tab = open_trial(short_log)
+  tab.click("Pin the alleys round it")
+  expect names(tab, ".look-held") == "201 202"
+  expect tab.has_text(css(".worklist h3"), "1 weighing too few")
+  expect tab.is_visible("Between alley R2C1 and alley R2C2: 1 weighing for 2 stops.")
+}
+
+test "pins catch a wrong corner" {
+  tab = open_trial(clean_log, made: [:pin(at(1), 0), :pin(at(3), 6)])
+  expect tab.is_visible("The counts agree")
+  tab.type("Starting corner", "Bottom right")
+  expect tab.texts(css(".worklist h3")) == ["Pins out of order"]
+  expect names(tab, ".look-crop") == "103 101"
+}
+
+test "grain in an alley is raised even when the counts agree" {
+  tab = open_trial("10 20|10 20|0|12 20|0.1|8 30|12.5 20|0.2|4.5 20")
+  expect tab.has_text(css(".worklist h3"), "Grain in an alley") and tab.is_visible("Still counted")
+}
+
+test "the sample can be settled from its advice and the driver's note" {
+  tab = open_tab("/")
+  tab.click("Join them")
+  tab.click("Drop the repeat")
+  expect tab.is_visible("Drove round plot 132: standing water.")
+  tab.click(tile("132"))
+  tab.click("Skip")
+  expect tab.is_visible("The counts agree") and tab.count(css(".tile.look-crop")) == 191
+}
