@@ -1,8 +1,11 @@
 import icons { Icon }
 import site
+import widgets/dialog
 import widgets/shortcuts { Command }
 import widgets/toasts
 import widgets/tooltips
+import ./rules/trial { Trial }
+import ./views/data_form { DataForm }
 import ./session
 import ./views/field { Field }
 import ./views/inspector { Inspector }
@@ -31,10 +34,15 @@ view Page() {
   >
     <TopBar/>
     <main>
-      if session.harvest is some(harvest) { <Workbench harvest={harvest}/> }
+      if session.harvest is some(harvest) {
+        <Workbench harvest={harvest}/>
+      } else {
+        <p class="empty">"The saved plan or list can't be read. Choose Edit data to see why."</p>
+      }
     </main>
     <tooltips.Tooltips/>
     <toasts.ToastList/>
+    <dialog.ConfirmDialog/>
   </div>
 }
 
@@ -49,7 +57,17 @@ view Workbench(harvest: Harvest) {
   </div>
 }
 
+type Form = new_trial | edit_data
+
 view TopBar() {
+  var form: Form? = none
+
+  fn finish(trial: Trial) {
+    session.save(trial)
+    session.choose(none)
+    @form = none
+  }
+
   <header class="top">
     <Icon name={icons.tractor}/>
     <hgroup><h1>"Harvest Weights to Plots"</h1><p>{session.trial.name}</p></hgroup>
@@ -72,6 +90,27 @@ view TopBar() {
       >
         <Icon name={icons.redo_2}/>
       </button>
+      <button on.click={@form = :edit_data}><Icon name={icons.pencil}/>"Edit data"</button>
+      <button class="primary" on.click={@form = :new_trial}>
+        <Icon name={icons.clipboard_paste}/>"New trial"
+      </button>
     </div>
   </header>
+  match @form {
+    some(:new_trial) => <DataForm
+      title="New trial"
+      original={Trial { settings: session.trial.settings }}
+      harvest={none}
+      on.save={finish(value)}
+      on.close={@form = none}
+    />
+    some(:edit_data) => <DataForm
+      title="The trial's data"
+      original={session.trial}
+      harvest={session.harvest}
+      on.save={finish(value)}
+      on.close={@form = none}
+    />
+    none => {}
+  }
 }

@@ -2,9 +2,10 @@
 import json { Json }
 import ./grain { Settings }
 import ./harvest { Harvest }
-import ./log
+import ./log { Weighing }
+import ./plan { Plan, Spot }
 import ./plan_text
-import ./repairs { Repairs }
+import ./repairs { Repair, Repairs }
 import ./route { Driving }
 
 pub data Trial {
@@ -21,4 +22,31 @@ pub Trial is Json
 // Fails if the plan or the log can't be read.
 pub fn Trial.harvest(self) -> Harvest {
   Harvest(plan_text.read(@plan_text), log.read(@log_text).weighings, @driving, @repairs, @settings)
+}
+
+// The repairs that would come to mean another plot or another weighing, if the plan and the log
+// were replaced with these. A pin that kept its number after a line was deleted would have shifted.
+pub fn stale_repairs(harvest: Harvest, plan: Plan, weighings: [Weighing]) -> List<Repair> {
+  harvest.repairs.all.filter(repair => not match repair {
+    :pin(spot, at) =>
+      is_same_cell(harvest.plan, plan, spot) and is_same_weighing(harvest.weighings, weighings, at)
+    :skip(spot) | :leave_out(spot) => is_same_cell(harvest.plan, plan, spot)
+    :join(at) | :drop(at) => is_same_weighing(harvest.weighings, weighings, at)
+  })
+}
+
+fn is_same_cell(before: Plan, after: Plan, spot: Spot) -> Bool {
+  was = before.cells.get(spot) else return false
+  now = after.cells.get(spot) else return false
+  was.name == now.name and was.kind == now.kind and was.variety == now.variety
+}
+
+// Empty alleys all read alike, so if lines came or went, all that come before have to match too.
+fn is_same_weighing(before: [Weighing], after: [Weighing], at: Size) -> Bool {
+  if at >= before.size or at >= after.size { return false }
+  if before.size == after.size {
+    before[at] == after[at]
+  } else {
+    before[..at + 1] == after[..at + 1]
+  }
 }

@@ -1,0 +1,34 @@
+// Says how a paste has been understood, so that a wrong column is seen before it's used.
+import ./grain { Units }
+import ./log
+import ./plan { Kind }
+import ./plan_text
+import ./wording
+
+pub const log_example = "weight, moisture\n24.6, 18.2\n0.1, 0\n26.3, 19.0"
+
+pub const plan_example =
+  "plot, range, column, variety\n101, 1, 1, Amber 104\n, 2, 1, alley\n201, 3, 1, Loess 109"
+
+pub data Preview { message: Text, is_usable: Bool = false }
+
+pub fn of_log(text: Str, units: Units) -> Preview {
+  found = log.read(text) catch e { return Preview { message: e.message } }
+  if grain.units_named_in(text) is some(named) and named != units {
+    return Preview { message: "Its headings say {named.weight}, so change the units below." }
+  }
+
+  first = wording.reading(grain.combine(found.weighings[..1]), units)
+  count = found.weighings.size.with_noun("weighing", "weighings")
+  Preview { message: "{count}, starting with {first}.", is_usable: true }
+}
+
+pub fn of_plan(text: Str) -> Preview {
+  found = plan_text.read(text) catch e { return Preview { message: e.message } }
+  counts = Kind.all.map(
+    kind => found.cells.count((_, cell) => cell.kind == kind).with_noun(kind.name, "{kind.name}s")
+  )
+  ranges = found.ranges.size.with_noun("range", "ranges")
+  columns = found.columns.size.with_noun("column", "columns")
+  Preview { message: "{ranges} by {columns}: {counts.join(", ")}.", is_usable: true }
+}

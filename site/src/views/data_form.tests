@@ -1,0 +1,88 @@
+import test_tabs { css, open_tab }
+import ../pages { clean_log, figures, open_trial }
+import ../rules/fixtures { at }
+
+with test_tabs
+
+test "a new trial is pasted, and starts with none of the sample's pins" {
+  tab = open_tab("/")
+  tab.click("New trial")
+  tab.type("Combine's list", "28 15.5\n0 0\n30 25")
+  expect tab.is_disabled("Lay it on the field")
+  tab.type("Field plan", "Ash alley Oak")
+  expect tab.texts(css(".paste p")) == [
+    "3 weighings, starting with 28 lb at 15.5%.",
+    "1 range by 3 columns: 2 plots, 1 alley, 0 borders.",
+  ]
+  tab.type("Plot length (ft)", "20")
+  tab.click("Lay it on the field")
+  tab.click("Yield")
+
+  // 28 lb is half a bushel, and a plot is 1/435.6 acre. The wet one shrinks by 75/84.5.
+  expect figures(tab) == "217.8 – 207.1"
+  expect tab.is_visible("Pins and repairs (0)")
+  tab.click("Undo")
+  expect tab.is_visible("Pins and repairs (5)")
+}
+
+test "a bad line or a blank number stops the form" {
+  tab = open_trial(clean_log)
+  tab.click("Edit data")
+  tab.type("Plot width (m)", each("", "0"))
+  expect tab.is_disabled("Lay it on the field")
+  tab.type("Plot width (m)", "2")
+  expect not tab.is_disabled("Lay it on the field")
+  tab.type("Combine's list", "10 20\nERR 0")
+  expect tab.is_visible("Line 2: “ERR” isn't a plot's weight.")
+  expect tab.is_disabled("Lay it on the field")
+}
+
+test "kilograms aren't taken for pounds, nor feet for meters" {
+  tab = open_trial(clean_log)
+  tab.click("Edit data")
+  tab.type("Combine's list", "weight_lb,moisture\n9,20")
+  expect tab.is_visible("Its headings say lb, so change the units below.")
+  tab.type("Units", "Pounds, feet and bu/ac")
+  expect tab.value("Plot length (ft)") == "" and tab.is_disabled("Lay it on the field")
+}
+
+test "the settings change every yield, and keep the pins" {
+  tab = open_trial(clean_log, made: [:pin(at(1), 0)])
+  tab.click("Edit data")
+  tab.type("Standard moisture (%)", "0")
+  tab.type("Plot width (m)", "4")
+  tab.type("Empty under (kg)", "5")
+  tab.click("Lay it on the field")
+  tab.click("Yield")
+  expect figures(tab) == "4.00 – 4.80 4.40 – 2.80 5.00 – –"
+  expect tab.is_visible("Pins and repairs (1)")
+}
+
+test "an edit that would shift a pin names it first, and then removes it" {
+  tab = open_trial(clean_log, made: [:pin(at(1), 0), :pin(at(3), 6)])
+  tab.click("Edit data")
+  tab.type("Combine's list", clean_log.replace("|12 20", "").replace("|", "\n"))
+  expect tab.has_text(css(".stale"), "have changed: Plot 103 is pinned to #7.")
+  tab.click("Lay it on the field")
+  expect tab.is_visible("Pins and repairs (1)")
+}
+
+test "Escape asks before it throws a paste away" {
+  tab = open_trial(clean_log)
+  tab.click("Edit data")
+  tab.type("Combine's list", "1 2")
+  tab.press("escape")
+  tab.click("Keep editing")
+  expect tab.value("Combine's list") == "1 2"
+  tab.click("Cancel")
+  tab.click("Discard")
+  expect tab.is_disabled("Undo") and tab.count(css(".data-form")) == 0
+}
+
+test "a file can be dropped in place of a paste" {
+  tab = open_trial(clean_log)
+  tab.click("New trial")
+  tab.add_file("log.csv", "text/csv", "9,20".bytes)
+  tab.drop_files("Combine's list", ["log.csv"])
+  expect tab.value("Combine's list") == "9,20"
+}
