@@ -7,11 +7,7 @@ import widgets/tooltips
 import ./rules/trial { Trial }
 import ./views/data_form { DataForm }
 import ./session
-import ./views/field { Field }
-import ./views/inspector { Inspector }
-import ./views/repair_list { RepairList }
-import ./views/worklist { Worklist }
-import ./rules/harvest { Harvest }
+import ./views/workspace { Workspace }
 
 const config = site.Config { base: "./" }
 
@@ -35,7 +31,7 @@ view Page() {
     <TopBar/>
     <main>
       if session.harvest is some(harvest) {
-        <Workbench harvest={harvest}/>
+        <Workspace harvest={harvest}/>
       } else {
         <p class="empty">"The saved plan or list can't be read. Choose Edit data to see why."</p>
       }
@@ -43,17 +39,6 @@ view Page() {
     <tooltips.Tooltips/>
     <toasts.ToastList/>
     <dialog.ConfirmDialog/>
-  </div>
-}
-
-view Workbench(harvest: Harvest) {
-  <div class="workbench">
-    <Field harvest={harvest}/>
-    <aside class="stack">
-      <Inspector harvest={harvest}/>
-      <Worklist harvest={harvest}/>
-      <RepairList harvest={harvest}/>
-    </aside>
   </div>
 }
 

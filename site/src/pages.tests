@@ -46,3 +46,11 @@ pub fn figures(tab: BrowserTab) -> Text { tab.texts(css(".tile .figure")).join("
 pub fn names(tab: BrowserTab, tiles: Str) -> Text { tab.texts(css("{tiles} .name")).join(" ") }
 
 pub fn tile(plot: Str) -> Text { css(".tile[aria-label^='Plot {plot},']") }
+
+// The table's rows, with "|" between their cells.
+pub fn rows(tab: BrowserTab) -> List<Text> {
+  cells = tab.texts(css("tbody tr[aria-rowindex] > *"))
+  var found = List<Text>()
+  for row in cells.chunks(tab.count(css("thead th"))) { found.push(row.join("|")) }
+  found
+}

@@ -1,0 +1,65 @@
+// The tabs of an open trial.
+import widgets/tabs
+import ../rules/harvest { Harvest }
+import ../rules/report
+import ./field { Field }
+import ./inspector { Inspector }
+import ./repair_list { RepairList }
+import ./worklist { Worklist }
+import ./yields { Yields }
+
+table Tab | label: Str {
+  field   | "Field"
+  yields  | "Yields"
+}
+
+pub view Workspace(harvest: Harvest) {
+  var tab = Tab.field
+
+  <div class="tab-bar">
+    <tabs.Tabs
+      id="views"
+      aria-label="Views"
+      items={Tab.all}
+      selected={@tab}
+      on.select={@tab = value}
+    >
+      view label(choice) { {choice.label} }
+    </tabs.Tabs>
+    <Progress harvest={harvest}/>
+  </div>
+  <tabs.Panel id="views">
+    match @tab {
+      :field => <Workbench harvest={harvest}/>
+      :yields => <Yields harvest={harvest}/>
+    }
+  </tabs.Panel>
+}
+
+view Progress(harvest: Harvest) {
+  live tally = report.tally(harvest)
+
+  <div class="progress">
+    <span role="status">
+      "{@tally.measured} of {@tally.plots()} plots have yields"
+      if @tally.held > 0 { " · {@tally.held} held back" }
+      if @tally.missing > 0 { " · {@tally.missing} missing" }
+    </span>
+    <progress
+      aria-label="Plots that are settled"
+      value={@tally.plots() - @tally.held}
+      max={@tally.plots()}
+    ></progress>
+  </div>
+}
+
+view Workbench(harvest: Harvest) {
+  <div class="workbench">
+    <Field harvest={harvest}/>
+    <aside class="stack">
+      <Inspector harvest={harvest}/>
+      <Worklist harvest={harvest}/>
+      <RepairList harvest={harvest}/>
+    </aside>
+  </div>
+}

@@ -1,0 +1,102 @@
+// Yields by variety.
+import extra/data_table { column }
+import ../rules/grain { Precise }
+import ../rules/harvest { Harvest }
+import ../rules/report { Line, Span, Tally }
+import ../rules/varieties
+import ../rules/wording
+
+pub view Yields(harvest: Harvest) {
+  live units = harvest.settings.units
+  live lines = report.lines(harvest)
+  live span = report.span_of(@lines)
+  live tally = report.tally(harvest)
+  live trial_mean = varieties.trial_mean(harvest.stops)
+  live columns = [
+    column("name", "Variety"),
+    column("rank", "Rank", searchable: false),
+    column("mean", "Yield ({@units.yield})", searchable: false),
+    column("spread", "Plots and their mean", cell_class: "wide-only", has_data: false),
+    column("percent", "% of trial", searchable: false),
+    column("error", "Std. error", searchable: false),
+    column("moisture", "Moisture (%)", searchable: false),
+    column("measured", "Plots used", searchable: false),
+    column("held", "Held back", searchable: false),
+    column("missing", "Missing", searchable: false),
+  ]
+  live table =
+    data_table.table(@lines, line => line.name, @columns, default_sort: "-mean", is_paged: false)
+
+  <section class="card stack">
+    <Totals harvest={harvest} tally={@tally} trial_mean={@trial_mean}/>
+    <Cautions tally={@tally}/>
+    <div class="row">
+      <data_table.Search table={@table}/>
+    </div>
+    <data_table.Table
+      table={@table}
+      label="Yields by variety"
+      cards={false}
+      class="pin-first"
+      style.max-height="75vh"
+    >
+      view cell(line, field) {
+        if field == "spread" {
+          <Spread line={line} span={@span} trial_mean={@trial_mean}/>
+        } else {
+          text = line.text(field, @units)
+          <span class.mean={field == "mean"} class.muted={text == "0"}>
+            {if text.is_empty() { "–" } else { text }}
+          </span>
+        }
+      }
+    </data_table.Table>
+    <small class="muted">
+      "Each yield is the plain mean of the plots used, with no correction for blocks. "
+      "A dot is a plot, and the dashed line is the trial's mean."
+    </small>
+  </section>
+}
+
+view Totals(harvest: Harvest, tally: Tally, trial_mean: Precise?) {
+  units = harvest.settings.units
+  moisture = harvest.settings.standard_moisture.text().without_trailing_zeros()
+
+  <dl class="stats">
+    <div>
+      <dt>"Trial mean"</dt>
+      <dd>{trial_mean.map(mean => wording.yield(mean, units)) else "–"}</dd>
+      <dd>"{units.yield} at {moisture}% moisture"</dd>
+    </div>
+    <div><dt>"Plots used"</dt><dd>"{tally.measured}"</dd><dd>"of {tally.plots()}"</dd></div>
+    <div><dt>"Held back"</dt><dd>"{tally.held}"</dd><dd>"until their counts agree"</dd></div>
+    <div><dt>"Missing"</dt><dd>"{tally.missing}"</dd><dd>"left out, and never a zero"</dd></div>
+  </dl>
+}
+
+view Cautions(tally: Tally) {
+  if tally.held > 0 {
+    <p class="alert warning">
+      "These yields leave out {tally.held.with_noun("plot that's", "plots that are")} held back. Settle the field to bring them in."
+    </p>
+  }
+  if tally.alleys_with_grain > 0 {
+    <p class="alert danger">
+      "{tally.alleys_with_grain.with_noun("alley has", "alleys have")} grain, so some of these weights may be on the wrong plots."
+    </p>
+  }
+}
+
+view Spread(line: Line, span: Span, trial_mean: Precise?) {
+  <span class="spread" aria-hidden="true">
+    if trial_mean is some(mean) {
+      <i class="trial-mean" style.left="{span.percent_along(F64(mean))}%"></i>
+    }
+    for i, amount in line.yields key i {
+      <i class="dot" style.left="{span.percent_along(amount)}%"></i>
+    }
+    if line.mean is some(mean) {
+      <i class="own-mean" style.left="{span.percent_along(F64(mean))}%"></i>
+    }
+  </span>
+}

@@ -1,0 +1,65 @@
+import test_tabs { BrowserTab, css }
+import ../pages { clean_log, open_trial, rows, short_log, tile }
+import ../rules/fixtures { at }
+import ../rules/plan { Spot }
+
+with test_tabs
+
+fn totals(tab: BrowserTab) -> List<Text> { tab.texts(css(".stats dt + dd")) }
+
+test "varieties are ranked by their adjusted yields" {
+  tab = open_trial(clean_log)
+  tab.click("Yields")
+  expect rows(tab) == [
+    "Oak|1|12.25||120|0.25|20.0|2|0|0",
+    "Ash|2|10.50||102|0.50|20.0|2|0|0",
+    "Elm|3|8.00||78|1.00|25.0|2|0|0",
+  ]
+  expect totals(tab) == ["10.25", "6", "0", "0"] and tab.is_visible("t/ha at 20% moisture")
+  expect tab.count(css(".alert")) == 0
+}
+
+test "each variety's plots are drawn between the trial's lowest and highest" {
+  tab = open_trial(clean_log)
+  tab.click("Yields")
+  tab.type(css("input[type=search]"), "elm")
+
+  // The scale runs from 7 to 12.5, and Elm has 7 and 9.
+  for index, left in ["59.1%", "0%", "36.4%", "18.2%"] {
+    style = tab.attribute(css(".spread i:nth-child({index + 1})"), "style") else ""
+    expect style.contains("left: {left}")
+  }
+}
+
+test "a plot that's skipped or left out doesn't drag its variety down" {
+  tab = open_trial(short_log, made: [:skip(Spot { range: 3, column: 2 })])
+  tab.click(tile("102"))
+  tab.click("Leave out")
+  tab.click("Yields")
+  expect rows(tab)[1..] == ["Ash|2|10.00||92|–|20.0|1|0|1", "Elm|3|9.00||83|–|20.0|1|0|1"]
+  expect totals(tab) == ["10.88", "4", "0", "2"]
+}
+
+test "a stretch that's held back is in no average, and the page says so" {
+  tab = open_trial(short_log, made: [:pin(at(2), 4)])
+  expect tab.is_visible("3 of 6 plots have yields · 3 held back")
+  tab.click("Yields")
+  expect rows(tab) == [
+    "Oak|1|12.50||132|–|20.0|1|1|0",
+    "Elm|2|8.00||84|1.00|25.0|2|0|0",
+    "Ash|–|–||–|–|–|0|2|0",
+  ]
+  expect tab.has_text(css(".alert"), "leave out 3 plots that are held back")
+}
+
+test "with everything held back, there's no mean at all" {
+  tab = open_trial(short_log)
+  tab.click("Yields")
+  expect totals(tab) == ["–", "0", "6", "0"]
+}
+
+test "grain in an alley that's counted brings a warning" {
+  tab = open_trial(clean_log.replace("0.1", "9"))
+  tab.click("Yields")
+  expect tab.has_text(css(".alert"), "1 alley has grain")
+}
