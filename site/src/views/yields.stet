@@ -5,6 +5,7 @@ import ../rules/harvest { Harvest }
 import ../rules/report { Line, Span, Tally }
 import ../rules/varieties
 import ../rules/wording
+import ./export_buttons { ExportButtons }
 
 pub view Yields(harvest: Harvest) {
   live units = harvest.settings.units
@@ -32,6 +33,7 @@ pub view Yields(harvest: Harvest) {
     <Cautions tally={@tally}/>
     <div class="row">
       <data_table.Search table={@table}/>
+      <ExportButtons harvest={harvest}/>
     </div>
     <data_table.Table
       table={@table}
