@@ -1,20 +1,29 @@
 // The tabs of an open trial.
 import widgets/tabs
 import ../rules/harvest { Harvest }
+import ../rules/plan { Spot }
 import ../rules/report
+import ../session
 import ./field { Field }
 import ./inspector { Inspector }
 import ./repair_list { RepairList }
+import ./weighings { Weighings }
 import ./worklist { Worklist }
 import ./yields { Yields }
 
-table Tab | label: Str {
-  field   | "Field"
-  yields  | "Yields"
+table Tab   | label: Str {
+  field     | "Field"
+  weighings | "Weighings"
+  yields    | "Yields"
 }
 
 pub view Workspace(harvest: Harvest) {
   var tab = Tab.field
+
+  fn show(spot: Spot) {
+    session.choose(spot)
+    @tab = :field
+  }
 
   <div class="tab-bar">
     <tabs.Tabs
@@ -31,6 +40,7 @@ pub view Workspace(harvest: Harvest) {
   <tabs.Panel id="views">
     match @tab {
       :field => <Workbench harvest={harvest}/>
+      :weighings => <Weighings harvest={harvest} on.show={show(value)}/>
       :yields => <Yields harvest={harvest}/>
     }
   </tabs.Panel>

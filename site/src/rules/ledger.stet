@@ -1,0 +1,60 @@
+// The harvest from the log's side: where each weighing went.
+import fields
+import ./harvest { Harvest }
+import ./log { Hundredths, Thousandths }
+import ./picture { Look }
+import ./plan { Spot }
+import ./wording
+
+pub table Standing | label: Str {
+  placed           | "Placed"
+  pinned           | "Pinned"
+  held             | "Held back"
+  dropped          | "Dropped"
+}
+
+// A weighing that's held back has the spot of its preview, if it has one.
+pub data Entry {
+  key number: Int,
+  weight: Thousandths?,
+  moisture: Hundredths?,
+  is_joined: Bool,
+  standing: Standing,
+  spot: Spot? = none,
+  place: Text = "",
+  variety: Text = "",
+  look: Look = :held,
+}
+
+pub Entry is fields.Fields
+
+pub fn entries(harvest: Harvest) -> List<Entry> {
+  var all = List.filled_by(harvest.weighings.size, index => unplaced(harvest, index))
+  for stop in harvest.stops {
+    load = stop.fate.shown() else continue
+    for index in load.first..load.end {
+      edit entry = all[index]
+      entry.spot = stop.spot
+      entry.place = wording.capitalized(stop.cell.title())
+      entry.variety = stop.cell.variety
+      entry.look = picture.look_of(harvest, stop)
+      if stop.fate is :weighed(_) {
+        entry.standing = if harvest.repairs.has(:pin(stop.spot, index)) { :pinned } else { :placed }
+      }
+    }
+  }
+
+  all
+}
+
+fn unplaced(harvest: Harvest, index: Size) -> Entry {
+  is_dropped = harvest.repairs.has(:drop(index))
+  Entry {
+    number: index + 1,
+    weight: harvest.weighings[index].weight,
+    moisture: harvest.weighings[index].moisture,
+    is_joined: harvest.repairs.has(:join(index)),
+    standing: if is_dropped { :dropped } else { :held },
+    look: if is_dropped { :missing } else { :held },
+  }
+}

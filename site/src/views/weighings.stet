@@ -1,0 +1,81 @@
+// The combine's list. A spare weighing is on no plot, so this is where it can be joined or dropped.
+import extra/data_table { FilterOption, column }
+import ../rules/harvest { Harvest }
+import ../rules/ledger { Entry, Standing }
+import ../rules/plan { Spot }
+import ../session
+import ./repair_list { OnceButton }
+
+pub view Weighings(harvest: Harvest, on.show: Spot) {
+  live entries = ledger.entries(harvest)
+  live columns = [
+    column("number", "#"),
+    column("weight", "Weight ({harvest.settings.units.weight})"),
+    column("moisture", "Moisture (%)"),
+    column("place", "Place"),
+    column("variety", "Variety"),
+    column("standing", "Status", options: Standing.all.map(it => FilterOption {
+      value: it.name,
+      label: it.label,
+    })),
+    data_table.actions_column("Repairs", width: 200),
+  ]
+  live table = data_table.table(@entries, entry => "{entry.number}", @columns, is_paged: false)
+
+  <section class="card">
+    <data_table.DataTable
+      table={@table}
+      label="The combine's weighings"
+      cards={false}
+      style.max-height="72vh"
+    >
+      view cell(entry, field) {
+        match field {
+          "weight" => "{entry.weight?.text().without_trailing_zeros() else ""}"
+          "moisture" => "{entry.moisture?.text().without_trailing_zeros() else ""}"
+          "place" => if entry.spot is some(spot) {
+            <button class="link" on.click={on.show(spot)}>
+              {entry.place} if entry.standing == :held { "?" }
+            </button>
+          }
+          "standing" => <span
+            class="badge"
+            class.warning={entry.standing == :held}
+            class.primary={entry.standing == :pinned}
+          >
+            {entry.standing.label}
+          </span>
+          "actions" => <Actions entry={entry}/>
+          else => "{@table.cell_text(entry, field)}"
+        }
+      }
+    </data_table.DataTable>
+  </section>
+}
+
+view Actions(entry: Entry) {
+  index = entry.number - 1
+
+  if entry.standing == :dropped {
+    <OnceButton aria-label="Restore #{entry.number}" on.press={session.take_back(:drop(index))}>
+      "Restore"
+    </OnceButton>
+  } else if entry.is_joined {
+    <OnceButton aria-label="Unjoin #{entry.number}" on.press={session.take_back(:join(index))}>
+      "Unjoin"
+    </OnceButton>
+  } else {
+    if index > 0 {
+      <OnceButton class="ghost" on.press={session.make([:join(index)])}>
+        "Join to #{entry.number - 1}"
+      </OnceButton>
+    }
+    <OnceButton
+      class="ghost"
+      aria-label="Drop #{entry.number}"
+      on.press={session.make([:drop(index)])}
+    >
+      "Drop"
+    </OnceButton>
+  }
+}
