@@ -7,6 +7,7 @@ import ../session
 import ./field { Field }
 import ./inspector { Inspector }
 import ./repair_list { RepairList }
+import ./tape { Tape }
 import ./weighings { Weighings }
 import ./worklist { Worklist }
 import ./yields { Yields }
@@ -65,7 +66,10 @@ view Progress(harvest: Harvest) {
 
 view Workbench(harvest: Harvest) {
   <div class="workbench">
-    <Field harvest={harvest}/>
+    <div class="stack">
+      <Field harvest={harvest}/>
+      <Tape harvest={harvest}/>
+    </div>
     <aside class="stack">
       <Inspector harvest={harvest}/>
       <Worklist harvest={harvest}/>
