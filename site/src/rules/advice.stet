@@ -40,7 +40,7 @@ fn where_to_look(suspects: [Spot], plan: Plan) -> Text {
   }
 
   last = suspects[suspects.size - 1]
-  "Look from {plan.title_at(first)} to {plan.title_at(last)}. The weights don't say just where, so check the driver's notes."
+  "Look at the {suspects.size} stops from {plan.title_at(first)} to {plan.title_at(last)}. The weights don't say just where, so check the driver's notes."
 }
 
 pub fn remedy(clue: Clue) -> Text {

@@ -21,6 +21,12 @@ pub fn yield(amount: Precise, units: Units) -> Text {
   F64(rounded).to_fixed(units.places)
 }
 
+// Keeps every digit, and at least one decimal, so that a column of readings lines up.
+pub fn as_read<D: Decimal>(amount: D) -> Text {
+  digits = amount.text().without_trailing_zeros()
+  if digits.has('.') { digits } else { "{digits}.0" }
+}
+
 pub fn weight(amount: Thousandths, units: Units) -> Text {
   "{amount.text().without_trailing_zeros()} {units.weight}"
 }

@@ -1,6 +1,7 @@
 .field-card { display: grid; grid-template-columns: minmax(0, 1fr); gap: .5rem; padding: .875rem 1rem }
 .toolbar { display: flex; flex-wrap: wrap; align-items: end; gap: .5rem .75rem }
-.field-frame { width: 100%; min-height: 18rem; max-height: max(26rem, 100dvh - 20.5rem) }
+.field-frame { width: 100%; min-height: 18rem; max-height: max(30rem, 100dvh - 24.5rem) }
+.field-frame :global(.zoomable-buttons) { flex-direction: column; inset-inline-end: 0 }
 
 .field { width: 100%; height: 100%; text-anchor: middle; font-variant-numeric: tabular-nums }
 .field:focus:not(:focus-visible) { outline: none }
@@ -21,6 +22,11 @@
 .tile[aria-selected=true] rect { stroke: var(--foreground); stroke-width: 3.5; stroke-dasharray: none }
 .tile .pin { fill: var(--pin); stroke: var(--card); stroke-width: 1.5 }
 .tile .joined { stroke: var(--ink); stroke-width: 1.8 }
+
+/* On a phone, the picture's margin is too narrow for the zoom buttons. */
+@media (max-width: 40rem) {
+  .field-frame :global(.zoomable-buttons) { flex-direction: row }
+}
 
 .legend { display: flex; flex-wrap: wrap; gap: .25rem 1.125rem; margin: 0; padding: 0; list-style: none; font-size: .8125rem; color: var(--muted-foreground) }
 .legend li { display: flex; align-items: center; gap: .375rem; margin: 0 }

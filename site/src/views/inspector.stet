@@ -15,7 +15,7 @@ pub view Inspector(harvest: Harvest) {
     } else {
       <h2>"Alleys should weigh nothing"</h2>
       <p class="muted">
-        "Follow the arrows to where the red begins: the list slipped just before there. "
+        "This is the combine's list, laid along its route. Wherever red begins, the list slipped just before. "
         "Choose a plot to pin it, skip it, or join its weighings."
       </p>
     }

@@ -6,7 +6,7 @@ import ../session
 pub view Tape(harvest: Harvest) {
   live entries = ledger.entries(harvest)
 
-  <figure class="card tape">
+  <figure class="card tape wide-only">
     <figcaption>
       <b>"The combine's list, #1 to #{@entries.size}. "</b>
       <span class="muted">"Each dip should sit on an alley's mark."</span>

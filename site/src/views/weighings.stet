@@ -3,13 +3,14 @@ import extra/data_table { FilterOption, column }
 import ../rules/harvest { Harvest }
 import ../rules/ledger { Entry, Standing }
 import ../rules/plan { Spot }
+import ../rules/wording
 import ../session
 import ./repair_list { OnceButton }
 
 pub view Weighings(harvest: Harvest, on.show: Spot) {
   live entries = ledger.entries(harvest)
   live columns = [
-    column("number", "#"),
+    column("number", "#", width: 72),
     column("weight", "Weight ({harvest.settings.units.weight})"),
     column("moisture", "Moisture (%)"),
     column("place", "Place"),
@@ -22,7 +23,7 @@ pub view Weighings(harvest: Harvest, on.show: Spot) {
   ]
   live table = data_table.table(@entries, entry => "{entry.number}", @columns, is_paged: false)
 
-  <section class="card">
+  <div class="card">
     <data_table.DataTable
       table={@table}
       label="The combine's weighings"
@@ -31,8 +32,8 @@ pub view Weighings(harvest: Harvest, on.show: Spot) {
     >
       view cell(entry, field) {
         match field {
-          "weight" => "{entry.weight?.text().without_trailing_zeros() else ""}"
-          "moisture" => "{entry.moisture?.text().without_trailing_zeros() else ""}"
+          "weight" => "{entry.weight.map(it => wording.as_read(it)) else ""}"
+          "moisture" => "{entry.moisture.map(it => wording.as_read(it)) else ""}"
           "place" => if entry.spot is some(spot) {
             <button class="link" on.click={on.show(spot)}>
               {entry.place} if entry.standing == :held { "?" }
@@ -50,7 +51,7 @@ pub view Weighings(harvest: Harvest, on.show: Spot) {
         }
       }
     </data_table.DataTable>
-  </section>
+  </div>
 }
 
 view Actions(entry: Entry) {

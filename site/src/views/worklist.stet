@@ -1,21 +1,18 @@
 // What still has to be settled.
 import ../rules/advice
 import ../rules/harvest { Harvest }
+import ../rules/report
 import ../rules/slips { Slip }
 import ../session
 import ./repair_list { OnceButton }
 
-pub view Worklist(harvest: Harvest) {
+pub view Worklist(harvest: Harvest, on.finish) {
   live found = slips.find(harvest)
   live crossed = slips.crossed_pins(harvest)
 
   <section class="card worklist" aria-label="To settle" tabindex="-1">
     if @found.is_empty() and @crossed.is_empty() {
-      <h2 class="success">"The counts agree"</h2>
-      <p>"Nothing is held back, and no alley has grain in it."</p>
-      <p class="muted">
-        "Alleys can look right from a wrong corner too. A pin on a plot that you know will tell."
-      </p>
+      <Settled harvest={harvest} on.finish={on.finish()}/>
     } else {
       <h2>"To settle"</h2>
     }
@@ -39,6 +36,25 @@ pub view Worklist(harvest: Harvest) {
       </div>
     }
   </section>
+}
+
+view Settled(harvest: Harvest, on.finish) {
+  empty_plots = harvest.stops.count(stop => stop.outcome == :missing(:empty))
+
+  <h2 class="success">"The counts agree"</h2>
+  <p>"Nothing is held back."</p>
+  if report.tally(harvest).alleys_with_grain > 0 {
+    <p class="danger">"An alley is pinned to a weighing that has grain. Check that pin."</p>
+  }
+  if empty_plots > 0 {
+    <p>"{empty_plots.with_noun("plot weighs", "plots weigh")} nothing, and won't be averaged."</p>
+  }
+  if not harvest.repairs.all.any(repair => repair is :pin(_, _)) {
+    <p class="muted">
+      "Alleys can look right from a wrong corner too. To be sure, pin a plot whose weighing you know."
+    </p>
+  }
+  <div class="row"><button on.click={on.finish()}>"See the yields"</button></div>
 }
 
 view SlipCard(harvest: Harvest, slip: Slip) {

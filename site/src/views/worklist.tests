@@ -1,6 +1,7 @@
 import test_tabs { css, open_tab }
 import ../pages { clean_log, figures, names, open_trial, short_log, split_log, tile }
 import ../rules/fixtures { at }
+import ../rules/plan { Spot }
 
 with test_tabs
 
@@ -39,6 +40,13 @@ test "grain in an alley is raised even when the counts agree" {
   expect tab.has_text(css(".worklist h3"), "Grain in an alley") and tab.is_visible("Still counted")
 }
 
+test "counts that agree don't hide an empty plot, or an alley that's pinned to grain" {
+  log = clean_log.replace("10 20|0|", "0|10 20|")
+  tab = open_trial(log, made: [:pin(Spot { range: 2, column: 1 }, 1)])
+  expect tab.is_visible("An alley is pinned to a weighing that has grain. Check that pin.")
+  expect tab.is_visible("1 plot weighs nothing, and won't be averaged.")
+}
+
 test "the sample can be settled from its advice and the driver's note" {
   tab = open_tab("/")
   tab.click("Join them")
@@ -47,4 +55,6 @@ test "the sample can be settled from its advice and the driver's note" {
   tab.click(tile("132"))
   tab.click("Skip")
   expect tab.is_visible("The counts agree") and tab.count(css(".tile.look-crop")) == 191
+  tab.click("See the yields")
+  expect tab.is_visible("Export varieties")
 }

@@ -40,7 +40,7 @@ pub view Workspace(harvest: Harvest) {
   </div>
   <tabs.Panel id="views">
     match @tab {
-      :field => <Workbench harvest={harvest}/>
+      :field => <Workbench harvest={harvest} on.finish={@tab = :yields}/>
       :weighings => <Weighings harvest={harvest} on.show={show(value)}/>
       :yields => <Yields harvest={harvest}/>
     }
@@ -64,7 +64,7 @@ view Progress(harvest: Harvest) {
   </div>
 }
 
-view Workbench(harvest: Harvest) {
+view Workbench(harvest: Harvest, on.finish) {
   <div class="workbench">
     <div class="stack">
       <Field harvest={harvest}/>
@@ -72,7 +72,7 @@ view Workbench(harvest: Harvest) {
     </div>
     <aside class="stack">
       <Inspector harvest={harvest}/>
-      <Worklist harvest={harvest}/>
+      <Worklist harvest={harvest} on.finish={on.finish()}/>
       <RepairList harvest={harvest}/>
     </aside>
   </div>

@@ -14,10 +14,10 @@ pub view Yields(harvest: Harvest) {
   live tally = report.tally(harvest)
   live trial_mean = varieties.trial_mean(harvest.stops)
   live columns = [
-    column("name", "Variety"),
-    column("rank", "Rank", searchable: false),
+    column("name", "Variety", width: 150),
+    column("rank", "Rank", width: 80, searchable: false),
     column("mean", "Yield ({@units.yield})", searchable: false),
-    column("spread", "Plots and their mean", cell_class: "wide-only", has_data: false),
+    column("spread", "Plots and their mean", width: 340, has_data: false),
     column("percent", "% of trial", searchable: false),
     column("error", "Std. error", searchable: false),
     column("moisture", "Moisture (%)", searchable: false),
@@ -28,7 +28,7 @@ pub view Yields(harvest: Harvest) {
   live table =
     data_table.table(@lines, line => line.name, @columns, default_sort: "-mean", is_paged: false)
 
-  <section class="card stack">
+  <div class="card stack">
     <Totals harvest={harvest} tally={@tally} trial_mean={@trial_mean}/>
     <Cautions tally={@tally}/>
     <div class="row">
@@ -57,7 +57,7 @@ pub view Yields(harvest: Harvest) {
       "Each yield is the plain mean of the plots used, with no correction for blocks. "
       "A dot is a plot, and the dashed line is the trial's mean."
     </small>
-  </section>
+  </div>
 }
 
 view Totals(harvest: Harvest, tally: Tally, trial_mean: Precise?) {
