@@ -2,7 +2,6 @@
 import json { Json }
 import ./log { Moisture, Thousandths, Weighing }
 import ./plan { Cell, Measure }
-import ./sheet
 
 // `factor` turns weight per area into yield. A bushel of corn is 56 lb, and an acre is 43,560 ft².
 pub table Units | label: Str                   | weight: Str | length: Str | yield: Str | places: Size | factor: F64 {
@@ -59,12 +58,4 @@ pub type Yield = Precise where 0 < it <= 1_000_000
 pub fn Settings.yield_of(self, cell: Cell, weight: Thousandths, moisture: F64) -> Yield? {
   adjusted = F64(weight) * (100.0 - moisture) / (100.0 - F64(@standard_moisture))
   Yield.of(try Precise.from_float(adjusted / @area_of(cell) * @units.factor, :half_up))
-}
-
-// The units that a paste's headings name, as "Weight (kg)" does.
-pub fn units_named_in(text: Str) -> Units? {
-  pasted = sheet.read(text) catch _ { return none }
-  words = (try pasted.rows.first()).cells.flat_map(cell => sheet.words_of(cell))
-  if words.has("kg") { return :metric }
-  if words.has("lb") or words.has("lbs") { :us } else { none }
 }

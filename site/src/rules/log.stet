@@ -26,8 +26,12 @@ pub fn read(text: Str) -> HarvestLog {
 
 data Columns { weight: Int, moisture: Int, count: Int, has_headings: Bool }
 
+pub fn weight_column(headings: Row) -> Int? {
+  headings.column_named(["weight", "plot weight", "grain weight", "wet weight", "wt", "mass"])
+}
+
 fn columns_of(first: Row) -> Columns {
-  weight = first.column_named(["weight", "plot weight", "grain weight", "wet weight", "wt", "mass"])
+  weight = weight_column(first)
   moisture = first.column_named(["moisture", "grain moisture", "moist", "mst", "mc", "h2o"])
   if weight is none and moisture is none {
     return Columns { weight: 0, moisture: 1, count: 2, has_headings: false }

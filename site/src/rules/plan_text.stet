@@ -57,6 +57,11 @@ fn columns_of(headings: Row) -> Columns {
   }
 }
 
+pub fn size_column(headings: Row) -> Int? {
+  columns = columns_of(headings) catch _ { return none }
+  columns.area else (columns.length else columns.width)
+}
+
 fn lacks(headings: Row, name: Str) -> Unreadable {
   headings.problem("no column is headed “{name}”.")
 }

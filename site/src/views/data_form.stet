@@ -18,10 +18,11 @@ pub view DataForm(title: Str, original: Trial, harvest: Harvest?, on.save: Trial
   var name = original.name
   var log_text = original.log_text
   var plan = original.plan_text
+  var units = original.settings.units
   var settings: Settings? = original.settings
 
-  live log_preview = preview.of_log(@log_text, (@settings else original.settings).units)
-  live plan_preview = preview.of_plan(@plan)
+  live log_preview = preview.of_log(@log_text, @units)
+  live plan_preview = preview.of_plan(@plan, @units)
   live is_ready = @log_preview.is_usable and @plan_preview.is_usable and @settings is not none
   live stale = stale_in(harvest, @plan, @log_text)
 
@@ -80,7 +81,7 @@ pub view DataForm(title: Str, original: Trial, harvest: Harvest?, on.save: Trial
           "Or a map, with a variety in each cell. Write “alley” or “border” wherever else the combine weighed."
         </Paste>
       </div>
-      <SettingsFields first={original.settings} on.change={@settings = value}/>
+      <SettingsFields first={original.settings} units={edit @units} on.change={@settings = value}/>
       if harvest is some(before) and not @stale.is_empty() {
         <div class="alert warning stale" role="alert">
           <div>
@@ -145,8 +146,7 @@ view Paste(label: Str, edit text: Text, preview: Preview, example: Str, children
 }
 
 // It gives none while any of its fields is blank or wrong.
-view SettingsFields(first: Settings, on.change: Settings?) {
-  var units = first.units
+view SettingsFields(first: Settings, edit units: Units, on.change: Settings?) {
   var length: Measure? = first.length
   var width: Measure? = first.width
   var standard_moisture: Moisture? = first.standard_moisture

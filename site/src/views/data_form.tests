@@ -43,6 +43,7 @@ test "kilograms aren't taken for pounds, nor feet for meters" {
   tab.type("Combine's list", "weight_lb,moisture\n9,20")
   expect tab.is_visible("Its headings say lb, so change the units below.")
   tab.type("Units", "Pounds, feet and bu/ac")
+  expect tab.is_visible("1 weighing, starting with 9 lb at 20.0%.")
   expect tab.value("Plot length (ft)") == "" and tab.is_disabled("Lay it on the field")
 }
 
