@@ -7,6 +7,7 @@ import widgets/tooltips
 import ./rules/trial { Trial }
 import ./views/data_form { DataForm }
 import ./session
+import ./views/trial_files { TrialFiles }
 import ./views/workspace { Workspace }
 
 const config = site.Config { base: "./" }
@@ -48,8 +49,7 @@ view TopBar() {
   var form: Form? = none
 
   fn finish(trial: Trial) {
-    session.save(trial)
-    session.choose(none)
+    session.open(trial)
     @form = none
   }
 
@@ -75,6 +75,7 @@ view TopBar() {
       >
         <Icon name={icons.redo_2}/>
       </button>
+      <TrialFiles/>
       <button on.click={@form = :edit_data}><Icon name={icons.pencil}/>"Edit data"</button>
       <button class="primary" on.click={@form = :new_trial}>
         <Icon name={icons.clipboard_paste}/>"New trial"

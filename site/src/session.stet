@@ -51,8 +51,13 @@ pub fn take_back(repair: Repair) {
 
 pub fn drive(driving: Driving) { save(Trial { ..@trial, driving }) }
 
+pub fn open(other: Trial) {
+  save(other)
+  @chosen = none
+}
+
 // Makes one step for Undo.
-pub fn save(changed: Trial) {
+fn save(changed: Trial) {
   if changed == @trial { return }
   @history.record(@trial)
   @saved.set(changed)

@@ -24,6 +24,13 @@ pub fn Trial.harvest(self) -> Harvest {
   Harvest(plan_text.read(@plan_text), log.read(@log_text).weighings, @driving, @repairs, @settings)
 }
 
+// Any JSON object would read as a blank trial, so it has to have a plan and a log that work.
+pub fn Trial.from_file(text: Str) -> Trial? {
+  found = try json.try_decode<Trial>(text)
+  _ = found.harvest() catch _ { return none }
+  found
+}
+
 // The repairs that would come to mean another plot or another weighing, if the plan and the log
 // were replaced with these. A pin that kept its number after a line was deleted would have shifted.
 pub fn stale_repairs(harvest: Harvest, plan: Plan, weighings: [Weighing]) -> List<Repair> {
