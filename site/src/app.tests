@@ -1,4 +1,4 @@
-import test_tabs { css, open_tab }
+import test_tabs { css, open_tab, wait }
 import ./pages { clean_log, figures, names, open_trial, short_log }
 
 with test_tabs
@@ -58,4 +58,34 @@ test "a change can be undone and redone, until another tab makes one" {
 
   open_tab("/").type("Starting corner", "Top left")
   expect tab.value("Starting corner") == "top_left" and tab.is_disabled("Undo")
+}
+
+test "a zoomed picture follows the chosen plot" {
+  tab = open_trial(clean_log)
+  tab.click("Zoom in")
+  tab.click("Zoom in")
+  wait(1s)
+  tab.press_in("Plots in the field", "up")
+  wait(1s)
+  frame = tab.bounding_box(css(".field-frame"))
+  chosen = tab.bounding_box(css("#tile-1-1"))
+  expect frame.x < chosen.x + chosen.width / 2.0 < frame.x + frame.width
+  expect frame.y < chosen.y + chosen.height / 2.0 < frame.y + frame.height
+}
+
+test "each screen fits a phone" {
+  set_time_limit(120s)
+  tab = open_tab("/")
+  tab.resize(390, 800)
+  for screen in ["Weighings", "Yields", "Field", "Edit data"] {
+    tab.click(screen)
+    expect not tab.overflows_horizontally(css("html"))
+  }
+
+  expect not tab.overflows_horizontally(css(".data-form"))
+}
+
+test "clicking and typing at random breaks nothing" {
+  set_time_limit(120s)
+  open_trial(short_log).run_random_steps(60)
 }

@@ -1,5 +1,6 @@
 // The picture of the field.
-import extra/zoomable { Zoomable }
+import page
+import extra/zoomable { Zoom, Zoomable }
 import ../rules/harvest { Harvest }
 import ../rules/picture { Layer, Picture, Tile, tile_height, tile_width }
 import ../rules/plan { Plan, Spot }
@@ -11,10 +12,19 @@ const margin = 46
 
 pub view Field(harvest: Harvest) {
   var layer = Layer.weight
+  var zoom = Zoom.new()
   live drawn = picture.draw(harvest, @layer)
   live variety = harvest.variety_at(session.chosen)
   live width = harvest.plan.columns.size * tile_width + 2 * margin
   live height = harvest.plan.ranges.size * tile_height + 2 * margin
+
+  task keep_chosen_in_sight {
+    restart on session.chosen
+
+    if @zoom.scale > 1.0 {
+      @zoom = centered_if_hidden(@zoom, session.chosen else return) else return
+    }
+  }
 
   fn move(event: KeyEvent) {
     direction = direction_of(event.key) else return
@@ -35,8 +45,8 @@ pub view Field(harvest: Harvest) {
         }
       </div>
     </div>
-    <div class="field-frame" style.aspect-ratio="{@width} / {@height}">
-      <Zoomable label="Field picture" fills={true}>
+    <div id="field" class="field-frame" style.aspect-ratio="{@width} / {@height}">
+      <Zoomable label="Field picture" fills={true} zoom={edit @zoom}>
         <svg
           class="field"
           viewBox="{-margin} {-margin} {@width} {@height}"
@@ -70,6 +80,17 @@ pub view Field(harvest: Harvest) {
     </div>
     <Legend harvest={harvest} drawn={@drawn} layer={@layer}/>
   </section>
+}
+
+fn centered_if_hidden(zoom: Zoom, spot: Spot) -> Zoom? {
+  tile = try page.rect("#{tile_id(spot)}")
+  whole = try page.rect("svg.field")
+  (x, y) = (tile.x + tile.width / 2.0, tile.y + tile.height / 2.0)
+  if (try page.rect(".field-frame")).overlaps(page.Rect { x, y, width: 1.0, height: 1.0 }) {
+    return none
+  }
+
+  Zoom.new(zoom.scale, (x - whole.x) / whole.width, (y - whole.y) / whole.height)
 }
 
 table direction_of(key: Str) -> Direction? {

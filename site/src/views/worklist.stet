@@ -5,6 +5,7 @@ import ../rules/report
 import ../rules/slips { Slip }
 import ../session
 import ./repair_list { OnceButton }
+import ../rules/plan
 
 pub view Worklist(harvest: Harvest, on.finish) {
   live found = slips.find(harvest)
@@ -24,7 +25,7 @@ pub view Worklist(harvest: Harvest, on.finish) {
             "This route reaches {harvest.plan.title_at(before)} before {harvest.plan.title_at(after)}, "
             "but their weighings come the other way round. Check the corner and the pattern, or remove a pin."
           </p>
-          <button class="small ghost" on.click={session.choose(after)}>"Show"</button>
+          <button class="small ghost" on.click={show(after)}>"Show"</button>
         </li>
       }
       for i, slip in @found key i { <SlipCard harvest={harvest} slip={slip}/> }
@@ -36,6 +37,12 @@ pub view Worklist(harvest: Harvest, on.finish) {
       </div>
     }
   </section>
+}
+
+// On a narrow screen, the picture is far above this list.
+fn show(spot: plan.Spot) {
+  session.choose(spot)
+  Window.scroll_into_view("field")
 }
 
 view Settled(harvest: Harvest, on.finish) {
@@ -74,7 +81,7 @@ view SlipCard(harvest: Harvest, slip: Slip) {
         <OnceButton on.press={session.make(clue.repairs())}>{advice.remedy(clue)}</OnceButton>
       }
       if slip.place() is some(spot) {
-        <button class="small ghost" on.click={session.choose(spot)}>"Show"</button>
+        <button class="small ghost" on.click={show(spot)}>"Show"</button>
       }
     </div>
   </li>
