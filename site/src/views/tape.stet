@@ -26,6 +26,7 @@ pub view Tape(harvest: Harvest) {
 
 view Bar(entry: Entry, is_chosen: Bool) {
   <g
+    role="presentation"
     class="look-{entry.look.name}"
     class.chosen={is_chosen}
     class.pinned={entry.standing == :pinned}

@@ -5,7 +5,7 @@ import ../rules/report
 import ../rules/slips { Slip }
 import ../session
 import ./repair_list { OnceButton }
-import ../rules/plan
+import ../rules/plan { Spot }
 
 pub view Worklist(harvest: Harvest, on.finish) {
   live found = slips.find(harvest)
@@ -40,7 +40,7 @@ pub view Worklist(harvest: Harvest, on.finish) {
 }
 
 // On a narrow screen, the picture is far above this list.
-fn show(spot: plan.Spot) {
+fn show(spot: Spot) {
   session.choose(spot)
   Window.scroll_into_view("field")
 }
