@@ -52,6 +52,16 @@ pub fn Harvest.new(
   repairs: Repairs,
   settings: Settings,
 ) -> Harvest {
+  // What the page shows and exports is just what the layout decided.
+  claim result.stops.map(stop => stop.spot) == Route(plan, driving).spots
+  claim every stop in result.stops {
+    stop.fate == Layout(Route(plan, driving), weighings.size, repairs).fate(stop.spot)
+  }
+
+  claim every stop in result.stops {
+    if repairs.has(:leave_out(stop.spot)) { stop.outcome is :missing(_) }
+  }
+
   route = Route(plan, driving)
   layout = Layout(route, weighings.size, repairs)
   var stops = List<Stop>()

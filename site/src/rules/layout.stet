@@ -52,6 +52,16 @@ pub fn Layout.new(route: Route, weighing_count: Size, repairs: Repairs) -> Layou
     }
   }
 
+  // If the counts between two pins disagree, every plot between them is held back.
+  spec visited = route.spots.filter(spot => not repairs.has(:skip(spot)))
+  claim every to in 0..visited.size {
+    every from in 0..to {
+      if counts_disagree(visited, from, to, weighing_count, repairs) {
+        every stop in from + 1..to { result.fate(visited[stop]) is :held(_) }
+      }
+    }
+  }
+
   // A plot is skipped just if she said so, and a weighing that she dropped is on no plot.
   claim every spot in route.spots { (result.fate(spot) == :skipped) == repairs.has(:skip(spot)) }
   claim every spot: Spot {
@@ -62,6 +72,14 @@ pub fn Layout.new(route: Route, weighing_count: Size, repairs: Repairs) -> Layou
   loads = loads_of(weighing_count, repairs)
   pins = stops.map(spot => pinned_load(spot, loads, repairs))
   aligned = alignment.align(pins, loads.size)
+  prove every to in 0..stops.size {
+    every from in 0..to {
+      if counts_disagree(stops, from, to, weighing_count, repairs) {
+        alignment.is_stretch(pins, from + 1, to)
+          and every stop in from + 1..to { aligned.places[stop] is :held(_) }
+      }
+    }
+  }
 
   Layout {
     fates: fates_of(stops, aligned.places, loads),
@@ -75,6 +93,29 @@ spec fn share_no_weighing(a: Fate, b: Fate) -> Bool {
   }
 }
 
+// Stops `from` and `to` are neighboring pins, and are farther apart on the route than in the log,
+// or nearer.
+spec fn counts_disagree(
+  stops: [Spot],
+  from: Int,
+  to: Int,
+  weighing_count: Int,
+  repairs: Repairs,
+) -> Bool {
+  repairs.pin_at(stops[from]) is some(first)
+    and first < weighing_count
+    and repairs.pin_at(stops[to]) is some(last)
+    and last < weighing_count
+    and loads_before(last, repairs) - loads_before(first, repairs) != to - from
+    and every stop in from + 1..to { repairs.pin_at(stops[stop]) is none }
+}
+
+spec fn loads_before(weighing: Size, repairs: Repairs) -> Int {
+  if weighing == 0 { return 0 }
+  is_extra = repairs.has(:join(weighing - 1)) or repairs.has(:drop(weighing - 1))
+  loads_before(weighing - 1, repairs) + (if is_extra { 0 } else { 1 })
+}
+
 // A load is a weighing in the log, together with all that are joined to it. None was dropped.
 spec fn is_load(load: Load, weighing_count: Int, repairs: Repairs) -> Bool {
   load.first < load.end <= weighing_count
@@ -86,6 +127,7 @@ spec fn is_load(load: Load, weighing_count: Int, repairs: Repairs) -> Bool {
 
 fn loads_of(weighing_count: Size, repairs: Repairs) -> List<Load> {
   claim every load in result { is_load(load, weighing_count, repairs) }
+  claim every index in 0..result.size { loads_before(result[index].first, repairs) == index }
   claim every a in 0..result.size {
     every b in 0..a { result[b].end <= result[a].first }
   }
@@ -98,6 +140,7 @@ fn loads_of(weighing_count: Size, repairs: Repairs) -> List<Load> {
 
   var loads = List<Load>()
   for first in 0..weighing_count {
+    invariant loads.size == loads_before(first, repairs)
     invariant every load in loads {
       load.first < first and is_load(load, weighing_count, repairs)
     }
