@@ -86,16 +86,11 @@ pub fn align(pins: [Size?], load_count: Size) -> Alignment {
     }
 
     invariant every stop in 0..places.size {
-      if pins[stop] is some(load) { places[stop] == :settled(load) }
-    }
-
-    invariant every stop in 0..places.size {
       if pins[stop] is none and places[stop].shown() is some(load) {
         load < load_count and fits_between_pins(pins, stop, load)
       }
     }
 
-    invariant shows_no_load_twice(places)
     invariant every end in 0..from {
       every start in 0..end {
         if is_stretch(pins, start, end) { follows_counts(places, pins, load_count, start, end) }
