@@ -47,8 +47,7 @@ fn columns_of(first: Row) -> Columns {
 
 fn read_weighing(row: Row, columns: Columns) -> Weighing {
   // A third number could be a counter or a test weight, and a guess would spoil every yield.
-  if row.cells.find_last_where(cell => not cell.is_empty()) is some(last)
-      and last >= columns.count {
+  if row.is_wider_than(columns.count) {
     fail row.problem(
       "there are more than {columns.count} columns. Give each one a heading, such as “weight” or “moisture”."
     )

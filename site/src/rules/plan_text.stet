@@ -70,6 +70,11 @@ fn read_table(headings: Row, rows: [Row]) -> Map<Spot, Cell> {
   columns = columns_of(headings)
   var cells = Map<Spot, Cell>()
   for row in rows {
+    // A name that's split in two would lose its end, and be averaged with others that begin alike.
+    if row.is_wider_than(headings.cells.size) {
+      fail row.problem("there are more cells than headings. Is a name split at a space or a comma?")
+    }
+
     spot = Spot { range: read_whole(row, columns.range), column: read_whole(row, columns.column) }
     if cells.has(spot) {
       fail row.problem("range {spot.range}, column {spot.column} is already taken.")

@@ -44,4 +44,13 @@ test "a plan that can't be trusted is refused, with its line" {
   expect problem("") == "There's no plan yet."
 }
 
+test "a name that's split in two is refused, and isn't cut short" {
+  text = each("range column variety\n1 1 Amber 104", "range,column,variety\n1,1,Oak, late")
+  expect problem(text).starts_with("Line 2: there are more cells than headings.")
+}
+
+test "a map whose top range has one plot is still split at its commas" {
+  expect read("Amber 104\nB,C").cells.values().map(cell => cell.variety) == ["Amber 104", "B", "C"]
+}
+
 test "any text is read or refused" (text: Text) { expect not problem(text).is_empty() }

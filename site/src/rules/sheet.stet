@@ -53,9 +53,8 @@ fn is_note(line: Str) -> Bool { line.trim().starts_with("# ") }
 fn separator_of(text: Str) -> csv.Separator? {
   lines = text.lines().filter(line => not is_note(line))
   if lines.any(line => line.has('\t')) { return '\t' }
-  first = try lines.first_where(line => not line.is_blank())
-  if first.has(';') { return ';' }
-  if first.has(',') { ',' } else { none }
+  if (try lines.first_where(line => not line.is_blank())).has(';') { return ';' }
+  if lines.any(line => line.has(',')) { ',' } else { none }
 }
 
 fn split(line: Str, separator: csv.Separator?) -> List<Text> {
@@ -65,6 +64,10 @@ fn split(line: Str, separator: csv.Separator?) -> List<Text> {
 
 // A row may leave off its last cells.
 pub fn Row.cell(self, column: Int?) -> Str { @cells.get(column else return "") else "" }
+
+pub fn Row.is_wider_than(self, count: Int) -> Bool {
+  @cells.find_last_where(cell => not cell.is_empty()) is some(last) and last >= count
+}
 
 pub fn Row.problem(self, reason: Str) -> Unreadable {
   Unreadable { message: "Line {@line}: {reason}" }
