@@ -1,6 +1,6 @@
 .field-card { display: grid; grid-template-columns: minmax(0, 1fr); gap: .5rem; padding: .875rem 1rem }
 .toolbar { display: flex; flex-wrap: wrap; align-items: end; gap: .5rem .75rem }
-.field-frame { width: 100%; min-height: 18rem; max-height: max(30rem, 100dvh - 24.5rem) }
+.field-frame { width: 100%; min-height: 18rem; max-height: max(33rem, 100dvh - 22.75rem) }
 .field-frame :global(.zoomable-buttons) { flex-direction: column; inset-inline-end: 0 }
 
 .field { width: 100%; height: 100%; text-anchor: middle; font-variant-numeric: tabular-nums }
@@ -13,7 +13,7 @@
 .tile { cursor: pointer }
 .tile rect { fill: var(--ground) }
 .tile text { fill: var(--ink) }
-.tile .name { font-size: 9px; opacity: .85 }
+.tile .name { font-size: 9.5px }
 .tile .figure { font-size: 13px; font-weight: 600 }
 .tile.look-held rect { fill: url(#hatch) }
 .tile.look-missing rect { stroke: var(--ink); stroke-dasharray: 3 3 }

@@ -14,16 +14,16 @@ pub view Yields(harvest: Harvest) {
   live tally = report.tally(harvest)
   live trial_mean = varieties.trial_mean(harvest.stops)
   live columns = [
-    column("name", "Variety", width: 150),
+    column("name", "Variety", width: 140),
     column("rank", "Rank", width: 80, searchable: false),
-    column("mean", "Yield ({@units.yield})", searchable: false),
-    column("spread", "Plots and their mean", width: 340, has_data: false),
-    column("percent", "% of trial", searchable: false),
-    column("error", "Std. error", searchable: false),
-    column("moisture", "Moisture (%)", searchable: false),
-    column("measured", "Plots used", searchable: false),
-    column("held", "Held back", searchable: false),
-    column("missing", "Missing", searchable: false),
+    column("mean", "Yield ({@units.yield})", width: 128, searchable: false),
+    column("spread", "Plots and their mean", width: 200, has_data: false),
+    column("percent", "% of trial", width: 100, searchable: false),
+    column("error", "Std. error", width: 100, searchable: false),
+    column("moisture", "Moisture (%)", width: 120, searchable: false),
+    column("measured", "Plots used", width: 108, searchable: false),
+    column("held", "Held back", width: 104, searchable: false),
+    column("missing", "Missing", width: 90, searchable: false),
   ]
   live table =
     data_table.table(@lines, line => line.name, @columns, default_sort: "-mean", is_paged: false)

@@ -1,0 +1,2 @@
+.stack { --gap: .5rem }
+.stack :global(button) { width: 100% }
