@@ -12,6 +12,8 @@ test "the picture shows each plot's weight, moisture or yield, in its place" {
   expect tab.attribute(css("#tile-1-1"), "transform") == "translate(27 90)"
   expect tab.attribute(css("#tile-3-2"), "transform") == "translate(81 18)"
   expect (names(tab, ".look-crop.shade-0"), names(tab, ".look-crop.shade-6")) == ("203", "201 103")
+  expect tab.attribute(css(".axes text", text: "R1"), "y") == "94"
+  expect tab.attribute(css(".axes text", text: "C1"), "x") == "27"
   expect tab.texts(css(".scale")) == ["4.5 12.5 kg"]
 
   tab.click("Moisture")

@@ -43,6 +43,13 @@ test "a join adds two weighings, and a drop discards one" {
   expect figures(tab) == "10.0 0.0 6.5 5.5 11.0 0.1 8.0 12.5 0.2"
 }
 
+test "a plot that was weighed in three parts is joined twice" {
+  tab = open_trial(split_log.replace("5.5 20", "3.5 20|2 20"), made: [:join(3)])
+  tab.click(tile("201"))
+  tab.click("Join #5")
+  expect tab.texts(css(".facts dd")) == ["12 kg at 20.0%", "12.00 t/ha"]
+}
+
 test "a pin releases the side whose counts agree, and survives other changes" {
   tab = open_trial(short_log)
   tab.click(tile("102"))

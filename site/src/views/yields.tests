@@ -56,10 +56,13 @@ test "with everything held back, there's no mean at all" {
   tab = open_trial(short_log)
   tab.click("Yields")
   expect totals(tab) == ["–", "0", "6", "0"]
+
+  // The alleys have grain, but only in a preview.
+  expect tab.count(css(".alert.warning")) == 1 and tab.count(css(".alert.danger")) == 0
 }
 
 test "grain in an alley that's counted brings a warning" {
   tab = open_trial(clean_log.replace("0.1", "9"))
   tab.click("Yields")
-  expect tab.has_text(css(".alert"), "1 alley has grain")
+  expect tab.has_text(css(".alert.danger"), "1 alley has grain")
 }
