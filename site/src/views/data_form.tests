@@ -1,5 +1,6 @@
-import test_tabs { css, open_tab }
-import ../pages { clean_log, figures, open_trial }
+import csv
+import test_tabs { BrowserTab, css, open_tab }
+import ../pages { clean_log, figures, open_trial, rows }
 import ../rules/fixtures { at }
 
 with test_tabs
@@ -86,4 +87,76 @@ test "a file can be dropped in place of a paste" {
   tab.add_file("log.csv", "text/csv", "9,20".bytes)
   tab.drop_files("Combine's list", ["log.csv"])
   expect tab.value("Combine's list") == "9,20"
+}
+
+fn oak_and_ash(headings: Str, oak: Str, ash: Str) -> Text {
+  "Range,Column,Variety,{headings}\n1,1,Oak,{oak}\n1,2,Ash,{ash}"
+}
+
+// The settings are the sample's: 17.5 ft by 5 ft, at 15.5%.
+fn paste_plan(plan: Str) -> BrowserTab {
+  tab = open_tab("/")
+  tab.click("New trial")
+  tab.type("Combine's list", "24 15.5\n16 15.5")
+  tab.type("Field plan", plan)
+  tab
+}
+
+fn said_of_plan(tab: BrowserTab) -> List<Text> { tab.texts(css(".paste p"))[1..] }
+
+// Each variety's name, rank and yield.
+fn lay_and_rank(tab: BrowserTab) -> List<Text> {
+  tab.click("Lay it on the field")
+  tab.click("Yields")
+  rows(tab).map(row => row.split_text("|")[..3].join(" "))
+}
+
+test "a smaller plot is judged by its own size" {
+  tab = paste_plan(
+    each(
+      oak_and_ash("Area (square feet)", "87.5", "50"),
+      oak_and_ash("Harvest Length (ft)", "17.5", "10"),
+    )
+  )
+  expect lay_and_rank(tab) == ["Ash 1 248.9", "Oak 2 213.4"]
+}
+
+test "an area in acres loses no digits" {
+  tab = paste_plan(oak_and_ash("Plot Area (ac)", "0.002", "0.00125"))
+  expect lay_and_rank(tab) == ["Ash 1 228.6", "Oak 2 214.3"]
+  tab.click("Export plots")
+  expect csv.rows(tab.downloads()[0].text(), ',').map(cells => cells[7])
+    == ["Area (sq ft)", "87.12", "54.45"]
+}
+
+test "a width can be in inches" {
+  tab = paste_plan(oak_and_ash("Width (in)", "60", "120"))
+  expect lay_and_rank(tab) == ["Oak 1 213.4", "Ash 2 71.1"]
+}
+
+test "a length in meters is refused until the units are metric" {
+  tab = paste_plan(oak_and_ash("Length (meters)", "5", "2.5"))
+  expect said_of_plan(tab) == ["Its headings say m, so change the units below."]
+  expect tab.is_disabled("Lay it on the field")
+  tab.type("Units", "Kilograms, meters and t/ha")
+  tab.type("Plot length (m)", "5")
+  tab.type("Plot width (m)", "2")
+  tab.type("Combine's list", "10 15.5\n6 15.5")
+  expect lay_and_rank(tab) == ["Ash 1 12.00", "Oak 2 10.00"]
+}
+
+test "columns that aren't used are named, and don't stop the form" {
+  tab = paste_plan(oak_and_ash("Rep,Ear length", "1,7", "1,8"))
+  expect said_of_plan(tab) == [
+    "1 range by 2 columns: 2 plots, 0 alleys, 0 borders. The size entered below applies to every plot.",
+    "Not used: “Rep” and “Ear length”.",
+  ]
+  expect lay_and_rank(tab) == ["Oak 1 213.4", "Ash 2 142.2"]
+}
+
+test "two columns for one measure are refused by name" {
+  tab = paste_plan(oak_and_ash("Length,Harvest length", "17.5,17.5", "17.5,10"))
+  expect said_of_plan(tab)
+    == ["Line 1: “Length” and “Harvest length” each give the plots' length. Keep just one."]
+  expect tab.is_disabled("Lay it on the field")
 }
