@@ -11,7 +11,8 @@ pub const log_example = "weight, moisture\n24.6, 18.2\n0.1, 0\n26.3, 19.0"
 pub const plan_example =
   "plot, range, column, variety\n101, 1, 1, Amber 104\n, 2, 1, alley\n201, 3, 1, Loess 109"
 
-pub data Preview { message: Text, is_usable: Bool = false }
+// A caution is worth reading, but stops nothing.
+pub data Preview { message: Text, caution: Text = "", is_usable: Bool = false }
 
 pub fn of_log(text: Str, units: Units) -> Preview {
   found = log.read(text) catch e { return Preview { message: e.message } }

@@ -1,3 +1,6 @@
+import ./exports
+import ./trial { Trial }
+
 test "only the weight's own heading says what the log's units are" {
   text = "Test weight (kg/hl),Weight (lb),Moisture\n72,24,18"
   expect of_log(text, :us).is_usable and not of_log(text, :metric).is_usable
@@ -7,4 +10,41 @@ test "a plan in meters isn't read as feet, but a variety can have any name" {
   text = "range,column,variety,length (m)\n1,1,A,5"
   expect of_plan(text, :us).message == "Its headings say m, so change the units below."
   expect of_plan(text, :metric).is_usable and of_plan("M 12,KG 4", :us).is_usable
+}
+
+table Extra   | heading: Str {
+  plot        | "Plot"
+  plot_number | "Plot number"
+  row         | "Row"
+  entry       | "Entry"
+  rep         | "Rep"
+  length      | "Harvest length"
+  width       | "Width (in)"
+  area        | "Area (square feet)"
+  yards       | "Length (yd)"
+  ear         | "Ear length"
+  blank       | ""
+}
+
+// A plan of one plot, which has 7 in each of its extra columns but the one that's changed.
+fn one_plot(extras: [Extra], changed: Extra?) -> Text {
+  headings = extras.map(extra => ",{extra.heading}").join("")
+  cells = extras.map(extra => if extra == changed { ",8" } else { ",7" }).join("")
+  "Range,Column,Variety{headings}\n1,1,Oak{cells}"
+}
+
+fn exported(plan: Str) -> Text {
+  exports.by_plot(Trial { plan_text: plan, log_text: "24 15.5" }.harvest())
+}
+
+test "a column is named as unused just if changing it changes nothing" (drawn: List<Extra>) {
+  var extras = List<Extra>()
+  for extra in Set.of(drawn) { extras.push(extra) }
+  plan = one_plot(extras, none)
+  said = of_plan(plan, :us)
+  expect said.is_usable
+  for index, extra in extras {
+    name = if extra == :blank { "column {index + 4}" } else { "“{extra.heading}”" }
+    expect said.caution.contains(name) == (exported(one_plot(extras, extra)) == exported(plan))
+  }
 }

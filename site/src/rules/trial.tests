@@ -1,3 +1,5 @@
+import sim
+import ./grain { Units }
 import ./fixtures { at, strip }
 
 const made: List<Repair> = [:pin(at(1), 0), :skip(at(2)), :pin(at(4), 2), :drop(4)]
@@ -18,4 +20,60 @@ test "repairs don't outlast a line that's deleted before them, even on an equal 
 
 test "repairs don't pass to another plot" {
   expect stale_after("A C B", "9|8|0|0|7") == [:skip(at(2)), :pin(at(4), 2)]
+}
+
+// A way to write a measure, and how much of that unit makes one step.
+data Spelling { units: Units, is_area: Bool, names: List<Text>, step: Exact }
+type Exact = Decimal(7)
+type Steps = Int where 1 <= it <= 4000
+
+const spellings = [
+  Spelling { units: :us, is_area: false, names: ["", "ft", "Feet", "foot", "'"], step: 0.0625 },
+  Spelling { units: :us, is_area: false, names: ["in.", "inch", "inches", "\u{2033}"], step: 0.75 },
+  Spelling {
+    units: :us,
+    is_area: true,
+    names: ["", "square feet", "sq. ft.", "sqft", "ft2", "ft²", "ft^2", "SF", "ft"],
+    step: 0.4356,
+  },
+  Spelling { units: :us, is_area: true, names: ["ac", "acre", "acres"], step: 0.00001 },
+  Spelling { units: :metric, is_area: false, names: ["", "m", "meters", "metre"], step: 0.005 },
+  Spelling {
+    units: :metric,
+    is_area: true,
+    names: ["", "square meters", "square metres", "sq m", "sqm", "m2", "m²", "m^2", "m"],
+    step: 0.125,
+  },
+  Spelling { units: :metric, is_area: true, names: ["ha", "hectare", "hectares"], step: 0.0000125 },
+]
+
+test "a plot's yield is the same in whichever unit its size is written" (
+  units: Units,
+  steps: Steps,
+) {
+  measure = sim.one_of(["length", "width", "area"])
+  pattern = sim.one_of(["M (U)", "Plot M [U]", "Harvested plot M (U)", "M_harvest (U)"])
+  settings = Settings { units, length: 20, width: 4 }
+  ways = spellings.filter(way => way.units == units and way.is_area == (measure == "area"))
+  var yields = List<F64>()
+  for way in ways {
+    for name in way.names {
+      heading = pattern.replace("M", measure).replace("U", name)
+      plan = "range,column,variety,{heading}\n1,1,Oak,{way.step * steps}"
+      stop = Trial { plan_text: plan, log_text: "28 15.5", settings }.harvest().stops[0]
+      yields.push(F64(stop.outcome.yield() else panic("the plot was weighed")))
+    }
+  }
+
+  // The first way is in feet or meters. 28 lb is half a bushel, and 28 kg is 0.028 t.
+  other_side = match measure {
+    "length" => 4.0
+    "width" => 20.0
+    else => 1.0
+  }
+
+  area = F64(ways[0].step * steps) * other_side
+  by_hand = (if units == :us { 0.5 * 43_560.0 } else { 0.028 * 10_000.0 }) / area
+  expect (yields[0] - by_hand).abs() < 0.000001
+  expect yields.all(it => it == yields[0])
 }
