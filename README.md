@@ -24,10 +24,31 @@ Changes can be undone until you reload. The browser keeps one trial, and **File*
 **The list** has a line for each weighing: the weight, and then the moisture. With headings, it can
 have other columns. `NA` keeps a weighing's place, a blank line doesn't, and `# ` begins a note.
 
-**The plan** is a table headed `range`, `column` and `variety`, and if you like `plot`, `length`,
-`width` or `area` (in ft² or m²). Or it's a map with a variety in each cell, whose last line is
-range 1. Write `alley` or `border` wherever else the combine weighed. Tabs, commas, semicolons or
-spaces can part the cells, and a comma inside a number is a decimal comma.
+**The plan** is a table headed `range`, `column` and `variety`, and if you like `plot` and the plots'
+sizes. Or it's a map with a variety in each cell, whose last line is range 1. Write `alley` or
+`border` wherever else the combine weighed. Tabs, commas, semicolons or spaces can part the cells,
+and a comma inside a number is a decimal comma.
+
+| Column | Its heading, in any case. Of several, the first in this list is used |
+|-|-|
+| Range | `range`, `row` |
+| Column | `column`, `col`, `pass`, or `row` beside a `range` |
+| Variety | `variety`, `hybrid`, `genotype`, `treatment`, `name`, `entry` |
+| Plot | `plot`, `plot number` |
+
+**A size's heading** is `length`, `width` or `area`, with no other words but `plot`, `harvest`,
+`harvested` and a unit, as in `Harvest Length (ft)`. Any other, such as `Ear length`, `Row width`,
+`Length (cm)` or `Area ID`, gives no size.
+
+| The trial's units | A length or a width | An area |
+|-|-|-|
+| Pounds and feet | **feet** (`ft`, `foot`, `'`), inches (`in`, `inch`, `"`) | **square feet** (`sq ft`, `sqft`, `ft2`, `ft²`, `sf`, `ft`), acres (`ac`, `acre`) |
+| Metric | **meters** (`m`, `meter`, `metres`) | **square meters** (`sq m`, `sqm`, `m2`, `m²`, `m`), hectares (`ha`, `hectare`) |
+
+- With no unit, it's the one in bold. A size keeps twelve decimals.
+- A unit of the other system is refused, and so are two columns for the same measure.
+- A plot's area takes the place of its length and width. What the plan leaves out comes from the
+  size entered in the form.
 
 ## The rules that it keeps
 
@@ -62,6 +83,9 @@ errors, saving and Undo, and all that's drawn or exported.
 - A skip and a double can cancel out. That stretch is counted, with a warning if an alley has grain.
 - If an edit of the data changes the plot or the weighing that a repair names, the form lists that
   repair, and saving removes it.
+- A saved trial is read by today's rules, but opens with its repairs even if the form would refuse
+  its plan. Sizes in the other system are converted. Of two columns for one measure, it uses the one
+  headed plainly (`Length`, or else `Plot length`), or neither. A size that can't be read is left out.
 
 ## The code
 

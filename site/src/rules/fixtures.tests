@@ -17,5 +17,5 @@ pub fn strip(map: Str, lines: Str, made: [Repair] = []) -> Harvest {
   var repairs = Repairs()
   for repair in made { repairs.add(repair) }
   weighings = log.read(lines.replace("|", "\n")).weighings
-  Harvest(plan_text.read(map), weighings, Driving {}, repairs, even_settings)
+  Harvest(plan_text.read(map, :metric).plan, weighings, Driving {}, repairs, even_settings)
 }

@@ -27,7 +27,9 @@ pub fn Settings.is_nothing(self, weight: Thousandths) -> Bool {
 
 pub fn Settings.area_of(self, cell: Cell) -> F64 {
   if cell.area is some(area) { return F64(area) }
-  F64(cell.length else @length) * F64(cell.width else @width)
+  length = cell.length.map(own => F64(own)) else F64(@length)
+  width = cell.width.map(own => F64(own)) else F64(@width)
+  length * width
 }
 
 // One stop's weighings, taken together.

@@ -12,14 +12,18 @@ pub type Kind = plot | alley | border
 // A length or an area, in feet or meters.
 pub type Measure = Hundredths where 0 < it <= 1_000_000, "Give a number above 0."
 
+// One from the plan. It has places enough that no digits are lost from acres or hectares.
+pub type Trillionths = Decimal(12)
+pub type PlotSize = Trillionths where 0.005 <= it < 1_000_000.005
+
 // A plot has measures of its own only where the plan gives them.
 pub data Cell {
   kind: Kind,
   name: Text,
   variety: Text = "",
-  length: Measure? = none,
-  width: Measure? = none,
-  area: Measure? = none,
+  length: PlotSize? = none,
+  width: PlotSize? = none,
+  area: PlotSize? = none,
 }
 
 pub fn Cell.title(self) -> Text { "{@kind.name} {@name}" }

@@ -1,14 +1,29 @@
 // Reads a field plan, from a table that has a line for each plot, or from a map of the field.
 import unicode
-import ./log { Hundredths }
-import ./plan { Cell, Kind, Measure, Plan, Spot }
-import ./sheet { Row, Sheet, Unreadable }
+import ./grain { Units }
+import ./plan { Cell, Kind, Plan, PlotSize, Spot }
+import ./sheet { Row, Unreadable }
+import ./sizes { Dimension, SizeColumn }
+import ./wording
 
-pub fn read(text: Str) -> Plan {
+// A plan that has a fault is refused when it's pasted. But a trial may have been saved with it
+// before there was a rule against it, and has to go on opening.
+pub data Reading { plan: Plan, fault: Unreadable? = none }
+
+pub fn read(text: Str, units: Units) -> Reading {
+  found = read_saved(text, units)
+  if found.fault is some(fault) { fail fault }
+  found
+}
+
+pub fn read_saved(text: Str, units: Units) -> Reading {
   pasted = sheet.read(text)
   first = pasted.rows.first() else fail Unreadable { message: "There's no plan yet." }
   has_headings = first.column_named(["plot", "range", "row", "column", "variety"]) is not none
-  var cells = if has_headings { read_table(first, pasted.body()) } else { read_map(pasted.rows) }
+  if has_headings { read_table(first, pasted.body(), units) } else { read_map(pasted.rows) }
+}
+
+fn plan_of(take cells: Map<Spot, Cell>) -> Plan {
   if not cells.any((_, cell) => cell.kind == :plot) {
     fail Unreadable { message: "The plan has only alleys and borders." }
   }
@@ -18,7 +33,7 @@ pub fn read(text: Str) -> Plan {
 }
 
 // A map shows the field as the picture does, so its last line is range 1.
-fn read_map(rows: [Row]) -> Map<Spot, Cell> {
+fn read_map(rows: [Row]) -> Reading {
   var cells = Map<Spot, Cell>()
   for down, row in rows {
     for across, variety in row.cells {
@@ -27,20 +42,12 @@ fn read_map(rows: [Row]) -> Map<Spot, Cell> {
     }
   }
 
-  cells
+  Reading { plan: plan_of(cells) }
 }
 
-data Columns {
-  range: Int,
-  column: Int,
-  variety: Int,
-  name: Int?,
-  length: Int?,
-  width: Int?,
-  area: Int?,
-}
+data Columns { range: Int, column: Int, variety: Int, name: Int?, sizes: List<SizeColumn> }
 
-fn columns_of(headings: Row) -> Columns {
+fn columns_of(headings: Row, units: Units) -> Columns {
   // Some stations say range and row, and others row and column.
   has_range = headings.column_named(["range"]) is not none
   column = headings.column_named(["column", "col", "pass", if has_range { "row" } else { "col" }])
@@ -51,23 +58,52 @@ fn columns_of(headings: Row) -> Columns {
     variety: headings.column_named(["variety", "hybrid", "genotype", "treatment", "name", "entry"])
       else fail lacks(headings, "variety"),
     name: headings.column_named(["plot", "plot number"]),
-    length: headings.column_named(["length", "plot length"]),
-    width: headings.column_named(["width", "plot width"]),
-    area: headings.column_named(["area", "plot area"]),
+    sizes: Dimension.all.filter_map(dimension => size_column(headings, dimension, units)),
   }
 }
 
-pub fn size_column(headings: Row) -> Int? {
-  columns = columns_of(headings) catch _ { return none }
-  columns.area else (columns.length else columns.width)
+// Only a saved trial can have several to choose from. It keeps to the plainest heading, which is
+// the one that it was laid out with.
+fn size_column(headings: Row, dimension: Dimension, units: Units) -> SizeColumn? {
+  found = sizes.columns_in(headings, units).filter(column => column.dimension == dimension)
+  plainest = headings.column_named([dimension.name, "plot {dimension.name}"])
+  found.first_where(column => found.size == 1 or column.index == plainest)
+}
+
+fn fault_in_sizes(headings: Row, rows: [Row], units: Units) -> Unreadable? {
+  columns = sizes.columns_in(headings, units)
+  for dimension in Dimension.all {
+    rivals = columns.filter(column => column.dimension == dimension)
+    if rivals.size > 1 {
+      names = wording.listed(rivals.map(column => headings.column_title(column.index)))
+      return headings.problem("{names} each give the plots' {dimension.name}. Keep just one.")
+    }
+  }
+
+  if columns.first_where(column => column.unit.system != units) is some(other) {
+    return Unreadable { message: "Its headings say {other.unit.label}, so change the units below." }
+  }
+
+  for row in rows {
+    for column in columns {
+      cell = row.cell(column.index)
+      if not sheet.is_missing(cell) and column.convert(cell, units) is none {
+        return row.problem(
+          "“{cell}” isn't a plot's size under {headings.column_title(column.index)}."
+        )
+      }
+    }
+  }
+
+  none
 }
 
 fn lacks(headings: Row, name: Str) -> Unreadable {
   headings.problem("no column is headed “{name}”.")
 }
 
-fn read_table(headings: Row, rows: [Row]) -> Map<Spot, Cell> {
-  columns = columns_of(headings)
+fn read_table(headings: Row, rows: [Row], units: Units) -> Reading {
+  columns = columns_of(headings, units)
   var cells = Map<Spot, Cell>()
   for row in rows {
     // A name that's split in two would lose its end, and be averaged with others that begin alike.
@@ -80,13 +116,13 @@ fn read_table(headings: Row, rows: [Row]) -> Map<Spot, Cell> {
       fail row.problem("range {spot.range}, column {spot.column} is already taken.")
     }
 
-    cells[spot] = read_cell(row, columns, spot)
+    cells[spot] = read_cell(row, columns, spot, units)
   }
 
-  cells
+  Reading { plan: plan_of(cells), fault: fault_in_sizes(headings, rows, units) }
 }
 
-fn read_cell(row: Row, columns: Columns, spot: Spot) -> Cell {
+fn read_cell(row: Row, columns: Columns, spot: Spot, units: Units) -> Cell {
   (variety, name) = (row.cell(columns.variety), row.cell(columns.name))
   if variety.is_empty() {
     fail row.problem("give a variety, or write “alley” or “border”.")
@@ -97,9 +133,9 @@ fn read_cell(row: Row, columns: Columns, spot: Spot) -> Cell {
   Cell {
     ..plain,
     name: if name.is_empty() { plain.name } else { name },
-    length: read_measure(row, columns.length),
-    width: read_measure(row, columns.width),
-    area: read_measure(row, columns.area),
+    length: read_size(row, columns, :length, units),
+    width: read_size(row, columns, :width, units),
+    area: read_size(row, columns, :area, units),
   }
 }
 
@@ -123,14 +159,9 @@ fn read_whole(row: Row, column: Int) -> Int {
   cell.to_int() else fail row.problem("“{cell}” isn't the number of a range or a column.")
 }
 
-fn read_measure(row: Row, column: Int?) -> Measure? {
-  cell = row.cell(column)
-  if sheet.is_missing(cell) { return none }
-  if sheet.number<Hundredths>(cell) is some(number) and Measure.of(number) is some(measure) {
-    return measure
-  }
-
-  fail row.problem("“{cell}” isn't a plot's size in feet or meters.")
+fn read_size(row: Row, columns: Columns, dimension: Dimension, units: Units) -> PlotSize? {
+  column = try columns.sizes.first_where(it => it.dimension == dimension)
+  column.convert(row.cell(column.index), units)
 }
 
 // A slip of the Shift key shouldn't split one variety's average into two.

@@ -1,10 +1,12 @@
+fn plan_in(text: Str) -> Plan { read(text, :us).plan }
+
 fn problem(text: Str) -> Text {
-  _ = read(text) catch e { return e.message }
+  _ = plan_in(text) catch e { return e.message }
   "none"
 }
 
 test "a table gives each plot its place, its variety and any size of its own" {
-  plan = read("Plot,Range,Column,Hybrid,Length (ft)\n101,1,2,\"Oak, late\",15\n,2,2,Alley\n")
+  plan = plan_in("Plot,Range,Column,Hybrid,Length (ft)\n101,1,2,\"Oak, late\",15\n,2,2,Alley\n")
   expect plan.cells.keys() == [Spot { range: 1, column: 2 }, Spot { range: 2, column: 2 }]
   expect plan.cells.values() == [
     Cell { kind: :plot, name: "101", variety: "Oak, late", length: 15 },
@@ -14,22 +16,23 @@ test "a table gives each plot its place, its variety and any size of its own" {
 
 test "a row is a column beside a range, and a range beside a column" {
   text = each("row,range,variety\n7,3,A", "column,row,variety\n7,3,A")
-  expect read(text).cells.keys() == [Spot { range: 3, column: 7 }]
+  expect plan_in(text).cells.keys() == [Spot { range: 3, column: 7 }]
 }
 
 test "a map has range 1 at the bottom, and no cell where it's blank" {
-  plan = read("A\t\tborder\n-\tB")
+  plan = plan_in("A\t\tborder\n-\tB")
   expect plan.cells.values().map(cell => cell.title())
     == ["plot R2C1", "border R2C3", "alley R1C1", "plot R1C2"]
 }
 
 test "numbers that aren't in use leave no gap" {
-  plan = read("range,column,variety\n30,5,A\n10,1,B\n10,3,C")
+  plan = plan_in("range,column,variety\n30,5,A\n10,1,B\n10,3,C")
   expect plan.offsets(Spot { range: 30, column: 5 }) == (2, 1)
 }
 
 test "a variety is the same in any case" {
-  expect read("Élan,ÉLAN,Elm").cells.values().map(cell => cell.variety) == ["Élan", "Élan", "Elm"]
+  expect plan_in("Élan,ÉLAN,Elm").cells.values().map(cell => cell.variety)
+    == ["Élan", "Élan", "Elm"]
 }
 
 test "a plan that can't be trusted is refused, with its line" {
@@ -37,11 +40,19 @@ test "a plan that can't be trusted is refused, with its line" {
   expect problem(headings + "1,1,A\n1,1,B") == "Line 3: range 1, column 1 is already taken."
   expect problem(headings + "1,x,A") == "Line 2: “x” isn't the number of a range or a column."
   expect problem(headings + "1,1,") == "Line 2: give a variety, or write “alley” or “border”."
-  expect problem(headings + "1,1,A,0") == "Line 2: “0” isn't a plot's size in feet or meters."
+  expect problem(headings + "1,1,A,0") == "Line 2: “0” isn't a plot's size under “area”."
   expect problem("plot,variety\n1,A") == "Line 1: no column is headed “range”."
   expect problem("row,variety\n1,A") == "Line 1: no column is headed “column”."
   expect problem("- border") == "The plan has only alleys and borders."
   expect problem("") == "There's no plan yet."
+}
+
+test "every size's unit has to be of the trial's system" {
+  expect problem("range,column,variety,length (ft),width (m)\n1,1,A,9,2")
+    == "Its headings say m, so change the units below."
+  expect read("range,column,variety,area (ac)\n1,1,A,0.002", :metric) fails Unreadable {
+    message: "Its headings say acres, so change the units below.",
+  }
 }
 
 test "a name that's split in two is refused, and isn't cut short" {
@@ -50,7 +61,8 @@ test "a name that's split in two is refused, and isn't cut short" {
 }
 
 test "a map whose top range has one plot is still split at its commas" {
-  expect read("Amber 104\nB,C").cells.values().map(cell => cell.variety) == ["Amber 104", "B", "C"]
+  expect plan_in("Amber 104\nB,C").cells.values().map(cell => cell.variety)
+    == ["Amber 104", "B", "C"]
 }
 
 test "any text is read or refused" (text: Text) { expect not problem(text).is_empty() }

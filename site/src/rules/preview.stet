@@ -3,7 +3,7 @@ import ./grain { Units }
 import ./log
 import ./plan { Kind }
 import ./plan_text
-import ./sheet { Row }
+import ./sheet
 import ./wording
 
 pub const log_example = "weight, moisture\n24.6, 18.2\n0.1, 0\n26.3, 19.0"
@@ -16,7 +16,7 @@ pub data Preview { message: Text, caution: Text = "", is_usable: Bool = false }
 
 pub fn of_log(text: Str, units: Units) -> Preview {
   found = log.read(text) catch e { return Preview { message: e.message } }
-  if units_named_in(text, log.weight_column) is some(named) and named != units {
+  if units_named_in(text) is some(named) and named != units {
     return Preview { message: "Its headings say {named.weight}, so change the units below." }
   }
 
@@ -26,11 +26,7 @@ pub fn of_log(text: Str, units: Units) -> Preview {
 }
 
 pub fn of_plan(text: Str, units: Units) -> Preview {
-  found = plan_text.read(text) catch e { return Preview { message: e.message } }
-  if units_named_in(text, plan_text.size_column) is some(named) and named != units {
-    return Preview { message: "Its headings say {named.length}, so change the units below." }
-  }
-
+  found = (plan_text.read(text, units).plan) catch e { return Preview { message: e.message } }
   counts = Kind.all.map(
     kind => found.cells.count((_, cell) => cell.kind == kind).with_noun(kind.name, "{kind.name}s")
   )
@@ -39,15 +35,17 @@ pub fn of_plan(text: Str, units: Units) -> Preview {
   Preview { message: "{ranges} by {columns}: {counts.join(", ")}.", is_usable: true }
 }
 
-// The units that a column's heading names, as "Weight (kg)" does.
-fn units_named_in(text: Str, find_column: fn(Row) -> Int?) -> Units? {
+// The units that the weight's heading names, as "Weight (kg)" does.
+fn units_named_in(text: Str) -> Units? {
   pasted = sheet.read(text) catch _ { return none }
   headings = try pasted.rows.first()
-  sheet.words_of(headings.cell(find_column(headings))).filter_map(word => units_of(word)).first()
+  sheet.words_of(headings.cell(log.weight_column(headings)))
+    .filter_map(word => units_of(word))
+    .first()
 }
 
 table units_of(word: Str) -> Units? {
-  "kg" or "m" or "m2" => :metric
-  "lb" or "lbs" or "ft" or "feet" or "ft2" or "sqft" => :us
-  else                => none
+  "kg"          => :metric
+  "lb" or "lbs" => :us
+  else          => none
 }

@@ -3,7 +3,7 @@ import ./plan_text
 const field = "a b c d\ne f g h"
 
 fn drive(map: Str, corner: Corner, heading: Heading, pattern: Pattern) -> Text {
-  plan = plan_text.read(map)
+  plan = plan_text.read(map, :us).plan
   route = Route(plan, Driving { corner, heading, pattern })
   route.spots.filter_map(spot => plan.cells.get(spot)?.variety).join("")
 }

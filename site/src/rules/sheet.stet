@@ -65,6 +65,11 @@ fn split(line: Str, separator: csv.Separator?) -> List<Text> {
 // A row may leave off its last cells.
 pub fn Row.cell(self, column: Int?) -> Str { @cells.get(column else return "") else "" }
 
+// What to call a column, given the row of headings.
+pub fn Row.column_title(self, column: Int) -> Text {
+  if @cell(column).is_empty() { "column {column + 1} (no heading)" } else { "“{@cell(column)}”" }
+}
+
 pub fn Row.is_wider_than(self, count: Int) -> Bool {
   @cells.find_last_where(cell => not cell.is_empty()) is some(last) and last >= count
 }

@@ -21,7 +21,8 @@ pub Trial is Json
 
 // Fails if the plan or the log can't be read.
 pub fn Trial.harvest(self) -> Harvest {
-  Harvest(plan_text.read(@plan_text), log.read(@log_text).weighings, @driving, @repairs, @settings)
+  plan = plan_text.read_saved(@plan_text, @settings.units).plan
+  Harvest(plan, log.read(@log_text).weighings, @driving, @repairs, @settings)
 }
 
 // Any JSON object would read as a blank trial, so it has to have a plan and a log that work.

@@ -77,3 +77,30 @@ test "a plot's yield is the same in whichever unit its size is written" (
   expect (yields[0] - by_hand).abs() < 0.000001
   expect yields.all(it => it == yields[0])
 }
+
+// Opens a trial in feet, whose plan the form once let through, and gives its one plot's area.
+fn saved_area(headings: Str, cells: Str) -> Text {
+  var saved = Trial {
+    plan_text: "range,column,variety,{headings}\n1,1,Oak,{cells}",
+    log_text: "24 15.5",
+  }
+
+  saved.repairs.add(:pin(at(1), 0))
+  expect plan_text.read(saved.plan_text, :us) fails _
+
+  opened = (Trial.from_file(json.encode(saved)) else return "not opened").harvest()
+  expect opened.repairs == saved.repairs
+  opened.settings.area_of(opened.stops[0].cell).to_fixed(2)
+}
+
+test "a saved trial's meters are converted, and never taken for feet" {
+  expect saved_area("Length (meters)", "3.048") == "50.00"
+  expect saved_area("Length (ft),Width (m)", "20,3.048") == "200.00"
+  expect saved_area("Area (ha)", "0.001") == "107.64"
+}
+
+test "a saved trial keeps the size that it had, where its plan gives two or a bad one" {
+  expect saved_area("Harvest length,Plot length,Length", "8,9,10") == "50.00"
+  expect saved_area("Harvest length,Length (in)", "8,9") == "87.50"
+  expect saved_area("Harvest length", each("short", "0")) == "87.50"
+}

@@ -37,6 +37,11 @@ pub fn reading(grain: Grain?, units: Units) -> Text {
   if sample.moisture is some(moisture) { "{weighed} at {moisture.to_fixed(1)}%" } else { weighed }
 }
 
+pub fn listed(items: [Text]) -> Text {
+  if items.size < 2 { return items.join("") }
+  "{items[..items.size - 1].join(", ")} and {items[items.size - 1]}"
+}
+
 pub fn capitalized(text: Str) -> Text {
   first = text.first_bytes(1)
   first.upper_ascii() + (text.strip_prefix(first) else text)

@@ -24,7 +24,7 @@ pub view DataForm(title: Str, original: Trial, harvest: Harvest?, on.save: Trial
   live log_preview = preview.of_log(@log_text, @units)
   live plan_preview = preview.of_plan(@plan, @units)
   live is_ready = @log_preview.is_usable and @plan_preview.is_usable and @settings is not none
-  live stale = stale_in(harvest, @plan, @log_text)
+  live stale = stale_in(harvest, @plan, @log_text, @units)
 
   fn revised() -> Trial? {
     var trial = Trial {
@@ -99,9 +99,11 @@ pub view DataForm(title: Str, original: Trial, harvest: Harvest?, on.save: Trial
 }
 
 // While a paste can't be read, it can't be saved either, so there's nothing to warn of.
-fn stale_in(harvest: Harvest?, plan: Str, log_text: Str) -> List<Repair> {
+fn stale_in(harvest: Harvest?, plan: Str, log_text: Str, units: Units) -> List<Repair> {
   before = harvest else return []
-  stale_repairs(before, plan_text.read(plan), log.read(log_text).weighings) catch _ { [] }
+  stale_repairs(before, plan_text.read(plan, units).plan, log.read(log_text).weighings) catch _ {
+    []
+  }
 }
 
 view Paste(label: Str, edit text: Text, preview: Preview, example: Str, children: view()) {
