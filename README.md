@@ -49,6 +49,8 @@ and a comma inside a number is a decimal comma.
 - A unit of the other system is refused, and so are two columns for the same measure.
 - A plot's area takes the place of its length and width. What the plan leaves out comes from the
   size entered in the form.
+- Under a table, the form says where the sizes come from, and names each column that it doesn't use,
+  even a size that no plot needs. Those don't stop you going on.
 
 ## The rules that it keeps
 

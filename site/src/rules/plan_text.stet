@@ -8,7 +8,10 @@ import ./wording
 
 // A plan that has a fault is refused when it's pasted. But a trial may have been saved with it
 // before there was a rule against it, and has to go on opening.
-pub data Reading { plan: Plan, fault: Unreadable? = none }
+pub data Reading { plan: Plan, usage: Usage? = none, fault: Unreadable? = none }
+
+// What became of a table's columns, by their titles.
+pub data Usage { sizes: List<Text>, unused: List<Text> }
 
 pub fn read(text: Str, units: Units) -> Reading {
   found = read_saved(text, units)
@@ -119,7 +122,32 @@ fn read_table(headings: Row, rows: [Row], units: Units) -> Reading {
     cells[spot] = read_cell(row, columns, spot, units)
   }
 
-  Reading { plan: plan_of(cells), fault: fault_in_sizes(headings, rows, units) }
+  plan = plan_of(cells)
+  Reading { plan, usage: usage_of(headings, rows, columns, plan), fault: fault_in_sizes(headings, rows, units) }
+}
+
+fn usage_of(headings: Row, rows: [Row], columns: Columns, plan: Plan) -> Usage {
+  sizing = columns.sizes.filter(it => plan.cells.any((_, cell) => is_sized_by(cell, it.dimension)))
+  var usage = Usage { sizes: [], unused: [] }
+  for index, heading in headings.cells {
+    is_empty = heading.is_empty() and rows.all(row => row.cell(index).is_empty())
+    is_read = [columns.range, columns.column, columns.variety].has(index) or columns.name == index
+    if sizing.any(it => it.index == index) {
+      usage.sizes.push(headings.column_title(index))
+    } else if not is_read and not is_empty {
+      usage.unused.push(headings.column_title(index))
+    }
+  }
+
+  usage
+}
+
+fn is_sized_by(cell: Cell, dimension: Dimension) -> Bool {
+  cell.kind == :plot and match dimension {
+    :length => cell.length is not none and cell.area is none
+    :width => cell.width is not none and cell.area is none
+    :area => cell.area is not none
+  }
 }
 
 fn read_cell(row: Row, columns: Columns, spot: Spot, units: Units) -> Cell {

@@ -1,8 +1,8 @@
 // Says how a paste has been understood, so that a wrong column is seen before it's used.
 import ./grain { Units }
 import ./log
-import ./plan { Kind }
-import ./plan_text
+import ./plan { Kind, Plan }
+import ./plan_text { Usage }
 import ./sheet
 import ./wording
 
@@ -26,13 +26,33 @@ pub fn of_log(text: Str, units: Units) -> Preview {
 }
 
 pub fn of_plan(text: Str, units: Units) -> Preview {
-  found = (plan_text.read(text, units).plan) catch e { return Preview { message: e.message } }
+  reading = plan_text.read(text, units) catch e { return Preview { message: e.message } }
+  usage = reading.usage else return Preview { message: extent(reading.plan), is_usable: true }
+  Preview {
+    message: "{extent(reading.plan)} {source_of_sizes(reading.plan, usage)}",
+    caution: if usage.unused.is_empty() { "" } else { "Not used: {wording.listed(usage.unused)}." },
+    is_usable: true,
+  }
+}
+
+fn extent(found: Plan) -> Text {
   counts = Kind.all.map(
     kind => found.cells.count((_, cell) => cell.kind == kind).with_noun(kind.name, "{kind.name}s")
   )
   ranges = found.ranges.size.with_noun("range", "ranges")
   columns = found.columns.size.with_noun("column", "columns")
-  Preview { message: "{ranges} by {columns}: {counts.join(", ")}.", is_usable: true }
+  "{ranges} by {columns}: {counts.join(", ")}."
+}
+
+fn source_of_sizes(found: Plan, usage: Usage) -> Text {
+  if usage.sizes.is_empty() { return "The size entered below applies to every plot." }
+  has_gaps = found.cells.any(
+    (_, cell) => cell.kind == :plot
+      and cell.area is none
+      and (cell.length is none or cell.width is none)
+  )
+  rest = if has_gaps { ", and the rest from the size entered below" } else { "" }
+  "Plot sizes come from {wording.listed(usage.sizes)}{rest}."
 }
 
 // The units that the weight's heading names, as "Weight (kg)" does.

@@ -48,3 +48,17 @@ test "a column is named as unused just if changing it changes nothing" (drawn: L
     expect said.caution.contains(name) == (exported(one_plot(extras, extra)) == exported(plan))
   }
 }
+
+fn said_of(headings: Str, cells: Str) -> Text {
+  said = of_plan("range,column,variety,{headings}\n1,1,Oak,{cells}", :us)
+  "{said.message.cut_text("borders. ").1 else said.message} {said.caution}".trim()
+}
+
+test said_of {
+  "Area (ac)", "0.002\n1,2,alley" => "Plot sizes come from “Area (ac)”."
+  "Width,Length,,", "5,20,,"      => "Plot sizes come from “Width” and “Length”."
+  "Length", "20"                  => "Plot sizes come from “Length”, and the rest from the size entered below."
+  "Area", "50\n1,2,Ash,NA"        => "Plot sizes come from “Area”, and the rest from the size entered below."
+  "Length,Area", "20,50"          => "Plot sizes come from “Area”. Not used: “Length”."
+  "Area", "\n1,2,alley,9"         => "The size entered below applies to every plot. Not used: “Area”."
+}

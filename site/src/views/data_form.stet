@@ -140,9 +140,12 @@ view Paste(label: Str, edit text: Text, preview: Preview, example: Str, children
       placeholder={example}
       value={edit @text}
     ></textarea>
-    <p role="status" class={if preview.is_usable { "success" } else { "danger" }}>
-      if not @text.is_blank() { {preview.message} }
-    </p>
+    <div role="status">
+      <p class={if preview.is_usable { "success" } else { "danger" }}>
+        if not @text.is_blank() { {preview.message} }
+      </p>
+      if not preview.caution.is_empty() { <p class="warning">{preview.caution}</p> }
+    </div>
     <small class="muted">children()</small>
   </uploads.DropZone>
 }
