@@ -85,9 +85,10 @@ errors, saving and Undo, and all that's drawn or exported.
 - A skip and a double can cancel out. That stretch is counted, with a warning if an alley has grain.
 - If an edit of the data changes the plot or the weighing that a repair names, the form lists that
   repair, and saving removes it.
-- A saved trial is read by today's rules, but opens with its repairs even if the form would refuse
-  its plan. Sizes in the other system are converted. Of two columns for one measure, it uses the one
-  headed plainly (`Length`, or else `Plot length`), or neither. A size that can't be read is left out.
+- A saved trial is read by today's rules. If the form would refuse its plan, it still opens with its
+  repairs, under a warning. Sizes in the other system are converted. Of two columns for one measure,
+  it uses the one headed plainly (`Length`, or else `Plot length`), or neither. A size that can't
+  be read is left out.
 
 ## The code
 

@@ -4,6 +4,8 @@ import widgets/dialog
 import widgets/shortcuts { Command }
 import widgets/toasts
 import widgets/tooltips
+import ./rules/grain { Units }
+import ./rules/preview
 import ./rules/trial { Trial }
 import ./views/data_form { DataForm }
 import ./session
@@ -32,6 +34,7 @@ view Page() {
     <TopBar/>
     <main>
       if session.harvest is some(harvest) {
+        <PlanFault plan={session.trial.plan_text} units={session.trial.settings.units}/>
         <Workspace harvest={harvest}/>
       } else {
         <p class="empty">"The saved plan or list can't be read. Choose Edit data to see why."</p>
@@ -41,6 +44,15 @@ view Page() {
     <toasts.ToastList/>
     <dialog.ConfirmDialog/>
   </div>
+}
+
+// Only a trial that was saved under earlier rules can be open with a plan that the form refuses.
+view PlanFault(plan: Str, units: Units) {
+  if not preview.of_plan(plan, units).is_usable {
+    <p class="alert warning plan-fault" role="alert">
+      "This trial's plan needs mending before you rely on its yields. Choose Edit data to see why."
+    </p>
+  }
 }
 
 type Form = new_trial | edit_data

@@ -1,5 +1,6 @@
 import test_tabs { css, open_tab, wait }
 import ./pages { clean_log, figures, names, open_trial, short_log }
+import ./rules/fixtures { at }
 
 with test_tabs
 
@@ -60,6 +61,21 @@ test "a change can be undone and redone, until another tab makes one" {
 
   open_tab("/").type("Starting corner", "Top left")
   expect tab.value("Starting corner") == "top_left" and tab.is_disabled("Undo")
+}
+
+test "a saved trial whose plan would now be refused opens with its repairs, and a warning" {
+  plan = "range,column,variety,Width (inches)\n1,1,Oak,100"
+  tab = open_trial("12.7 20", made: [:pin(at(1), 0)], plan: plan)
+  tab.click("Yield")
+
+  // The plot is 5 m by 2.54 m.
+  expect figures(tab) == "10.00" and tab.has_text(css(".plan-fault"), "needs mending")
+  tab.click("Edit data")
+  expect tab.is_visible("Its headings say inches, so change the units below.")
+  tab.type("Field plan", "range,column,variety,Width (m)\n1,1,Oak,2.54")
+  tab.click("Lay it on the field")
+  expect figures(tab) == "10.00" and tab.count(css(".plan-fault")) == 0
+  expect tab.is_visible("Pins and repairs (1)")
 }
 
 test "a zoomed picture follows the chosen plot" {

@@ -29,11 +29,11 @@ pub const short_log = "10 20|0|12 20|0.1|8 30|12.5 20|0.2|4.5 20"
 // The same, with plot 201 weighed in two parts.
 pub const split_log = "10 20|0|6.5 20|5.5 20|11 20|0.1|8 30|12.5 20|0.2|4.5 20"
 
-pub fn open_trial(log: Str, made: [Repair] = []) -> BrowserTab {
+pub fn open_trial(log: Str, made: [Repair] = [], plan: Str = plan_text) -> BrowserTab {
   var repairs = Repairs()
   for repair in made { repairs.add(repair) }
   log_text = log.replace("|", "\n")
-  trial = Trial { name: "Top field", plan_text, log_text, settings: even_settings, repairs }
+  trial = Trial { name: "Top field", plan_text: plan, log_text, settings: even_settings, repairs }
   tab = open_tab("/")
   tab.store(:unsent, "trial", json.encode(trial))
   tab.reload()
