@@ -160,3 +160,18 @@ test "two columns for one measure are refused by name" {
     == ["Line 1: “Length” and “Harvest length” each give the plots' length. Keep just one."]
   expect tab.is_disabled("Lay it on the field")
 }
+
+test "a title above a table is passed over" {
+  tab = paste_plan("Trial 2026,,\nrange,column,variety\n1,1,A\n1,2,B")
+  expect said_of_plan(tab) == [
+    "1 range by 2 columns: 2 plots, 0 alleys, 0 borders. The size entered below applies to every plot.",
+    "1 line above the headings was passed over.",
+  ]
+  expect lay_and_rank(tab) == ["A 1 213.4", "B 2 142.2"]
+}
+
+test "a title doesn't let meters pass for feet" {
+  tab = paste_plan("Trial 2026,,,\n" + oak_and_ash("Length (meters)", "5", "2.5"))
+  expect said_of_plan(tab) == ["Its headings say m, so change the units below."]
+  expect tab.is_disabled("Lay it on the field")
+}
