@@ -1,3 +1,4 @@
+import sim
 import ./exports
 import ./trial { Trial }
 
@@ -61,4 +62,22 @@ test said_of {
   "Area", "50\n1,2,Ash,NA"        => "Plot sizes come from “Area”, and the rest from the size entered below."
   "Length,Area", "20,50"          => "Plot sizes come from “Area”. Not used: “Length”."
   "Area", "\n1,2,alley,9"         => "The size entered below applies to every plot. Not used: “Area”."
+}
+
+// A title can have any separator, a stray quotation mark, or some of the headings' own words.
+const titles: List<Text> = [
+  "Trial 2026", "Trial 2026,,", "Dry; windy", "Ames, Iowa", "Site\tAmes", `Rows of 30",,`, `"North`,
+  "Variety,2026", "Plot", "Range;Column", "1,1,A", "", ",,", "# A note",
+]
+
+test "a table reads the same under any lines, which are counted" (more: u8) {
+  separator = sim.one_of([",", ";", "\t", " "])
+  plan = "range|column|variety|length|rep\n1|1|A|10|1\n1|2|B|12|1".replace("|", separator)
+  var above = List<Text>()
+  for _ in 0..=more % 4 { above.push(sim.one_of(titles)) }
+  titled = "{above.join("\n")}\n{plan}".replace("\n", sim.one_of(["\n", "\r\n", "\r"]))
+
+  said = of_plan(titled, :us)
+  expect said.message == of_plan(plan, :us).message and exported(titled) == exported(plan)
+  expect said.caution.starts_with("{above.size} line") and said.caution.ends_with("“rep”.")
 }
