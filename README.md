@@ -29,6 +29,10 @@ sizes. Or it's a map with a variety in each cell, whose last line is range 1. Wr
 `border` wherever else the combine weighed. Tabs, commas, semicolons or spaces can part the cells,
 and a comma inside a number is a decimal comma.
 
+A table begins at the first line that has those three headings, and the form says how many lines
+above it were passed over, blank ones included. **Leave off a map's edge labels,** such as range and
+column numbers, since they can't be told from varieties.
+
 | Column | Its heading, in any case. Of several, the first in this list is used |
 |-|-|
 | Range | `range`, `row` |
@@ -89,6 +93,8 @@ errors, saving and Undo, and all that's drawn or exported.
   repairs, under a warning. Sizes in the other system are converted. Of two columns for one measure,
   it uses the one headed plainly (`Length`, or else `Plot length`), or neither. A size that can't
   be read is left out.
+- A table under a title that was saved as a map opens as that map, under the same warning, so that no
+  repair passes to another plot. Laying it again from **Edit data** makes it a table.
 
 ## The code
 

@@ -5,7 +5,8 @@ import widgets/shortcuts { Command }
 import widgets/toasts
 import widgets/tooltips
 import ./rules/grain { Units }
-import ./rules/preview
+import ./rules/plan { Plan }
+import ./rules/plan_text
 import ./rules/trial { Trial }
 import ./views/data_form { DataForm }
 import ./session
@@ -34,7 +35,11 @@ view Page() {
     <TopBar/>
     <main>
       if session.harvest is some(harvest) {
-        <PlanFault plan={session.trial.plan_text} units={session.trial.settings.units}/>
+        <PlanFault
+          plan={harvest.plan}
+          text={session.trial.plan_text}
+          units={session.trial.settings.units}
+        />
         <Workspace harvest={harvest}/>
       } else {
         <p class="empty">"The saved plan or list can't be read. Choose Edit data to see why."</p>
@@ -46,11 +51,14 @@ view Page() {
   </div>
 }
 
-// Only a trial that was saved under earlier rules can be open with a plan that the form refuses.
-view PlanFault(plan: Str, units: Units) {
-  if not preview.of_plan(plan, units).is_usable {
+// A trial that was saved under earlier rules may have a plan that the form would refuse, or would
+// read another way.
+view PlanFault(plan: Plan, text: Str, units: Units) {
+  live is_sound = (plan_text.read(text, units).plan == plan) catch _ { false }
+
+  if not @is_sound {
     <p class="alert warning plan-fault" role="alert">
-      "This trial's plan needs mending before you rely on its yields. Choose Edit data to see why."
+      "This trial's plan needs mending before you rely on its yields. Choose Edit data, and lay it on the field again."
     </p>
   }
 }

@@ -78,6 +78,19 @@ test "a saved trial whose plan would now be refused opens with its repairs, and 
   expect tab.is_visible("Pins and repairs (1)")
 }
 
+test "a table that was saved as a map keeps its pins on their plots, until it's laid again" {
+  plan = "Trial 2026,,\nrange,column,variety\n1,1,A\n1,2,B"
+  tab = open_trial("10 20|12 20", made: [:pin(at(3), 1)], plan: plan)
+  expect tab.count(css(".tile")) == 10 and tab.texts(css("#tile-1-3 .figure")) == ["12.0"]
+  expect tab.has_text(css(".plan-fault"), "needs mending")
+
+  tab.click("Edit data")
+  expect tab.has_text(css(".stale"), "have changed: Plot R1C3 is pinned to #2.")
+  tab.click("Lay it on the field")
+  tab.reload()
+  expect figures(tab) == "10.0 12.0" and tab.count(css(".plan-fault")) == 0
+}
+
 test "a zoomed picture follows the chosen plot" {
   tab = open_trial(clean_log)
   tab.click("Zoom in")

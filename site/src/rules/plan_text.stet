@@ -10,17 +10,25 @@ import ./wording
 // before there was a rule against it, and has to go on opening.
 pub data Reading { plan: Plan, usage: Usage? = none, fault: Unreadable? = none }
 
-// What became of a table's columns, by their titles.
-pub data Usage { sizes: List<Text>, unused: List<Text> }
+// What became of a table's columns, by their titles, and how many lines were above its headings.
+pub data Usage { sizes: List<Text>, unused: List<Text>, lines_above: Int }
 
 pub fn read(text: Str, units: Units) -> Reading {
-  found = read_saved(text, units)
+  found = read_under(text, title_lines(text), units)
   if found.fault is some(fault) { fail fault }
   found
 }
 
-pub fn read_saved(text: Str, units: Units) -> Reading {
-  pasted = sheet.read(text)
+// How many lines are above a table's headings. A map has none.
+pub fn title_lines(text: Str) -> Size { sheet.lines_before_row(text, heads_a_table) else 0 }
+
+fn heads_a_table(row: Row) -> Bool {
+  _ = columns_of(row) catch _ { return false }
+  true
+}
+
+pub fn read_under(text: Str, lines_above: Size, units: Units) -> Reading {
+  pasted = sheet.read(text, lines_above: lines_above)
   first = pasted.rows.first() else fail Unreadable { message: "There's no plan yet." }
   has_headings = first.column_named(["plot", "range", "row", "column", "variety"]) is not none
   if has_headings { read_table(first, pasted.body(), units) } else { read_map(pasted.rows) }
@@ -48,9 +56,9 @@ fn read_map(rows: [Row]) -> Reading {
   Reading { plan: plan_of(cells) }
 }
 
-data Columns { range: Int, column: Int, variety: Int, name: Int?, sizes: List<SizeColumn> }
+data Columns { range: Int, column: Int, variety: Int, name: Int?, sizes: List<SizeColumn> = [] }
 
-fn columns_of(headings: Row, units: Units) -> Columns {
+fn columns_of(headings: Row) -> Columns {
   // Some stations say range and row, and others row and column.
   has_range = headings.column_named(["range"]) is not none
   column = headings.column_named(["column", "col", "pass", if has_range { "row" } else { "col" }])
@@ -61,7 +69,6 @@ fn columns_of(headings: Row, units: Units) -> Columns {
     variety: headings.column_named(["variety", "hybrid", "genotype", "treatment", "name", "entry"])
       else fail lacks(headings, "variety"),
     name: headings.column_named(["plot", "plot number"]),
-    sizes: Dimension.all.filter_map(dimension => size_column(headings, dimension, units)),
   }
 }
 
@@ -106,7 +113,10 @@ fn lacks(headings: Row, name: Str) -> Unreadable {
 }
 
 fn read_table(headings: Row, rows: [Row], units: Units) -> Reading {
-  columns = columns_of(headings, units)
+  columns = Columns {
+    ..columns_of(headings),
+    sizes: Dimension.all.filter_map(dimension => size_column(headings, dimension, units)),
+  }
   var cells = Map<Spot, Cell>()
   for row in rows {
     // A name that's split in two would lose its end, and be averaged with others that begin alike.
@@ -128,7 +138,7 @@ fn read_table(headings: Row, rows: [Row], units: Units) -> Reading {
 
 fn usage_of(headings: Row, rows: [Row], columns: Columns, plan: Plan) -> Usage {
   sizing = columns.sizes.filter(it => plan.cells.any((_, cell) => is_sized_by(cell, it.dimension)))
-  var usage = Usage { sizes: [], unused: [] }
+  var usage = Usage { sizes: [], unused: [], lines_above: headings.line - 1 }
   for index, heading in headings.cells {
     is_empty = heading.is_empty() and rows.all(row => row.cell(index).is_empty())
     is_read = [columns.range, columns.column, columns.variety].has(index) or columns.name == index

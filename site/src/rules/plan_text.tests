@@ -65,4 +65,16 @@ test "a map whose top range has one plot is still split at its commas" {
     == ["Amber 104", "B", "C"]
 }
 
+test "a title that mentions the headings isn't taken for them" {
+  text = "Hybrid by range and column\nrange,column,variety\n3,7,A"
+  expect plan_in(text).cells.keys() == [Spot { range: 3, column: 7 }]
+}
+
+test "a faulty table under a title is refused, with its line in the paste" {
+  top = "Trial 2026,,\nrange,column,variety\n"
+  expect problem(top + "1,1,A\n1,1,B") == "Line 4: range 1, column 1 is already taken."
+  expect problem(top + "1,1,\"A") == "Line 3 has a quotation mark out of place."
+  expect problem(top) == "There are headings, but nothing under them."
+}
+
 test "any text is read or refused" (text: Text) { expect not problem(text).is_empty() }

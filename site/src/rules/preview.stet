@@ -30,7 +30,7 @@ pub fn of_plan(text: Str, units: Units) -> Preview {
   usage = reading.usage else return Preview { message: extent(reading.plan), is_usable: true }
   Preview {
     message: "{extent(reading.plan)} {source_of_sizes(reading.plan, usage)}",
-    caution: if usage.unused.is_empty() { "" } else { "Not used: {wording.listed(usage.unused)}." },
+    caution: left_out(usage),
     is_usable: true,
   }
 }
@@ -42,6 +42,17 @@ fn extent(found: Plan) -> Text {
   ranges = found.ranges.size.with_noun("range", "ranges")
   columns = found.columns.size.with_noun("column", "columns")
   "{ranges} by {columns}: {counts.join(", ")}."
+}
+
+fn left_out(usage: Usage) -> Text {
+  var sentences = List<Text>()
+  if usage.lines_above > 0 {
+    lines = usage.lines_above.with_noun("line above the headings was", "lines above the headings were")
+    sentences.push("{lines} passed over.")
+  }
+
+  if not usage.unused.is_empty() { sentences.push("Not used: {wording.listed(usage.unused)}.") }
+  sentences.join(" ")
 }
 
 fn source_of_sizes(found: Plan, usage: Usage) -> Text {

@@ -10,24 +10,50 @@ pub data Row { line: Int, cells: List<Text> }
 // A line that starts with # is a note, and not a row.
 pub data Sheet { rows: List<Row>, notes: List<Text>, is_split_at_spaces: Bool }
 
-pub fn read(text: Str) -> Sheet {
-  lines = text.replace("\u{feff}", "").replace("\r\n", "\n").replace("\r", "\n")
+pub fn read(text: Str, lines_above: Size = 0) -> Sheet {
+  lines = lines_of(text)[lines_above..]
   separator = separator_of(lines)
   var rows = List<Row>(), notes = List<Text>()
-  for index, line in lines.lines() {
+  for index, line in lines {
+    line_number = lines_above + index + 1
     if is_note(line) {
       notes.push(line.trim().strip_prefix("#")?.trim() else line)
       continue
     }
 
     cells = split(line, separator) catch _ {
-      fail Unreadable { message: "Line {index + 1} has a quotation mark out of place." }
+      fail Unreadable { message: "Line {line_number} has a quotation mark out of place." }
     }
 
-    if cells.any(cell => not cell.is_empty()) { rows.push(Row { line: index + 1, cells }) }
+    if cells.any(cell => not cell.is_empty()) { rows.push(Row { line: line_number, cells }) }
   }
 
   Sheet { rows, notes, is_split_at_spaces: separator is none }
+}
+
+fn lines_of(text: Str) -> List<Text> {
+  plain = text.replace("\u{feff}", "").replace("\r\n", "\n").replace("\r", "\n")
+  plain.lines().map(line => Text(line))
+}
+
+// How many lines come before the first such row. They may be any text, so they have no say in how
+// its cells are parted.
+pub fn lines_before_row(text: Str, is_wanted: fn(Row) -> Bool) -> Size? {
+  lines = lines_of(text)
+  for index in 0..lines.size {
+    // Trying the line alone first saves a look at all the rest for each one.
+    if first_row(lines[index..index + 1]) is some(alone) and is_wanted(alone) {
+      if first_row(lines[index..]) is some(row) and is_wanted(row) { return index }
+    }
+  }
+
+  none
+}
+
+fn first_row(lines: [Text]) -> Row? {
+  line = try lines.first()
+  if is_note(line) { return none }
+  Row { line: 1, cells: split(line, separator_of(lines)) catch _ { return none } }
 }
 
 // The rows under the headings. Where spaces part the cells, a heading of two words would put every
@@ -50,8 +76,8 @@ pub fn Sheet.body(self) -> List<Row> {
 fn is_note(line: Str) -> Bool { line.trim().starts_with("# ") }
 
 // Commas come last, since they may be decimal commas. With none of these, spaces part the cells.
-fn separator_of(text: Str) -> csv.Separator? {
-  lines = text.lines().filter(line => not is_note(line))
+fn separator_of(pasted: [Text]) -> csv.Separator? {
+  lines = pasted.filter(line => not is_note(line))
   if lines.any(line => line.has('\t')) { return '\t' }
   if (try lines.first_where(line => not line.is_blank())).has(';') { return ';' }
   if lines.any(line => line.has(',')) { ',' } else { none }

@@ -15,13 +15,17 @@ pub data Trial {
   settings: Settings = Settings {},
   driving: Driving = Driving {},
   repairs: Repairs = Repairs(),
+  // A table under a title that was saved without this was laid out as a map. It stays one until
+  // it's edited, since its repairs name that map's spots.
+  has_title: Bool = false,
 }
 
 pub Trial is Json
 
 // Fails if the plan or the log can't be read.
 pub fn Trial.harvest(self) -> Harvest {
-  plan = plan_text.read_saved(@plan_text, @settings.units).plan
+  lines_above = if @has_title { plan_text.title_lines(@plan_text) } else { 0 }
+  plan = plan_text.read_under(@plan_text, lines_above, @settings.units).plan
   Harvest(plan, log.read(@log_text).weighings, @driving, @repairs, @settings)
 }
 

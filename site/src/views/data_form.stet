@@ -39,6 +39,11 @@ pub view DataForm(title: Str, original: Trial, harvest: Harvest?, on.save: Trial
     trial
   }
 
+  fn save() {
+    trial = revised() else return
+    on.save(Trial { ..trial, has_title: plan_text.title_lines(@plan) > 0 })
+  }
+
   action cancel() {
     skip if running
 
@@ -59,7 +64,7 @@ pub view DataForm(title: Str, original: Trial, harvest: Harvest?, on.save: Trial
         "It takes the place of the trial that's open. Nothing that you paste leaves this browser."
       </p>
     }
-    <form on.submit={if @is_ready { on.save(revised() else return) }}>
+    <form on.submit={if @is_ready { save() }}>
       <label>"Trial's name" <input value={edit @name}/></label>
       <div class="columns">
         <Paste
@@ -78,7 +83,8 @@ pub view DataForm(title: Str, original: Trial, harvest: Harvest?, on.save: Trial
           example={preview.plan_example}
         >
           "A table of range, column and variety, and if you like plot, length, width or area. "
-          "Or a map, with a variety in each cell. Write “alley” or “border” wherever else the combine weighed."
+          "Or a map, with a variety in each cell. Leave off a map's edge labels, which would be read as varieties. "
+          "Write “alley” or “border” wherever else the combine weighed."
         </Paste>
       </div>
       <SettingsFields first={original.settings} units={edit @units} on.change={@settings = value}/>

@@ -15,6 +15,7 @@ test "a new trial is pasted, and starts with none of the sample's pins" {
     "3 weighings, starting with 28 lb at 15.5%.",
     "1 range by 3 columns: 2 plots, 1 alley, 0 borders.",
   ]
+  expect tab.has_text(css(".data-form"), "Leave off a map's edge labels")
   tab.type("Plot length (ft)", "20")
   tab.click("Lay it on the field")
   tab.click("Yield")
