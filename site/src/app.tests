@@ -1,4 +1,4 @@
-import test_tabs { css, open_tab, wait }
+import test_tabs { BrowserTab, css, open_tab, wait }
 import ./pages { clean_log, figures, names, open_trial, short_log }
 import ./rules/fixtures { at }
 
@@ -102,6 +102,24 @@ test "a zoomed picture follows the chosen plot" {
   chosen = tab.bounding_box(css("#tile-1-1"))
   expect frame.x < chosen.x + chosen.width / 2.0 < frame.x + frame.width
   expect frame.y < chosen.y + chosen.height / 2.0 < frame.y + frame.height
+}
+
+fn open_field(ranges: Int, columns: Int) -> BrowserTab {
+  open_trial("10 20", plan: "{"A ".repeat(columns)}\n".repeat(ranges))
+}
+
+// The buttons are in the bottom right corner, so the nearest plot is the last one of range 1.
+fn are_plots_clear_of_buttons(tab: BrowserTab, columns: Int) -> Bool {
+  plot = tab.bounding_box(css("#tile-1-{columns}"))
+  buttons = tab.bounding_box(css(".zoomable-buttons"))
+  plot.x + plot.width <= buttons.x or plot.y + plot.height <= buttons.y
+}
+
+test "the zoom buttons cover no plot of a large field on a laptop" {
+  set_time_limit(120s)
+  tab = open_field(40, 50)
+  tab.resize(1366, 768)
+  expect are_plots_clear_of_buttons(tab, 50)
 }
 
 test "each screen fits a phone" {
