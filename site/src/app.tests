@@ -122,6 +122,16 @@ test "the zoom buttons cover no plot of a large field on a laptop" {
   expect are_plots_clear_of_buttons(tab, 50)
 }
 
+test "the zoom buttons cover no plot, whatever the field's shape and the window's" {
+  set_time_limit(120s)
+  (ranges, columns) = each((1, 1), (2, 60), (60, 2), (20, 14), (16, 24))
+  tab = open_field(ranges, columns)
+  for width in [320, 390, 640, 641, 961, 1366, 1920] {
+    tab.resize(width, 800)
+    expect are_plots_clear_of_buttons(tab, columns)
+  }
+}
+
 test "each screen fits a phone" {
   set_time_limit(120s)
   tab = open_tab("/")
