@@ -1,7 +1,10 @@
 .field-card { display: grid; grid-template-columns: minmax(0, 1fr); gap: .5rem; padding: .875rem 1rem }
 .toolbar { display: flex; flex-wrap: wrap; align-items: end; gap: .5rem .75rem }
-.field-frame { width: 100%; min-height: 18rem; max-height: max(33rem, 100dvh - 22.75rem) }
-.field-frame :global(.zoomable-buttons) { flex-direction: column; inset-inline-end: 0 }
+.field-frame { min-height: 18rem; max-height: max(33rem, 100dvh - 22.75rem) }
+
+/* The zoom buttons have a strip of their own, since the picture's margin shrinks as the field grows. */
+.field-frame { width: calc(100% - 2.25rem) }
+.field-frame :global(.zoomable-buttons) { flex-direction: column; inset-inline-end: -2.25rem }
 
 .field { width: 100%; height: 100%; text-anchor: middle; font-variant-numeric: tabular-nums }
 .field:focus:not(:focus-visible) { outline: none }
@@ -23,9 +26,10 @@
 .tile .pin { fill: var(--pin); stroke: var(--card); stroke-width: 1.5 }
 .tile .joined { stroke: var(--ink); stroke-width: 1.8 }
 
-/* On a phone, the picture's margin is too narrow for the zoom buttons. */
+/* On a phone, the zoom buttons' strip is under the picture. */
 @media (max-width: 40rem) {
-  .field-frame :global(.zoomable-buttons) { flex-direction: row }
+  .field-frame { width: 100%; margin-bottom: 2.25rem }
+  .field-frame :global(.zoomable-buttons) { flex-direction: row; inset-inline-end: 0; bottom: -2.25rem }
 }
 
 .legend { display: flex; flex-wrap: wrap; gap: .25rem 1.125rem; margin: 0; padding: 0; list-style: none; font-size: .8125rem; color: var(--muted-foreground) }
