@@ -58,3 +58,10 @@ test "the sample can be settled from its advice and the driver's note" {
   tab.click("See the yields")
   expect tab.is_visible("Export varieties")
 }
+
+test "with no alleys, only pins can confirm the order" {
+  tab = open_trial("10 20|12 20", plan: "Oak Ash")
+  expect tab.texts(css(".inspector h2")) == ["Only pins can confirm the order"]
+  expect tab.has_text(css(".worklist"), "With no alleys, only pins can confirm the order.")
+  expect tab.has_text(css(".tape"), "With no alleys, only pins can confirm the order.")
+}
