@@ -91,6 +91,22 @@ test "a table that was saved as a map keeps its pins on their plots, until it's 
   expect figures(tab) == "10.0 12.0" and tab.count(css(".plan-fault")) == 0
 }
 
+test "the page speaks of alleys to check just if the plan has any" {
+  set_time_limit(120s)
+  middle = each("border", "alley")
+
+  // These agree, have an empty plot, fall short and run over.
+  log = each("10 20|9 20|12 20", "0|0|12 20", "10 20", "10 20|4 20|5 20|12 20")
+  tab = open_trial(
+    log,
+    made: if each(false, true) { [:pin(at(1), 0)] } else { [] },
+    plan: "Oak {middle} Ash",
+  )
+  shown = tab.screen().lower_ascii().replace("no alleys", "")
+  expect shown.contains("alley") == (middle == "alley")
+  expect shown.contains("only pins can confirm the order") == (middle != "alley")
+}
+
 test "a zoomed picture follows the chosen plot" {
   tab = open_trial(clean_log)
   tab.click("Zoom in")
