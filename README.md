@@ -15,6 +15,7 @@ It opens on a sample that has three slips to practice on.
 2. Set the **starting corner** and the **driving pattern**.
 3. Follow the arrows. Red means grain in an alley or none in a plot, and hatching means held back.
    **To settle** lists the stretches that disagree, and offers a repair where the weights suggest one.
+   If the plan has no alleys, only pins can confirm the order.
 4. Choose a plot, by a click or the arrow keys. **Pin** it to a weighing that you know, **skip** it,
    **join** the next weighing to it, **drop** a repeat, or **leave it out** of the averages.
 5. Under **Yields**, export by variety or by plot.
@@ -73,7 +74,8 @@ The start and the end of the harvest count as pins. Pins that are out of order h
 round them, and any other stretch whose counts agree is laid in order. Those three are proved of the
 aligner, which works on bare positions, and are tested from plots to weighings.
 
-These are only tested: reading what's pasted, the order of each route, the arithmetic for moisture
+These are only tested: reading what's pasted, that each column of a plan is used or named as unused,
+that a yield is the same in any accepted unit, the order of each route, the arithmetic for moisture
 and area, the suggested repairs, which repairs outlast an edit of the data, ranks and standard
 errors, saving and Undo, and all that's drawn or exported.
 

@@ -59,6 +59,8 @@ pub fn Plan.offsets(self, spot: Spot) -> (Int, Int) {
   (@columns.partition_point(it => it < spot.column), @ranges.partition_point(it => it < spot.range))
 }
 
+pub fn Plan.has_alleys(self) -> Bool { @cells.any((_, cell) => cell.kind == :alley) }
+
 pub fn Plan.title_at(self, spot: Spot) -> Text {
   @cells.get(spot)?.title() else "range {spot.range}, column {spot.column}"
 }

@@ -117,6 +117,7 @@ fn read_table(headings: Row, rows: [Row], units: Units) -> Reading {
     ..columns_of(headings),
     sizes: Dimension.all.filter_map(dimension => size_column(headings, dimension, units)),
   }
+
   var cells = Map<Spot, Cell>()
   for row in rows {
     // A name that's split in two would lose its end, and be averaged with others that begin alike.
@@ -133,7 +134,11 @@ fn read_table(headings: Row, rows: [Row], units: Units) -> Reading {
   }
 
   plan = plan_of(cells)
-  Reading { plan, usage: usage_of(headings, rows, columns, plan), fault: fault_in_sizes(headings, rows, units) }
+  Reading {
+    plan,
+    usage: usage_of(headings, rows, columns, plan),
+    fault: fault_in_sizes(headings, rows, units),
+  }
 }
 
 fn usage_of(headings: Row, rows: [Row], columns: Columns, plan: Plan) -> Usage {

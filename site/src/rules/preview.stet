@@ -47,7 +47,8 @@ fn extent(found: Plan) -> Text {
 fn left_out(usage: Usage) -> Text {
   var sentences = List<Text>()
   if usage.lines_above > 0 {
-    lines = usage.lines_above.with_noun("line above the headings was", "lines above the headings were")
+    lines =
+      usage.lines_above.with_noun("line above the headings was", "lines above the headings were")
     sentences.push("{lines} passed over.")
   }
 

@@ -162,7 +162,14 @@ view Legend(harvest: Harvest, drawn: Picture, layer: Layer) {
       </li>
     }
     <li><i class="look-held"></i>"Held back"</li>
-    <li><i class="look-wrong"></i>"Grain in an alley, or none in a plot"</li>
+    <li>
+      <i class="look-wrong"></i>
+      if harvest.plan.has_alleys() {
+        "Grain in an alley, or none in a plot"
+      } else {
+        "No grain in a plot"
+      }
+    </li>
     <li><i class="look-missing"></i>"Missing"</li>
     <li><i class="pin"></i>"Pinned"</li>
   </ul>

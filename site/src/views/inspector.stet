@@ -13,9 +13,13 @@ pub view Inspector(harvest: Harvest) {
       <Facts harvest={harvest} stop={stop}/>
       <Actions harvest={harvest} stop={stop}/>
     } else {
-      <h2>"Alleys should weigh nothing"</h2>
+      has_alleys = harvest.plan.has_alleys()
+      <h2>
+        if has_alleys { "Alleys should weigh nothing" } else { "Only pins can confirm the order" }
+      </h2>
       <p class="muted">
-        "This is the combine's list, laid along its route. Wherever red begins, the list slipped just before. "
+        "This is the combine's list, laid along its route. "
+        if has_alleys { "Wherever red begins, the list slipped just before. " }
         "Choose a plot to pin it, skip it, or join its weighings."
       </p>
     }

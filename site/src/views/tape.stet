@@ -9,7 +9,13 @@ pub view Tape(harvest: Harvest) {
   <figure class="card tape wide-only">
     <figcaption>
       <b>"The combine's list, #1 to #{@entries.size}. "</b>
-      <span class="muted">"Each dip should sit on an alley's mark."</span>
+      <span class="muted">
+        if harvest.plan.has_alleys() {
+          "Each dip should sit on an alley's mark."
+        } else {
+          "With no alleys, only pins can confirm the order."
+        }
+      </span>
     </figcaption>
     <svg
       viewBox="0 0 {@entries.size} 116"

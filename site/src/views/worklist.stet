@@ -58,7 +58,12 @@ view Settled(harvest: Harvest, on.finish) {
   }
   if not harvest.repairs.all.any(repair => repair is :pin(_, _)) {
     <p class="muted">
-      "Alleys can look right from a wrong corner too. To be sure, pin a plot whose weighing you know."
+      if harvest.plan.has_alleys() {
+        "Alleys can look right from a wrong corner too. "
+      } else {
+        "With no alleys, only pins can confirm the order. "
+      }
+      "To be sure, pin a plot whose weighing you know."
     </p>
   }
   <div class="row"><button on.click={on.finish()}>"See the yields"</button></div>
