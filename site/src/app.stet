@@ -4,7 +4,6 @@ import widgets/dialog
 import widgets/shortcuts { Command }
 import widgets/toasts
 import widgets/tooltips
-import ./rules/grain { Units }
 import ./rules/plan { Plan }
 import ./rules/plan_text
 import ./rules/trial { Trial }
@@ -35,11 +34,7 @@ view Page() {
     <TopBar/>
     <main>
       if session.harvest is some(harvest) {
-        <PlanFault
-          plan={harvest.plan}
-          text={session.trial.plan_text}
-          units={session.trial.settings.units}
-        />
+        <PlanFault plan={harvest.plan}/>
         <Workspace harvest={harvest}/>
       } else {
         <p class="empty">"The saved plan or list can't be read. Choose Edit data to see why."</p>
@@ -53,10 +48,13 @@ view Page() {
 
 // A trial that was saved under earlier rules may have a plan that the form would refuse, or would
 // read another way.
-view PlanFault(plan: Plan, text: Str, units: Units) {
-  live is_sound = (plan_text.read(text, units).plan == plan) catch _ { false }
+view PlanFault(plan: Plan) {
+  // With these two apart from the trial, a repair doesn't have the plan read again.
+  live text = session.trial.plan_text
+  live units = session.trial.settings.units
+  live if_pasted: Plan? = (plan_text.read(@text, @units).plan) catch _ { none }
 
-  if not @is_sound {
+  if @if_pasted != plan {
     <p class="alert warning plan-fault" role="alert">
       "This trial's plan needs mending before you rely on its yields. Choose Edit data, and lay it on the field again."
     </p>
