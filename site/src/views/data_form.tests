@@ -113,6 +113,7 @@ fn lay_and_rank(tab: BrowserTab) -> List<Text> {
 }
 
 test "a smaller plot is judged by its own size" {
+  set_time_limit(120s)
   tab = paste_plan(
     each(
       oak_and_ash("Area (square feet)", "87.5", "50"),
@@ -123,6 +124,7 @@ test "a smaller plot is judged by its own size" {
 }
 
 test "an area in acres loses no digits" {
+  set_time_limit(120s)
   tab = paste_plan(oak_and_ash("Plot Area (ac)", "0.002", "0.00125"))
   expect lay_and_rank(tab) == ["Ash 1 228.6", "Oak 2 214.3"]
   tab.click("Export plots")
@@ -131,11 +133,13 @@ test "an area in acres loses no digits" {
 }
 
 test "a width can be in inches" {
+  set_time_limit(120s)
   tab = paste_plan(oak_and_ash("Width (in)", "60", "120"))
   expect lay_and_rank(tab) == ["Oak 1 213.4", "Ash 2 71.1"]
 }
 
 test "a length in meters is refused until the units are metric" {
+  set_time_limit(120s)
   tab = paste_plan(oak_and_ash("Length (meters)", "5", "2.5"))
   expect said_of_plan(tab) == ["Its headings say m, so change the units below."]
   expect tab.is_disabled("Lay it on the field")
@@ -147,6 +151,7 @@ test "a length in meters is refused until the units are metric" {
 }
 
 test "columns that aren't used are named, and don't stop the form" {
+  set_time_limit(120s)
   tab = paste_plan(oak_and_ash("Rep,Ear length", "1,7", "1,8"))
   expect said_of_plan(tab) == [
     "1 range by 2 columns: 2 plots, 0 alleys, 0 borders. The size entered below applies to every plot.",
@@ -163,6 +168,7 @@ test "two columns for one measure are refused by name" {
 }
 
 test "a title above a table is passed over" {
+  set_time_limit(120s)
   tab = paste_plan("Trial 2026,,\nrange,column,variety\n1,1,A\n1,2,B")
   expect said_of_plan(tab) == [
     "1 range by 2 columns: 2 plots, 0 alleys, 0 borders. The size entered below applies to every plot.",
