@@ -30,7 +30,7 @@ sizes. Or it's a map with a variety in each cell, whose last line is range 1. Wr
 `border` wherever else the combine weighed. Tabs, commas, semicolons or spaces can part the cells,
 and a comma inside a number is a decimal comma.
 
-A table begins at the first line that has those three headings, and the form says how many lines
+A table begins at the first line that heads range, column and variety. The form says how many lines
 above it were passed over, blank ones included. **Leave off a map's edge labels,** such as range and
 column numbers, since they can't be told from varieties.
 
