@@ -5,6 +5,8 @@ import ./plan { Spot }
 import ./repairs { Repairs }
 import ./route { Route }
 
+part proofs/layout
+
 // One stop's grain, which is the weighings `first..end`. There are several where they were joined.
 pub data Load { first: Size, end: Size }
 
@@ -62,6 +64,18 @@ pub fn Layout.new(route: Route, weighing_count: Size, repairs: Repairs) -> Layou
     }
   }
 
+  // The start and the end of the harvest count as pins. A stretch is laid in order if its counts
+  // agree and no pin crosses it, and otherwise all of it is held back.
+  claim every to in 0..=visited.size {
+    every from in 0..to {
+      if is_between_pins(visited, from, to, weighing_count, repairs) {
+        every stop in from..to {
+          is_fate_of(result.fate(visited[stop]), stop, visited, from, to, weighing_count, repairs)
+        }
+      }
+    }
+  }
+
   // A plot is skipped just if she said so, and a weighing that she dropped is on no plot.
   claim every spot in route.spots { (result.fate(spot) == :skipped) == repairs.has(:skip(spot)) }
   claim every spot: Spot {
@@ -80,6 +94,9 @@ pub fn Layout.new(route: Route, weighing_count: Size, repairs: Repairs) -> Layou
       }
     }
   }
+
+  prove are_pins_of(pins, stops, weighing_count, repairs)
+  proof laid_by_counts(stops, pins, aligned.places, loads, weighing_count, repairs)
 
   Layout {
     fates: fates_of(stops, aligned.places, loads),
@@ -110,6 +127,52 @@ spec fn counts_disagree(
     and every stop in from + 1..to { repairs.pin_at(stops[stop]) is none }
 }
 
+// A pin counts only if the log has its weighing.
+spec fn pin_on(stops: [Spot], stop: Int, weighing_count: Size, repairs: Repairs) -> Size? {
+  weighing = try repairs.pin_at(try stops.get(stop))
+  if weighing < weighing_count { weighing } else { none }
+}
+
+// The stops `from..to` have no pins, and have a pin or an end of the route on each side.
+spec fn is_between_pins(
+  stops: [Spot],
+  from: Int,
+  to: Int,
+  weighing_count: Size,
+  repairs: Repairs,
+) -> Bool {
+  (from == 0 or pin_on(stops, from - 1, weighing_count, repairs) is not none)
+    and (to == stops.size or pin_on(stops, to, weighing_count, repairs) is not none)
+    and every stop in from..to { pin_on(stops, stop, weighing_count, repairs) is none }
+}
+
+// What becomes of a stop in the stretch `from..to`.
+spec fn is_fate_of(
+  fate: Fate,
+  stop: Int,
+  stops: [Spot],
+  from: Int,
+  to: Int,
+  weighing_count: Size,
+  repairs: Repairs,
+) -> Bool {
+  before = pin_on(stops, from - 1, weighing_count, repairs)
+  after = pin_on(stops, to, weighing_count, repairs) else weighing_count
+  loads_used = if before is some(weighing) { loads_before(weighing, repairs) + 1 } else { 0 }
+  counts_agree = loads_before(after, repairs) - loads_used == to - from
+  is_in_order = every other in 0..stops.size {
+    if pin_on(stops, other, weighing_count, repairs) is some(pinned) {
+      if other < from { before is some(weighing) and pinned <= weighing } else { pinned >= after }
+    }
+  }
+
+  if counts_agree and is_in_order {
+    fate is :weighed(load) and loads_before(load.first, repairs) == loads_used + (stop - from)
+  } else {
+    fate is :held(_)
+  }
+}
+
 spec fn loads_before(weighing: Size, repairs: Repairs) -> Int {
   if weighing == 0 { return 0 }
   is_extra = repairs.has(:join(weighing - 1)) or repairs.has(:drop(weighing - 1))
@@ -127,6 +190,7 @@ spec fn is_load(load: Load, weighing_count: Int, repairs: Repairs) -> Bool {
 
 fn loads_of(weighing_count: Size, repairs: Repairs) -> List<Load> {
   claim every load in result { is_load(load, weighing_count, repairs) }
+  claim result.size == loads_before(weighing_count, repairs)
   claim every index in 0..result.size { loads_before(result[index].first, repairs) == index }
   claim every a in 0..result.size {
     every b in 0..a { result[b].end <= result[a].first }

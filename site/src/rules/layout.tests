@@ -96,3 +96,59 @@ test "a mistake that isn't repaired holds back just the plots between its two pi
     }
   }
 }
+
+test "the ends of the harvest count as pins" {
+  spots = strip(4).spots
+  extra_at_start = Layout(strip(4), 5, made([:pin(at(1), 2)]))
+  expect spots.map(spot => extra_at_start.fate(spot))
+    == [:held(Load { first: 0, end: 1 }), weighed(2), weighed(3), weighed(4)]
+
+  extra_at_end = Layout(strip(4), 5, made([:pin(at(2), 2)]))
+  expect spots.map(spot => extra_at_end.fate(spot))
+    == [weighed(0), weighed(1), weighed(2), :held(Load { first: 3, end: 4 })]
+}
+
+test "crossed pins hold back a stretch whose counts agree, but not one that's clear of them" {
+  layout = Layout(strip(7), 7, made([:pin(at(1), 1), :pin(at(3), 0), :pin(at(5), 5)]))
+  expect strip(7).spots.map(spot => layout.fate(spot))
+    == [:held(none), weighed(1), :held(none), weighed(0), :held(none), weighed(5), weighed(6)]
+}
+
+// With so few, drawn repairs often meet. Some name a plot or a weighing that isn't there.
+type Few = Int where 0 <= it <= 7
+type Guess = pin(Few, Few) | skip(Few) | join(Few) | drop(Few)
+
+test "whatever the repairs, the stretches that are listed agree with the plots" (
+  length: Few,
+  count: Few,
+  guesses: List<Guess>,
+) {
+  var repairs = Repairs()
+  for guess in guesses {
+    repair: Repair = match guess {
+      :pin(column, weighing) => :pin(at(column), weighing)
+      :skip(column) => :skip(at(column))
+      :join(weighing) => :join(weighing)
+      :drop(weighing) => :drop(weighing)
+    }
+
+    if repairs.clash_with(repair) is none { repairs.add(repair) }
+  }
+
+  route = strip(length)
+  layout = Layout(route, count, repairs)
+  var listed = List<Spot>()
+  for leg in layout.legs {
+    expect leg.pin_before == listed.last()
+    for index, spot in leg.spots {
+      expect layout.fate(spot)
+        == if leg.is_held { :held(leg.loads.get(index)) } else { :weighed(leg.loads[index]) }
+    }
+
+    expect leg.is_held == (leg.is_crossed or leg.surplus() != 0)
+    listed.extend(leg.spots)
+    if leg.pin_after is some(spot) { listed.push(spot) }
+  }
+
+  expect listed == route.spots.filter(spot => not repairs.has(:skip(spot)))
+}
