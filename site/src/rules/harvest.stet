@@ -62,6 +62,24 @@ pub fn Harvest.new(
     if repairs.has(:leave_out(stop.spot)) { stop.outcome is :missing(_) }
   }
 
+  // Each stop has the plan's own cell, and the grain of its own weighings.
+  claim every stop in result.stops {
+    plan.cells.get(stop.spot) == stop.cell and has_own_grain(stop, weighings)
+  }
+
+  // A settled plot with a good weight and moisture gets their yield, for its own area.
+  claim every stop in result.stops { has_own_yield(stop, repairs, settings) }
+
+  // A plot is reported as held back, or as skipped, just if it is.
+  claim every stop in result.stops {
+    (stop.outcome == :missing(:held)) == (stop.fate is :held(_))
+      and (stop.outcome == :missing(:skipped)) == (stop.fate == :skipped)
+  }
+
+  // Reports and later edits go by what it was worked out from.
+  claim identical(result.plan, plan) and result.weighings == weighings
+  claim result.repairs == repairs and result.settings == settings
+
   route = Route(plan, driving)
   layout = Layout(route, weighings.size, repairs)
   var stops = List<Stop>()
@@ -74,6 +92,25 @@ pub fn Harvest.new(
   }
 
   Harvest { plan, weighings, repairs, settings, stops, legs: layout.legs }
+}
+
+spec fn has_own_grain(stop: Stop, weighings: [Weighing]) -> Bool {
+  load = stop.fate.shown() else return stop.grain is none
+  load.first < load.end <= weighings.size
+    and identical(stop.grain, grain.combine(weighings[load.first..load.end]))
+}
+
+spec fn has_own_yield(stop: Stop, repairs: Repairs, settings: Settings) -> Bool {
+  if stop.cell.kind == :plot
+      and stop.fate is :weighed(_)
+      and not repairs.has(:leave_out(stop.spot))
+      and stop.grain is some(sample)
+      and not settings.is_nothing(sample.weight)
+      and sample.moisture is some(moisture) {
+    stop.outcome.yield() == settings.yield_of(stop.cell, sample.weight, moisture)
+  } else {
+    stop.outcome is :missing(_)
+  }
 }
 
 pub fn grain_of(load: Load?, weighings: [Weighing]) -> Grain? {

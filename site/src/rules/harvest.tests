@@ -1,3 +1,5 @@
+import ./drawn { Sown }
+import ./grain { Units }
 import ./fixtures { at, strip }
 
 test "each plot has a yield, or a reason for having none" {
@@ -22,4 +24,21 @@ test "grain in an alley looks wrong, and so does corn that weighs nothing" {
 test "a slip in a plot's size can't overflow its yield" {
   harvest = strip("range,column,variety,length,width\n1,1,A,0.01,0.01", "100000 1")
   expect harvest.stops[0].outcome == :missing(:impossible)
+}
+
+test "each plot of a drawn trial yields what its own weighings and size give" (
+  first: Sown,
+  others: List<Sown>,
+  units: Units,
+) {
+  plots = [first] + others
+  harvest = drawn.trial(plots, units).harvest()
+  expect harvest.stops.size == plots.size + 2
+  for index, plot in plots {
+    outcome = harvest.stops[index + 1].outcome
+    match plot.by_hand(units) {
+      some(amount) => expect outcome is :measured(found) and (F64(found) - amount).abs() < 0.000001
+      none => expect outcome is :missing(gap) and gap.label == plot.event.status
+    }
+  }
 }
