@@ -21,6 +21,11 @@ pub table Gap | label: Str {
 pub type Outcome = measured(Yield) | missing(Gap)
 
 pub fn Outcome.yield(self) -> Yield? {
+  claim match self {
+    :measured(amount) => result == amount
+    :missing(_) => result is none
+  }
+
   if self is :measured(amount) { amount } else { none }
 }
 
@@ -34,6 +39,9 @@ pub type Stop {
 }
   // Only a plot whose weighing is settled has a yield.
   claim if @outcome is :measured(_) { @cell.kind == :plot and @fate is :weighed(_) }
+  // It's reported as held back, or as skipped, just if it is.
+  claim (@outcome == :missing(:held)) == (@fate is :held(_))
+  claim (@outcome == :missing(:skipped)) == (@fate == :skipped)
 
 // `stops` are in the order of the route, and include those that were skipped.
 pub data Harvest {
@@ -69,12 +77,6 @@ pub fn Harvest.new(
 
   // A settled plot with a good weight and moisture gets their yield, for its own area.
   claim every stop in result.stops { has_own_yield(stop, repairs, settings) }
-
-  // A plot is reported as held back, or as skipped, just if it is.
-  claim every stop in result.stops {
-    (stop.outcome == :missing(:held)) == (stop.fate is :held(_))
-      and (stop.outcome == :missing(:skipped)) == (stop.fate == :skipped)
-  }
 
   // Reports and later edits go by what it was worked out from.
   claim identical(result.plan, plan) and result.weighings == weighings

@@ -1,7 +1,7 @@
 // The results, as they're shown and exported.
 import fields
 import ./grain { Precise, Units }
-import ./harvest { Harvest }
+import ./harvest { Harvest, Stop }
 import ./varieties { Variety }
 import ./wording
 
@@ -11,6 +11,21 @@ pub data Tally { measured: Int, held: Int, missing: Int, alleys_with_grain: Int 
 pub fn Tally.plots(self) -> Int { @measured + @held + @missing }
 
 pub fn tally(harvest: Harvest) -> Tally {
+  claim are_counts_of(
+    harvest.stops.filter(stop => stop.cell.kind == :plot),
+    result.measured,
+    result.held,
+    result.missing,
+  )
+
+  // The warning counts every alley that was settled with grain in it, and nothing else.
+  claim result.alleys_with_grain == harvest.stops.count(
+    stop => stop.cell.kind == :alley
+      and stop.fate is :weighed(_)
+      and stop.grain is some(sample)
+      and not harvest.settings.is_nothing(sample.weight)
+  )
+
   plots = harvest.stops.filter(stop => stop.cell.kind == :plot)
   measured = plots.count(plot => plot.outcome is :measured(_))
   held = plots.count(plot => plot.outcome == :missing(:held))
@@ -20,7 +35,23 @@ pub fn tally(harvest: Harvest) -> Tally {
     stop => stop.cell.kind == :alley and stop.fate is :weighed(_) and harvest.looks_wrong(stop)
   )
 
+  proof counts_add_up(plots)
   Tally { measured, held, missing: plots.size - measured - held, alleys_with_grain }
+}
+
+spec fn are_counts_of(plots: [Stop], measured: Int, held: Int, missing: Int) -> Bool {
+  measured == plots.count(plot => plot.outcome is :measured(_))
+    and held == plots.count(plot => plot.fate is :held(_))
+    and missing == plots.count(plot => plot.outcome is :missing(_) and plot.fate is not :held(_))
+}
+
+proof fn counts_add_up(plots: [Stop]) {
+  spec measured = plots.count(plot => plot.outcome is :measured(_))
+  spec held = plots.count(plot => plot.outcome == :missing(:held))
+  claim are_counts_of(plots, measured, held, plots.size - measured - held)
+  claim plots.filter_map(plot => plot.outcome.yield()).size == measured
+
+  if not plots.is_empty() { counts_add_up(plots[..plots.size - 1]) }
 }
 
 // `percent` is of the trial's mean.
@@ -40,8 +71,21 @@ pub data Line {
 pub Line is fields.Fields
 
 pub fn lines(harvest: Harvest) -> List<Line> {
+  claim are_lines_of(result, harvest.stops)
+
   all = varieties.ranked(harvest.stops)
   trial_mean = varieties.trial_mean(harvest.stops)
+  prove every variety in all {
+    are_counts_of(
+      variety.plots,
+      variety.yields.size,
+      variety.held_count(),
+      variety.plots.size - variety.yields.size - variety.held_count(),
+    )
+  } by {
+    counts_add_up(variety.plots)
+  }
+
   all.map(variety => Line {
     rank: variety.rank_among(all),
     name: variety.name,
@@ -54,6 +98,38 @@ pub fn lines(harvest: Harvest) -> List<Line> {
     missing: variety.plots.size - variety.yields.size - variety.held_count(),
     yields: variety.yields.map(amount => F64(amount)),
   })
+}
+
+// Each variety of the trial has one line, and there are no others.
+pub spec fn are_lines_of(all: [Line], stops: [Stop]) -> Bool {
+  has_each = every stop in stops {
+    if stop.cell.kind == :plot {
+      any line in all { line.name == stop.cell.variety }
+    }
+  }
+
+  has_none_twice = every a in 0..all.size {
+    every b in 0..a { all[a].name != all[b].name }
+  }
+
+  has_each
+    and has_none_twice
+    and every line in all { is_line_of(line, stops) and is_ranked(line, all) }
+}
+
+// Its mean is of the variety's own plots that were measured, and it counts each of the others.
+spec fn is_line_of(line: Line, stops: [Stop]) -> Bool {
+  own = varieties.plots_of(line.name, stops)
+  not own.is_empty()
+    and varieties.is_mean(line.mean, own.filter_map(plot => plot.outcome.yield()))
+    and are_counts_of(own, line.measured, line.held, line.missing)
+}
+
+// Its rank is one more than the number that beat it. With no mean, it has no rank.
+spec fn is_ranked(line: Line, all: [Line]) -> Bool {
+  mean = line.mean else return line.rank is none
+  line.rank is some(rank)
+    and rank == 1 + all.count(other => other.mean is some(theirs) and theirs > mean)
 }
 
 fn percent_of(variety: Variety, trial_mean: Precise?) -> F64? {

@@ -16,6 +16,19 @@ pub fn ranked(stops: [Stop]) -> List<Variety> {
     }
   }
 
+  // None is reported twice, and neither an alley nor a border passes for one.
+  claim every a in 0..result.size {
+    every b in 0..a { result[a].name != result[b].name }
+  }
+
+  claim every variety in result { not variety.plots.is_empty() }
+
+  claim every a in 0..result.size {
+    every b in 0..a {
+      (result[a].mean?.units else 0) <= (result[b].mean?.units else 0)
+    }
+  }
+
   var found = List<Variety>()
   for stop in stops {
     if stop.cell.kind == :plot and not found.any(variety => variety.name == stop.cell.variety) {
@@ -34,14 +47,19 @@ fn summarize(name: Str, stops: [Stop]) -> Variety {
   Variety { name, plots, yields, mean: mean_of(yields) }
 }
 
-spec fn is_summary(variety: Variety, stops: [Stop]) -> Bool {
-  own = stops.filter(stop => stop.cell.kind == :plot and stop.cell.variety == variety.name)
-  variety.yields == own.filter_map(plot => plot.outcome.yield())
+pub spec fn plots_of(name: Str, stops: [Stop]) -> [Stop] {
+  stops.filter(stop => stop.cell.kind == :plot and stop.cell.variety == name)
+}
+
+pub spec fn is_summary(variety: Variety, stops: [Stop]) -> Bool {
+  own = plots_of(variety.name, stops)
+  identical(variety.plots[..], own)
+    and variety.yields == own.filter_map(plot => plot.outcome.yield())
     and is_mean(variety.mean, variety.yields)
 }
 
 // It's the sum over the count, to its last place. With nothing to average, there's no mean.
-spec fn is_mean(mean: Precise?, yields: [Yield]) -> Bool {
+pub spec fn is_mean(mean: Precise?, yields: [Yield]) -> Bool {
   total = yields.sum(amount => amount.units)
   match mean {
     none => yields.is_empty()
@@ -63,6 +81,14 @@ pub fn mean_of(yields: [Yield]) -> Precise? {
 
 // The mean of every measured plot in the trial.
 pub fn trial_mean(stops: [Stop]) -> Precise? {
+  claim is_mean(result, stops.filter_map(stop => stop.outcome.yield()))
+
+  // No missing plot drags it below the worst that was really measured.
+  claim (result is none) == every stop in stops { stop.outcome is :missing(_) }
+  claim if result is some(mean) {
+    any stop in stops { stop.outcome is :measured(amount) and amount <= mean }
+  }
+
   mean_of(stops.filter_map(stop => stop.outcome.yield()))
 }
 

@@ -1,0 +1,52 @@
+import ./drawn { Hybrid, Sown }
+
+fn average(amounts: [F64]) -> F64? {
+  if amounts.is_empty() { none } else { amounts.sum() / F64(amounts.size) }
+}
+
+fn is_near(found: F64?, wanted: F64?) -> Bool {
+  if (found, wanted) is (some(a), some(b)) { (a - b).abs() < 0.0001 } else { found == wanted }
+}
+
+fn moisture_of(plot: Sown) -> F64 {
+  if plot.event != :split { return F64(plot.moisture) }
+  F64(plot.weight * plot.moisture + plot.rest.0 * plot.rest.1) / F64(plot.weight + plot.rest.0)
+}
+
+// The variance is half the mean square of the differences between two plots.
+fn standard_error(amounts: [F64]) -> F64? {
+  if amounts.size < 2 { return none }
+  squares = amounts.sum(a => amounts.sum(b => (a - b) * (a - b)))
+  (squares / F64(2 * amounts.size * (amounts.size - 1)) / F64(amounts.size)).sqrt()
+}
+
+test "a drawn trial's figures are those of its measured plots alone" (
+  first: Sown,
+  others: List<Sown>,
+  units: Units,
+) {
+  plots = [first] + others
+  harvest = drawn.trial(plots, units).harvest()
+  trial_mean = average(plots.filter_map(plot => plot.by_hand(units)))
+  expect is_near(varieties.trial_mean(harvest.stops).map(mean => F64(mean)), trial_mean)
+  expect tally(harvest).plots() == plots.size and tally(harvest).alleys_with_grain == 1
+
+  for line in lines(harvest) {
+    own = plots.filter(plot => plot.hybrid == Hybrid.from_name(line.name))
+    used = own.filter(plot => plot.event.status == "Used")
+    amounts = used.filter_map(plot => plot.by_hand(units))
+    held = own.count(plot => plot.event == :doubled)
+    expect (line.measured, line.held, line.missing)
+      == (used.size, held, own.size - used.size - held)
+    expect is_near(line.mean.map(mean => F64(mean)), average(amounts))
+    expect is_near(line.error, standard_error(amounts))
+    expect is_near(line.moisture, average(used.map(plot => moisture_of(plot))))
+    expect (line.percent is none) == used.is_empty()
+    if line.percent is some(percent) {
+      expect is_near(trial_mean.map(mean => mean * percent / 100.0), average(amounts))
+    }
+
+    expect line.yields.size == amounts.size
+    for index, amount in amounts { expect is_near(line.yields[index], amount) }
+  }
+}
