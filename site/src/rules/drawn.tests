@@ -33,6 +33,11 @@ pub data Sown {
 
 pub fn Sown.size(self) -> Int { @area else ((@length else 20) * 3) }
 
+pub fn Sown.mean_moisture(self) -> F64 {
+  if @event != :split { return F64(@moisture) }
+  F64(@weight * @moisture + @rest.0 * @rest.1) / F64(@weight + @rest.0)
+}
+
 pub fn Sown.by_hand(self, units: Units) -> F64? {
   dry_percents = match @event {
     :plain => @weight * (100 - @moisture)
@@ -46,6 +51,10 @@ pub fn Sown.by_hand(self, units: Units) -> F64? {
   } else {
     (at_15_percent / 1000.0) / (F64(@size()) / 10_000.0)
   }
+}
+
+pub fn average(amounts: [F64]) -> F64? {
+  if amounts.is_empty() { none } else { amounts.sum() / F64(amounts.size) }
 }
 
 pub fn Sown.lines(self) -> List<Text> {

@@ -1,44 +1,79 @@
 // The files that leave the page.
 import csv
+import ./grain { Units }
 import ./harvest { Harvest, Stop }
-import ./report
+import ./report { Line }
 import ./wording
 
 pub fn by_variety(harvest: Harvest, separator: csv.Separator = ',') -> Text {
-  columns: List<(Text, Text)> = [
-    ("name", "Variety"),
-    ("rank", "Rank"),
-    ("mean", yield_heading(harvest)),
-    ("percent", "% of trial"),
-    ("error", "Std. error"),
-    ("moisture", "Moisture (%)"),
-    ("measured", "Plots used"),
-    ("held", "Held back"),
-    ("missing", "Missing"),
+  headings: List<Text> = [
+    "Variety", "Rank", yield_heading(harvest), "% of trial", "Std. error", "Moisture (%)",
+    "Plots used", "Held back", "Missing",
   ]
 
-  var out = csv.Writer.for_people(separator, columns: [:words])
-  out.write_row(columns.map(((_, heading)) => heading))
-  for line in report.lines(harvest) {
-    out.write_row(columns.map(((field, _)) => line.text(field, harvest.settings.units)))
-  }
+  written(headings, variety_rows(harvest), csv.Writer.for_people(separator, columns: [:words]))
+}
 
-  out.take_text()
+fn variety_rows(harvest: Harvest) -> List<List<Text>> {
+  spec all = report.lines(harvest)
+  claim result.size == all.size
+  claim every index, line in all { is_variety_row(result[index], line, harvest.settings.units) }
+
+  fields = ["name", "rank", "mean", "percent", "error", "moisture", "measured", "held", "missing"]
+  report.lines(harvest).map(line => fields.map(field => line.text(field, harvest.settings.units)))
+}
+
+// A variety with no mean has a blank for its yield and its rank, and never a zero.
+spec fn is_variety_row(row: [Text], line: Line, units: Units) -> Bool {
+  [name, rank, mean, _, _, _, measured, held, missing] = row else return false
+  name == line.name
+    and (if line.rank is some(place) { rank == "{place}" } else { rank == "" })
+    and (if line.mean is some(amount) { mean == wording.yield(amount, units) } else { mean == "" })
+    and measured == "{line.measured}"
+    and held == "{line.held}"
+    and missing == "{line.missing}"
 }
 
 // One row for each plot, in the order of the route, for a statistics program.
 pub fn by_plot(harvest: Harvest) -> Text {
   units = harvest.settings.units
-  var out = csv.Writer.for_people(',', columns: [:words, :words])
-  out.write_row([
+  headings: List<Text> = [
     "Plot", "Variety", "Range", "Column", "Weighings", "Weight ({units.weight})", "Moisture (%)",
     "Area (sq {units.length})", yield_heading(harvest), "Status",
-  ])
-  for stop in harvest.stops {
-    if stop.cell.kind == :plot { out.write_row(plot_row(harvest, stop)) }
+  ]
+
+  written(headings, plot_rows(harvest), csv.Writer.for_people(',', columns: [:words, :words]))
+}
+
+fn plot_rows(harvest: Harvest) -> List<List<Text>> {
+  spec plots = harvest.stops.filter(stop => stop.cell.kind == :plot)
+  claim result.size == plots.size
+  claim every index, plot in plots { is_plot_row(result[index], plot, harvest.settings.units) }
+
+  harvest.stops.filter(stop => stop.cell.kind == :plot).map(plot => plot_row(harvest, plot))
+}
+
+// Only a plot that was measured has a yield, and only one that's settled has any reading at all.
+spec fn is_plot_row(row: [Text], plot: Stop, units: Units) -> Bool {
+  [name, variety, range, column, weighings, weight, moisture, _, yield, status] =
+    row else return false
+
+  has_own_readings = match plot.fate {
+    :weighed(load) => weighings == wording.numbers(load)
+    else => weighings == "" and weight == "" and moisture == ""
   }
 
-  out.take_text()
+  has_own_yield = match plot.outcome {
+    :measured(amount) => yield == wording.yield(amount, units) and status == "Used"
+    :missing(gap) => yield == "" and status == gap.label and status != "Used"
+  }
+
+  name == plot.cell.name
+    and variety == plot.cell.variety
+    and range == "{plot.spot.range}"
+    and column == "{plot.spot.column}"
+    and has_own_readings
+    and has_own_yield
 }
 
 fn plot_row(harvest: Harvest, stop: Stop) -> List<Text> {
@@ -62,4 +97,10 @@ fn plot_row(harvest: Harvest, stop: Stop) -> List<Text> {
 fn yield_heading(harvest: Harvest) -> Text {
   moisture = harvest.settings.standard_moisture.text().without_trailing_zeros()
   "Yield ({harvest.settings.units.yield} at {moisture}%)"
+}
+
+fn written(headings: [Text], rows: [List<Text>], take out: csv.Writer) -> Text {
+  out.write_row(headings)
+  for row in rows { out.write_row(row) }
+  out.take_text()
 }

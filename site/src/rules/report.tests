@@ -1,16 +1,7 @@
-import ./drawn { Hybrid, Sown }
-
-fn average(amounts: [F64]) -> F64? {
-  if amounts.is_empty() { none } else { amounts.sum() / F64(amounts.size) }
-}
+import ./drawn { Hybrid, Sown, average }
 
 fn is_near(found: F64?, wanted: F64?) -> Bool {
   if (found, wanted) is (some(a), some(b)) { (a - b).abs() < 0.0001 } else { found == wanted }
-}
-
-fn moisture_of(plot: Sown) -> F64 {
-  if plot.event != :split { return F64(plot.moisture) }
-  F64(plot.weight * plot.moisture + plot.rest.0 * plot.rest.1) / F64(plot.weight + plot.rest.0)
 }
 
 // The variance is half the mean square of the differences between two plots.
@@ -40,7 +31,7 @@ test "a drawn trial's figures are those of its measured plots alone" (
       == (used.size, held, own.size - used.size - held)
     expect is_near(line.mean.map(mean => F64(mean)), average(amounts))
     expect is_near(line.error, standard_error(amounts))
-    expect is_near(line.moisture, average(used.map(plot => moisture_of(plot))))
+    expect is_near(line.moisture, average(used.map(plot => plot.mean_moisture())))
     expect (line.percent is none) == used.is_empty()
     if line.percent is some(percent) {
       expect is_near(trial_mean.map(mean => mean * percent / 100.0), average(amounts))

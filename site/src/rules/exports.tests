@@ -1,0 +1,79 @@
+import ./drawn { Hybrid, Sown }
+import ./fixtures { strip }
+
+// A figure is right to its last place, and a cell with none to give is blank.
+fn shows(cell: Str, wanted: F64?, places: Int) -> Bool {
+  amount = wanted else return cell.is_empty()
+  found = cell.to_float() else return false
+  (cell.cut('.').1?.size else 0) == places
+    and (found - amount).abs() <= 0.5 / F64(10.pow(places)) + 0.00001
+}
+
+test "the plots' file reads back as the trial that was drawn" (
+  first: Sown,
+  others: List<Sown>,
+  units: Units,
+) {
+  plots = [first] + others
+  rows = csv.rows(by_plot(drawn.trial(plots, units).harvest()), ',')
+  expect rows.size == 1 + plots.size
+
+  // The border has the first weighing.
+  var number = 2
+  for index, plot in plots {
+    row = rows[index + 1]
+    expect row[..4] == ["P{index + 1}", plot.hybrid.name, "1", "{index + 1}"]
+    expect row[4..6] == match plot.event {
+      :doubled | :missed => ["", ""]
+      :split => ["#{number} + #{number + 1}", "{plot.weight + plot.rest.0}"]
+      :unweighed => ["#{number}", ""]
+      :bare => ["#{number}", "0.9"]
+      else => ["#{number}", "{plot.weight}"]
+    }
+
+    has_moisture = plot.event is not :doubled | :missed | :unweighed | :unsampled
+    expect shows(row[6], if has_moisture { plot.mean_moisture() } else { none }, 2)
+    expect shows(row[7], F64(plot.size()), 2)
+    expect shows(row[8], plot.by_hand(units), if units == :us { 1 } else { 2 })
+    expect row[9..] == [plot.event.status]
+    number += plot.lines().size
+  }
+}
+
+test "the varieties' file has each variety once, with the mean of its measured plots" (
+  first: Sown,
+  others: List<Sown>,
+  units: Units,
+) {
+  plots = [first] + others
+  separator = each(csv.Separator(','), '\t')
+  rows = csv.rows(by_variety(drawn.trial(plots, units).harvest(), separator: separator), separator)
+  sown = Hybrid.all.filter(hybrid => plots.any(plot => plot.hybrid == hybrid))
+  expect rows[1..].map(row => row[0]).sorted() == sown.map(hybrid => Text(hybrid.name))
+
+  for row in rows[1..] {
+    own = plots.filter(plot => plot.hybrid.name == row[0])
+    amounts = own.filter_map(plot => plot.by_hand(units))
+    held = own.count(plot => plot.event == :doubled)
+    expect shows(row[2], drawn.average(amounts), if units == :us { 1 } else { 2 })
+    expect row[6..] == ["{amounts.size}", "{held}", "{own.size - amounts.size - held}"]
+    if amounts.is_empty() { expect row[1..6].all(cell => cell.is_empty()) }
+  }
+}
+
+test "a name can't move a figure to another column, or run as a formula" {
+  harvest = strip(`"Oak, late","Ash ""B""",=1+1,3-4`, "9 20|8 20|7 20|6 20")
+  names: List<Text> = ["Oak, late", `Ash "B"`, "'=1+1", "'3-4"]
+  yields: List<Text> = ["9.00", "8.00", "7.00", "6.00"]
+
+  varieties = csv.rows(by_variety(harvest), ',')[1..]
+  expect varieties.map(row => row[0]) == names and varieties.map(row => row[2]) == yields
+  plots = csv.rows(by_plot(harvest), ',')[1..]
+  expect plots.map(row => row[1]) == names and plots.map(row => row[8]) == yields
+}
+
+test "a mean is of the plots' yields before they're rounded" {
+  harvest = strip("A A A", "8.004 20|8.004 20|8.007 20")
+  expect csv.rows(by_plot(harvest), ',')[1..].map(row => row[8]) == ["8.00", "8.00", "8.01"]
+  expect csv.rows(by_variety(harvest), ',')[1][2] == "8.01"
+}
