@@ -1,5 +1,6 @@
 // Everything that the agronomist has entered. The rest is worked out from this.
 import json { Json }
+import ./edits
 import ./grain { Settings }
 import ./harvest { Harvest }
 import ./log { Weighing }
@@ -39,12 +40,69 @@ pub fn Trial.from_file(text: Str) -> Trial? {
 // The repairs that would come to mean another plot or another weighing, if the plan and the log
 // were replaced with these. A pin that kept its number after a line was deleted would have shifted.
 pub fn stale_repairs(harvest: Harvest, plan: Plan, weighings: [Weighing]) -> List<Repair> {
+  claim every repair in result { harvest.repairs.has(repair) }
+
+  // A repair that's kept names a plot and a line that read the same, and the line hasn't moved.
+  claim every repair in harvest.repairs.all {
+    if not result.has(repair) {
+      names_same_plot(repair, harvest.plan, plan)
+        and names_same_line(repair, harvest.weighings, weighings)
+    }
+  }
+
+  // With the plan as it was, a repair outlasts another line's correction, or an edit further down.
+  claim every repair in result {
+    is_plan_edited(repair, harvest.plan, plan)
+      or is_line_edited(repair, harvest.weighings, weighings)
+  }
+
   harvest.repairs.all.filter(repair => not match repair {
     :pin(spot, at) =>
       is_same_cell(harvest.plan, plan, spot) and is_same_weighing(harvest.weighings, weighings, at)
     :skip(spot) | :leave_out(spot) => is_same_cell(harvest.plan, plan, spot)
-    :join(at) | :drop(at) => is_same_weighing(harvest.weighings, weighings, at)
+    :drop(at) => is_same_weighing(harvest.weighings, weighings, at)
+    :join(at) => is_same_weighing(harvest.weighings, weighings, at)
+      and (at == 0 or edits.has_stayed(harvest.weighings, weighings, at - 1))
   })
+}
+
+spec fn spot_of(repair: Repair) -> Spot? {
+  match repair {
+    :pin(spot, _) | :skip(spot) | :leave_out(spot) => spot
+    :join(_) | :drop(_) => none
+  }
+}
+
+spec fn line_of(repair: Repair) -> Size? {
+  match repair {
+    :pin(_, at) | :join(at) | :drop(at) => at
+    :skip(_) | :leave_out(_) => none
+  }
+}
+
+spec fn names_same_plot(repair: Repair, before: Plan, after: Plan) -> Bool {
+  spot = spot_of(repair) else return true
+  before.cells.get(spot) is some(was)
+    and after.cells.get(spot) is some(now)
+    and (was.kind, was.name, was.variety) == (now.kind, now.name, now.variety)
+}
+
+// A join also depends on the line that it's joined to.
+spec fn names_same_line(repair: Repair, before: [Weighing], after: [Weighing]) -> Bool {
+  at = line_of(repair) else return true
+  at < before.size
+    and after.get(at) == before[at]
+    and not edits.has_moved(before, after, at)
+    and if repair is :join(_) and at > 0 { not edits.has_moved(before, after, at - 1) }
+}
+
+spec fn is_plan_edited(repair: Repair, before: Plan, after: Plan) -> Bool {
+  spot_of(repair) is some(spot) and (not before.cells.has(spot) or before.cells != after.cells)
+}
+
+spec fn is_line_edited(repair: Repair, before: [Weighing], after: [Weighing]) -> Bool {
+  at = line_of(repair) else return false
+  at >= before.size or after.get(at) != before[at] or not edits.is_harmless(before, after, at)
 }
 
 fn is_same_cell(before: Plan, after: Plan, spot: Spot) -> Bool {
@@ -53,12 +111,6 @@ fn is_same_cell(before: Plan, after: Plan, spot: Spot) -> Bool {
   was.name == now.name and was.kind == now.kind and was.variety == now.variety
 }
 
-// Empty alleys all read alike, so if lines came or went, all that come before have to match too.
 fn is_same_weighing(before: [Weighing], after: [Weighing], at: Size) -> Bool {
-  if at >= before.size or at >= after.size { return false }
-  if before.size == after.size {
-    before[at] == after[at]
-  } else {
-    before[..at + 1] == after[..at + 1]
-  }
+  edits.has_stayed(before, after, at) and before[at] == after[at]
 }

@@ -18,6 +18,37 @@ test "repairs don't outlast a line that's deleted before them, even on an equal 
   expect stale_after("A B C - -", "9|0|0|7") == [:pin(at(4), 2), :drop(4)]
 }
 
+test "repairs don't outlast a line that's deleted before them and another that's added after" {
+  expect stale_after("A B C - -", "9|0|0|7|6") == [:pin(at(4), 2), :drop(4)]
+  expect stale_after("A B C - -", "9|0|0|6|7") == [:pin(at(4), 2)]
+}
+
+// The repairs that an edit of the list would remove. The lines are parted by "|".
+fn stale_lines(before: Str, after: Str, repair: Repair) -> List<Repair> {
+  revised = strip("A", after)
+  stale_repairs(strip("A", before, made: [repair]), revised.plan, revised.weighings)
+}
+
+test "a pin doesn't pass to the next alley when the list moves by a whole range" {
+  pin = Repair.pin(at(1), each(1, 3, 5))
+  expect stale_lines("9|0|8|0|7|0", each("8|0|7|0|6|0", "6|0|9|0|8|0"), pin) == [pin]
+}
+
+test "a repeat's drop doesn't pass to its twin when the repeat is deleted" {
+  expect stale_lines("9|8|8|7", each("9|8|7", "9|8|7|6"), :drop(1)) == [:drop(1)]
+}
+
+test "a join doesn't pass to another first half, but outlasts a correction of it" {
+  expect stale_lines("9|4|5|7", "3|9|5|7", :join(2)) == [:join(2)]
+  expect stale_lines("9|4|5|7", "9|4.5|5|7", :join(2)) == []
+}
+
+test "repairs outlast corrections on both sides of them, and a line that's deleted after them" {
+  pin = Repair.pin(at(1), each(1, 2))
+  expect stale_lines("9|8|0|7|6", each("9.5|8|0|7.5|6", "9|8|0|6"), pin) == []
+  expect stale_lines("9|8|0|7|6", "9|8.5|0|7.5|6", :pin(at(1), 2)) == []
+}
+
 test "repairs don't pass to another plot" {
   expect stale_after("A C B", "9|8|0|0|7") == [:skip(at(2)), :pin(at(4), 2)]
 }

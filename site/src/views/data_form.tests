@@ -2,6 +2,7 @@ import csv
 import test_tabs { BrowserTab, css, open_tab }
 import ../pages { clean_log, figures, open_trial, rows }
 import ../rules/fixtures { at }
+import ../rules/plan { Spot }
 
 with test_tabs
 
@@ -66,6 +67,19 @@ test "an edit that would shift a pin names it first, and then removes it" {
   tab.click("Edit data")
   tab.type("Combine's list", clean_log.replace("|12 20", "").replace("|", "\n"))
   expect tab.has_text(css(".stale"), "have changed: Plot 103 is pinned to #7.")
+  tab.click("Lay it on the field")
+  expect tab.is_visible("Pins and repairs (1)")
+}
+
+test "a pinned alley doesn't take another's weighing, though the list keeps its length" {
+  alley = Spot { range: 2, column: 2 }
+  tab = open_trial("10 20|0|12 20|11 20|0|8 30|12.5 20|0|4.5 20", made: [
+    :pin(at(1), 0),
+    :pin(alley, 4),
+  ])
+  tab.click("Edit data")
+  tab.type("Combine's list", "10 20|11 20|0|8 30|0|12.5 20|0|4.5 20|9 20".replace("|", "\n"))
+  expect tab.has_text(css(".stale"), "have changed: Alley R2C2 is pinned to #5.")
   tab.click("Lay it on the field")
   expect tab.is_visible("Pins and repairs (1)")
 }
