@@ -6,6 +6,9 @@ import ./log { Hundredths }
 pub data Spot { range: Int, column: Int }
 pub Spot is Json
 
+// What a cell is called if the plan gives it no plot number.
+pub fn Spot.label(self) -> Text { "R{@range}C{@column}" }
+
 // The combine weighs at all three. An alley is bare ground, and a border is corn outside the trial.
 pub type Kind = plot | alley | border
 

@@ -184,11 +184,7 @@ fn read_cell(row: Row, columns: Columns, spot: Spot, units: Units) -> Cell {
 
 fn cell_of(spot: Spot, variety: Str) -> Cell {
   kind = kind_of(variety.lower_ascii())
-  Cell {
-    kind,
-    name: "R{spot.range}C{spot.column}",
-    variety: if kind == :plot { variety } else { "" },
-  }
+  Cell { kind, name: spot.label(), variety: if kind == :plot { variety } else { "" } }
 }
 
 table kind_of(word: Str) -> Kind {

@@ -105,7 +105,22 @@ spec fn is_line_edited(repair: Repair, before: [Weighing], after: [Weighing]) ->
   at >= before.size or after.get(at) != before[at] or not edits.is_harmless(before, after, at)
 }
 
+// A map numbers its cells by counting them, so another that reads alike can slide into a spot. If
+// ranges or columns came or went, a cell with no plot number needs all of those up to its own to
+// match too.
 fn is_same_cell(before: Plan, after: Plan, spot: Spot) -> Bool {
+  if not reads_alike(before, after, spot) { return false }
+  if before.cells.get(spot)?.name != spot.label() { return true }
+  has_other_ranges = before.ranges != after.ranges
+  has_other_columns = before.columns != after.columns
+  before.cells.all((other, _) => {
+    is_counted = (has_other_ranges and other.range <= spot.range)
+      or (has_other_columns and other.column <= spot.column)
+    not is_counted or not after.cells.has(other) or reads_alike(before, after, other)
+  })
+}
+
+fn reads_alike(before: Plan, after: Plan, spot: Spot) -> Bool {
   was = before.cells.get(spot) else return false
   now = after.cells.get(spot) else return false
   was.name == now.name and was.kind == now.kind and was.variety == now.variety

@@ -53,6 +53,35 @@ test "repairs don't pass to another plot" {
   expect stale_after("A C B", "9|8|0|0|7") == [:skip(at(2)), :pin(at(4), 2)]
 }
 
+// The repairs that an edit of the plan would remove. The lines are parted by "|".
+fn stale_cells(before: Str, after: Str, repair: Repair) -> List<Repair> {
+  revised = strip(after.replace("|", "\n"), "0")
+  original = strip(before.replace("|", "\n"), "0", made: [repair])
+  stale_repairs(original, revised.plan, revised.weighings)
+}
+
+const first_alley = Spot { range: 2, column: 1 }
+
+test "a repair doesn't pass to a cell that reads alike when a map's cells move over" {
+  map = "C D|- -|A B"
+  pin = Repair.pin(first_alley, 0)
+  expect stale_cells(map, "C D|- -|A B|- -|border border", pin) == [pin]
+  expect stale_cells(map, "border C D|- - -|border A B", pin) == [pin]
+  expect stale_cells(map, "D|-|B", pin) == [pin]
+  expect stale_cells(map, "C D|- -|A B|A E", :skip(at(1))) == [:skip(at(1))]
+}
+
+test "a repair outlasts a map's growing at the top or the right, and another cell's correction" {
+  revised = each("E F|- -|C D|- -|A B", "C D E|- - -|A B F", "C D|- -|E B", "C D|E F|- -|A B")
+  expect stale_cells("C D|- -|A B", revised, :pin(first_alley, 0)) == []
+}
+
+test "a plot that has a number keeps its repair whatever happens to the others" {
+  before = "plot,range,column,variety|101,1,1,A|102,1,2,B"
+  after = "plot,range,column,variety|101,1,1,C|102,1,2,B|103,1,3,D"
+  expect stale_cells(before, after, :pin(at(2), 0)) == []
+}
+
 // A way to write a measure, and how much of that unit makes one step.
 data Spelling { units: Units, is_area: Bool, names: List<Text>, step: Exact }
 type Exact = Decimal(7)
