@@ -91,6 +91,7 @@ pub fn align(pins: [Size?], load_count: Size) -> Alignment {
       }
     }
 
+    // Each stretch that has been passed is already as its counts say.
     invariant every end in 0..from {
       every start in 0..end {
         if is_stretch(pins, start, end) { follows_counts(places, pins, load_count, start, end) }

@@ -85,8 +85,6 @@ fn follows_landmark(before: [Weighing], after: [Weighing], at: Size) -> Bool {
   claim if before[..at + 1] == after[..at + 1] { result }
 
   for line in reverse 0..at + 1 {
-    invariant every below in line..at + 1 { before[below] == after[below] }
-
     if before.size == after.size and is_landmark(before, after, line) { return true }
     if before[line] != after[line] { return false }
   }

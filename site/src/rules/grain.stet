@@ -78,6 +78,12 @@ pub fn combine(weighings: [Weighing]) -> Grain? {
       sampled == 0.0
     }
 
+    // These two save the prover a long search for the lone weighing's moisture.
+    invariant if index == 0 { sampled == 0.0 and water == 0.0 }
+    invariant if index == 1 and sampled > 0.0 and weighings[0].moisture is some(reading) {
+      (water / sampled - F64(reading)).abs() <= 1e-9
+    }
+
     weight = try weighing.weight
     total += weight
     if weighing.moisture is some(moisture) and weight > 0 {

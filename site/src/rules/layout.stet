@@ -204,7 +204,6 @@ fn loads_of(weighing_count: Size, repairs: Repairs) -> List<Load> {
 
   var loads = List<Load>()
   for first in 0..weighing_count {
-    invariant loads.size == loads_before(first, repairs)
     invariant every load in loads {
       load.first < first and is_load(load, weighing_count, repairs)
     }
