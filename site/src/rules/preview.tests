@@ -7,6 +7,12 @@ test "only the weight's own heading says what the log's units are" {
   expect of_log(text, :us).is_usable and not of_log(text, :metric).is_usable
 }
 
+test "a list in kilograms isn't read as pounds" {
+  text = "Weight (kg),Moisture\n11,18"
+  expect of_log(text, :us) == Preview { message: "Its headings say kg, so change the units below." }
+  expect of_log(text, :metric).is_usable
+}
+
 test "a plan in meters isn't read as feet, but a variety can have any name" {
   text = "range,column,variety,length (m)\n1,1,A,5"
   expect of_plan(text, :us).message == "Its headings say m, so change the units below."
