@@ -59,25 +59,46 @@ column numbers, since they can't be told from varieties.
 
 ## The rules that it keeps
 
-These are proved, for any plan, list, route and repairs:
+These are proved, for any plan, list, route and repairs. Each proof begins with the plan and the list
+as they were read, and says nothing of a call that panics.
 
-- **No weighing is on two plots,** even in the preview of a stretch that's held back.
+- **No weighing is on two plots,** even in the preview of a stretch that's held back. A dropped
+  weighing is on no plot, and a route visits each cell of the plan once.
 - **A pinned plot never shifts.** It has its weighing whatever the route and the other repairs are,
-  and a repair that contradicts a pin is refused.
+  provided that the list has that weighing, and a repair that contradicts a pin is refused.
 - **If the counts between two pins disagree, every plot between them is held back,** apart from any
-  that you skipped. A plot that's held back, skipped or left out has no yield.
-- **Missing plots are left out of averages.** A variety's mean is the sum of its measured plots over
-  their number, and is never below the worst of them. With none measured, it has no mean.
-- A dropped weighing is on no plot, and a route visits each cell of the plan once.
+  that you skipped. The start and the end of the harvest count as pins. A stretch is also held back
+  if pins that are out of order cross it. Any other stretch is laid in order.
+- **A plot's yield comes from its own weighings and its own area.** Its weight is their sum, and a
+  lone weighing keeps its moisture. A settled plot with grain and a moisture gets whatever the
+  formula gives for those, unless you left it out. No other stop has a yield. The formula itself, and
+  the moisture of joined weighings, are only tested.
+- **Missing plots are left out of averages.** A variety's mean, and the trial's, is the sum of the
+  measured plots over their number, and is never below the worst of them. With none measured,
+  there's no mean.
+- **Each variety is reported once,** with that mean, its rank, and the true counts of its plots that
+  were used, held back and missing. The trial's own counts are true too, as is its count of settled
+  alleys that have grain.
+- **The exports' rows** are one for each variety, and one for each plot, with the right name, yield,
+  rank, counts, weighings' numbers and status. A missing yield is blank, and a plot that's held back
+  or skipped has no weight or moisture. The proof stops at those cells. How a number is written and
+  rounded, the other figures, the headings and the CSV itself are only tested.
+- **After an edit of the data, a repair is kept only if its plot and its weighing read the same.**
+  It's never kept if the edit just deletes its line, or deletes or adds one line above it. That holds
+  even if a line is added or deleted further down to keep the length, unless the result differs in
+  only one line, which is taken for a correction. Nor is it kept if its line has moved any distance
+  along with the one above it, where that one reads like no other. With the plan unchanged, it
+  does outlast another line's correction, and any edit below the next line that reads differently.
+  Other edits of several lines, a map's cells moving over, and the form's removing the repairs are
+  only tested.
 
-The start and the end of the harvest count as pins. Pins that are out of order hold back what lies
-round them, and any other stretch whose counts agree is laid in order. Those three are proved of the
-aligner, which works on bare positions, and are tested from plots to weighings.
+These are only tested, too: reading what's pasted, that each column of a plan is used or named as
+unused, that a yield is the same in any accepted unit, the order of each route, the stretches under
+**To settle** and their suggested repairs, a variety's percentage, standard error and moisture,
+saving and Undo, and all that's drawn. Drawn trials are followed from their text to both exports,
+and compared with figures that are worked out apart from the page's rules.
 
-These are only tested: reading what's pasted, that each column of a plan is used or named as unused,
-that a yield is the same in any accepted unit, the order of each route, the arithmetic for moisture
-and area, the suggested repairs, which repairs outlast an edit of the data, ranks and standard
-errors, saving and Undo, and all that's drawn or exported.
+A saved trial is checked as it's opened, so that its repairs can't contradict each other.
 
 ## Where the brief was silent
 
@@ -90,7 +111,16 @@ errors, saving and Undo, and all that's drawn or exported.
   tonnes a hectare. Means are plain, with no correction for blocks.
 - A skip and a double can cancel out. That stretch is counted, with a warning if an alley has grain.
 - If an edit of the data changes the plot or the weighing that a repair names, the form lists that
-  repair, and saving removes it.
+  repair, and saving removes it. Lines that read alike can't be told apart, so it also removes one
+  that may have moved:
+  - Unless just one line was corrected, unchanged lines have to lead down to the weighing from the
+    top of the list. If the list keeps its length, they can start at a line whose reading is on no
+    other. Where the lines after it read just like it, there have to be as many as before.
+  - If the plan's ranges or columns came or went, a cell with no plot number needs those up to its
+    own to be unchanged.
+  - An edit that leaves those signs intact keeps the repair, as when an alley and the plot after it
+    are deleted, and the next alley takes its place. A map that keeps its shape is compared cell by
+    cell. If the saved text was damaged and can't be read, nothing is compared.
 - A saved trial is read by today's rules. If the form would refuse its plan, it still opens with its
   repairs, under a warning. Sizes in the other system are converted. Of two columns for one measure,
   it uses the one headed plainly (`Length`, or else `Plot length`), or neither. A size that can't
@@ -106,7 +136,8 @@ errors, saving and Undo, and all that's drawn or exported.
     stet release        # writes the site to site/dist
 
 site/src/rules has no vars or views. Begin there with alignment.stet, layout.stet and
-varieties.stet. site/src/session.stet has the state, and site/src/views draws it.
+varieties.stet. Longer proofs are in its folder proofs. site/src/session.stet has the state, and
+site/src/views draws it.
 
 The page uses Stet's look, data_table, zoomable, undo, uploads, icons, dialog, toasts, tabs, menus,
 tooltips and shortcuts. It leaves out panes, since the side column has to move under the picture on a
