@@ -48,3 +48,16 @@ test "a line that can't be read is refused, since dropping it would shift every 
 }
 
 test "any text is read or refused" (text: Text) { expect not problem(text).is_empty() }
+
+test "a counter isn't taken for the weight, nor the water's weight for the moisture" {
+  headings = each("Weight no", "Weight ID", "Weight (lb/sq ft)", "Moisture (lb)")
+  expect read("{headings},Weight,Moisture\n1,31.2,18.4\n2,-0.1,0").weighings == two
+  expect problem("Weight no,Net lb,Moisture\n1,24,18") == "Line 1: no column is headed “weight”."
+}
+
+test "two columns that could each be the weight or the moisture are refused by name" {
+  expect problem("Weight #,Wt (lb),Moisture\n1,24,18")
+    == "Line 1: “Weight #” and “Wt (lb)” could each be the weight. Keep just one."
+  expect problem("Weight,Moisture,MC\n24,18,19")
+    == "Line 1: “Moisture” and “MC” could each be the moisture. Keep just one."
+}

@@ -70,6 +70,10 @@ test said_of {
   "Area", "\n1,2,alley,9"         => "The size entered below applies to every plot. Not used: “Area”."
 }
 
+test "a size isn't taken for the plots' numbers" {
+  expect said_of("Plot (sq ft)", "60").ends_with("Not used: “Plot (sq ft)”.")
+}
+
 // A title can have any separator, a stray quotation mark, or some of the headings' own words.
 const titles: List<Text> = [
   "Trial 2026", "Trial 2026,,", "Dry; windy", "Ames, Iowa", "Site\tAmes", `Rows of 30",,`, `"North`,
