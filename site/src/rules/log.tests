@@ -1,3 +1,6 @@
+import random
+import sim
+
 fn problem(text: Str) -> Text {
   _ = read(text) catch e { return e.message }
   "none"
@@ -60,4 +63,37 @@ test "two columns that could each be the weight or the moisture are refused by n
     == "Line 1: “Weight #” and “Wt (lb)” could each be the weight. Keep just one."
   expect problem("Weight,Moisture,MC\n24,18,19")
     == "Line 1: “Moisture” and “MC” could each be the moisture. Keep just one."
+}
+
+// A column that isn't the reading. It's a rival if its heading doesn't say so.
+table Decoy      | heading: Str         | is_rival: Bool {
+  counter        | "Weight No."         | false
+  sample         | "Moisture ID"        | false
+  test_weight    | "Test weight (lb)"   | false
+  density        | "Mass (kg/m2)"       | false
+  share          | "Weight (pct)"       | false
+  water          | "H2O (lb)"           | false
+  numbered       | "Wt #"               | true
+  other_hopper   | "Plot weight (lb)"   | true
+  other_moisture | "Grain moisture (%)" | true
+}
+
+test "whatever other columns a list has, and in any order, it gives its own readings or none" (
+  decoys: List<Decoy>,
+  seed: u64,
+) {
+  var columns: List<(Text, Text)> = [
+    (sim.one_of(["Weight", "wet_weight_lbs", "Wt (kg)", "Mass"]), "31.2"),
+    (sim.one_of(["Moisture", "MC (%)", "H2O percent"]), "18.4"),
+  ]
+
+  for decoy in decoys { columns.push((decoy.heading, "7")) }
+  var rng = random.new(seed)
+  rng.shuffle(edit columns)
+  text = "{columns.map(it => it.0).join(",")}\n{columns.map(it => it.1).join(",")}"
+  if decoys.any(decoy => decoy.is_rival) {
+    expect problem(text).ends_with("Keep just one.")
+  } else {
+    expect read(text).weighings == two[..1]
+  }
 }
