@@ -23,7 +23,8 @@ It opens on a sample that has three slips to practice on.
 Changes can be undone until you reload. The browser keeps one trial, and **File** saves or opens others.
 
 **The list** has a line for each weighing: the weight, and then the moisture. With headings, it can
-have other columns. `NA` keeps a weighing's place, a blank line doesn't, and `# ` begins a note.
+have other columns, but not two that could each be the weight, or the moisture. `NA` keeps a
+weighing's place, a blank line doesn't, and `# ` begins a note.
 
 **The plan** is a table headed `range`, `column` and `variety`, and if you like `plot` and the plots'
 sizes. Or it's a map with a variety in each cell, whose last line is range 1. Write `alley` or
@@ -121,8 +122,8 @@ A saved trial is checked as it's opened, so that its repairs can't contradict ea
   - An edit that leaves those signs intact keeps the repair, as when an alley and the plot after it
     are deleted, and the next alley takes its place. A map that keeps its shape is compared cell by
     cell. If the saved text was damaged and can't be read, nothing is compared.
-- A saved trial is read by today's rules. If the form would refuse its plan, it still opens with its
-  repairs, under a warning. Sizes in the other system are converted. Of two columns for one measure,
+- A saved trial is read by today's rules. If the form would refuse its plan or its list, it still
+  opens with its repairs, under a warning. Sizes in the other system are converted. Of two columns for one measure,
   it uses the one headed plainly (`Length`, or else `Plot length`), or neither. A size that can't
   be read is left out.
 - A table under a title that was saved as a map opens as that map, under the same warning, so that no

@@ -6,6 +6,7 @@ import widgets/toasts
 import widgets/tooltips
 import ./rules/plan { Plan }
 import ./rules/plan_text
+import ./rules/preview
 import ./rules/trial { Trial }
 import ./views/data_form { DataForm }
 import ./session
@@ -35,6 +36,7 @@ view Page() {
     <main>
       if session.harvest is some(harvest) {
         <PlanFault plan={harvest.plan}/>
+        <ListFault/>
         <Workspace harvest={harvest}/>
       } else {
         <p class="empty">"The saved plan or list can't be read. Choose Edit data to see why."</p>
@@ -57,6 +59,19 @@ view PlanFault(plan: Plan) {
   if @if_pasted != plan {
     <p class="alert warning plan-fault" role="alert">
       "This trial's plan needs mending before you rely on its yields. Choose Edit data, and lay it on the field again."
+    </p>
+  }
+}
+
+// It may also have a list that the form would refuse.
+view ListFault() {
+  live text = session.trial.log_text
+  live units = session.trial.settings.units
+  live if_pasted = preview.of_log(@text, @units)
+
+  if not @if_pasted.is_usable {
+    <p class="alert warning list-fault" role="alert">
+      "This trial's list needs mending before you rely on its yields. Choose Edit data to see why."
     </p>
   }
 }

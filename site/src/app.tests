@@ -78,6 +78,15 @@ test "a saved trial whose plan would now be refused opens with its repairs, and 
   expect tab.is_visible("Pins and repairs (1)")
 }
 
+test "a saved trial whose list would now be refused opens with its repairs, and a warning" {
+  tab = open_trial("Weight,Wt,Moisture|10,11,20", made: [:pin(at(1), 0)], plan: "Oak")
+  expect figures(tab) == "10.0" and tab.has_text(css(".list-fault"), "needs mending")
+  tab.click("Edit data")
+  tab.type("Combine's list", "Weight,Other,Moisture\n10,11,20")
+  tab.click("Lay it on the field")
+  expect tab.count(css(".list-fault")) == 0 and tab.is_visible("Pins and repairs (1)")
+}
+
 test "a table that was saved as a map keeps its pins on their plots, until it's laid again" {
   plan = "Trial 2026,,\nrange,column,variety\n1,1,A\n1,2,B"
   tab = open_trial("10 20|12 20", made: [:pin(at(3), 1)], plan: plan)

@@ -23,7 +23,7 @@ pub live can_redo = @history.can_redo()
 
 // It's none only if the saved plan or log has been damaged.
 pub live harvest: Harvest? = @trial.harvest() catch _ { none }
-pub live notes: List<Text> = (log.read(@trial.log_text).notes) catch _ { [] }
+pub live notes: List<Text> = (log.read_saved(@trial.log_text).notes) catch _ { [] }
 
 pub var chosen: Spot? = none
 

@@ -1,5 +1,6 @@
 // The combine's running list of weights and moistures.
 import ./sheet { Row, Unreadable }
+import ./wording
 
 pub type Thousandths = Decimal(3)
 pub type Hundredths = Decimal(2)
@@ -13,26 +14,47 @@ pub type Moisture = Hundredths where 0 <= it < 100, "Give a percentage from 0 to
 // A weighing that lacks a reading still has its place in the list.
 pub data Weighing { weight: Weight?, moisture: Moisture? }
 
-pub data HarvestLog { weighings: List<Weighing> = [], notes: List<Text> = [] }
+// A list that has a fault is refused when it's pasted. But a trial may have been saved with it
+// before there was a rule against it, and has to go on opening.
+pub data HarvestLog {
+  weighings: List<Weighing> = [],
+  notes: List<Text> = [],
+  fault: Unreadable? = none,
+}
 
 pub fn read(text: Str) -> HarvestLog {
+  found = read_saved(text)
+  if found.fault is some(fault) { fail fault }
+  found
+}
+
+pub fn read_saved(text: Str) -> HarvestLog {
   pasted = sheet.read(text)
   first = pasted.rows.first() else fail Unreadable { message: "There are no weighings yet." }
   columns = columns_of(first)
   rows = if columns.has_headings { pasted.body() } else { pasted.rows }
 
-  HarvestLog { weighings: rows.map(row => read_weighing(row, columns)), notes: pasted.notes }
+  HarvestLog {
+    weighings: rows.map(row => read_weighing(row, columns)),
+    notes: pasted.notes,
+    fault: fault_in_headings(first),
+  }
 }
 
 data Columns { weight: Int, moisture: Int, count: Int, has_headings: Bool }
 
-pub fn weight_column(headings: Row) -> Int? {
-  headings.column_named(["weight", "plot weight", "grain weight", "wet weight", "wt", "mass"])
+pub fn weight_columns(headings: Row) -> List<Int> {
+  names = ["weight", "plot weight", "grain weight", "wet weight", "wt", "mass"]
+  headings.columns_named(names, ["lb", "lbs", "kg"])
+}
+
+fn moisture_columns(headings: Row) -> List<Int> {
+  names = ["moisture", "grain moisture", "moist", "mst", "mc", "h2o"]
+  headings.columns_named(names, ["pct", "percent"])
 }
 
 fn columns_of(first: Row) -> Columns {
-  weight = weight_column(first)
-  moisture = first.column_named(["moisture", "grain moisture", "moist", "mst", "mc", "h2o"])
+  (weight, moisture) = (weight_columns(first).first(), moisture_columns(first).first())
   if weight is none and moisture is none {
     return Columns { weight: 0, moisture: 1, count: 2, has_headings: false }
   }
@@ -43,6 +65,17 @@ fn columns_of(first: Row) -> Columns {
     count: first.cells.size,
     has_headings: true,
   }
+}
+
+fn fault_in_headings(headings: Row) -> Unreadable? {
+  rivals_for("weight", weight_columns(headings), headings)
+    else rivals_for("moisture", moisture_columns(headings), headings)
+}
+
+fn rivals_for(reading: Str, columns: [Int], headings: Row) -> Unreadable? {
+  if columns.size < 2 { return none }
+  names = wording.listed(columns.map(column => headings.column_title(column)))
+  headings.problem("{names} could each be the {reading}. Keep just one.")
 }
 
 fn read_weighing(row: Row, columns: Columns) -> Weighing {

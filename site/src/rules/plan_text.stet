@@ -68,7 +68,7 @@ fn columns_of(headings: Row) -> Columns {
     column: column else fail lacks(headings, "column"),
     variety: headings.column_named(["variety", "hybrid", "genotype", "treatment", "name", "entry"])
       else fail lacks(headings, "variety"),
-    name: headings.column_named(["plot", "plot number"]),
+    name: headings.columns_named(["plot", "plot number"], sheet.id_words).first(),
   }
 }
 

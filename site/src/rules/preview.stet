@@ -71,7 +71,7 @@ fn source_of_sizes(found: Plan, usage: Usage) -> Text {
 fn units_named_in(text: Str) -> Units? {
   pasted = sheet.read(text) catch _ { return none }
   headings = try pasted.rows.first()
-  sheet.words_of(headings.cell(log.weight_column(headings)))
+  sheet.words_of(headings.cell(log.weight_columns(headings).first()))
     .filter_map(word => units_of(word))
     .first()
 }

@@ -104,10 +104,6 @@ pub fn Row.problem(self, reason: Str) -> Unreadable {
   Unreadable { message: "Line {@line}: {reason}" }
 }
 
-const unit_words: List<Text> = [
-  "lb", "lbs", "kg", "pct", "percent", "ft", "feet", "m", "sq", "sqft", "ft2", "m2", "no", "id",
-]
-
 // The words of a heading, so that "Weight (lb)" and "weight_lb" are alike.
 pub fn words_of(heading: Str) -> List<Text> {
   var spaced = ""
@@ -118,15 +114,25 @@ pub fn words_of(heading: Str) -> List<Text> {
   spaced.words().list().map(word => Text(word))
 }
 
-// Finds the column that has the earliest of these headings, whatever unit follows it.
-pub fn Row.column_named(self, names: [Str]) -> Int? {
-  headings = @cells.map(cell => words_of(cell).filter(word => not unit_words.has(word)).join(" "))
+// The columns that have any of these headings, in the order of the names. A heading may also have
+// the `extra` words, which have to suit it, or else "Weight no" would pass for a weight.
+pub fn Row.columns_named(self, names: [Str], extra: [Text]) -> List<Int> {
+  headings = @cells.map(cell => words_of(cell).filter(word => not extra.has(word)).join(" "))
+  var found = List<Int>()
   for name in names {
-    if headings.find_where(heading => heading == name) is some(column) { return column }
+    for column, heading in headings {
+      if heading == name { found.push(column) }
+    }
   }
 
-  none
+  found
 }
+
+pub const id_words: List<Text> = ["no", "id"]
+const plan_words: List<Text> = id_words + ["ft", "feet", "m", "sq", "sqft", "ft2", "m2"]
+
+// Finds the plan's column that has the earliest of these headings, whatever unit follows it.
+pub fn Row.column_named(self, names: [Str]) -> Int? { @columns_named(names, plan_words).first() }
 
 // These are the ways in which statistics programs and spreadsheets write that there's no value.
 pub fn is_missing(cell: Str) -> Bool {

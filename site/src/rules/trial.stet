@@ -27,7 +27,7 @@ pub Trial is Json
 pub fn Trial.harvest(self) -> Harvest {
   lines_above = if @has_title { plan_text.title_lines(@plan_text) } else { 0 }
   plan = plan_text.read_under(@plan_text, lines_above, @settings.units).plan
-  Harvest(plan, log.read(@log_text).weighings, @driving, @repairs, @settings)
+  Harvest(plan, log.read_saved(@log_text).weighings, @driving, @repairs, @settings)
 }
 
 // Any JSON object would read as a blank trial, so it has to have a plan and a log that work.
