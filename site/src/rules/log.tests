@@ -97,3 +97,9 @@ test "whatever other columns a list has, and in any order, it gives its own read
     expect read(text).weighings == two[..1]
   }
 }
+
+test "a printout's blank moisture isn't filled from the next column" {
+  top = "Weight  Moisture  TestWt\n31.2    18.4      56.0\n"
+  expect problem(top + "24.1              56.2").starts_with("Line 3: a cell is blank")
+  expect read(top + each("-0.1", "-0.1    0", "-0.1    NA        56.2")).weighings == two
+}

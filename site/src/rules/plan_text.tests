@@ -78,3 +78,9 @@ test "a faulty table under a title is refused, with its line in the paste" {
 }
 
 test "any text is read or refused" (text: Text) { expect not problem(text).is_empty() }
+
+test "a printout's blank length isn't filled from the width" {
+  top = "range column variety length width\n1     1      A       17     5\n"
+  expect problem(top + "1     2      B              5").starts_with("Line 3: a cell is blank")
+  expect problem(top + each("1 2 B", "1 2 B NA 5", "1 2 alley 3")) == "none"
+}
