@@ -91,3 +91,36 @@ test "a table reads the same under any lines, which are counted" (more: u8) {
   expect said.message == of_plan(plan, :us).message and exported(titled) == exported(plan)
   expect said.caution.starts_with("{above.size} line") and said.caution.ends_with("“rep”.")
 }
+
+// A table of one full row and then one with blanks. Spaces give a blank no place.
+fn with_blanks(headings: [Str], cells: [Str], blanks: [Bool], separator: Str) -> Text {
+  second = List.filled_by(cells.size, at => if blanks.get(at) == true { "" } else { cells[at] })
+  "{headings.join(separator)}\n{cells.join(separator)}\n{second.join(separator)}"
+}
+
+test "a printout with blanks is refused, or gives no yield that its spreadsheet wouldn't" (
+  blanks: (Bool, Bool, Bool, Bool),
+) {
+  (a, b, c, d) = blanks
+  order = each(["seq", "weight", "moisture", "testwt"], ["moisture", "seq", "weight", "testwt"])
+  [printed, tabbed] = [" ", "\t"].map(
+    separator => with_blanks(order, ["11", "24", "18", "56"], [a, b, c, d], separator)
+  ) else panic("there are two")
+
+  found = log.read(printed).weighings catch _ { return }
+  if found is [_, second] and second.weight is not none and second.moisture is not none {
+    expect second == log.read(tabbed).weighings[1]
+  }
+}
+
+test "a printed plan with blanks is refused, or gives its spreadsheet's sizes" (
+  blanks: (Bool, Bool, Bool),
+) {
+  order = each(["length", "width", "rep"], ["rep", "area", "stand"], ["width", "rep", "length"])
+  [printed, tabbed] = [" ", "\t"].map(separator => {
+    sizes = with_blanks(order, ["17", "5", "3"], [blanks.0, blanks.1, blanks.2], separator).lines()
+    "range|column|variety|{sizes[0]}\n1|1|A|{sizes[1]}\n1|2|B|{sizes[2]}".replace("|", separator)
+  }) else panic("there are two")
+
+  if of_plan(printed, :us).is_usable { expect exported(printed) == exported(tabbed) }
+}
