@@ -32,13 +32,20 @@ pub fn read_saved(text: Str) -> HarvestLog {
   pasted = sheet.read(text)
   first = pasted.rows.first() else fail Unreadable { message: "There are no weighings yet." }
   columns = columns_of(first)
-  rows = if columns.has_headings { pasted.body() } else { pasted.rows }
+  rows = if columns.has_headings { pasted.body() } else { copy pasted.rows }
 
-  HarvestLog {
-    weighings: rows.map(row => read_weighing(row, columns)),
-    notes: pasted.notes,
-    fault: fault_in_headings(first),
+  var found = HarvestLog { notes: pasted.notes, fault: fault_in_headings(first) }
+  for row in rows {
+    weighing = read_weighing(row, columns)
+    found.weighings.push(weighing)
+
+    // An alley's line is often short, and gives no yield however it's read.
+    if weighing.weight is not none and weighing.moisture is not none {
+      found.fault = found.fault else pasted.fault_in_spacing(row)
+    }
   }
+
+  found
 }
 
 data Columns { weight: Int, moisture: Int, count: Int, has_headings: Bool }

@@ -2,7 +2,7 @@
 import unicode
 import ./grain { Units }
 import ./plan { Cell, Kind, Plan, PlotSize, Spot }
-import ./sheet { Row, Unreadable }
+import ./sheet { Row, Sheet, Unreadable }
 import ./sizes { Dimension, SizeColumn }
 import ./wording
 
@@ -31,7 +31,7 @@ pub fn read_under(text: Str, lines_above: Size, units: Units) -> Reading {
   pasted = sheet.read(text, lines_above: lines_above)
   first = pasted.rows.first() else fail Unreadable { message: "There's no plan yet." }
   has_headings = first.column_named(["plot", "range", "row", "column", "variety"]) is not none
-  if has_headings { read_table(first, pasted.body(), units) } else { read_map(pasted.rows) }
+  if has_headings { read_table(pasted, units) } else { read_map(pasted.rows) }
 }
 
 fn plan_of(take cells: Map<Spot, Cell>) -> Plan {
@@ -112,7 +112,16 @@ fn lacks(headings: Row, name: Str) -> Unreadable {
   headings.problem("no column is headed “{name}”.")
 }
 
-fn read_table(headings: Row, rows: [Row], units: Units) -> Reading {
+// A plot that has nothing but its place and its names has no size that could have slid over.
+fn fault_in_spacing(pasted: Sheet, row: Row, columns: Columns) -> Unreadable? {
+  label_count = if columns.name is none { 3 } else { 4 }
+  is_plot = kind_of(row.cell(columns.variety).lower_ascii()) == :plot
+  if columns.sizes.is_empty() or not is_plot or row.cells.size <= label_count { return none }
+  pasted.fault_in_spacing(row)
+}
+
+fn read_table(pasted: Sheet, units: Units) -> Reading {
+  (headings, rows) = (pasted.rows[0], pasted.body())
   columns = Columns {
     ..columns_of(headings),
     sizes: Dimension.all.filter_map(dimension => size_column(headings, dimension, units)),
@@ -137,7 +146,8 @@ fn read_table(headings: Row, rows: [Row], units: Units) -> Reading {
   Reading {
     plan,
     usage: usage_of(headings, rows, columns, plan),
-    fault: fault_in_sizes(headings, rows, units),
+    fault: fault_in_sizes(headings, rows, units)
+      else rows.filter_map(row => fault_in_spacing(pasted, row, columns)).first(),
   }
 }
 

@@ -72,6 +72,12 @@ pub fn Sheet.body(self) -> List<Row> {
   body
 }
 
+// Spaces can't show which cell is blank, so a short row's later cells may have slid to the left.
+pub fn Sheet.fault_in_spacing(self, row: Row) -> Unreadable? {
+  if not @is_split_at_spaces or row.cells.size >= @rows[0].cells.size { return none }
+  row.problem("a cell is blank, and spaces can't show which. Write NA in it.")
+}
+
 // The space matters, since a spreadsheet's #N/A is a cell that has to keep its place.
 fn is_note(line: Str) -> Bool { line.trim().starts_with("# ") }
 
