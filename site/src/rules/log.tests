@@ -103,3 +103,8 @@ test "a printout's blank moisture isn't filled from the next column" {
   expect problem(top + "24.1              56.2").starts_with("Line 3: a cell is blank")
   expect read(top + each("-0.1", "-0.1    0", "-0.1    NA        56.2")).weighings == two
 }
+
+test "a thousands comma isn't taken for a decimal comma" {
+  expect problem("980.5\t18.2\n1,020\t18.4").starts_with("Line 2: “1,020” could have")
+  expect read(each("1,020\t18,4", "1,020;18")).weighings[0].weight == 1.02
+}

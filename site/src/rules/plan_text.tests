@@ -84,3 +84,8 @@ test "a printout's blank length isn't filled from the width" {
   expect problem(top + "1     2      B              5").starts_with("Line 3: a cell is blank")
   expect problem(top + each("1 2 B", "1 2 B NA 5", "1 2 alley 3")) == "none"
 }
+
+test "an area's thousands comma isn't taken for a decimal comma" {
+  top = "range,column,variety,area\n1,1,A,950\n"
+  expect problem(top + `1,2,B,"1,050"`).starts_with("Line 3: “1,050” could have")
+}
