@@ -124,3 +124,30 @@ test "a printed plan with blanks is refused, or gives its spreadsheet's sizes" (
 
   if of_plan(printed, :us).is_usable { expect exported(printed) == exported(tabbed) }
 }
+
+type Tenths = Int where 1 <= it <= 999_999
+
+test "a weight or an area is read at its true size or refused, however a sheet writes it" (
+  tenths: Tenths,
+) {
+  (mark, is_grouped) = each((".", false), (".", true), (",", false))
+  whole = if is_grouped { (tenths / 10).with_commas() } else { "{tenths / 10}" }
+  has_decimals = each(false, true) or tenths < 10
+  written = if has_decimals { "{whole}{mark}{tenths % 10}00" } else { whole }
+  size = F64(if has_decimals { tenths } else { tenths / 10 * 10 }) / 10.0
+
+  trial = Trial {
+    plan_text: "range\tcolumn\tvariety\tarea\twidth\n1\t1\tA\t{written}\t9{mark}5",
+    log_text: "{written}\t18{mark}2",
+  }
+
+  is_plain = not is_grouped or size < 1000.0
+  if is_plain or of_log(trial.log_text, :us).is_usable {
+    expect log.read(trial.log_text).weighings[0].weight.map(it => F64(it)) == size
+  }
+
+  if is_plain or of_plan(trial.plan_text, :us).is_usable {
+    cell = plan_text.read(trial.plan_text, :us).plan.cells.values()[0]
+    expect cell.area.map(it => F64(it)) == size
+  }
+}
