@@ -28,9 +28,12 @@ weighing's place, a blank line doesn't, and `# ` begins a note.
 
 **The plan** is a table headed `range`, `column` and `variety`, and if you like `plot` and the plots'
 sizes. Or it's a map with a variety in each cell, whose last line is range 1. Write `alley` or
-`border` wherever else the combine weighed. Tabs, commas, semicolons or spaces can part the cells,
-and a comma inside a number is a decimal comma. Spaces can't show which cell is blank, so with them
-a line that gives a yield or a size needs `NA` in its blanks.
+`border` wherever else the combine weighed.
+
+**In both,** tabs, commas, semicolons or spaces can part the cells. Spaces can't show which cell is
+blank, so with them a line that gives a yield or a size needs `NA` in its blanks. Between tabs or
+semicolons, a number can have a decimal comma. One such as `1,050` is refused, unless semicolons or
+another number show that its comma is decimal.
 
 A table begins at the first line that heads range, column and variety. The form says how many lines
 above it were passed over, blank ones included. **Leave off a map's edge labels,** such as range and

@@ -34,7 +34,12 @@ pub fn read_saved(text: Str) -> HarvestLog {
   columns = columns_of(first)
   rows = if columns.has_headings { pasted.body() } else { copy pasted.rows }
 
-  var found = HarvestLog { notes: pasted.notes, fault: fault_in_headings(first) }
+  var found = HarvestLog {
+    notes: pasted.notes,
+    fault: fault_in_headings(first)
+      else pasted.fault_in_commas(rows, [columns.weight, columns.moisture]),
+  }
+
   for row in rows {
     weighing = read_weighing(row, columns)
     found.weighings.push(weighing)

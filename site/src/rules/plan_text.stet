@@ -147,6 +147,7 @@ fn read_table(pasted: Sheet, units: Units) -> Reading {
     plan,
     usage: usage_of(headings, rows, columns, plan),
     fault: fault_in_sizes(headings, rows, units)
+      else pasted.fault_in_commas(rows, columns.sizes.map(size => size.index))
       else rows.filter_map(row => fault_in_spacing(pasted, row, columns)).first(),
   }
 }

@@ -8,7 +8,9 @@ pub data Unreadable { message: Text }
 pub data Row { line: Int, cells: List<Text> }
 
 // A line that starts with # is a note, and not a row.
-pub data Sheet { rows: List<Row>, notes: List<Text>, is_split_at_spaces: Bool }
+pub data Sheet { rows: List<Row>, notes: List<Text>, separator: csv.Separator? }
+
+fn Sheet.is_split_at_spaces(self) -> Bool { @separator is none }
 
 pub fn read(text: Str, lines_above: Size = 0) -> Sheet {
   lines = lines_of(text)[lines_above..]
@@ -28,7 +30,7 @@ pub fn read(text: Str, lines_above: Size = 0) -> Sheet {
     if cells.any(cell => not cell.is_empty()) { rows.push(Row { line: line_number, cells }) }
   }
 
-  Sheet { rows, notes, is_split_at_spaces: separator is none }
+  Sheet { rows, notes, separator }
 }
 
 fn lines_of(text: Str) -> List<Text> {
@@ -65,7 +67,7 @@ pub fn Sheet.body(self) -> List<Row> {
     fail Unreadable { message: "There are headings, but nothing under them." }
   }
 
-  if @is_split_at_spaces and body.all(row => row.cells.size < headings.cells.size) {
+  if @is_split_at_spaces() and body.all(row => row.cells.size < headings.cells.size) {
     fail headings.problem("there are more headings than columns. Make each heading one word.")
   }
 
@@ -74,8 +76,31 @@ pub fn Sheet.body(self) -> List<Row> {
 
 // Spaces can't show which cell is blank, so a short row's later cells may have slid to the left.
 pub fn Sheet.fault_in_spacing(self, row: Row) -> Unreadable? {
-  if not @is_split_at_spaces or row.cells.size >= @rows[0].cells.size { return none }
+  if not @is_split_at_spaces() or row.cells.size >= @rows[0].cells.size { return none }
   row.problem("a cell is blank, and spaces can't show which. Write NA in it.")
+}
+
+// "1,050" is 1.05 only if semicolons, or another of these numbers, show that commas are decimal.
+pub fn Sheet.fault_in_commas(self, rows: [Row], columns: [Int]) -> Unreadable? {
+  if @separator == ';' { return none }
+  var first: Unreadable? = none
+  for row in rows {
+    for column in columns {
+      cell = row.cell(column)
+      if not cell.has(',') { continue }
+      if not may_be_thousands(cell) { return none }
+      first = first else row.problem(
+        "“{cell}” could have a thousands comma or a decimal one. Remove it, or make it a point."
+      )
+    }
+  }
+
+  first
+}
+
+fn may_be_thousands(cell: Str) -> Bool {
+  (before, after) = cell.cut(',')
+  1 <= before.size <= 3 and before[0] is '1'..='9' and after?.size == 3
 }
 
 // The space matters, since a spreadsheet's #N/A is a cell that has to keep its place.
