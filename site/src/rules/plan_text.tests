@@ -89,3 +89,17 @@ test "an area's thousands comma isn't taken for a decimal comma" {
   top = "range,column,variety,area\n1,1,A,950\n"
   expect problem(top + `1,2,B,"1,050"`).starts_with("Line 3: “1,050” could have")
 }
+
+test "an inch mark or a space before a quoted name doesn't stop a plan" {
+  text = each(
+    "range\tcolumn\tvariety\tWidth (\")\n1\t1\tOak, late\t60",
+    "range, column, variety, Width (\")\n1, 1, \"Oak, late\", 60",
+  )
+  expect plan_in(text).cells.values().map(cell => (cell.variety, cell.width)) == [("Oak, late", 5)]
+}
+
+test "a quoted border is a border where spaces part the cells" {
+  text = "\"range\" \"column\" \"variety\"\n1 1 \"Oak\"\n1 2 \"border\""
+  expect plan_in(text).cells.values().map(cell => (cell.kind, cell.variety))
+    == [(:plot, "Oak"), (:border, "")]
+}
