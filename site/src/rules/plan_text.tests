@@ -103,3 +103,20 @@ test "a quoted border is a border where spaces part the cells" {
   expect plan_in(text).cells.values().map(cell => (cell.kind, cell.variety))
     == [(:plot, "Oak"), (:border, "")]
 }
+
+test "a plan reads the same with any separator, whichever cells are quoted" (quoted: List<Bool>) {
+  separator = each(",", ", ", ";", "\t", " ")
+  plain = "plot range column variety length\n101 1 1 Oak 15\nNA 1 2 alley 3\n103 1 3 border 15"
+  var text = "", count = 0
+  for line in plain.lines() {
+    var cells = List<Text>()
+    for word in line.words() {
+      cells.push(if quoted.get(count) == true { "\"{word}\"" } else { word })
+      count += 1
+    }
+
+    text.add("{cells.join(separator)}\n")
+  }
+
+  expect plan_in(text) == plan_in(plain)
+}
