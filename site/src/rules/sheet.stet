@@ -115,9 +115,12 @@ fn separator_of(pasted: [Text]) -> csv.Separator? {
 }
 
 fn split(line: Str, separator: csv.Separator?) -> List<Text> {
-  between = separator else return line.words().list().map(word => unicode.trim(word))
-  csv.rows(line, between).flat_map(cells => cells.map(cell => Text(unicode.trim(cell))))
+  between = separator else return line.words().list().map(word => unquoted(unicode.trim(word)))
+  strict = csv.repair(line, between, csv.Leniency { quotes: :allow_bare, trim_around_quotes: true })
+  csv.rows(strict, between).flat_map(cells => cells.map(cell => Text(unicode.trim(cell))))
 }
+
+fn unquoted(word: Str) -> Text { word.strip_prefix("\"")?.strip_suffix("\"") else word }
 
 // A row may leave off its last cells.
 pub fn Row.cell(self, column: Int?) -> Str { @cells.get(column else return "") else "" }
