@@ -120,3 +120,8 @@ test "a plan reads the same with any separator, whichever cells are quoted" (quo
 
   expect plan_in(text) == plan_in(plain)
 }
+
+test "names that look the same are one variety" {
+  other = each("Élan  104", "Élan\u{a0}104", "E\u{301}lan 104")
+  expect plan_in("Élan 104,{other}").cells.values().all(cell => cell.variety == "Élan 104")
+}
