@@ -1,3 +1,5 @@
+import sim
+
 fn plan_in(text: Str) -> Plan { read(text, :us).plan }
 
 fn problem(text: Str) -> Text {
@@ -124,4 +126,28 @@ test "a plan reads the same with any separator, whichever cells are quoted" (quo
 test "names that look the same are one variety" {
   other = each("Élan  104", "Élan\u{a0}104", "E\u{301}lan 104")
   expect plan_in("Élan 104,{other}").cells.values().all(cell => cell.variety == "Élan 104")
+}
+
+table Word | ways: List<Text> {
+  elan     | ["Élan", "ÉLAN", "E\u{301}lan"]
+  plain    | ["Elan", "elan"]
+  number   | ["104"]
+}
+
+fn typed(name: [Word]) -> Text {
+  var text = ""
+  for word in name {
+    text.add(sim.one_of(word.ways) + sim.one_of([" ", "  ", "\u{a0}", "\u{202f}"]))
+  }
+
+  text
+}
+
+test "two plots share a variety just if their names have the same words, however they're typed" (
+  a: List<Word>,
+  b: List<Word>,
+) {
+  (one, other) = ([Word.elan] + a, [Word.elan] + each(a, b))
+  cells = plan_in("{typed(one)},{typed(other)}").cells.values()
+  expect (cells[0].variety == cells[1].variety) == (one == other)
 }
