@@ -111,6 +111,8 @@ A saved trial is checked as it's opened, so that its repairs can't contradict ea
   leave the alleys out of the plan.
 - A plot that weighs nothing (under 1 lb or kg, unless you change that) is missing, even if its crop
   really failed. So is one with no moisture reading, and a moisture of 0 is no reading.
+- Names that differ only in case, in the width of a space or in how an accent was typed are one
+  variety.
 - Joined weighings add their weights, and each moisture counts by its weight.
 - Yield is weight × (100 − moisture) ÷ (100 − standard moisture) ÷ area, in 56 lb bushels an acre or
   tonnes a hectare. Means are plain, with no correction for blocks.

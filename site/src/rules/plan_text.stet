@@ -214,10 +214,19 @@ fn read_size(row: Row, columns: Columns, dimension: Dimension, units: Units) -> 
   column.convert(row.cell(column.index), units)
 }
 
-// A slip of the Shift key shouldn't split one variety's average into two.
+// A slip of the Shift key or the space bar shouldn't split one variety's average into two.
 fn unify_spellings(edit cells: Map<Spot, Cell>) {
   var spellings = Map<Text, Text>()
   for _, edit cell in cells {
-    cell.variety = spellings.get_or_insert(unicode.lower(cell.variety), cell.variety)
+    cell.variety = spellings.get_or_insert(key_of(cell.variety), cell.variety)
   }
+}
+
+fn key_of(variety: Str) -> Text {
+  var spaced = ""
+  for c in variety.chars {
+    spaced.push_char(if c.is_space() { ' ' } else { c })
+  }
+
+  unicode.name_key(spaced.words().list().join(" "))
 }
