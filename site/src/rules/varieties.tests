@@ -1,4 +1,5 @@
 import ./fixtures { at, strip }
+import ./trial { Trial }
 
 test "a missing plot is left out of its variety's average, and isn't a zero" {
   harvest = strip("A B A A B A - border", "10 20|11 20|14 20|0|99 40|0|50 20", made: [
@@ -21,4 +22,10 @@ test "a variety that's wholly held back has no mean, and comes last" {
 test "a tie shares its rank" {
   varieties = ranked(strip("C B A", "8 20|9 20|9 20").stops)
   expect varieties.map(it => (it.name, it.rank_among(varieties))) == [("A", 1), ("B", 1), ("C", 3)]
+}
+
+test "a tie shares its rank, though its plots' yields were rounded differently" {
+  harvest = Trial { plan_text: "A A B B", log_text: "20 15\n30 15\n25 15\n25 15" }.harvest()
+  varieties = ranked(harvest.stops)
+  expect varieties.map(it => it.rank_among(varieties)) == [1, 1]
 }
