@@ -1,4 +1,6 @@
-import ./drawn { Hybrid, Sown, average }
+import ./drawn { Hybrid, Small, Sown, average }
+import ./grain { Settings }
+import ./trial { Trial }
 
 fn is_near(found: F64?, wanted: F64?) -> Bool {
   if (found, wanted) is (some(a), some(b)) { (a - b).abs() < 0.0001 } else { found == wanted }
@@ -40,4 +42,19 @@ test "a drawn trial's figures are those of its measured plots alone" (
     expect line.yields.size == amounts.size
     for index, amount in amounts { expect is_near(line.yields[index], amount) }
   }
+}
+
+test "ranks follow the grain that was weighed, to the scale's last digit" (
+  first: (Small, Small),
+  others: List<Small>,
+  units: Units,
+) {
+  // B has the same weights as A, but for some grain that's moved between two plots, and `extra`.
+  (moved, extra) = (first.0, each(0, 1))
+  rest = others.map(weight => "{weight} 17\n").join("")
+  a = "{first.0 + first.1}.000 17\n50 17\n{rest}"
+  b = "{first.1}.00{extra} 17\n{50 + moved} 17\n{rest}"
+  plan_text = "A ".repeat(others.size + 2) + "B ".repeat(others.size + 2)
+  found = lines(Trial { plan_text, log_text: a + b, settings: Settings { units } }.harvest())
+  expect found.sorted_by(line => line.name[..]).map(line => line.rank) == [1 + extra, 1]
 }
