@@ -115,7 +115,8 @@ A saved trial is checked as it's opened, so that its repairs can't contradict ea
   variety.
 - Joined weighings add their weights, and each moisture counts by its weight.
 - Yield is weight × (100 − moisture) ÷ (100 − standard moisture) ÷ area, in 56 lb bushels an acre or
-  tonnes a hectare. Means are plain, with no correction for blocks.
+  tonnes a hectare. Means are plain, with no correction for blocks. Ranks go by the means before
+  they're rounded for show, and those within two millionths tie.
 - A skip and a double can cancel out. That stretch is counted, with a warning if an alley has grain.
 - If an edit of the data changes the plot or the weighing that a repair names, the form lists that
   repair, and saving removes it. Lines that read alike can't be told apart, so it also removes one

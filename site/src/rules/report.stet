@@ -125,11 +125,12 @@ spec fn is_line_of(line: Line, stops: [Stop]) -> Bool {
     and are_counts_of(own, line.measured, line.held, line.missing)
 }
 
-// Its rank is one more than the number that beat it. With no mean, it has no rank.
+// Its rank is one more than the number that beat it by over two millionths. With no mean, it has no
+// rank.
 spec fn is_ranked(line: Line, all: [Line]) -> Bool {
   mean = line.mean else return line.rank is none
   line.rank is some(rank)
-    and rank == 1 + all.count(other => other.mean is some(theirs) and theirs > mean)
+    and rank == 1 + all.count(other => other.mean is some(theirs) and theirs.units - mean.units > 2)
 }
 
 fn percent_of(variety: Variety, trial_mean: Precise?) -> F64? {

@@ -49,11 +49,13 @@ test "ranks follow the grain that was weighed, to the scale's last digit" (
   others: List<Small>,
   units: Units,
 ) {
-  // B has the same weights as A, but for some grain that's moved between two plots, and `extra`.
+  // B has the same weights as A, but for some grain that's moved between two plots, and perhaps
+  // a thousandth more for each plot.
   (moved, extra) = (first.0, each(0, 1))
+  heavier = F64(first.1) + F64(extra * (others.size + 2)) / 1000.0
   rest = others.map(weight => "{weight} 17\n").join("")
   a = "{first.0 + first.1}.000 17\n50 17\n{rest}"
-  b = "{first.1}.00{extra} 17\n{50 + moved} 17\n{rest}"
+  b = "{heavier.to_fixed(3)} 17\n{50 + moved} 17\n{rest}"
   plan_text = "A ".repeat(others.size + 2) + "B ".repeat(others.size + 2)
   found = lines(Trial { plan_text, log_text: a + b, settings: Settings { units } }.harvest())
   expect found.sorted_by(line => line.name[..]).map(line => line.rank) == [1 + extra, 1]

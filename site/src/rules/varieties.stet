@@ -92,10 +92,13 @@ pub fn trial_mean(stops: [Stop]) -> Precise? {
   mean_of(stops.filter_map(stop => stop.outcome.yield()))
 }
 
+// Rounding the plots' yields can part two equal means by this much.
+const rounding: Precise = 0.000002
+
 // Varieties that tie share a rank.
 pub fn Variety.rank_among(self, all: [Variety]) -> Int? {
   mean = try @mean
-  1 + all.count(other => other.mean is some(theirs) and theirs > mean)
+  1 + all.count(other => other.mean is some(theirs) and theirs.units - mean.units > rounding.units)
 }
 
 pub fn Variety.standard_error(self) -> F64? {
