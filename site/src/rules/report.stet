@@ -10,6 +10,9 @@ pub data Tally { measured: Int, held: Int, missing: Int, alleys_with_grain: Int 
 
 pub fn Tally.plots(self) -> Int { @measured + @held + @missing }
 
+// If it isn't, the yields need a warning.
+pub fn Tally.is_settled(self) -> Bool { @held == 0 }
+
 pub fn tally(harvest: Harvest) -> Tally {
   claim are_counts_of(
     harvest.stops.filter(stop => stop.cell.kind == :plot),

@@ -1,4 +1,6 @@
 import ./drawn { Hybrid, Small, Sown, average }
+import ./fixtures { at, strip }
+import ./repairs { Repair, Repairs }
 import ./grain { Settings }
 import ./trial { Trial }
 
@@ -59,4 +61,31 @@ test "ranks follow the grain that was weighed, to the scale's last digit" (
   plan_text = "A ".repeat(others.size + 2) + "B ".repeat(others.size + 2)
   found = lines(Trial { plan_text, log_text: a + b, settings: Settings { units } }.harvest())
   expect found.sorted_by(line => line.name[..]).map(line => line.rank) == [1 + extra, 1]
+}
+
+type Few = Int where 0 <= it <= 4
+type Guess = pin(Few, Few) | skip(Few) | drop(Few)
+
+test "a harvest is settled just if all is placed, in the order of the list" (
+  length: Few,
+  count: Few,
+  guesses: List<Guess>,
+) {
+  var repairs = Repairs()
+  for guess in guesses {
+    repair: Repair = match guess {
+      :pin(column, weighing) => :pin(at(column % (length + 1) + 1), weighing % (count + 1))
+      :skip(column) => :skip(at(column % (length + 1) + 1))
+      :drop(weighing) => :drop(weighing % (count + 1))
+    }
+
+    if repairs.clash_with(repair) is none { repairs.add(repair) }
+  }
+
+  map = "A" + each(" A", " border").repeat(length)
+  harvest = strip(map, "9 20" + "|9 20".repeat(count), made: repairs.all)
+  visited = harvest.stops.filter(stop => stop.fate != :skipped)
+  placed = visited.map(stop => if stop.fate is :weighed(load) { Int(load.first) } else { -1 })
+  kept = List.filled_by(count + 1, line => Int(line)).filter(line => not repairs.has(:drop(line)))
+  expect tally(harvest).is_settled() == (placed == kept)
 }

@@ -77,7 +77,7 @@ view Totals(harvest: Harvest, tally: Tally, trial_mean: Precise?) {
 }
 
 view Cautions(tally: Tally) {
-  if tally.held > 0 {
+  if not tally.is_settled() {
     <p class="alert warning">
       "These yields leave out {tally.held.with_noun("plot that's", "plots that are")} held back. Settle the field to bring them in."
     </p>
