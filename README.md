@@ -118,6 +118,8 @@ A saved trial is checked as it's opened, so that its repairs can't contradict ea
   tonnes a hectare. Means are plain, with no correction for blocks. Ranks go by the means before
   they're rounded for show, and those within two millionths tie.
 - A skip and a double can cancel out. That stretch is counted, with a warning if an alley has grain.
+- A pinned plot is counted even beside a stretch that's held back. **Yields** warns of any such
+  stretch, even one with no plots in it.
 - If an edit of the data changes the plot or the weighing that a repair names, the form lists that
   repair, and saving removes it. Lines that read alike can't be told apart, so it also removes one
   that may have moved:

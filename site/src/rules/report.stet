@@ -6,12 +6,9 @@ import ./varieties { Variety }
 import ./wording
 
 // Each of the trial's plots is in just one of the first three counts.
-pub data Tally { measured: Int, held: Int, missing: Int, alleys_with_grain: Int }
+pub data Tally { measured: Int, held: Int, missing: Int, alleys_with_grain: Int, is_settled: Bool }
 
 pub fn Tally.plots(self) -> Int { @measured + @held + @missing }
-
-// If it isn't, the yields need a warning.
-pub fn Tally.is_settled(self) -> Bool { @held == 0 }
 
 pub fn tally(harvest: Harvest) -> Tally {
   claim are_counts_of(
@@ -39,7 +36,10 @@ pub fn tally(harvest: Harvest) -> Tally {
   )
 
   proof counts_add_up(plots)
-  Tally { measured, held, missing: plots.size - measured - held, alleys_with_grain }
+
+  // A stretch can disagree and have no plot to hold back, as between two pins side by side.
+  is_settled = not harvest.legs.any(leg => leg.is_held)
+  Tally { measured, held, missing: plots.size - measured - held, alleys_with_grain, is_settled }
 }
 
 spec fn are_counts_of(plots: [Stop], measured: Int, held: Int, missing: Int) -> Bool {

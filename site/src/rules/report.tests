@@ -87,5 +87,5 @@ test "a harvest is settled just if all is placed, in the order of the list" (
   visited = harvest.stops.filter(stop => stop.fate != :skipped)
   placed = visited.map(stop => if stop.fate is :weighed(load) { Int(load.first) } else { -1 })
   kept = List.filled_by(count + 1, line => Int(line)).filter(line => not repairs.has(:drop(line)))
-  expect tally(harvest).is_settled() == (placed == kept)
+  expect tally(harvest).is_settled == (placed == kept)
 }

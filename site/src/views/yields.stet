@@ -77,9 +77,13 @@ view Totals(harvest: Harvest, tally: Tally, trial_mean: Precise?) {
 }
 
 view Cautions(tally: Tally) {
-  if not tally.is_settled() {
+  if tally.held > 0 {
     <p class="alert warning">
       "These yields leave out {tally.held.with_noun("plot that's", "plots that are")} held back. Settle the field to bring them in."
+    </p>
+  } else if not tally.is_settled {
+    <p class="alert warning">
+      "No plot is held back, but the list and the field still disagree. A pinned plot may have only part of its grain, or another's. Settle the field before you rely on these yields."
     </p>
   }
   if tally.alleys_with_grain > 0 {
