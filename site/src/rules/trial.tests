@@ -38,6 +38,17 @@ test "a repeat's drop doesn't pass to its twin when the repeat is deleted" {
   expect stale_lines("9|8|8|7", each("9|8|7", "9|8|7|6"), :drop(1)) == [:drop(1)]
 }
 
+test "a repair doesn't pass to the next alley when its own is deleted with the plot after it" {
+  repair = each(Repair.drop(1), :pin(at(1), 1))
+  expect stale_lines("9|0|8|0|7|6", each("9|0|7|6", "9|0|7|6.5", "9|0|7|6|5|4"), repair) == [repair]
+  expect stale_lines("9|0|7|6", each("9|0|8|0|7|6", "9|0|8|0|7|6.5"), repair) == [repair]
+}
+
+test "drops don't pass to their twins when lines that were pasted twice are deleted" {
+  repair = Repair.drop(each(1, 2))
+  expect stale_lines("9|8|7|8|7|6", "9|8|7|6", repair) == [repair]
+}
+
 test "a join doesn't pass to another first half, but outlasts a correction of it" {
   expect stale_lines("9|4|5|7", "3|9|5|7", :join(2)) == [:join(2)]
   expect stale_lines("9|4|5|7", "9|4.5|5|7", :join(2)) == []
