@@ -24,6 +24,18 @@ pub spec fn has_moved(before: [Weighing], after: [Weighing], at: Size) -> Bool {
   has_moved_up(before, after, at)
     or has_moved_up(after, before, at)
     or has_moved_with_neighbor(before, after, at)
+    or has_moved_with_block(before, after, at)
+}
+
+// Any number of lines in a row were deleted or added, starting at line `at` or above it.
+spec fn has_moved_with_block(before: [Weighing], after: [Weighing], at: Size) -> Bool {
+  lacks_block(after, before, at) or lacks_block(before, after, at)
+}
+
+spec fn lacks_block(short: [Weighing], long: [Weighing], at: Size) -> Bool {
+  at < short.size < long.size and any start in 0..=at {
+    short[..start] == long[..start] and short[start..] == long[start + long.size - short.size..]
+  }
 }
 
 // Line `at`, or one above it, was deleted, and perhaps another was added further down to make up

@@ -37,6 +37,24 @@ test "an alley that moved with the plot above it hasn't stayed, however many lin
   }
 }
 
+test "no line that's deleted or pushed down with others has stayed, whatever changes further on" (
+  alleys: List<Bool>,
+  span: (Few, Few),
+  added: List<Bool>,
+) {
+  long = numbered([false] + alleys + [true, false])
+  (from, to) = (span.0 % (long.size - 1), long.size - 1 - span.1 % (long.size - 1))
+  if from >= to { return }
+  short = long[..from] + long[to..] + numbered(added, first: long.size)
+
+  // With the length kept, this can read just like a corrected line.
+  if short.size == long.size { return }
+  for at in from..long.size {
+    expect not has_stayed(readings(long), readings(short), at)
+    expect not has_stayed(readings(short), readings(long), at)
+  }
+}
+
 test "every line stays through any number of corrections to the plots' weights" (
   lines: List<(Bool, Bool)>,
 ) {
