@@ -89,11 +89,12 @@ as they were read, and says nothing of a call that panics.
   or skipped has no weight or moisture. The proof stops at those cells. How a number is written and
   rounded, the other figures, the headings and the CSV itself are only tested.
 - **After an edit of the data, a repair is kept only if its plot and its weighing read the same.**
-  It's never kept if the edit just deletes its line, or deletes or adds one line above it. That holds
-  even if a line is added or deleted further down to keep the length, unless the result differs in
-  only one line, which is taken for a correction. Nor is it kept if its line has moved any distance
+  It's never kept if the edit just deletes its line or lines above it, or adds lines above it, all
+  in one block. For one line, that holds even if another is added or deleted further down to keep the
+  length, unless the result differs in only one line, which is taken for a correction. Nor is it kept if its line has moved any distance
   along with the one above it, where that one reads like no other. With the plan unchanged, it
-  does outlast another line's correction, and any edit below the next line that reads differently.
+  does outlast another line's correction, and any edit below the next line that reads differently,
+  unless such a block could have given the same list.
   Other edits of several lines, a map's cells moving over, and the form's removing the repairs are
   only tested.
 
@@ -125,11 +126,12 @@ A saved trial is checked as it's opened, so that its repairs can't contradict ea
   that may have moved:
   - Unless just one line was corrected, unchanged lines have to lead down to the weighing from the
     top of the list. If the list keeps its length, they can start at a line whose reading is on no
-    other. Where the lines after it read just like it, there have to be as many as before.
+    other. Where the lines after it read just like it, there have to be as many as before, and the next
+    line mustn't be one that used to follow a twin of it.
   - If the plan's ranges or columns came or went, a cell with no plot number needs those up to its
     own to be unchanged.
   - An edit that leaves those signs intact keeps the repair, as when an alley and the plot after it
-    are deleted, and the next alley takes its place. A map that keeps its shape is compared cell by
+    are deleted, and the plot after the next alley is corrected too. A map that keeps its shape is compared cell by
     cell. If the saved text was damaged and can't be read, nothing is compared.
 - A saved trial is read by today's rules. If the form would refuse its plan or its list, it still
   opens with its repairs, under a warning. Sizes in the other system are converted. Of two columns for one measure,

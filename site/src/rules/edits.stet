@@ -14,6 +14,11 @@ pub fn has_stayed(before: [Weighing], after: [Weighing], at: Size) -> Bool {
   if is_one_correction(before, after) { return true }
   end = next_unlike(before, at)
   if not follows_landmark(before, after, at) or next_unlike(after, at) != end { return false }
+  if shares_tail(before, after, at) or shares_tail(after, before, at) { return false }
+  if has_twin_risen(before, after, at, end) or has_twin_risen(after, before, at, end) {
+    return false
+  }
+
   proof has_not_moved_up(before, after, at, end)
   proof has_not_moved_up(after, before, at, end)
   true
@@ -58,8 +63,10 @@ spec fn has_moved_with_neighbor(before: [Weighing], after: [Weighing], at: Size)
   }
 }
 
-// One reading was corrected, or all is as it was down to a later line that reads differently.
+// One reading was corrected, or all is as it was down to a later line that reads differently. But
+// where lines repeat, a block that came or went further up can give the same list.
 pub spec fn is_harmless(before: [Weighing], after: [Weighing], at: Size) -> Bool {
+  if has_moved_with_block(before, after, at) { return false }
   is_corrected(before, after) or any later in at + 1..min(before.size, after.size) {
     before[later] != before[at] and before[..later + 1] == after[..later + 1]
   }
@@ -111,6 +118,27 @@ fn is_landmark(before: [Weighing], after: [Weighing], line: Size) -> Bool {
 
 fn is_elsewhere(reading: Weighing, weighings: [Weighing], line: Size) -> Bool {
   weighings[..line].has(reading) or weighings[line + 1..].has(reading)
+}
+
+// Whether the shorter list, from line `at` on, is just the end of the longer.
+fn shares_tail(short: [Weighing], long: [Weighing], at: Size) -> Bool {
+  require at < short.size
+
+  short.size < long.size and short[at..] == long[at + long.size - short.size..]
+}
+
+// Whether line `at`'s run now ends at a line that used to follow one of its twins, further down.
+fn has_twin_risen(before: [Weighing], after: [Weighing], at: Size, end: Int) -> Bool {
+  require at < end <= before.size
+
+  claim if result { before.get(end) != after.get(end) }
+
+  if before.get(end) == after.get(end) { return false }
+  for line in end + 1..before.size {
+    if before[line - 1] == before[at] and after.get(end) == before[line] { return true }
+  }
+
+  false
 }
 
 // Where a run of lines that read alike ends. If it grows or shrinks, any of them may have moved.
