@@ -87,6 +87,15 @@ test "a saved trial whose list would now be refused opens with its repairs, and 
   expect tab.count(css(".list-fault")) == 0 and tab.is_visible("Pins and repairs (1)")
 }
 
+test "a saved pin to a weighing that the list doesn't have brings a warning" {
+  tab = open_trial("10 20|12 20", made: [:pin(at(1), 5)], plan: "Oak Ash")
+  expect tab.texts(css(".stray-repairs")).size == 1
+  expect tab.has_text(css(".stray-repairs"), "Plot R1C1 is pinned to #6.")
+  tab.click("Pins and repairs (1)")
+  tab.click("Remove: Plot R1C1 is pinned to #6")
+  expect tab.count(css(".stray-repairs")) == 0
+}
+
 test "a table that was saved as a map keeps its pins on their plots, until it's laid again" {
   plan = "Trial 2026,,\nrange,column,variety\n1,1,A\n1,2,B"
   tab = open_trial("10 20|12 20", made: [:pin(at(3), 1)], plan: plan)

@@ -84,6 +84,16 @@ test "a pinned alley doesn't take another's weighing, though the list keeps its 
   expect tab.is_visible("Pins and repairs (1)")
 }
 
+test "mending a list that couldn't be read doesn't shift its pins" {
+  tab = open_trial("10 20|ERR|12 20|11 20", made: [:pin(at(2), 2)], plan: "Oak Ash Elm")
+  tab.click("Edit data")
+  tab.type("Combine's list", "10 20\n12 20\n11 20")
+  expect tab.texts(css(".stale")).size == 1
+  expect tab.has_text(css(".stale"), "Range 1, column 2 is pinned to #3.")
+  tab.click("Lay it on the field")
+  expect tab.is_visible("Pins and repairs (0)") and figures(tab) == "10.0 12.0 11.0"
+}
+
 test "Escape asks before it throws a paste away" {
   tab = open_trial(clean_log)
   tab.click("Edit data")
