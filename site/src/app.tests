@@ -1,6 +1,7 @@
 import test_tabs { BrowserTab, css, open_tab, wait }
 import ./pages { clean_log, figures, names, open_trial, short_log }
 import ./rules/fixtures { at }
+import ./rules/repairs { Repair }
 
 with test_tabs
 
@@ -94,6 +95,21 @@ test "a saved pin to a weighing that the list doesn't have brings a warning" {
   tab.click("Pins and repairs (1)")
   tab.click("Remove: Plot R1C1 is pinned to #6")
   expect tab.count(css(".stray-repairs")) == 0
+}
+
+test "a saved repair brings a warning just if it names something that isn't there" {
+  set_time_limit(120s)
+  (column, line) = each((2, 1), (3, 1), (2, 2), (1, 0))
+  (has_plot, has_line) = (column <= 2, line <= 1)
+  (repair, is_sound) = each(
+    (Repair.pin(at(column), line), has_plot and has_line),
+    (Repair.skip(at(column)), has_plot),
+    (Repair.leave_out(at(column)), has_plot),
+    (Repair.drop(line), has_line),
+    (Repair.join(line), has_line and line > 0),
+  )
+  tab = open_trial("10 20|12 20", made: [repair], plan: "Oak Ash")
+  expect (tab.count(css(".stray-repairs")) == 0) == is_sound
 }
 
 test "a table that was saved as a map keeps its pins on their plots, until it's laid again" {

@@ -94,6 +94,20 @@ test "mending a list that couldn't be read doesn't shift its pins" {
   expect tab.is_visible("Pins and repairs (0)") and figures(tab) == "10.0 12.0 11.0"
 }
 
+test "whichever line of a saved list is damaged, a pin that outlasts its deletion keeps its weight" {
+  set_time_limit(120s)
+  (damaged, pinned) = (each(0..3), each(0..3))
+  var lines: List<Text> = ["10 20", "11 20", "12 20"]
+  lines[damaged] = "ERR"
+  tab = open_trial(lines.join("|"), made: [:pin(at(1), pinned)], plan: "Oak Ash")
+  tab.click("Edit data")
+  tab.type("Combine's list", lines.filter(line => line != "ERR").join("\n"))
+  is_named = tab.count(css(".stale")) == 1
+  tab.click("Lay it on the field")
+  expect tab.is_visible("Pins and repairs (0)") == is_named
+  expect is_named or figures(tab).starts_with("{10 + pinned}.0")
+}
+
 test "Escape asks before it throws a paste away" {
   tab = open_trial(clean_log)
   tab.click("Edit data")
