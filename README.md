@@ -104,7 +104,8 @@ unused, that a yield is the same in any accepted unit, the order of each route, 
 saving and Undo, and all that's drawn. Drawn trials are followed from their text to both exports,
 and compared with figures that are worked out apart from the page's rules.
 
-A saved trial is checked as it's opened, so that its repairs can't contradict each other.
+A saved trial is checked as it's opened, so that its repairs can't contradict each other. One that
+names a plot or a weighing that isn't there brings a warning, which is only tested.
 
 ## Where the brief was silent
 
@@ -132,7 +133,7 @@ A saved trial is checked as it's opened, so that its repairs can't contradict ea
     own to be unchanged.
   - An edit that leaves those signs intact keeps the repair, as when an alley and the plot after it
     are deleted, and the plot after the next alley is corrected too. A map that keeps its shape is compared cell by
-    cell. If the saved text was damaged and can't be read, nothing is compared.
+    cell. If the saved text was damaged and can't be read, every repair is listed and removed.
 - A saved trial is read by today's rules. If the form would refuse its plan or its list, it still
   opens with its repairs, under a warning. Sizes in the other system are converted. Of two columns for one measure,
   it uses the one headed plainly (`Length`, or else `Plot length`), or neither. A size that can't

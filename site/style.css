@@ -36,7 +36,7 @@ html, body { background: var(--paper) }
 .top h1 { margin: 0; font-size: 1.25rem; line-height: 1.2 }
 .top p { margin: 0; overflow: hidden; text-overflow: ellipsis; white-space: nowrap }
 
-.plan-fault, .list-fault { margin: 0 0 .75rem }
+main > .alert { margin: 0 0 .75rem }
 
 .workbench { display: grid; grid-template-columns: minmax(0, 1fr) 23rem; align-items: start; gap: .75rem }
 .workbench .stack { --gap: .75rem }

@@ -4,10 +4,12 @@ import widgets/dialog
 import widgets/shortcuts { Command }
 import widgets/toasts
 import widgets/tooltips
+import ./rules/harvest { Harvest }
 import ./rules/plan { Plan }
 import ./rules/plan_text
 import ./rules/preview
 import ./rules/trial { Trial }
+import ./rules/wording
 import ./views/data_form { DataForm }
 import ./session
 import ./views/trial_files { TrialFiles }
@@ -37,6 +39,7 @@ view Page() {
       if session.harvest is some(harvest) {
         <PlanFault plan={harvest.plan}/>
         <ListFault/>
+        <StrayRepairs harvest={harvest}/>
         <Workspace harvest={harvest}/>
       } else {
         <p class="empty">"The saved plan or list can't be read. Choose Edit data to see why."</p>
@@ -72,6 +75,17 @@ view ListFault() {
   if not @if_pasted.is_usable {
     <p class="alert warning list-fault" role="alert">
       "This trial's list needs mending before you rely on its yields. Choose Edit data to see why."
+    </p>
+  }
+}
+
+view StrayRepairs(harvest: Harvest) {
+  live strays = harvest.stray_repairs()
+
+  if not @strays.is_empty() {
+    <p class="alert warning stray-repairs" role="alert">
+      "These name a plot or a weighing that isn't there: {wording.repairs(@strays, harvest.plan)}. "
+      "Remove them under Pins and repairs before you rely on the yields."
     </p>
   }
 }

@@ -3,7 +3,7 @@ import ./grain { Grain, Settings, Yield }
 import ./layout { Fate, Layout, Leg, Load }
 import ./log { Weighing }
 import ./plan { Cell, Plan, Spot }
-import ./repairs { Repairs }
+import ./repairs { Repair, Repairs }
 import ./route { Driving, Route }
 
 // Why a stop has no yield.
@@ -140,6 +140,16 @@ fn outcome_of(
 
 pub fn Harvest.stop_at(self, spot: Spot) -> read Stop? {
   @stops.first_where(stop => stop.spot == spot)
+}
+
+// The repairs that name a plot or a weighing that isn't there. Only a saved trial can have any.
+pub fn Harvest.stray_repairs(self) -> List<Repair> {
+  @repairs.all.filter(repair => not match repair {
+    :pin(spot, weighing) => @plan.cells.has(spot) and weighing < @weighings.size
+    :skip(spot) | :leave_out(spot) => @plan.cells.has(spot)
+    :join(weighing) => 0 < weighing < @weighings.size
+    :drop(weighing) => weighing < @weighings.size
+  })
 }
 
 pub fn Harvest.variety_at(self, spot: Spot?) -> Text? {

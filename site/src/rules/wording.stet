@@ -47,6 +47,8 @@ pub fn capitalized(text: Str) -> Text {
   first.upper_ascii() + (text.strip_prefix(first) else text)
 }
 
+pub fn repairs(all: [Repair], plan: Plan) -> Text { all.map(made => repair(made, plan)).join("; ") }
+
 pub fn repair(made: Repair, plan: Plan) -> Text {
   capitalized(match made {
     :pin(spot, weighing) => "{plan.title_at(spot)} is pinned to {number(weighing)}"

@@ -6,14 +6,14 @@ import widgets/toasts
 import ../rules/grain { Settings, Units }
 import ../rules/harvest { Harvest }
 import ../rules/log { Moisture }
-import ../rules/plan { Measure }
+import ../rules/plan { Measure, Plan }
 import ../rules/plan_text
 import ../rules/preview { Preview }
 import ../rules/repairs { Repair }
 import ../rules/trial { Trial, stale_repairs }
 import ../rules/wording
 
-// `harvest` is what `original` works out to, and is none for a new trial.
+// `harvest` is what `original` works out to, and is none if that's new or can't be read.
 pub view DataForm(title: Str, original: Trial, harvest: Harvest?, on.save: Trial, on.close) {
   var name = original.name
   var log_text = original.log_text
@@ -24,7 +24,7 @@ pub view DataForm(title: Str, original: Trial, harvest: Harvest?, on.save: Trial
   live log_preview = preview.of_log(@log_text, @units)
   live plan_preview = preview.of_plan(@plan, @units)
   live is_ready = @log_preview.is_usable and @plan_preview.is_usable and @settings is not none
-  live stale = stale_in(harvest, @plan, @log_text, @units)
+  live stale = stale_in(original, harvest, @plan, @log_text, @units)
 
   fn revised() -> Trial? {
     var trial = Trial {
@@ -88,11 +88,15 @@ pub view DataForm(title: Str, original: Trial, harvest: Harvest?, on.save: Trial
         </Paste>
       </div>
       <SettingsFields first={original.settings} units={edit @units} on.change={@settings = value}/>
-      if harvest is some(before) and not @stale.is_empty() {
+      if not @stale.is_empty() {
         <div class="alert warning stale" role="alert">
           <div>
-            "These will be removed, since their plots or weighings have changed: "
-            "{@stale.map(repair => wording.repair(repair, before.plan)).join("; ")}."
+            "These will be removed, since "
+            if harvest is some(before) {
+              "their plots or weighings have changed: {wording.repairs(@stale, before.plan)}."
+            } else {
+              "they can't be checked against what was saved: {wording.repairs(@stale, Plan(Map()))}."
+            }
           </div>
         </div>
       }
@@ -105,8 +109,14 @@ pub view DataForm(title: Str, original: Trial, harvest: Harvest?, on.save: Trial
 }
 
 // While a paste can't be read, it can't be saved either, so there's nothing to warn of.
-fn stale_in(harvest: Harvest?, plan: Str, log_text: Str, units: Units) -> List<Repair> {
-  before = harvest else return []
+fn stale_in(
+  original: Trial,
+  harvest: Harvest?,
+  plan: Str,
+  log_text: Str,
+  units: Units,
+) -> List<Repair> {
+  before = harvest else return original.repairs.all
   stale_repairs(before, plan_text.read(plan, units).plan, log.read(log_text).weighings) catch _ {
     []
   }
