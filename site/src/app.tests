@@ -64,6 +64,14 @@ test "a change can be undone and redone, until another tab makes one" {
   expect tab.value("Starting corner") == "top_left" and tab.is_disabled("Undo")
 }
 
+test "the sample doesn't take the place of a damaged trial without a word" {
+  tab = open_trial(clean_log)
+  expect tab.count(css(".unreadable")) == 0
+  tab.store(:unsent, "trial", `{"name": "Top field", "plan_`)
+  tab.reload()
+  expect tab.count(css(".unreadable")) == 1 and tab.count(css(".tile")) == 270
+}
+
 test "a saved trial whose plan would now be refused opens with its repairs, and a warning" {
   plan = "range,column,variety,Width (inches)\n1,1,Oak,100"
   tab = open_trial("12.7 20", made: [:pin(at(1), 0)], plan: plan)

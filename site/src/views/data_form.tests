@@ -120,6 +120,26 @@ test "Escape asks before it throws a paste away" {
   expect tab.is_disabled("Undo") and tab.count(css(".data-form")) == 0
 }
 
+test "a reload asks before it throws a paste away" {
+  tab = open_trial(clean_log)
+  tab.click("New trial")
+  tab.type("Combine's list", "1 2")
+  tab.reload()
+  expect tab.browser_messages() == ["Leave site?"]
+}
+
+test "the form warns before it undoes another tab's correction" {
+  tab = open_trial(clean_log)
+  tab.click("Edit data")
+  other = open_tab("/")
+  other.click("Edit data")
+  other.type("Combine's list", clean_log.replace("10 20", "19 20").replace("|", "\n"))
+  other.click("Lay it on the field")
+  expect tab.count(css(".outdated")) == 1
+  tab.click("Cancel")
+  expect tab.count(css(".data-form")) == 0 and figures(tab).starts_with("19.0")
+}
+
 test "a file can be dropped in place of a paste" {
   tab = open_trial(clean_log)
   tab.click("New trial")
