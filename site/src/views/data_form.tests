@@ -140,6 +140,38 @@ test "the form warns before it undoes another tab's correction" {
   expect tab.count(css(".data-form")) == 0 and figures(tab).starts_with("19.0")
 }
 
+// Each thing that can be entered, and then none at all.
+const entries: List<(Text, Text)?> = [
+  ("Trial's name", "Low field"), ("Combine's list", "1 2"), ("Field plan", "Ash"),
+  ("Plot length (m)", "6"), ("Plot width (m)", "3"), ("Standard moisture (%)", "14"),
+  ("Empty under (kg)", "2"), none,
+]
+
+test "a reload asks just if something was entered, in any field of either form" {
+  set_time_limit(120s)
+  entry = entries[each(0..entries.size)]
+  tab = open_trial(clean_log)
+  tab.click(each("New trial", "Edit data"))
+  if entry is some((field, text)) { tab.type(field, text) }
+  tab.reload()
+  expect tab.browser_messages().is_empty() == (entry is none)
+}
+
+test "the form warns just if it would undo what another tab did" {
+  set_time_limit(120s)
+  entry = entries[each(0..entries.size)]
+  (tab, other) = (open_trial(clean_log), open_tab("/"))
+  tab.click("Edit data")
+  other.type("Starting corner", "Top left")
+  other.click("Edit data")
+  if entry is some((field, text)) { other.type(field, text) }
+  other.click("Lay it on the field")
+
+  (theirs, is_warned) = (other.stored(:unsent, "trial"), tab.count(css(".outdated")) == 1)
+  tab.click("Lay it on the field")
+  expect is_warned == (tab.stored(:unsent, "trial") != theirs) and is_warned == (entry is not none)
+}
+
 test "a file can be dropped in place of a paste" {
   tab = open_trial(clean_log)
   tab.click("New trial")
