@@ -21,6 +21,8 @@ It opens on a sample that has three slips to practice on.
 5. Under **Yields**, export by variety or by plot.
 
 Changes can be undone until you reload. The browser keeps one trial, and **File** saves or opens others.
+The form asks before a reload throws away what you've entered, and warns if another tab has changed
+the trial's data meanwhile.
 
 **The list** has a line for each weighing: the weight, and then the moisture. With headings, it can
 have other columns, but not two that could each be the weight, or the moisture. `NA` keeps a

@@ -36,6 +36,11 @@ view Page() {
   >
     <TopBar/>
     <main>
+      if session.is_unreadable {
+        <p class="alert warning unreadable" role="alert">
+          "The trial that this browser kept can't be read, so this is the sample. If you saved a file of it, open that under File."
+        </p>
+      }
       if session.harvest is some(harvest) {
         <PlanFault plan={harvest.plan}/>
         <ListFault/>

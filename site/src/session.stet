@@ -18,6 +18,7 @@ live saved =
 var history = undo.History<Trial>.new(max_steps: 200)
 
 pub live trial = @saved.value
+pub live is_unreadable = @saved.is_unreadable
 pub live can_undo = @history.can_undo()
 pub live can_redo = @history.can_redo()
 

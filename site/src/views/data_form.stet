@@ -1,5 +1,6 @@
 // Where the log and the plan are pasted, and the plots' size is given.
 import icons { Icon }
+import router
 import uploads
 import widgets/dialog
 import widgets/toasts
@@ -21,33 +22,41 @@ pub view DataForm(title: Str, original: Trial, harvest: Harvest?, on.save: Trial
   var units = original.settings.units
   var settings: Settings? = original.settings
 
+  // `original` follows what other tabs save, and the fields don't.
+  var opened_with = entries_of(original)
+  live is_edited =
+    Entries { name: @name, log_text: @log_text, plan: @plan, settings: @settings } != @opened_with
+  live is_outdated = not original.log_text.is_empty() and entries_of(original) != @opened_with
+
   live log_preview = preview.of_log(@log_text, @units)
   live plan_preview = preview.of_plan(@plan, @units)
   live is_ready = @log_preview.is_usable and @plan_preview.is_usable and @settings is not none
   live stale = stale_in(original, harvest, @plan, @log_text, @units)
 
-  fn revised() -> Trial? {
+  task guard_entries {
+    run while @is_edited
+
+    await router.ask_before_leaving("Discard what you've entered?")
+  }
+
+  fn save() {
     var trial = Trial {
       ..original,
       name: @name.trim(),
       plan_text: @plan,
       log_text: @log_text,
-      settings: try @settings,
+      settings: @settings else return,
+      has_title: plan_text.title_lines(@plan) > 0,
     }
 
     for repair in @stale { trial.repairs.remove(repair) }
-    trial
-  }
-
-  fn save() {
-    trial = revised() else return
-    on.save(Trial { ..trial, has_title: plan_text.title_lines(@plan) > 0 })
+    on.save(trial)
   }
 
   action cancel() {
     skip if running
 
-    if revised() == original
+    if not @is_edited
         or await dialog.confirm(
           "Discard what you've entered?",
           accept: "Discard",
@@ -88,6 +97,11 @@ pub view DataForm(title: Str, original: Trial, harvest: Harvest?, on.save: Trial
         </Paste>
       </div>
       <SettingsFields first={original.settings} units={edit @units} on.change={@settings = value}/>
+      if @is_outdated {
+        <p class="alert warning outdated" role="alert">
+          "Another tab has changed this trial since you opened the form. Laying this on the field would undo that, and Cancel keeps it."
+        </p>
+      }
       if not @stale.is_empty() {
         <div class="alert warning stale" role="alert">
           <div>
@@ -106,6 +120,17 @@ pub view DataForm(title: Str, original: Trial, harvest: Harvest?, on.save: Trial
       </footer>
     </form>
   </dialog.AlertDialog>
+}
+
+data Entries { name: Text, log_text: Text, plan: Text, settings: Settings? }
+
+fn entries_of(trial: Trial) -> Entries {
+  Entries {
+    name: trial.name,
+    log_text: trial.log_text,
+    plan: trial.plan_text,
+    settings: trial.settings,
+  }
 }
 
 // While a paste can't be read, it can't be saved either, so there's nothing to warn of.
