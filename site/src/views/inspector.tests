@@ -18,6 +18,22 @@ test "the arrow keys move through the field, and stop at its edge" {
   expect names(tab, ".tile[aria-selected=true]") == "202"
 }
 
+test "the arrow keys reach a block that shares no range or column with the first" {
+  tab = open_trial("10 20", plan: "plot,range,column,variety\n101,1,1,Oak\n202,2,2,Ash")
+  for key in ["up", "right"] { tab.press_in("Plots in the field", key) }
+  expect names(tab, ".tile[aria-selected=true]") == "202"
+}
+
+test "the arrow keys still work when Undo has taken the chosen plot away" {
+  tab = open_trial(clean_log)
+  tab.click("File")
+  tab.click("Open the sample")
+  tab.click(css("#tile-15-18"))
+  tab.click("Undo")
+  tab.press_in("Plots in the field", "left")
+  expect names(tab, ".tile[aria-selected=true]") == "101"
+}
+
 test "a skip moves the later weighings on, even if it's double-clicked" {
   tab = open_trial(short_log)
   tab.click(tile("202"))
