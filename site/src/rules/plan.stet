@@ -68,14 +68,14 @@ pub fn Plan.title_at(self, spot: Spot) -> Text {
   @cells.get(spot)?.title() else "range {spot.range}, column {spot.column}"
 }
 
-// The nearest cell in a straight line from a spot, past any gaps.
+// Up and down keep to the column, past any gaps. Left and right go to the nearest cell of the next
+// column, so that every cell can be reached, whatever the field's shape.
 pub fn Plan.neighbor(self, from: Spot, across: Int, upward: Int) -> Spot? {
-  require across != 0 or upward != 0
+  (from_left, from_bottom) = @offsets(from)
+  column = try @columns.get(from_left + across)
+  ahead = @cells.keys().filter(
+    spot => spot.column == column and (across != 0 or (@offsets(spot).1 - from_bottom) * upward > 0)
+  )
 
-  var (column, range) = @offsets(from)
-  loop {
-    (column, range) = (column + across, range + upward)
-    spot = Spot { range: try @ranges.get(range), column: try @columns.get(column) }
-    if @cells.has(spot) { return spot }
-  }
+  ahead.min_by(spot => (@offsets(spot).1 - from_bottom).abs())
 }

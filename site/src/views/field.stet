@@ -32,8 +32,13 @@ pub view Field(harvest: Harvest) {
     // The frame would otherwise pan with the same keys.
     event.stop_propagation()
     event.prevent_default()
-    from = session.chosen else return session.choose(harvest.stops.first()?.spot)
-    session.choose(harvest.plan.neighbor(from, direction.across, direction.upward) else from)
+
+    // Undo, or another tab, may have brought a plan that doesn't have the chosen plot.
+    if session.chosen is some(from) and harvest.plan.cells.has(from) {
+      session.choose(harvest.plan.neighbor(from, direction.across, direction.upward) else from)
+    } else {
+      session.choose(harvest.stops.first()?.spot)
+    }
   }
 
   <section class="card field-card" aria-label="Field">
