@@ -7,6 +7,29 @@ variety. It has no server, so your data stays in your browser.
 It's written in Stet, whose pages are experimental. It has only been tried in Chromium, and only
 with invented trials.
 
+## Open questions
+
+The brief doesn't settle these. Each says what the page does today, and then the alternative.
+
+1. **Should a pinned plot be counted beside a stretch that disagrees?** It is, though it may have
+   only the first half of its grain. It could be held back until that stretch is settled.
+2. **Should a stretch be counted when its counts agree but an alley has grain?** It is, under a
+   warning. It could be held back.
+3. **Should the exports carry those warnings?** They say `Used` of the plots in 1 and 2. They could
+   have a column for doubts.
+4. **Does the combine still turn for a pass that's wholly skipped?** The page takes it that it does.
+   If the driver left the pass out, every later pass is laid backward, and alleys may not show it.
+   For now, take that pass out of the plan.
+5. **Should any edit of several lines, or of a map's cells, remove the repairs on alleys?** A few
+   such edits can pass a repair to another alley, as the list at the end says. Removing them all
+   would be safe, but would often cost good pins.
+6. **Is a plot that weighs nothing missing?** It is, so a crop that really failed raises its
+   variety's mean. She could be given a way to count it as zero.
+7. **Should the page ask before another trial replaces the open one?** It doesn't, and after a reload
+   only a saved file brings the first one back. It could ask, or keep several.
+8. **Should it refuse data that's readable but unlikely?** A moisture of `0.18` is taken for 0.18%,
+   `NA` for a variety's name, and a map's edge labels for varieties.
+
 ## Using it
 
 It opens on a sample that has three slips to practice on.
@@ -91,20 +114,20 @@ as they were read, and says nothing of a call that panics.
   or skipped has no weight or moisture. The proof stops at those cells. How a number is written and
   rounded, the other figures, the headings and the CSV itself are only tested.
 - **After an edit of the data, a repair is kept only if its plot and its weighing read the same.**
-  It's never kept if the edit just deletes its line or lines above it, or adds lines above it, all
-  in one block. For one line, that holds even if another is added or deleted further down to keep the
-  length, unless the result differs in only one line, which is taken for a correction. Nor is it kept if its line has moved any distance
-  along with the one above it, where that one reads like no other. With the plan unchanged, it
-  does outlast another line's correction, and any edit below the next line that reads differently,
-  unless such a block could have given the same list.
-  Other edits of several lines, a map's cells moving over, and the form's removing the repairs are
-  only tested.
+  It's never kept if the edit just deletes or adds one block of lines, starting at its line or above.
+  For a single line, that holds even if another is added or deleted further down to keep the length,
+  unless the result differs in only one line, which is taken for a correction. Nor is it kept if its
+  line has moved any distance along with the one above it, where that one reads like no other. With
+  the plan unchanged, it does outlast another line's correction, and any edit below the next line
+  that reads differently, unless such a block could have given the same list. Other edits of several
+  lines, a map's cells moving over, and the form's removing the repairs are only tested.
 
 These are only tested, too: reading what's pasted, that each column of a plan is used or named as
 unused, that a yield is the same in any accepted unit, the order of each route, the stretches under
-**To settle** and their suggested repairs, a variety's percentage, standard error and moisture,
-saving and Undo, and all that's drawn. Drawn trials are followed from their text to both exports,
-and compared with figures that are worked out apart from the page's rules.
+**To settle** and their suggested repairs, the warning that a stretch with no plots disagrees, which
+spellings are one variety, a variety's percentage, standard error and moisture, saving and Undo, and
+all that's drawn. Drawn trials are followed from their text to both exports, and compared with
+figures that are worked out apart from the page's rules.
 
 A saved trial is checked as it's opened, so that its repairs can't contradict each other. One that
 names a plot or a weighing that isn't there brings a warning, which is only tested.
@@ -129,17 +152,19 @@ names a plot or a weighing that isn't there brings a warning, which is only test
   that may have moved:
   - Unless just one line was corrected, unchanged lines have to lead down to the weighing from the
     top of the list. If the list keeps its length, they can start at a line whose reading is on no
-    other. Where the lines after it read just like it, there have to be as many as before, and the next
-    line mustn't be one that used to follow a twin of it.
+    other. Where the lines after it read just like it, there have to be as many as before. If the
+    next line has changed, it mustn't be one that follows a twin of the weighing in the other list.
   - If the plan's ranges or columns came or went, a cell with no plot number needs those up to its
     own to be unchanged.
   - An edit that leaves those signs intact keeps the repair, as when an alley and the plot after it
-    are deleted, and the plot after the next alley is corrected too. A map that keeps its shape is compared cell by
-    cell. If the saved text was damaged and can't be read, every repair is listed and removed.
+    are deleted, and the plot after the next alley is corrected too. A map that keeps its shape is
+    compared cell by cell, even if a column left one side and another joined the other.
+  - If the saved text was damaged and can't be read, every repair is listed and removed.
 - A saved trial is read by today's rules. If the form would refuse its plan or its list, it still
-  opens with its repairs, under a warning. Sizes in the other system are converted. Of two columns for one measure,
-  it uses the one headed plainly (`Length`, or else `Plot length`), or neither. A size that can't
-  be read is left out.
+  opens with its repairs, under a warning. Sizes in the other system are converted. Of two columns
+  for one size, it uses the one headed plainly (`Length`, or else `Plot length`), or neither. A size
+  that can't be read is left out. If the browser's copy can't be read at all, the sample opens, and
+  says so.
 - A table under a title that was saved as a map opens as that map, under the same warning, so that no
   repair passes to another plot. Laying it again from **Edit data** makes it a table.
 
