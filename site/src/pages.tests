@@ -1,8 +1,8 @@
 // What the page tests share: a small trial whose figures can be worked out by hand.
 import json
 import test_tabs { BrowserTab, css, open_tab }
-import ./rules/fixtures { even_settings }
-import ./rules/repairs { Repair, Repairs }
+import ./rules/fixtures { even_settings, repairs_of }
+import ./rules/repairs { Repair }
 import ./rules/trial { Trial }
 
 // From the bottom left, the combine snakes through 101, 201, 202, 102, 103 and 203, and crosses the
@@ -30,10 +30,19 @@ pub const short_log = "10 20|0|12 20|0.1|8 30|12.5 20|0.2|4.5 20"
 pub const split_log = "10 20|0|6.5 20|5.5 20|11 20|0.1|8 30|12.5 20|0.2|4.5 20"
 
 pub fn open_trial(log: Str, made: [Repair] = [], plan: Str = plan_text) -> BrowserTab {
-  var repairs = Repairs()
-  for repair in made { repairs.add(repair) }
   log_text = log.replace("|", "\n")
-  trial = Trial { name: "Top field", plan_text: plan, log_text, settings: even_settings, repairs }
+  repairs = repairs_of(made)
+  open_saved(Trial { name: "Top field", plan_text: plan, log_text, settings: even_settings, repairs })
+}
+
+// A trial with the page's own settings, whose grain is all at the standard moisture. A pound is
+// 8.89 bu/ac.
+pub fn north(map: Str, pounds: [Int], made: [Repair] = []) -> Trial {
+  lines = pounds.map(weight => "{weight} {if weight == 0 { "0" } else { "15.5" }}")
+  Trial { name: "North", plan_text: map, log_text: lines.join("\n"), repairs: repairs_of(made) }
+}
+
+pub fn open_saved(trial: Trial) -> BrowserTab {
   tab = open_tab("/")
   tab.store(:unsent, "trial", json.encode(trial))
   tab.reload()

@@ -12,10 +12,14 @@ pub const even_settings = Settings { units: :metric, length: 5, width: 2, standa
 
 pub fn at(column: Int) -> Spot { Spot { range: 1, column } }
 
-// A field of one range, driven from the left. The log's lines are parted by "|".
-pub fn strip(map: Str, lines: Str, made: [Repair] = []) -> Harvest {
+pub fn repairs_of(made: [Repair]) -> Repairs {
   var repairs = Repairs()
   for repair in made { repairs.add(repair) }
+  repairs
+}
+
+// A field of one range, driven from the left. The log's lines are parted by "|".
+pub fn strip(map: Str, lines: Str, made: [Repair] = []) -> Harvest {
   weighings = log.read(lines.replace("|", "\n")).weighings
-  Harvest(plan_text.read(map, :metric).plan, weighings, Driving {}, repairs, even_settings)
+  Harvest(plan_text.read(map, :metric).plan, weighings, Driving {}, repairs_of(made), even_settings)
 }

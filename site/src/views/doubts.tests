@@ -1,0 +1,86 @@
+// A plot's doubt has to be the same wherever it's shown.
+import csv
+import test_tabs { BrowserTab, css }
+import ../pages { north, open_saved, rows, tile }
+import ../rules/fixtures { at }
+
+with test_tabs
+
+fn exported(tab: BrowserTab, button: Str) -> List<List<Text>> {
+  tab.click("Yields")
+  tab.click(button)
+  csv.rows(tab.downloads().last()?.text() else panic("a file was exported"), ',')
+}
+
+// Each plot's variety, yield, status and doubt in its export. Choosing it shows the same doubt.
+fn plots(tab: BrowserTab) -> List<Text> {
+  file = exported(tab, "Export plots")
+  expect file[0][9..] == ["Status", "Doubt"]
+  tab.click("Field")
+  for row in file[1..] {
+    tab.click(tile(row[0]))
+    expect tab.texts(css(".inspector .doubt")).join("") == row[10]
+  }
+
+  file[1..].map(row => "{row[1]}|{row[8..].join("|")}")
+}
+
+// Each variety's name, yield and doubtful plots in its export. The copy and the table agree with
+// it.
+fn varieties(tab: BrowserTab) -> List<Text> {
+  file = exported(tab, "Export varieties")
+  expect file[0][8..] == ["Missing", "Doubtful"]
+  tab.click("Copy varieties")
+  expect csv.rows(tab.copied() else "", '\t') == file
+  shown = rows(tab).map(row => row.split_text("|")).map(cells => "{cells[0]} {cells[10]}")
+  expect shown.sorted() == file[1..].map(row => "{row[0]} {row[9]}").sorted()
+  file[1..].map(row => "{row[0]}|{row[2]}|{row[9]}").sorted()
+}
+
+test "the pins beside a weighing that's left over have a doubt, until it's joined" {
+  set_time_limit(120s)
+  tab = open_saved(north("A,B,C", [12, 13, 24, 26], made: [:pin(at(1), 0), :pin(at(2), 2)]))
+  expect plots(tab)
+    == ["A|106.7|Used|Beside a held stretch", "B|213.4|Used|Beside a held stretch", "C|231.1|Used|"]
+  expect varieties(tab) == ["A|106.7|1", "B|213.4|1", "C|231.1|0"]
+
+  tab.click("Field")
+  tab.click(tile("R1C1"))
+  tab.click("Join #2")
+  expect plots(tab) == ["A|222.2|Used|", "B|213.4|Used|", "C|231.1|Used|"]
+  expect varieties(tab) == ["A|222.2|0", "B|213.4|0", "C|231.1|0"]
+}
+
+test "a plot that's held back has no doubt, but the pin after it has" {
+  set_time_limit(120s)
+  tab = open_saved(north("A,B,C", [12, 13, 24, 26], made: [:pin(at(2), 2)]))
+  expect plots(tab) == ["A||Held back|", "B|213.4|Used|Beside a held stretch", "C|231.1|Used|"]
+  expect varieties(tab) == ["A||0", "B|213.4|1", "C|231.1|0"]
+}
+
+test "grain in an alley puts every used plot of its stretch in doubt" {
+  set_time_limit(120s)
+  tab = open_saved(north("A,alley,B,C,A", [24, 25, 0, 22, 26]))
+  expect plots(tab) == [
+    "A|213.4|Used|Alley has grain",
+    "B||Weighs nothing|",
+    "C|195.6|Used|Alley has grain",
+    "A|231.1|Used|Alley has grain",
+  ]
+  expect varieties(tab) == ["A|222.2|2", "B||0", "C|195.6|1"]
+}
+
+test "a pin ends an alley's stretch, and a pinned alley is in none" {
+  set_time_limit(120s)
+  tab = open_saved(north("A,alley,B,C,A", [24, 25, 0, 22, 26], made: [:pin(at(4), 3)]))
+  expect plots(tab)
+    == ["A|213.4|Used|Alley has grain", "B||Weighs nothing|", "C|195.6|Used|", "A|231.1|Used|"]
+  expect varieties(tab) == ["A|222.2|1", "B||0", "C|195.6|0"]
+
+  tab.click("Field")
+  tab.click(css("#tile-1-2"))
+  tab.click("Pin")
+  expect plots(tab) == ["A|213.4|Used|", "B||Weighs nothing|", "C|195.6|Used|", "A|231.1|Used|"]
+  expect varieties(tab) == ["A|222.2|0", "B||0", "C|195.6|0"]
+  expect tab.has_text(css(".alert.danger"), "1 alley has grain")
+}
