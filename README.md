@@ -11,12 +11,6 @@ with invented trials.
 
 The brief doesn't settle these. Each says what the page does today, and then the alternative.
 
-1. **Should a pinned plot be counted beside a stretch that disagrees?** It is, though it may have
-   only the first half of its grain. It could be held back until that stretch is settled.
-2. **Should a stretch be counted when its counts agree but an alley has grain?** It is, under a
-   warning. It could be held back.
-3. **Should the exports carry those warnings?** They say `Used` of the plots in 1 and 2. They could
-   have a column for doubts.
 4. **Does the combine still turn for a pass that's wholly skipped?** The page takes it that it does.
    If the driver left the pass out, every later pass is laid backward, and alleys may not show it.
    For now, take that pass out of the plan.
@@ -41,7 +35,9 @@ It opens on a sample that has three slips to practice on.
    If the plan has no alleys, only pins can confirm the order.
 4. Choose a plot, by a click or the arrow keys. **Pin** it to a weighing that you know, **skip** it,
    **join** the next weighing to it, **drop** a repeat, or **leave it out** of the averages.
-5. Under **Yields**, export by variety or by plot.
+5. Under **Yields**, export by variety or by plot. A plot that's used but may have the wrong grain has
+   a **doubt**, which shows when you choose it, and under `Doubt` in the plots' export. **Yields** and
+   the varieties' export count those plots under `Doubtful`.
 
 Changes can be undone until you reload. The browser keeps one trial, and **File** saves or opens others.
 The form asks before a reload throws away what you've entered, and warns if another tab has changed
@@ -106,13 +102,19 @@ as they were read, and says nothing of a call that panics.
 - **Missing plots are left out of averages.** A variety's mean, and the trial's, is the sum of the
   measured plots over their number, and is never below the worst of them. With none measured,
   there's no mean.
+- **A plot has a doubt just if it's used, and one of these applies.** Finding the stretches for this
+  is only tested.
+  - `Beside a held stretch`: it's pinned, and the stretch just before or after it is held back, even
+    one with no plots in it.
+  - `Alley has grain`: it isn't pinned, and an alley in its stretch has grain. A pinned alley is in
+    no stretch.
 - **Each variety is reported once,** with that mean, its rank, and the true counts of its plots that
-  were used, held back and missing. The trial's own counts are true too, as is its count of settled
-  alleys that have grain.
+  were used, held back, missing and doubtful. The trial's own counts are true too, as is its count of
+  settled alleys that have grain.
 - **The exports' rows** are one for each variety, and one for each plot, with the right name, yield,
-  rank, counts, weighings' numbers and status. A missing yield is blank, and a plot that's held back
-  or skipped has no weight or moisture. The proof stops at those cells. How a number is written and
-  rounded, the other figures, the headings and the CSV itself are only tested.
+  rank, counts, weighings' numbers, status and doubt. A missing yield is blank, and a plot that's held
+  back or skipped has no weight or moisture. The proof stops at those cells. How a number is written
+  and rounded, the other figures, the headings and the CSV itself are only tested.
 - **After an edit of the data, a repair is kept only if its plot and its weighing read the same.**
   It's never kept if the edit just deletes or adds one block of lines, starting at its line or above.
   For a single line, that holds even if another is added or deleted further down to keep the length,
@@ -147,6 +149,7 @@ names a plot or a weighing that isn't there brings a warning, which is only test
 - A skip and a double can cancel out. That stretch is counted, with a warning if an alley has grain.
 - A pinned plot is counted even beside a stretch that's held back. **Yields** warns of any such
   stretch, even one with no plots in it.
+- A doubt changes no yield, mean, rank or status.
 - If an edit of the data changes the plot or the weighing that a repair names, the form lists that
   repair, and saving removes it. Lines that read alike can't be told apart, so it also removes one
   that may have moved:

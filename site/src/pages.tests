@@ -32,7 +32,13 @@ pub const split_log = "10 20|0|6.5 20|5.5 20|11 20|0.1|8 30|12.5 20|0.2|4.5 20"
 pub fn open_trial(log: Str, made: [Repair] = [], plan: Str = plan_text) -> BrowserTab {
   log_text = log.replace("|", "\n")
   repairs = repairs_of(made)
-  open_saved(Trial { name: "Top field", plan_text: plan, log_text, settings: even_settings, repairs })
+  open_saved(Trial {
+    name: "Top field",
+    plan_text: plan,
+    log_text,
+    settings: even_settings,
+    repairs,
+  })
 }
 
 // A trial with the page's own settings, whose grain is all at the standard moisture. A pound is

@@ -8,7 +8,7 @@ import ./wording
 pub fn by_variety(harvest: Harvest, separator: csv.Separator = ',') -> Text {
   headings: List<Text> = [
     "Variety", "Rank", yield_heading(harvest), "% of trial", "Std. error", "Moisture (%)",
-    "Plots used", "Held back", "Missing",
+    "Plots used", "Held back", "Missing", "Doubtful",
   ]
 
   written(headings, variety_rows(harvest), csv.Writer.for_people(separator, columns: [:words]))
@@ -19,19 +19,24 @@ fn variety_rows(harvest: Harvest) -> List<List<Text>> {
   claim result.size == all.size
   claim every index, line in all { is_variety_row(result[index], line, harvest.settings.units) }
 
-  fields = ["name", "rank", "mean", "percent", "error", "moisture", "measured", "held", "missing"]
+  fields = [
+    "name", "rank", "mean", "percent", "error", "moisture", "measured", "held", "missing",
+    "doubtful",
+  ]
+
   report.lines(harvest).map(line => fields.map(field => line.text(field, harvest.settings.units)))
 }
 
 // A variety with no mean has a blank for its yield and its rank, and never a zero.
 spec fn is_variety_row(row: [Text], line: Line, units: Units) -> Bool {
-  [name, rank, mean, _, _, _, measured, held, missing] = row else return false
+  [name, rank, mean, _, _, _, measured, held, missing, doubtful] = row else return false
   name == line.name
     and (if line.rank is some(place) { rank == "{place}" } else { rank == "" })
     and (if line.mean is some(amount) { mean == wording.yield(amount, units) } else { mean == "" })
     and measured == "{line.measured}"
     and held == "{line.held}"
     and missing == "{line.missing}"
+    and doubtful == "{line.doubtful}"
 }
 
 // One row for each plot, in the order of the route, for a statistics program.
@@ -39,7 +44,7 @@ pub fn by_plot(harvest: Harvest) -> Text {
   units = harvest.settings.units
   headings: List<Text> = [
     "Plot", "Variety", "Range", "Column", "Weighings", "Weight ({units.weight})", "Moisture (%)",
-    "Area (sq {units.length})", yield_heading(harvest), "Status",
+    "Area (sq {units.length})", yield_heading(harvest), "Status", "Doubt",
   ]
 
   written(headings, plot_rows(harvest), csv.Writer.for_people(',', columns: [:words, :words]))
@@ -55,7 +60,7 @@ fn plot_rows(harvest: Harvest) -> List<List<Text>> {
 
 // Only a plot that was measured has a yield, and only one that's settled has any reading at all.
 spec fn is_plot_row(row: [Text], plot: Stop, units: Units) -> Bool {
-  [name, variety, range, column, weighings, weight, moisture, _, yield, status] =
+  [name, variety, range, column, weighings, weight, moisture, _, yield, status, doubt] =
     row else return false
 
   has_own_readings = match plot.fate {
@@ -74,6 +79,7 @@ spec fn is_plot_row(row: [Text], plot: Stop, units: Units) -> Bool {
     and column == "{plot.spot.column}"
     and has_own_readings
     and has_own_yield
+    and (if plot.doubt is some(own) { doubt == own.label and doubt != "" } else { doubt == "" })
 }
 
 fn plot_row(harvest: Harvest, stop: Stop) -> List<Text> {
@@ -91,6 +97,7 @@ fn plot_row(harvest: Harvest, stop: Stop) -> List<Text> {
     harvest.settings.area_of(stop.cell).to_fixed(2),
     stop.outcome.yield().map(amount => wording.yield(amount, harvest.settings.units)) else "",
     if stop.outcome is :missing(gap) { gap.label } else { "Used" },
+    stop.doubt?.label else "",
   ]
 }
 

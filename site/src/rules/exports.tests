@@ -9,6 +9,13 @@ fn shows(cell: Str, wanted: F64?, places: Int) -> Bool {
     and (found - amount).abs() <= 0.5 / F64(10.pow(places)) + 0.00001
 }
 
+// Every plot that's used is pinned, so it has a doubt if the stop before or after it was doubled.
+fn is_doubtful(plots: [Sown], index: Int) -> Bool {
+  before = plots[..index].last_where(plot => plot.event != :missed)
+  after = plots[index + 1..].first_where(plot => plot.event != :missed)
+  plots[index].event.status == "Used" and (before?.event == :doubled or after?.event == :doubled)
+}
+
 test "the plots' file reads back as the trial that was drawn" (
   first: Sown,
   others: List<Sown>,
@@ -35,7 +42,8 @@ test "the plots' file reads back as the trial that was drawn" (
     expect shows(row[6], if has_moisture { plot.mean_moisture() } else { none }, 2)
     expect shows(row[7], F64(plot.size()), 2)
     expect shows(row[8], plot.by_hand(units), if units == :us { 1 } else { 2 })
-    expect row[9..] == [plot.event.status]
+    doubt = if is_doubtful(plots, index) { "Beside a held stretch" } else { "" }
+    expect row[9..] == [plot.event.status, doubt]
     number += plot.lines().size
   }
 }
@@ -56,7 +64,11 @@ test "the varieties' file has each variety once, with the mean of its measured p
     amounts = own.filter_map(plot => plot.by_hand(units))
     held = own.count(plot => plot.event == :doubled)
     expect shows(row[2], drawn.average(amounts), if units == :us { 1 } else { 2 })
-    expect row[6..] == ["{amounts.size}", "{held}", "{own.size - amounts.size - held}"]
+    doubtful = List
+      .filled_by(plots.size, index => index)
+      .count(index => plots[index].hybrid.name == row[0] and is_doubtful(plots, index))
+    expect row[6..]
+      == ["{amounts.size}", "{held}", "{own.size - amounts.size - held}", "{doubtful}"]
     if amounts.is_empty() { expect row[1..6].all(cell => cell.is_empty()) }
   }
 }

@@ -1,4 +1,5 @@
 // A whole harvest, worked out: what each stop weighed, and what each plot yielded.
+import ./doubts { Doubt, Doubts }
 import ./grain { Grain, Settings, Yield }
 import ./layout { Fate, Layout, Leg, Load }
 import ./log { Weighing }
@@ -36,12 +37,15 @@ pub type Stop {
   pub readonly fate: Fate,
   pub readonly grain: Grain?,
   pub readonly outcome: Outcome,
+  pub readonly doubt: Doubt?,
 }
   // Only a plot whose weighing is settled has a yield.
   claim if @outcome is :measured(_) { @cell.kind == :plot and @fate is :weighed(_) }
   // It's reported as held back, or as skipped, just if it is.
   claim (@outcome == :missing(:held)) == (@fate is :held(_))
   claim (@outcome == :missing(:skipped)) == (@fate == :skipped)
+  // Only a plot that's used has a doubt.
+  claim @doubt is none or @outcome is :measured(_)
 
 // `stops` are in the order of the route, and include those that were skipped.
 pub data Harvest {
@@ -78,20 +82,38 @@ pub fn Harvest.new(
   // A settled plot with a good weight and moisture gets their yield, for its own area.
   claim every stop in result.stops { has_own_yield(stop, repairs, settings) }
 
+  // A plot has a doubt just if it's used, and one of the layout's stretches gives cause for it.
+  claim result.legs == Layout(Route(plan, driving), weighings.size, repairs).legs
+  claim every stop in result.stops {
+    stop.doubt == doubt_of(stop, result.stops, result.legs, settings)
+  }
+
   // Reports and later edits go by what it was worked out from.
   claim identical(result.plan, plan) and result.weighings == weighings
   claim result.repairs == repairs and result.settings == settings
 
   route = Route(plan, driving)
   layout = Layout(route, weighings.size, repairs)
+  full_alleys = route.spots.filter(
+    spot => plan.cells.get(spot)?.kind == :alley
+      and grain_of(layout.fate(spot).shown(), weighings) is some(sample)
+      and not settings.is_nothing(sample.weight)
+  )
+
+  in_doubt = Doubts(layout.legs, Set.of(full_alleys))
   var stops = List<Stop>()
   for spot in route.spots {
     cell = plan.cells.get(spot) else panic("a route has only the plan's spots")
     fate = layout.fate(spot)
     weighed = grain_of(fate.shown(), weighings)
     outcome = outcome_of(cell, fate, weighed, repairs.has(:leave_out(spot)), settings)
-    stops.push(Stop { spot, cell, fate, grain: weighed, outcome })
+    doubt = if outcome is :measured(_) { in_doubt.at(spot) } else { none }
+    stops.push(Stop { spot, cell, fate, grain: weighed, outcome, doubt })
   }
+
+  prove every stop in stops { full_alleys.has(stop.spot) == is_full_alley(stop, settings) }
+  prove every spot in full_alleys { any stop in stops { stop.spot == spot } }
+  prove every stop in stops { stop.doubt == if stop.outcome is :measured(_) { in_doubt.at(stop.spot) } else { none } }
 
   Harvest { plan, weighings, repairs, settings, stops, legs: layout.legs }
 }
@@ -113,6 +135,21 @@ spec fn has_own_yield(stop: Stop, repairs: Repairs, settings: Settings) -> Bool 
   } else {
     stop.outcome is :missing(_)
   }
+}
+
+spec fn doubt_of(stop: Stop, stops: [Stop], legs: [Leg], settings: Settings) -> Doubt? {
+  if stop.outcome is :missing(_) { return none }
+  if any leg in legs { doubts.is_held_beside(leg, stop.spot) } { return :beside_held }
+  has_full_alley = any leg in legs {
+    leg.spots.has(stop.spot)
+      and any other in stops { leg.spots.has(other.spot) and is_full_alley(other, settings) }
+  }
+
+  if has_full_alley { :alley_has_grain } else { none }
+}
+
+spec fn is_full_alley(stop: Stop, settings: Settings) -> Bool {
+  stop.cell.kind == :alley and stop.grain is some(sample) and not settings.is_nothing(sample.weight)
 }
 
 pub fn grain_of(load: Load?, weighings: [Weighing]) -> Grain? {

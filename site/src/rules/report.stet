@@ -68,6 +68,7 @@ pub data Line {
   measured: Int,
   held: Int,
   missing: Int,
+  doubtful: Int,
   yields: List<F64>,
 }
 
@@ -99,6 +100,7 @@ pub fn lines(harvest: Harvest) -> List<Line> {
     measured: variety.yields.size,
     held: variety.held_count(),
     missing: variety.plots.size - variety.yields.size - variety.held_count(),
+    doubtful: variety.plots.count(plot => plot.doubt is not none),
     yields: variety.yields.map(amount => F64(amount)),
   })
 }
@@ -126,6 +128,7 @@ spec fn is_line_of(line: Line, stops: [Stop]) -> Bool {
   not own.is_empty()
     and varieties.is_mean(line.mean, own.filter_map(plot => plot.outcome.yield()))
     and are_counts_of(own, line.measured, line.held, line.missing)
+    and line.doubtful == own.count(plot => plot.doubt is not none)
 }
 
 // Its rank is one more than the number that beat it by over two millionths. With no mean, it has no
@@ -152,6 +155,7 @@ pub fn Line.text(self, field: Str, units: Units) -> Text {
     "measured" => "{@measured}"
     "held" => "{@held}"
     "missing" => "{@missing}"
+    "doubtful" => "{@doubtful}"
     else => panic("a line has no such figure")
   }
 }

@@ -59,6 +59,7 @@ view Facts(harvest: Harvest, stop: Stop) {
       </dd>
     </div>
   </dl>
+  if stop.doubt is some(doubt) { <p class="alert warning doubt">{doubt.label}</p> }
 }
 
 view Actions(harvest: Harvest, stop: Stop) {

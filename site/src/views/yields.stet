@@ -24,6 +24,7 @@ pub view Yields(harvest: Harvest) {
     column("measured", "Plots used", width: 108, searchable: false),
     column("held", "Held back", width: 104, searchable: false),
     column("missing", "Missing", width: 90, searchable: false),
+    column("doubtful", "Doubtful", width: 96, searchable: false),
   ]
   live table =
     data_table.table(@lines, line => line.name, @columns, default_sort: "-mean", is_paged: false)
@@ -47,7 +48,8 @@ pub view Yields(harvest: Harvest) {
           <Spread line={line} span={@span} trial_mean={@trial_mean}/>
         } else {
           text = line.text(field, @units)
-          <span class.mean={field == "mean"} class.muted={text == "0"}>
+          is_doubtful = field == "doubtful" and line.doubtful > 0
+          <span class.mean={field == "mean"} class.muted={text == "0"} class.danger={is_doubtful}>
             {if text.is_empty() { "–" } else { text }}
           </span>
         }
@@ -55,7 +57,8 @@ pub view Yields(harvest: Harvest) {
     </data_table.Table>
     <small class="muted">
       "Each yield is the plain mean of the plots used, with no correction for blocks. "
-      "A dot is a plot, and the dashed line is the trial's mean."
+      "A dot is a plot, and the dashed line is the trial's mean. "
+      "A doubtful plot is used, but may have the wrong grain. Choose it under Field to see why."
     </small>
   </div>
 }

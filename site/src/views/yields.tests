@@ -11,9 +11,9 @@ test "varieties are ranked by their adjusted yields" {
   tab = open_trial(clean_log)
   tab.click("Yields")
   expect rows(tab) == [
-    "Oak|1|12.25||120|0.25|20.0|2|0|0",
-    "Ash|2|10.50||102|0.50|20.0|2|0|0",
-    "Elm|3|8.00||78|1.00|25.0|2|0|0",
+    "Oak|1|12.25||120|0.25|20.0|2|0|0|0",
+    "Ash|2|10.50||102|0.50|20.0|2|0|0|0",
+    "Elm|3|8.00||78|1.00|25.0|2|0|0|0",
   ]
   expect totals(tab) == ["10.25", "6", "0", "0"] and tab.is_visible("t/ha at 20% moisture")
   expect tab.count(css(".alert")) == 0
@@ -36,7 +36,7 @@ test "a plot that's skipped or left out doesn't drag its variety down" {
   tab.click(tile("102"))
   tab.click("Leave out")
   tab.click("Yields")
-  expect rows(tab)[1..] == ["Ash|2|10.00||92|–|20.0|1|0|1", "Elm|3|9.00||83|–|20.0|1|0|1"]
+  expect rows(tab)[1..] == ["Ash|2|10.00||92|–|20.0|1|0|1|0", "Elm|3|9.00||83|–|20.0|1|0|1|0"]
   expect totals(tab) == ["10.88", "4", "0", "2"]
 }
 
@@ -45,9 +45,9 @@ test "a stretch that's held back is in no average, and the page says so" {
   expect tab.is_visible("3 of 6 plots have yields · 3 held back")
   tab.click("Yields")
   expect rows(tab) == [
-    "Oak|1|12.50||132|–|20.0|1|1|0",
-    "Elm|2|8.00||84|1.00|25.0|2|0|0",
-    "Ash|–|–||–|–|–|0|2|0",
+    "Oak|1|12.50||132|–|20.0|1|1|0|0",
+    "Elm|2|8.00||84|1.00|25.0|2|0|0|1",
+    "Ash|–|–||–|–|–|0|2|0|0",
   ]
   expect tab.has_text(css(".alert"), "leave out 3 plots that are held back")
 }
