@@ -102,8 +102,7 @@ as they were read, and says nothing of a call that panics.
 - **Missing plots are left out of averages.** A variety's mean, and the trial's, is the sum of the
   measured plots over their number, and is never below the worst of them. With none measured,
   there's no mean.
-- **A plot has a doubt just if it's used, and one of these applies.** Finding the stretches for this
-  is only tested.
+- **A plot has a doubt just if it's used, and one of these applies.**
   - `Beside a held stretch`: it's pinned, and the stretch just before or after it is held back, even
     one with no plots in it.
   - `Alley has grain`: it isn't pinned, and an alley in its stretch has grain. A pinned alley is in

@@ -75,6 +75,14 @@ pub fn align(pins: [Size?], load_count: Size) -> Alignment {
     }
   }
 
+  // The stretches that it lists are just those, even the empty ones, and each says if it's held.
+  claim every stretch in result.stretches { is_true_of(stretch, pins, load_count) }
+  claim every to in 0..=pins.size {
+    if to == pins.size or pins[to] is not none {
+      any stretch in result.stretches { stretch.to == to }
+    }
+  }
+
   var places = List<Place>(), stretches = List<Stretch>(), from = 0
   for to in 0..=pins.size {
     invariant from <= to and places.size == min(from, pins.size)
@@ -95,6 +103,13 @@ pub fn align(pins: [Size?], load_count: Size) -> Alignment {
     invariant every end in 0..from {
       every start in 0..end {
         if is_stretch(pins, start, end) { follows_counts(places, pins, load_count, start, end) }
+      }
+    }
+
+    invariant every stretch in stretches { is_true_of(stretch, pins, load_count) }
+    invariant every end in 0..to {
+      if end == pins.size or pins[end] is not none {
+        any stretch in stretches { stretch.to == end }
       }
     }
 
@@ -133,14 +148,18 @@ pub spec fn is_stretch(pins: [Size?], from: Int, to: Int) -> Bool {
     and every stop in from..to { pins[stop] is none }
 }
 
-pub spec fn follows_counts(
-  places: [Place],
-  pins: [Size?],
-  load_count: Int,
-  from: Int,
-  to: Int,
-) -> Bool {
-  before: Int = if from > 0 and pins[from - 1] is some(load) { load } else { -1 }
+pub spec fn is_true_of(stretch: Stretch, pins: [Size?], load_count: Int) -> Bool {
+  is_stretch(pins, stretch.from, stretch.to)
+    and stretch.is_held() != agrees(pins, load_count, stretch.from, stretch.to)
+}
+
+spec fn load_before(pins: [Size?], from: Int) -> Int {
+  if from > 0 and pins[from - 1] is some(load) { load } else { -1 }
+}
+
+// The counts of the stretch `from..to` agree, and no pin crosses it.
+pub spec fn agrees(pins: [Size?], load_count: Int, from: Int, to: Int) -> Bool {
+  before = load_before(pins, from)
   after: Int = if to < pins.size and pins[to] is some(load) { load } else { load_count }
   counts_agree = after - before - 1 == to - from
   is_in_order = every stop in 0..pins.size {
@@ -149,9 +168,19 @@ pub spec fn follows_counts(
     }
   }
 
+  counts_agree and is_in_order
+}
+
+pub spec fn follows_counts(
+  places: [Place],
+  pins: [Size?],
+  load_count: Int,
+  from: Int,
+  to: Int,
+) -> Bool {
   every stop in from..to {
-    if counts_agree and is_in_order {
-      places[stop] is :settled(load) and load == before + 1 + (stop - from)
+    if agrees(pins, load_count, from, to) {
+      places[stop] is :settled(load) and load == load_before(pins, from) + 1 + (stop - from)
     } else {
       places[stop] is :held(_)
     }

@@ -76,6 +76,9 @@ pub fn Layout.new(route: Route, weighing_count: Size, repairs: Repairs) -> Layou
     }
   }
 
+  // Its legs are just those stretches, even the ones with no stops.
+  claim are_legs_of(result.legs, visited, weighing_count, repairs)
+
   // A plot is skipped just if she said so, and a weighing that she dropped is on no plot.
   claim every spot in route.spots { (result.fate(spot) == :skipped) == repairs.has(:skip(spot)) }
   claim every spot: Spot {
@@ -98,10 +101,10 @@ pub fn Layout.new(route: Route, weighing_count: Size, repairs: Repairs) -> Layou
   prove are_pins_of(pins, stops, weighing_count, repairs)
   proof laid_by_counts(stops, pins, aligned.places, loads, weighing_count, repairs)
 
-  Layout {
-    fates: fates_of(stops, aligned.places, loads),
-    legs: aligned.stretches.map(stretch => leg_of(stretch, stops, loads)),
-  }
+  legs = aligned.stretches.map(stretch => leg_of(stretch, stops, loads))
+  proof legs_by_counts(legs, aligned.stretches, stops, pins, weighing_count, repairs)
+
+  Layout { fates: fates_of(stops, aligned.places, loads), legs }
 }
 
 spec fn share_no_weighing(a: Fate, b: Fate) -> Bool {
@@ -146,6 +149,27 @@ spec fn is_between_pins(
     and every stop in from..to { pin_on(stops, stop, weighing_count, repairs) is none }
 }
 
+// How many loads come before the stretch that starts at `from`.
+spec fn loads_used(stops: [Spot], from: Int, weighing_count: Size, repairs: Repairs) -> Int {
+  before = pin_on(stops, from - 1, weighing_count, repairs)
+  if before is some(weighing) { loads_before(weighing, repairs) + 1 } else { 0 }
+}
+
+// The counts of the stretch `from..to` agree, and no pin crosses it.
+spec fn agrees(stops: [Spot], from: Int, to: Int, weighing_count: Size, repairs: Repairs) -> Bool {
+  before = pin_on(stops, from - 1, weighing_count, repairs)
+  after = pin_on(stops, to, weighing_count, repairs) else weighing_count
+  counts_agree =
+    loads_before(after, repairs) - loads_used(stops, from, weighing_count, repairs) == to - from
+  is_in_order = every other in 0..stops.size {
+    if pin_on(stops, other, weighing_count, repairs) is some(pinned) {
+      if other < from { before is some(weighing) and pinned <= weighing } else { pinned >= after }
+    }
+  }
+
+  counts_agree and is_in_order
+}
+
 // What becomes of a stop in the stretch `from..to`.
 spec fn is_fate_of(
   fate: Fate,
@@ -156,20 +180,44 @@ spec fn is_fate_of(
   weighing_count: Size,
   repairs: Repairs,
 ) -> Bool {
-  before = pin_on(stops, from - 1, weighing_count, repairs)
-  after = pin_on(stops, to, weighing_count, repairs) else weighing_count
-  loads_used = if before is some(weighing) { loads_before(weighing, repairs) + 1 } else { 0 }
-  counts_agree = loads_before(after, repairs) - loads_used == to - from
-  is_in_order = every other in 0..stops.size {
-    if pin_on(stops, other, weighing_count, repairs) is some(pinned) {
-      if other < from { before is some(weighing) and pinned <= weighing } else { pinned >= after }
+  if agrees(stops, from, to, weighing_count, repairs) {
+    fate is :weighed(load)
+      and loads_before(load.first, repairs)
+        == loads_used(stops, from, weighing_count, repairs) + (stop - from)
+  } else {
+    fate is :held(_)
+  }
+}
+
+// The leg is the stretch `from..to`, and is held back just if that disagrees.
+spec fn is_leg_of(
+  leg: Leg,
+  stops: [Spot],
+  from: Int,
+  to: Int,
+  weighing_count: Size,
+  repairs: Repairs,
+) -> Bool {
+  is_between_pins(stops, from, to, weighing_count, repairs)
+    and leg.spots == stops[from..to]
+    and leg.pin_before == stops.get(from - 1)
+    and leg.pin_after == stops.get(to)
+    and leg.is_held != agrees(stops, from, to, weighing_count, repairs)
+}
+
+spec fn are_legs_of(legs: [Leg], stops: [Spot], weighing_count: Size, repairs: Repairs) -> Bool {
+  has_no_others = every leg in legs {
+    any to in 0..=stops.size {
+      any from in 0..=to { is_leg_of(leg, stops, from, to, weighing_count, repairs) }
     }
   }
 
-  if counts_agree and is_in_order {
-    fate is :weighed(load) and loads_before(load.first, repairs) == loads_used + (stop - from)
-  } else {
-    fate is :held(_)
+  has_no_others and every to in 0..=stops.size {
+    every from in 0..=to {
+      if is_between_pins(stops, from, to, weighing_count, repairs) {
+        any leg in legs { is_leg_of(leg, stops, from, to, weighing_count, repairs) }
+      }
+    }
   }
 }
 

@@ -55,6 +55,22 @@ proof fn laid_by_counts(
     }
   }
 
+  proof agree_alike(stops, pins, weighing_count, repairs)
+}
+
+// A stretch agrees by the positions of its loads just if it does by their weighings.
+proof fn agree_alike(stops: [Spot], pins: [Size?], weighing_count: Size, repairs: Repairs) {
+  require are_pins_of(pins, stops, weighing_count, repairs)
+
+  claim every to in 0..=stops.size {
+    every from in 0..=to {
+      if is_between_pins(stops, from, to, weighing_count, repairs) {
+        alignment.agrees(pins, loads_before(weighing_count, repairs), from, to)
+          == agrees(stops, from, to, weighing_count, repairs)
+      }
+    }
+  }
+
   prove every earlier in 0..weighing_count {
     every later in earlier + 1..=weighing_count {
       if starts_load(earlier, repairs) {
@@ -63,5 +79,44 @@ proof fn laid_by_counts(
     }
   } by {
     loads_keep_order(earlier, later, repairs)
+  }
+}
+
+proof fn legs_by_counts(
+  legs: [Leg],
+  stretches: [Stretch],
+  stops: [Spot],
+  pins: [Size?],
+  weighing_count: Size,
+  repairs: Repairs,
+) {
+  require are_pins_of(pins, stops, weighing_count, repairs) and legs.size == stretches.size
+  require every index, stretch in stretches {
+    alignment.is_true_of(stretch, pins, loads_before(weighing_count, repairs))
+      and legs[index].spots == stops[stretch.from..stretch.to]
+      and legs[index].pin_before == stops.get(stretch.from - 1)
+      and legs[index].pin_after == stops.get(stretch.to)
+      and legs[index].is_held == stretch.is_held()
+  }
+
+  require every to in 0..=pins.size {
+    if to == pins.size or pins[to] is not none {
+      any stretch in stretches { stretch.to == to }
+    }
+  }
+
+  claim are_legs_of(legs, stops, weighing_count, repairs)
+
+  proof agree_alike(stops, pins, weighing_count, repairs)
+  prove every index, stretch in stretches {
+    is_leg_of(legs[index], stops, stretch.from, stretch.to, weighing_count, repairs)
+  }
+
+  prove every to in 0..=stops.size {
+    every from in 0..=to {
+      if is_between_pins(stops, from, to, weighing_count, repairs) {
+        any stretch in stretches { stretch.from == from and stretch.to == to }
+      }
+    }
   }
 }
