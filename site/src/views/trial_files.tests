@@ -96,3 +96,109 @@ test "the untouched sample and a trial that's as in its file are replaced with n
   tab.click("Undo")
   expect figures(tab) == "12.0 24.0 skip"
 }
+
+type Source = form | file | sample
+
+table Reply | label: Str {
+  save      | "Save and go on"
+  discard   | "Go on without saving"
+  cancel    | "Cancel"
+}
+
+type Step = turn | rename | save | undo | reload | replace(Source, Reply)
+type Steps = List<Step> where it.size <= 6
+
+// Takes the steps from a trial that's in no file. The trials are told apart by the step that opened
+// them, and `in_files` has what each was when it was last saved to a file or opened from one.
+fn expect_no_work_lost(steps: [Step]) {
+  tab = open_saved(pinned_north())
+  var open = -1, undone_to = List<Int>(), in_files = Map<Int, Trial>()
+  for index, step in steps {
+    (before, was_open) = (kept(tab) else panic("the browser keeps a trial"), copy open)
+    match step {
+      :turn => tab.type(
+        "Starting corner",
+        if before.driving.corner.is_top { "Bottom left" } else { "Top left" },
+      )
+      :rename => {
+        tab.click("Edit data")
+        tab.type("Trial's name", "Renamed {index}")
+        tab.click("Lay it on the field")
+      }
+      :save => {
+        tab.click("File")
+        tab.click("Save this trial")
+        in_files[open] = before
+      }
+      :undo => {
+        open = undone_to.pop() else continue
+        tab.click("Undo")
+      }
+      :reload => {
+        tab.reload()
+        undone_to.clear()
+        in_files.clear()
+      }
+      :replace(source, reply) => {
+        // The file is another version of North, so that its name doesn't tell it apart.
+        other = north("A,B,C", [12, 13, 24 + index])
+        match source {
+          :form => fill_in_new_trial(tab, "New {index}")
+          :file => choose_file(tab, json.encode(other).bytes)
+          :sample => open_sample(tab)
+        }
+
+        if source == :form { tab.click("Lay it on the field") }
+        is_unsaved = before != sample.trial() and in_files.get(open) != before
+        expect question(tab) == if is_unsaved { "Save “{before.name}” first?" } else { "" }
+        if is_unsaved {
+          expect kept(tab) == before
+          saved_count = tab.downloads().size
+          tab.click(css(".unsaved button", text: reply.label))
+          saved = tab.downloads()[saved_count..].map(file => Trial.from_file(file.text()))
+          expect saved == if reply == :save { [before] } else { [] }
+          if reply == :save { in_files[open] = before }
+        }
+
+        if is_unsaved and reply == :cancel {
+          expect kept(tab) == before
+          if source == :form {
+            tab.click("Cancel")
+            tab.click("Discard")
+          }
+        } else {
+          expect match source {
+            :form => kept(tab)?.name == "New {index}"
+            :file => kept(tab) == other
+            :sample => kept(tab) == sample.trial()
+          }
+
+          open = index
+          if source == :file { in_files[open] = other }
+        }
+      }
+    }
+
+    expect question(tab) == ""
+    if step != :undo and kept(tab) != before { undone_to.push(was_open) }
+  }
+}
+
+test "whatever came before, another trial asks just if the open one has unsaved work" (
+  steps: Steps,
+  last: (Source, Reply),
+) {
+  set_time_limit(120s)
+  expect_no_work_lost(steps + [:replace(last.0, last.1)])
+}
+
+const histories: List<List<Step>> = [
+  [:save], [:save, :turn], [:save, :rename], [:save, :turn, :undo], [:save, :turn, :save, :undo],
+  [:replace(:file, :save), :undo], [:replace(:file, :discard), :undo], [:replace(:file, :cancel)],
+  [:replace(:sample, :discard), :turn], [:replace(:sample, :discard), :reload],
+]
+
+test "Undo, a reload and a question that was cancelled don't confuse what's saved" {
+  set_time_limit(120s)
+  expect_no_work_lost(histories[each(0..histories.size)] + [:replace(:file, :discard)])
+}
