@@ -19,8 +19,6 @@ The brief doesn't settle these. Each says what the page does today, and then the
    would be safe, but would often cost good pins.
 6. **Is a plot that weighs nothing missing?** It is, so a crop that really failed raises its
    variety's mean. She could be given a way to count it as zero.
-7. **Should the page ask before another trial replaces the open one?** It doesn't, and after a reload
-   only a saved file brings the first one back. It could ask, or keep several.
 8. **Should it refuse data that's readable but unlikely?** A moisture of `0.18` is taken for 0.18%,
    `NA` for a variety's name, and a map's edge labels for varieties.
 
@@ -40,7 +38,10 @@ It opens on a sample that has three slips to practice on.
    the varieties' export count those plots under `Doubtful`.
 
 Changes can be undone until you reload. The browser keeps one trial, and **File** saves or opens others.
-The form asks before a reload throws away what you've entered, and warns if another tab has changed
+Before a new trial, a file or the sample replaces the open one, the page names it, and lets you save
+it to a file, go on without saving, or cancel. It doesn't ask about the untouched sample, or a trial
+that's just as it was when last saved to a file or opened from one, though a reload forgets those
+files. The form asks before a reload throws away what you've entered, and warns if another tab has changed
 the trial's data meanwhile.
 
 **The list** has a line for each weighing: the weight, and then the moisture. With headings, it can
@@ -122,6 +123,9 @@ as they were read, and says nothing of a call that panics.
   the plan unchanged, it does outlast another line's correction, and any edit below the next line
   that reads differently, unless such a block could have given the same list. Other edits of several
   lines, a map's cells moving over, and the form's removing the repairs are only tested.
+- **Another trial replaces unsaved work only if you let it go,** or once its file has been handed to
+  the browser. Telling whether there's unsaved work is only tested, and so is that **New trial** and
+  **File** both go by this rule.
 
 These are only tested, too: reading what's pasted, that each column of a plan is used or named as
 unused, that a yield is the same in any accepted unit, the order of each route, the stretches under

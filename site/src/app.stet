@@ -12,7 +12,7 @@ import ./rules/trial { Trial }
 import ./rules/wording
 import ./views/data_form { DataForm }
 import ./session
-import ./views/trial_files { TrialFiles }
+import ./views/trial_files { TrialFiles, UnsavedDialog }
 import ./views/workspace { Workspace }
 
 const config = site.Config { base: "./" }
@@ -53,6 +53,7 @@ view Page() {
     <tooltips.Tooltips/>
     <toasts.ToastList/>
     <dialog.ConfirmDialog/>
+    <UnsavedDialog/>
   </div>
 }
 
@@ -100,8 +101,14 @@ type Form = new_trial | edit_data
 view TopBar() {
   var form: Form? = none
 
-  fn finish(trial: Trial) {
-    session.open(trial)
+  action start(trial: Trial) {
+    skip if running
+
+    if await session.open(trial) { @form = none }
+  }
+
+  fn revise(trial: Trial) {
+    session.revise(trial)
     @form = none
   }
 
@@ -139,14 +146,14 @@ view TopBar() {
       title="New trial"
       original={Trial { settings: session.trial.settings }}
       harvest={none}
-      on.save={finish(value)}
+      on.save={start(value)}
       on.close={@form = none}
     />
     some(:edit_data) => <DataForm
       title="The trial's data"
       original={session.trial}
       harvest={session.harvest}
-      on.save={finish(value)}
+      on.save={revise(value)}
       on.close={@form = none}
     />
     none => {}

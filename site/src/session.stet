@@ -1,4 +1,6 @@
 // The open trial, which the browser keeps, and the changes that can be made to it.
+import browser
+import json
 import storage
 import extra/undo
 import widgets/toasts
@@ -15,7 +17,15 @@ import ./rules/trial { Trial }
 live saved =
   storage.slot("trial", sample.trial(), area: :unsent, on.outside_change: @history.clear())
 
-var history = undo.History<Trial>.new(max_steps: 200)
+// Each trial that's opened gets a number, which it keeps through its changes and through Undo.
+data Version { trial: Trial, number: Int }
+
+var history = undo.History<Version>.new(max_steps: 200)
+var number = 0
+var last_number = 0
+
+// What each trial was when it was last saved to a file or opened from one, by its number.
+var in_files = Map<Int, Trial>()
 
 pub live trial = @saved.value
 pub live is_unreadable = @saved.is_unreadable
@@ -52,24 +62,83 @@ pub fn take_back(repair: Repair) {
 
 pub fn drive(driving: Driving) { save(Trial { ..@trial, driving }) }
 
-pub fn open(other: Trial) {
-  save(other)
+// This is for an edit of the open trial's data. Another trial has to come by `open`.
+pub fn revise(edited: Trial) {
+  save(edited)
   @chosen = none
+}
+
+pub fn save_file() {
+  Files.download(File([json.encode(@trial)], "{@trial.name} trial.json".trim()))
+  @in_files[@number] = @trial
+}
+
+// Returns false if she'd rather keep the trial that's open.
+pub fn open(other: Trial, is_from_file: Bool = false) -> Bool {
+  // Unsaved work is replaced only if she lets it go, or once it's been saved to a file.
+  claim before put_in_place(_) {
+    has_unsaved_work returned false or ask returned :discard or (ask returned :save and save_file called)
+  }
+
+  if has_unsaved_work() {
+    match await ask() {
+      :save => save_file()
+      :discard => {}
+      :cancel => return false
+    }
+  }
+
+  put_in_place(other)
+  if is_from_file { @in_files[@number] = other }
+  true
+}
+
+fn has_unsaved_work() -> Bool { @in_files.get(@number) != @trial and @trial != sample.trial() }
+
+fn put_in_place(other: Trial) {
+  revise(other)
+  @last_number += 1
+  @number = @last_number
+}
+
+pub type Answer = save | discard | cancel
+
+pub var is_asking = false
+var given = Answer.cancel
+
+fn ask() -> Answer {
+  // A file that was slow to read mustn't share the answer that's meant for another trial.
+  if @is_asking { return :cancel }
+  @is_asking = true
+  await until not @is_asking
+  @given
+}
+
+pub fn answer(choice: Answer) {
+  @given = choice
+  @is_asking = false
 }
 
 // Makes one step for Undo.
 fn save(changed: Trial) {
   if changed == @trial { return }
-  @history.record(@trial)
+  @history.record(version())
   @saved.set(changed)
 }
 
 pub fn step_back() {
-  var earlier = copy @trial
-  if @history.undo(edit earlier) { @saved.set(earlier) }
+  var earlier = version()
+  if @history.undo(edit earlier) { restore(earlier) }
 }
 
 pub fn step_forward() {
-  var later = copy @trial
-  if @history.redo(edit later) { @saved.set(later) }
+  var later = version()
+  if @history.redo(edit later) { restore(later) }
+}
+
+fn version() -> Version { Version { trial: @trial, number: @number } }
+
+fn restore(other: Version) {
+  @saved.set(other.trial)
+  @number = other.number
 }

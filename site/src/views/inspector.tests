@@ -28,6 +28,7 @@ test "the arrow keys still work when Undo has taken the chosen plot away" {
   tab = open_trial(clean_log)
   tab.click("File")
   tab.click("Open the sample")
+  tab.click("Go on without saving")
   tab.click(css("#tile-15-18"))
   tab.click("Undo")
   tab.press_in("Plots in the field", "left")

@@ -1,8 +1,8 @@
 // The browser keeps one trial. A file keeps another, or takes it to a colleague.
 import browser
 import icons { Icon }
-import json
 import uploads
+import widgets/dialog
 import widgets/menus
 import widgets/toasts
 import ../rules/sample
@@ -25,7 +25,7 @@ pub view TrialFiles() {
 
 fn save_file() {
   menus.close_popover()
-  Files.download(File([json.encode(session.trial)], "{session.trial.name} trial.json".trim()))
+  session.save_file()
 }
 
 action open_file(files: List<File>) {
@@ -33,14 +33,44 @@ action open_file(files: List<File>) {
 
   text = (await Files.read_text(files.first() else return)) else ""
   match Trial.from_file(text) {
-    some(found) => open(found)
+    some(found) => open(found, is_from_file: true)
     none =>
       toasts.show("That isn't a saved trial. For a combine's list, choose New trial.", kind: :error)
   }
 }
 
-fn open(found: Trial) {
+action open(found: Trial, is_from_file: Bool = false) {
+  skip if running
+
   menus.close_popover()
-  session.open(found)
-  toasts.show("Opened. Undo brings back the trial that you had.")
+  if await session.open(found, is_from_file: is_from_file) {
+    toasts.show("Opened. Undo brings back the trial that you had.")
+  }
+}
+
+// The question that `session.open` asks.
+pub view UnsavedDialog() {
+  name = session.trial.name
+  title = if name.is_empty() { "Save your unnamed trial first?" } else { "Save “{name}” first?" }
+
+  if session.is_asking {
+    <dialog.AlertDialog class="unsaved" aria-label={title} on.close={session.answer(:cancel)}>
+      <h2>{title}</h2>
+      <p>
+        "This browser keeps only one trial, so the other will take its place. Any work that isn't in a file will be lost."
+      </p>
+      <footer>
+        <button type="button" on.click={answer(event, :cancel)}>"Cancel"</button>
+        <button type="button" on.click={answer(event, :discard)}>"Go on without saving"</button>
+        <button type="button" class="primary" on.click={answer(event, :save)}>
+          "Save and go on"
+        </button>
+      </footer>
+    </dialog.AlertDialog>
+  }
+}
+
+// The second half of a double click on the button that brought the question doesn't answer it.
+fn answer(click: PointerEvent, choice: session.Answer) {
+  if click.click_count < 2 { session.answer(choice) }
 }

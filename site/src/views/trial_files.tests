@@ -1,4 +1,5 @@
 import json
+import random
 import test_tabs { BrowserTab, css, open_tab }
 import ../pages { figures, north, open_saved, open_trial, split_log, tile }
 import ../rules/fixtures { at }
@@ -106,7 +107,6 @@ table Reply | label: Str {
 }
 
 type Step = turn | rename | save | undo | reload | replace(Source, Reply)
-type Steps = List<Step> where it.size <= 6
 
 // Takes the steps from a trial that's in no file. The trials are told apart by the step that opened
 // them, and `in_files` has what each was when it was last saved to a file or opened from one.
@@ -184,12 +184,18 @@ fn expect_no_work_lost(steps: [Step]) {
   }
 }
 
-test "whatever came before, another trial asks just if the open one has unsaved work" (
-  steps: Steps,
-  last: (Source, Reply),
-) {
+// Opening a page takes seconds, so this draws a few long sessions in place of 200 short ones.
+test "whatever came before, another trial asks just if the open one has unsaved work" {
   set_time_limit(120s)
-  expect_no_work_lost(steps + [:replace(last.0, last.1)])
+  var rng = random.new(each(0..12))
+  plain: List<Step> = [:turn, :rename, :save, :save, :undo, :undo, :reload]
+  var steps = List<Step>()
+  for _ in 0..6 {
+    for _ in 0..rng.below(4) { steps.push(plain[rng.below(plain.size)]) }
+    steps.push(:replace(Source.all[rng.below(3)], Reply.all[rng.below(3)]))
+  }
+
+  expect_no_work_lost(steps)
 }
 
 const histories: List<List<Step>> = [
@@ -201,4 +207,22 @@ const histories: List<List<Step>> = [
 test "Undo, a reload and a question that was cancelled don't confuse what's saved" {
   set_time_limit(120s)
   expect_no_work_lost(histories[each(0..histories.size)] + [:replace(:file, :discard)])
+}
+
+test "the question is about the trial that's open when she answers, whatever another tab does" {
+  set_time_limit(120s)
+  (tab, other) = (open_saved(pinned_north()), open_tab("/"))
+  tab.click("File")
+  tab.click("Save this trial")
+  other.type("Starting corner", "Top left")
+  open_sample(tab)
+  expect question(tab) == "Save “North” first?"
+
+  other.click("Edit data")
+  other.type("Trial's name", "")
+  other.click("Lay it on the field")
+  theirs = kept(other)
+  expect question(tab) == "Save your unnamed trial first?"
+  tab.click("Save and go on")
+  expect Trial.from_file(tab.downloads()[1].text()) == theirs and kept(tab) == sample.trial()
 }
