@@ -17,7 +17,7 @@ pub view Yields(harvest: Harvest) {
     column("name", "Variety", width: 140),
     column("rank", "Rank", width: 80, searchable: false),
     column("mean", "Yield ({@units.yield})", width: 128, searchable: false),
-    column("spread", "Plots and their mean", width: 248, has_data: false),
+    column("spread", "Plots and their mean", width: 168, has_data: false),
     column("percent", "% of trial", width: 100, searchable: false),
     column("error", "Std. error", width: 100, searchable: false),
     column("moisture", "Moisture (%)", width: 120, searchable: false),

@@ -73,3 +73,12 @@ test "a weighing that's left over between two pins brings a warning, though no p
   expect tab.texts(css(".alert.warning")).size == 1
   expect tab.has_text(css(".alert.warning"), "the list and the field still disagree")
 }
+
+test "a laptop shows the doubtful plots' column without scrolling" {
+  tab = open_trial(clean_log)
+  tab.resize(1366, 768)
+  tab.click("Yields")
+  (column, card) = (tab.bounding_box(css("thead th:last-child")), tab.bounding_box(css(".card")))
+  expect tab.texts(css("thead th:last-child")) == ["Doubtful"]
+  expect column.x + column.width <= card.x + card.width
+}
