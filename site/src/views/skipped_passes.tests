@@ -1,7 +1,9 @@
 import test_tabs { BrowserTab, css }
-import ../pages { north, open_saved, rows }
+import ../pages { names, north, open_saved, rows }
 import ../rules/plan { Spot }
 import ../rules/repairs { Repair }
+import ../rules/route { Driving, Heading, Pattern }
+import ../rules/trial { Trial }
 
 with test_tabs
 
@@ -50,4 +52,28 @@ test "there's no warning if some of the pass was weighed, or no other stop would
   expect warnings(tab) == []
   expect warnings(open_field(skips_in(2)[..1])) == []
   expect warnings(open_field(skips_in(3))) == []
+}
+
+// A plot's number is its range and then its column.
+fn open_plots(spots: [Spot], driving: Driving, made: [Repair]) -> BrowserTab {
+  lines = spots.map(spot => "{spot.range}{spot.column},{spot.range},{spot.column},A")
+  plan = "plot,range,column,variety\n{lines.join("\n")}"
+  open_saved(Trial { ..north(plan, [20, 21, 22, 23, 24, 25], made: made), driving })
+}
+
+test "whichever pass the driver left out, its plots' skips lay the rest truly, or bring a warning" {
+  set_time_limit(120s)
+  driving = Driving { corner: :top_right, heading: each(Heading.all), pattern: each(Pattern.all) }
+  left_out = each(2, 4, 7)
+  spots = [2, 4, 7].flat_map(range => [2, 4, 7].map(column => Spot { range, column }))
+  is_by_column = driving.heading == :along_columns
+  missed = spots.filter(spot => left_out == if is_by_column { spot.column } else { spot.range })
+  as_driven = names(open_plots(spots.filter(spot => not missed.has(spot)), driving, []), ".tile")
+
+  tab = open_plots(spots, driving, missed.map(spot => Repair.skip(spot)))
+  as_laid = names(tab, ".tile.look-crop")
+  pass = "{if is_by_column { "column" } else { "range" }} {left_out}"
+  expect as_laid.size == as_driven.size
+  expect tab.texts(css(".skipped-pass"))
+    == if as_laid == as_driven { [] } else { [warning_of(pass)] }
 }
