@@ -11,9 +11,6 @@ with invented trials.
 
 The brief doesn't settle these. Each says what the page does today, and then the alternative.
 
-4. **Does the combine still turn for a pass that's wholly skipped?** The page takes it that it does.
-   If the driver left the pass out, every later pass is laid backward, and alleys may not show it.
-   For now, take that pass out of the plan.
 5. **Should any edit of several lines, or of a map's cells, remove the repairs on alleys?** A few
    such edits can pass a repair to another alley, as the list at the end says. Removing them all
    would be safe, but would often cost good pins.
@@ -129,7 +126,8 @@ as they were read, and says nothing of a call that panics.
 
 These are only tested, too: reading what's pasted, that each column of a plan is used or named as
 unused, that a yield is the same in any accepted unit, the order of each route, the stretches under
-**To settle** and their suggested repairs, the warning that a stretch with no plots disagrees, which
+**To settle** and their suggested repairs, the warning that a stretch with no plots disagrees, the
+warning of a skipped pass, which
 spellings are one variety, a variety's percentage, standard error and moisture, saving and Undo, and
 all that's drawn. Drawn trials are followed from their text to both exports, and compared with
 figures that are worked out apart from the page's rules.
@@ -153,6 +151,10 @@ names a plot or a weighing that isn't there brings a warning, which is only test
 - A pinned plot is counted even beside a stretch that's held back. **Yields** warns of any such
   stretch, even one with no plots in it.
 - A doubt changes no yield, mean, rank or status.
+- A pass whose stops are all skipped is taken to have been driven. If taking it out of the plan would
+  change the order of the other stops, even skipped ones, **Field** and **Yields** name its column or
+  range, and say to take it out if the combine didn't drive it. That holds nothing back and adds no
+  doubt, so the exports don't show it.
 - If an edit of the data changes the plot or the weighing that a repair names, the form lists that
   repair, and saving removes it. Lines that read alike can't be told apart, so it also removes one
   that may have moved:

@@ -17,7 +17,7 @@ fn warnings(tab: BrowserTab) -> List<Text> {
 }
 
 fn warning_of(pass: Str) -> Text {
-  "Every stop in {pass} is skipped, and the route assumes that the combine still drove it. If it didn't, other plots have the wrong grain, so take {pass} out of the plan under Edit data."
+  "Every stop in {pass} is skipped, and the route assumes that the combine still drove it. If it didn't, other plots may have the wrong grain, so take {pass} out of the plan under Edit data."
 }
 
 fn skips_in(column: Int) -> List<Repair> {

@@ -7,6 +7,7 @@ import ../session
 import ./field { Field }
 import ./inspector { Inspector }
 import ./repair_list { RepairList }
+import ./skipped_passes { SkippedPasses }
 import ./tape { Tape }
 import ./weighings { Weighings }
 import ./worklist { Worklist }
@@ -72,6 +73,7 @@ view Workbench(harvest: Harvest, on.finish) {
     </div>
     <aside class="stack">
       <Inspector harvest={harvest}/>
+      <SkippedPasses harvest={harvest}/>
       <Worklist harvest={harvest} on.finish={on.finish()}/>
       <RepairList harvest={harvest}/>
     </aside>

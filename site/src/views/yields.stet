@@ -6,6 +6,7 @@ import ../rules/report { Line, Span, Tally }
 import ../rules/varieties
 import ../rules/wording
 import ./export_buttons { ExportButtons }
+import ./skipped_passes { SkippedPasses }
 
 pub view Yields(harvest: Harvest) {
   live units = harvest.settings.units
@@ -32,6 +33,7 @@ pub view Yields(harvest: Harvest) {
   <div class="card stack">
     <Totals harvest={harvest} tally={@tally} trial_mean={@trial_mean}/>
     <Cautions tally={@tally}/>
+    <SkippedPasses harvest={harvest}/>
     <div class="row">
       <data_table.Search table={@table}/>
       <ExportButtons harvest={harvest}/>
