@@ -96,6 +96,14 @@ test "a saved trial whose list would now be refused opens with its repairs, and 
   expect tab.count(css(".list-fault")) == 0 and tab.is_visible("Pins and repairs (1)")
 }
 
+test "a trial that was saved with fractions for moistures opens with its repairs, and a warning" {
+  tab = open_trial("24.6 0.182|0 0|25.1 0.19", made: [:pin(at(1), 0)], plan: "A,alley,B")
+  expect figures(tab) == "24.6 0.0 25.1" and tab.is_visible("Pins and repairs (1)")
+  expect tab.texts(css(".list-fault")).size == 1
+  tab.click("Edit data")
+  expect tab.has_text(css(".paste p.danger"), "Write 18.2 for 18.2%.")
+}
+
 test "a saved pin to a weighing that the list doesn't have brings a warning" {
   tab = open_trial("10 20|12 20", made: [:pin(at(1), 5)], plan: "Oak Ash")
   expect tab.texts(css(".stray-repairs")).size == 1

@@ -77,7 +77,9 @@ pub fn save_file() {
 pub fn open(other: Trial, is_from_file: Bool = false) -> Bool {
   // Unsaved work is replaced only if she lets it go, or once it's been saved to a file.
   claim before put_in_place(_) {
-    has_unsaved_work returned false or ask returned :discard or (ask returned :save and save_file called)
+    has_unsaved_work returned false
+      or ask returned :discard
+      or (ask returned :save and save_file called)
   }
 
   if has_unsaved_work() {
@@ -93,7 +95,9 @@ pub fn open(other: Trial, is_from_file: Bool = false) -> Bool {
   true
 }
 
-fn has_unsaved_work() -> Bool { @in_files.get(@number) != @trial and @trial != sample.trial() }
+fn has_unsaved_work() -> Bool {
+  @in_files.get(@number) != @trial and @trial != sample.trial()
+}
 
 fn put_in_place(other: Trial) {
   revise(other)

@@ -112,8 +112,13 @@ pub fn Harvest.new(
   }
 
   prove every stop in stops { full_alleys.has(stop.spot) == is_full_alley(stop, settings) }
-  prove every spot in full_alleys { any stop in stops { stop.spot == spot } }
-  prove every stop in stops { stop.doubt == if stop.outcome is :measured(_) { in_doubt.at(stop.spot) } else { none } }
+  prove every spot in full_alleys {
+    any stop in stops { stop.spot == spot }
+  }
+
+  prove every stop in stops {
+    stop.doubt == if stop.outcome is :measured(_) { in_doubt.at(stop.spot) } else { none }
+  }
 
   Harvest { plan, weighings, repairs, settings, stops, legs: layout.legs }
 }

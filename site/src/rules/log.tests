@@ -108,3 +108,10 @@ test "a thousands comma isn't taken for a decimal comma" {
   expect problem("980.5\t18.2\n1,020\t18.4").starts_with("Line 2: “1,020” could have")
   expect read(each("1,020\t18,4", "1,020;18")).weighings[0].weight == 1.02
 }
+
+const fractions_refused = "Every moisture is below 1, as a fraction would be. Write 18.2 for 18.2%."
+
+test "moistures that are written as fractions are refused" {
+  expect problem("24.6 0.182\n0 0\n25.1 0.19") == fractions_refused
+  expect problem("24.6 18.2\n0.2 0.4\n25.1 19") == "none"
+}

@@ -272,3 +272,13 @@ test "a title doesn't let meters pass for feet" {
   expect said_of_plan(tab) == ["Its headings say m, so change the units below."]
   expect tab.is_disabled("Lay it on the field")
 }
+
+test "fractions stop the form, but one low moisture among percentages doesn't" {
+  set_time_limit(120s)
+  tab = paste_plan("A,alley,B")
+  tab.type("Combine's list", "24.6 0.182\n0 0\n25.1 0.19")
+  expect tab.has_text(css(".paste p.danger"), "Write 18.2 for 18.2%.")
+  expect tab.is_disabled("Lay it on the field")
+  tab.type("Combine's list", "24.6 18.2\n0.2 0.4\n25.1 19")
+  expect lay_and_rank(tab) == ["B 1 213.9", "A 2 211.7"]
+}
