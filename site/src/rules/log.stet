@@ -23,6 +23,11 @@ pub data HarvestLog {
 }
 
 pub fn read(text: Str) -> HarvestLog {
+  // A list that's accepted has a moisture of 1% or more, if it has any.
+  claim if succeeds and any weighing in result.weighings { weighing.moisture is not none } {
+    any weighing in result.weighings { weighing.moisture is some(moisture) and moisture >= 1 }
+  }
+
   found = read_saved(text)
   if found.fault is some(fault) { fail fault }
   found

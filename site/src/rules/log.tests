@@ -115,3 +115,31 @@ test "moistures that are written as fractions are refused" {
   expect problem("24.6 0.182\n0 0\n25.1 0.19") == fractions_refused
   expect problem("24.6 18.2\n0.2 0.4\n25.1 19") == "none"
 }
+
+type Tenths = Int where 10 <= it <= 990
+
+test "the same grain is read in percentages and refused in fractions, among any blanks" (
+  first: Tenths,
+  others: List<Tenths?>,
+  seed: u64,
+) {
+  var samples: List<Tenths?> = [some(first)] + others
+  var rng = random.new(seed)
+  rng.shuffle(edit samples)
+  (headings, point) = (sim.one_of(["", "Weight\tMoisture\n"]), sim.one_of([".", ","]))
+  var percentages = Text(headings), fractions = Text(headings)
+  for sample in samples {
+    blank = sim.one_of(["0", "0.0", "NA", ""])
+    percentages.add("24\t{sample.map(it => "{it / 10}{point}{it % 10}") else blank}\n")
+    fractions.add("24\t{sample.map(it => "0{point}{it.zero_pad(3)}") else blank}\n")
+  }
+
+  expect read(percentages).weighings.map(it => it.moisture?.units)
+    == samples.map(sample => sample.map(it => it * 10))
+  expect problem(fractions) == fractions_refused
+  expect read_saved(fractions).weighings.size == samples.size
+}
+
+test "a list with no moisture readings, or with one of 1%, has no fractions" {
+  expect problem(each("24", "24 0\n25 NA", "24 0.99\n25 1")) == "none"
+}
