@@ -16,8 +16,8 @@ The brief doesn't settle these. Each says what the page does today, and then the
    would be safe, but would often cost good pins.
 6. **Is a plot that weighs nothing missing?** It is, so a crop that really failed raises its
    variety's mean. She could be given a way to count it as zero.
-8. **Should it refuse data that's readable but unlikely?** A moisture of `0.18` is taken for 0.18%,
-   `NA` for a variety's name, and a map's edge labels for varieties.
+8. **Should it refuse data that's readable but unlikely?** `NA` is taken for a
+   variety's name, and a map's edge labels for varieties.
 
 ## Using it
 
@@ -43,7 +43,8 @@ the trial's data meanwhile.
 
 **The list** has a line for each weighing: the weight, and then the moisture. With headings, it can
 have other columns, but not two that could each be the weight, or the moisture. `NA` keeps a
-weighing's place, a blank line doesn't, and `# ` begins a note.
+weighing's place, a blank line doesn't, and `# ` begins a note. Moistures are percentages, read to two
+decimals, so write `18.2` and not `0.182`.
 
 **The plan** is a table headed `range`, `column` and `variety`, and if you like `plot` and the plots'
 sizes. Or it's a map with a variety in each cell, whose last line is range 1. Write `alley` or
@@ -120,6 +121,8 @@ as they were read, and says nothing of a call that panics.
   the plan unchanged, it does outlast another line's correction, and any edit below the next line
   that reads differently, unless such a block could have given the same list. Other edits of several
   lines, a map's cells moving over, and the form's removing the repairs are only tested.
+- **A pasted list is refused if it has moisture readings, and all are below 1.** That other lists are
+  accepted, and that 0 and `NA` are no reading, are only tested.
 - **Another trial replaces unsaved work only if you let it go,** or once its file has been handed to
   the browser. Telling whether there's unsaved work is only tested, and so is that **New trial** and
   **File** both go by this rule.

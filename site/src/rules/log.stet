@@ -55,7 +55,15 @@ pub fn read_saved(text: Str) -> HarvestLog {
     }
   }
 
+  found.fault = found.fault else fault_in_moistures(found.weighings)
   found
+}
+
+// One reading can be below 1%, as in an alley, but no crop is that dry throughout.
+fn fault_in_moistures(weighings: [Weighing]) -> Unreadable? {
+  readings = weighings.filter_map(weighing => weighing.moisture)
+  if readings.is_empty() or readings.any(moisture => moisture >= 1) { return none }
+  Unreadable { message: "Every moisture is below 1, as a fraction would be. Write 18.2 for 18.2%." }
 }
 
 data Columns { weight: Int, moisture: Int, count: Int, has_headings: Bool }
