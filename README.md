@@ -7,18 +7,6 @@ variety. It has no server, so your data stays in your browser.
 It's written in Stet, whose pages are experimental. It has only been tried in Chromium, and only
 with invented trials.
 
-## Open questions
-
-The brief doesn't settle these. Each says what the page does today, and then the alternative.
-
-5. **Should any edit of several lines, or of a map's cells, remove the repairs on alleys?** A few
-   such edits can pass a repair to another alley, as the list at the end says. Removing them all
-   would be safe, but would often cost good pins.
-6. **Is a plot that weighs nothing missing?** It is, so a crop that really failed raises its
-   variety's mean. She could be given a way to count it as zero.
-8. **Should it refuse data that's readable but unlikely?** `NA` is taken for a
-   variety's name, and a map's edge labels for varieties.
-
 ## Using it
 
 It opens on a sample that has three slips to practice on.
@@ -38,7 +26,9 @@ Changes can be undone until you reload. The browser keeps one trial, and **File*
 Before a new trial, a file or the sample replaces the open one, the page names it, and lets you save
 it to a file, go on without saving, or cancel. It doesn't ask about the untouched sample, or a trial
 that's just as it was when last saved to a file or opened from one, though a reload forgets those
-files. The form asks before a reload throws away what you've entered, and warns if another tab has changed
+files.
+
+The form asks before a reload throws away what you've entered, and warns if another tab has changed
 the trial's data meanwhile.
 
 **The list** has a line for each weighing: the weight, and then the moisture. With headings, it can
@@ -123,27 +113,30 @@ as they were read, and says nothing of a call that panics.
   lines, a map's cells moving over, and the form's removing the repairs are only tested.
 - **A pasted list is refused if it has moisture readings, and all are below 1.** That other lists are
   accepted, and that 0 and `NA` are no reading, are only tested.
-- **Another trial replaces unsaved work only if you let it go,** or once its file has been handed to
-  the browser. Telling whether there's unsaved work is only tested, and so is that **New trial** and
-  **File** both go by this rule.
+- **Another trial replaces unsaved work only if you let it go,** or after saving it to a file. Telling
+  whether there's unsaved work, the question's buttons, what's in the file, and that **New trial** and
+  **File** go by this rule are only tested. The page can't tell if the browser's download is cancelled.
 
 These are only tested, too: reading what's pasted, that each column of a plan is used or named as
-unused, that a yield is the same in any accepted unit, the order of each route, the stretches under
-**To settle** and their suggested repairs, the warning that a stretch with no plots disagrees, the
-warning of a skipped pass, which
-spellings are one variety, a variety's percentage, standard error and moisture, saving and Undo, and
-all that's drawn. Drawn trials are followed from their text to both exports, and compared with
-figures that are worked out apart from the page's rules.
+unused, that a yield is the same in any accepted unit, the order of each route, the advice under
+**To settle** and its suggested repairs, the warnings that a stretch with no plots disagrees and that
+a pass is skipped, which spellings are one variety, a variety's percentage, standard error and
+moisture, saving and Undo, and all that's drawn, including the doubts on the page. Drawn trials are
+followed from their text to both exports, and compared with figures that are worked out apart from
+the page's rules.
 
 A saved trial is checked as it's opened, so that its repairs can't contradict each other. One that
 names a plot or a weighing that isn't there brings a warning, which is only tested.
 
-## Where the brief was silent
+## Its other rules, and their limits
 
 - An alley in the plan is a stop with a weighing of its own. If your combine doesn't weigh there,
   leave the alleys out of the plan.
 - A plot that weighs nothing (under 1 lb or kg, unless you change that) is missing, even if its crop
-  really failed. So is one with no moisture reading, and a moisture of 0 is no reading.
+  really failed, which raises its variety's mean. So is one with no moisture reading, and a moisture
+  of 0 is no reading.
+- In a plan, `NA` is a variety's name like any other, and so are a map's edge labels. Only the
+  headings under "Using it" give a size.
 - Names that differ only in case, in the width of a space or in how an accent was typed are one
   variety.
 - Joined weighings add their weights, and each moisture counts by its weight.
@@ -153,7 +146,8 @@ names a plot or a weighing that isn't there brings a warning, which is only test
 - A skip and a double can cancel out. That stretch is counted, with a warning if an alley has grain.
 - A pinned plot is counted even beside a stretch that's held back. **Yields** warns of any such
   stretch, even one with no plots in it.
-- A doubt changes no yield, mean, rank or status.
+- A doubt changes no yield, mean, rank or status. A saved pin to a weighing that isn't there counts
+  as no pin.
 - A pass whose stops are all skipped is taken to have been driven. If taking it out of the plan would
   change the order of the other stops, even skipped ones, **Field** and **Yields** name its column or
   range, and say to take it out if the combine didn't drive it. That holds nothing back and adds no
@@ -169,7 +163,10 @@ names a plot or a weighing that isn't there brings a warning, which is only test
     own to be unchanged.
   - An edit that leaves those signs intact keeps the repair, as when an alley and the plot after it
     are deleted, and the plot after the next alley is corrected too. A map that keeps its shape is
-    compared cell by cell, even if a column left one side and another joined the other.
+    compared cell by cell, even if a column left one side and another joined the other. So a few such
+    edits can pass a repair to another alley.
+  - Rewriting a list's moistures from fractions changes its weighings, so the repairs that name them
+    are listed and removed.
   - If the saved text was damaged and can't be read, every repair is listed and removed.
 - A saved trial is read by today's rules. If the form would refuse its plan or its list, it still
   opens with its repairs, under a warning. Sizes in the other system are converted. Of two columns
