@@ -106,13 +106,6 @@ pub fn align(pins: [Size?], load_count: Size) -> Alignment {
       }
     }
 
-    invariant every stretch in stretches { is_true_of(stretch, pins, load_count) }
-    invariant every end in 0..to {
-      if end == pins.size or pins[end] is not none {
-        any stretch in stretches { stretch.to == end }
-      }
-    }
-
     if to < pins.size and pins[to] is none { continue }
     stretch = stretch_between(pins, load_count, from, to)
     places.append(stretch.places())

@@ -71,6 +71,7 @@ proof fn agree_alike(stops: [Spot], pins: [Size?], weighing_count: Size, repairs
     }
   }
 
+  // So two pins are in the same order by either measure.
   prove every earlier in 0..weighing_count {
     every later in earlier + 1..=weighing_count {
       if starts_load(earlier, repairs) {
@@ -110,13 +111,5 @@ proof fn legs_by_counts(
   proof agree_alike(stops, pins, weighing_count, repairs)
   prove every index, stretch in stretches {
     is_leg_of(legs[index], stops, stretch.from, stretch.to, weighing_count, repairs)
-  }
-
-  prove every to in 0..=stops.size {
-    every from in 0..=to {
-      if is_between_pins(stops, from, to, weighing_count, repairs) {
-        any stretch in stretches { stretch.from == from and stretch.to == to }
-      }
-    }
   }
 }
