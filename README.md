@@ -102,7 +102,8 @@ as they were read, and says nothing of a call that panics.
 - **The exports' rows** are one for each variety, and one for each plot, with the right name, yield,
   rank, counts, weighings' numbers, status and doubt. A missing yield is blank, and a plot that's held
   back or skipped has no weight or moisture. The proof stops at those cells. How a number is written
-  and rounded, the other figures, the headings and the CSV itself are only tested.
+  and rounded, the words for a status or a doubt, the other figures, the headings and the CSV itself
+  are only tested.
 - **After an edit of the data, a repair is kept only if its plot and its weighing read the same.**
   It's never kept if the edit just deletes or adds one block of lines, starting at its line or above.
   For a single line, that holds even if another is added or deleted further down to keep the length,
@@ -111,8 +112,8 @@ as they were read, and says nothing of a call that panics.
   the plan unchanged, it does outlast another line's correction, and any edit below the next line
   that reads differently, unless such a block could have given the same list. Other edits of several
   lines, a map's cells moving over, and the form's removing the repairs are only tested.
-- **A pasted list is refused if it has moisture readings, and all are below 1.** That other lists are
-  accepted, and that 0 and `NA` are no reading, are only tested.
+- **A pasted list is refused if it has moisture readings, and all are below 1.** That the form stops
+  at it, that other lists are accepted, and that 0 and `NA` are no reading, are only tested.
 - **Another trial replaces unsaved work only if you let it go,** or after saving it to a file. Telling
   whether there's unsaved work, the question's buttons, what's in the file, and that **New trial** and
   **File** go by this rule are only tested. The page can't tell if the browser's download is cancelled.
