@@ -1,8 +1,8 @@
 # Harvest Weights to Plots
 
 A research combine records only a running list of weights and moistures. This page lays that list
-onto a corn trial's field plan, helps you repair skips and double weighings, and exports yields by
-variety. It has no server, so your data stays in your browser.
+onto a corn trial's field plan, helps you repair skips and double weighings, compares the varieties
+within their blocks, and exports their yields. It has no server, so your data stays in your browser.
 
 It's written in Stet, whose pages are experimental. It has only been tried in Chromium, and only
 with invented trials.
@@ -18,9 +18,10 @@ It opens on a sample that has three slips to practice on.
    If the plan has no alleys, only pins can confirm the order.
 4. Choose a plot, by a click or the arrow keys. **Pin** it to a weighing that you know, **skip** it,
    **join** the next weighing to it, **drop** a repeat, or **leave it out** of the averages.
-5. Under **Yields**, export by variety or by plot. A plot that's used but may have the wrong grain has
-   a **doubt**, which shows when you choose it, and under `Doubt` in the plots' export. **Yields** and
-   the varieties' export count those plots under `Doubtful`.
+5. Under **Yields**, see which varieties are with the best, and export by variety or by plot. A plot
+   that's used but may have the wrong grain has a **doubt**, which shows when you choose it, and under
+   `Doubt` in the plots' export. **Yields** and the varieties' export count those plots under
+   `Doubtful`.
 
 Changes can be undone until you reload. The browser keeps one trial, and **File** saves or opens others.
 Before a new trial, a file or the sample replaces the open one, the page names it, and lets you save
@@ -36,14 +37,19 @@ have other columns, but not two that could each be the weight, or the moisture. 
 weighing's place, a blank line doesn't, and `# ` begins a note. Moistures are percentages, read to two
 decimals, so write `18.2` and not `0.182`.
 
-**The plan** is a table headed `range`, `column` and `variety`, and if you like `plot` and the plots'
-sizes. Or it's a map with a variety in each cell, whose last line is range 1. Write `alley` or
+**The plan** is a table headed `range`, `column` and `variety`, and if you like `plot`, `rep` and the
+plots' sizes. Or it's a map with a variety in each cell, whose last line is range 1. Write `alley` or
 `border` wherever else the combine weighed.
 
+**Blocks** are given for every plot or for none. If only some plots have one, the plan is refused at
+the first line without. If none has, as in a map, the whole trial is one block. A blank or `NA` is no
+block, and an alley's or a border's isn't counted. The form says how many blocks it found, and
+choosing a plot shows its own.
+
 **In both,** tabs, commas, semicolons or spaces can part the cells. Spaces can't show which cell is
-blank, so with them a line that gives a yield or a size needs `NA` in its blanks. Between tabs or
-semicolons, a number can have a decimal comma. One such as `1,050` is refused, unless semicolons or
-another number show that its comma is decimal.
+blank, so with them a line that gives a yield, a size or a block needs `NA` in its blanks. Between
+tabs or semicolons, a number can have a decimal comma. One such as `1,050` is refused, unless
+semicolons or another number show that its comma is decimal.
 
 A table begins at the first line that heads range, column and variety. The form says how many lines
 above it were passed over, blank ones included. **Leave off a map's edge labels,** such as range and
@@ -55,6 +61,7 @@ column numbers, since they can't be told from varieties.
 | Column | `column`, `col`, `pass`, or `row` beside a `range` |
 | Variety | `variety`, `hybrid`, `genotype`, `treatment`, `name`, `entry` |
 | Plot | `plot`, `plot number` |
+| Block | `rep`, `replicate`, `replication`, `block` |
 
 **A size's heading** is `length`, `width` or `area`, with no other words but `plot`, `harvest`,
 `harvested` and a unit, as in `Harvest Length (ft)`. Any other, such as `Ear length`, `Row width`,
@@ -71,6 +78,39 @@ column numbers, since they can't be told from varieties.
   size entered in the form.
 - Under a table, the form says where the sizes come from, and names each column that it doesn't use,
   even a size that no plot needs. Those don't stop you going on.
+
+## Comparing varieties
+
+**Adjusted yields** come from fitting yield = variety + block by least squares to the plots that are
+used, doubtful ones included. A variety's is its fitted yield, averaged equally over the blocks that
+have a used plot. Ranks, their ties, the rows' order and `% of trial` go by it. The plain mean, its
+standard error and the trial's mean take no account of blocks. Where the plan has several blocks,
+**Yields** shows the adjusted yield beside the plain one.
+
+Two varieties are linked if they have used plots in the same block, or through others that do. If any
+two with yields aren't linked, there are no adjusted yields and none of the figures below, and the
+plain means decide.
+
+| Figure | What it is |
+|-|-|
+| Error mean square | The fit's squared residuals, over plots − varieties − blocks + 1 degrees of freedom |
+| CV | Its square root, as a percentage of the trial's mean |
+| A pair's margin | Student's two-sided t, times the standard error of their difference in the fit |
+| LSD | The root mean square of all pairs' margins |
+| With the best | It ranks 1, or trails one that does by no more than their own margin |
+
+With no degrees of freedom, or only one variety with a yield, there's no CV, LSD or mark. **Yields**
+says why a figure is missing. There you also choose the margins' level, 0.05 or 0.10, which is saved
+with the trial and can be undone. A new trial starts at 0.05.
+
+The varieties' export and its copy end with `Adjusted`, `With the best`, `LSD (0.05)` or `LSD (0.10)`,
+and `CV (%)`. The last two repeat on every row, and what doesn't exist is blank. The plots' export ends
+with `Block`, which is blank if the plan gives none.
+
+Two things must always hold:
+- Raising every used plot's yield in one block by the same amount changes no difference between
+  adjusted yields, and no LSD.
+- A plot that isn't used affects none of these figures.
 
 ## The rules that it keeps
 
@@ -139,11 +179,13 @@ names a plot or a weighing that isn't there brings a warning, which is only test
 - In a plan, `NA` is a variety's name like any other, and so are a map's edge labels. Only the
   headings under "Using it" give a size.
 - Names that differ only in case, in the width of a space or in how an accent was typed are one
-  variety.
+  variety, or one block.
+- `N/A`, `#N/A`, `.` and `-` are no block, just as `NA` is. Blocks go by their one column, so a name
+  that's used in two places is one block.
 - Joined weighings add their weights, and each moisture counts by its weight.
 - Yield is weight × (100 − moisture) ÷ (100 − standard moisture) ÷ area, in 56 lb bushels an acre or
-  tonnes a hectare. Means are plain, with no correction for blocks. Ranks go by the means before
-  they're rounded for show, and those within two millionths tie.
+  tonnes a hectare. Ranks go by the yields before they're rounded for show, and those within two
+  millionths tie.
 - A skip and a double can cancel out. That stretch is counted, with a warning if an alley has grain.
 - A pinned plot is counted even beside a stretch that's held back. **Yields** warns of any such
   stretch, even one with no plots in it.
@@ -154,8 +196,8 @@ names a plot or a weighing that isn't there brings a warning, which is only test
   range, and say to take it out if the combine didn't drive it. That holds nothing back and adds no
   doubt, so the exports don't show it.
 - If an edit of the data changes the plot or the weighing that a repair names, the form lists that
-  repair, and saving removes it. Lines that read alike can't be told apart, so it also removes one
-  that may have moved:
+  repair, and saving removes it. Editing blocks removes none. Lines that read alike can't be told
+  apart, so it also removes one that may have moved:
   - Unless just one line was corrected, unchanged lines have to lead down to the weighing from the
     top of the list. If the list keeps its length, they can start at a line whose reading is on no
     other. Where the lines after it read just like it, there have to be as many as before. If the
@@ -172,8 +214,8 @@ names a plot or a weighing that isn't there brings a warning, which is only test
 - A saved trial is read by today's rules. If the form would refuse its plan or its list, it still
   opens with its repairs, under a warning. Sizes in the other system are converted. Of two columns
   for one size, it uses the one headed plainly (`Length`, or else `Plot length`), or neither. A size
-  that can't be read is left out. If the browser's copy can't be read at all, the sample opens, and
-  says so.
+  that can't be read is left out. If its blocks would be refused, it's one block. If the browser's
+  copy can't be read at all, the sample opens, and says so.
 - A table under a title that was saved as a map opens as that map, under the same warning, so that no
   repair passes to another plot. Laying it again from **Edit data** makes it a table.
 
