@@ -5,6 +5,7 @@ import ./repairs { Repairs }
 import ./trial { Trial }
 
 pub type Hybrid = ash | elm | oak
+pub type Block = north | middle | south
 
 // What happened when the combine reached a plot. A `doubled` one hasn't been repaired.
 pub table Event | status: Str {
@@ -23,6 +24,7 @@ pub type Small = Int where 1 <= it <= 40
 // `rest` is the second weighing of a plot that had two.
 pub data Sown {
   hybrid: Hybrid,
+  block: Block,
   event: Event,
   weight: Small,
   moisture: Small,
@@ -71,13 +73,13 @@ pub fn Sown.lines(self) -> List<Text> {
 // One range, with a border before the plots and an alley after them, both of which have grain.
 // Every stop that can be is pinned, so only the doubled plots are held back.
 pub fn trial(plots: [Sown], units: Units) -> Trial {
-  var plan: List<Text> = ["plot,range,column,variety,length,area", ",1,0,border"]
+  var plan: List<Text> = ["plot,range,column,variety,rep,length,area", ",1,0,border"]
   var log: List<Text> = ["77 17"], repairs = Repairs()
   repairs.add(:pin(at(0), 0))
   for index, plot in plots {
     spot = at(index + 1)
     sizes = [plot.length, plot.area].map(size => size.map(it => "{it}") else "").join(",")
-    plan.push("P{spot.column},1,{spot.column},{plot.hybrid.name},{sizes}")
+    plan.push("P{spot.column},1,{spot.column},{plot.hybrid.name},{plot.block.name},{sizes}")
     if plot.event is not :missed | :doubled { repairs.add(:pin(spot, log.size)) }
     match plot.event {
       :split => repairs.add(:join(log.size + 1))

@@ -44,10 +44,17 @@ pub fn by_plot(harvest: Harvest) -> Text {
   units = harvest.settings.units
   headings: List<Text> = [
     "Plot", "Variety", "Range", "Column", "Weighings", "Weight ({units.weight})", "Moisture (%)",
-    "Area (sq {units.length})", yield_heading(harvest), "Status", "Doubt",
+    "Area (sq {units.length})", yield_heading(harvest), "Status", "Doubt", "Block",
   ]
 
-  written(headings, plot_rows(harvest), csv.Writer.for_people(',', columns: [:words, :words]))
+  // A block's name, such as 1-2, is no more a date than a variety's is.
+  formats = headings.map(heading => if heading is "Plot" | "Variety" | "Block" {
+    csv.ColumnFormat.words
+  } else {
+    :general
+  })
+
+  written(headings, plot_rows(harvest), csv.Writer.for_people(',', columns: formats))
 }
 
 fn plot_rows(harvest: Harvest) -> List<List<Text>> {
@@ -60,7 +67,7 @@ fn plot_rows(harvest: Harvest) -> List<List<Text>> {
 
 // Only a plot that was measured has a yield, and only one that's settled has any reading at all.
 spec fn is_plot_row(row: [Text], plot: Stop, units: Units) -> Bool {
-  [name, variety, range, column, weighings, weight, moisture, _, yield, status, doubt] =
+  [name, variety, range, column, weighings, weight, moisture, _, yield, status, doubt, block] =
     row else return false
 
   has_own_readings = match plot.fate {
@@ -80,6 +87,7 @@ spec fn is_plot_row(row: [Text], plot: Stop, units: Units) -> Bool {
     and has_own_readings
     and has_own_yield
     and (if plot.doubt is some(own) { doubt == own.label and doubt != "" } else { doubt == "" })
+    and block == (plot.cell.block else "")
 }
 
 fn plot_row(harvest: Harvest, stop: Stop) -> List<Text> {
@@ -98,6 +106,7 @@ fn plot_row(harvest: Harvest, stop: Stop) -> List<Text> {
     stop.outcome.yield().map(amount => wording.yield(amount, harvest.settings.units)) else "",
     if stop.outcome is :missing(gap) { gap.label } else { "Used" },
     stop.doubt?.label else "",
+    stop.cell.block else "",
   ]
 }
 

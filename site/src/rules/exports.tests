@@ -1,5 +1,5 @@
 import ./drawn { Hybrid, Sown }
-import ./fixtures { strip }
+import ./fixtures { in_blocks, strip }
 
 // A figure is right to its last place, and a cell with none to give is blank.
 fn shows(cell: Str, wanted: F64?, places: Int) -> Bool {
@@ -43,7 +43,7 @@ test "the plots' file reads back as the trial that was drawn" (
     expect shows(row[7], F64(plot.size()), 2)
     expect shows(row[8], plot.by_hand(units), if units == :us { 1 } else { 2 })
     doubt = if is_doubtful(plots, index) { "Beside a held stretch" } else { "" }
-    expect row[9..] == [plot.event.status, doubt]
+    expect row[9..] == [plot.event.status, doubt, plot.block.name]
     number += plot.lines().size
   }
 }
@@ -82,6 +82,11 @@ test "a name can't move a figure to another column, or run as a formula" {
   expect varieties.map(row => row[0]) == names and varieties.map(row => row[2]) == yields
   plots = csv.rows(by_plot(harvest), ',')[1..]
   expect plots.map(row => row[1]) == names and plots.map(row => row[8]) == yields
+}
+
+test "a block's name isn't taken for a date or a formula" {
+  plots = csv.rows(by_plot(in_blocks("A1 A3-4 A=1+1", "9 8 7").harvest()), ',')
+  expect plots.map(row => row[11]) == ["Block", "1", "'3-4", "'=1+1"]
 }
 
 test "a mean is of the plots' yields before they're rounded" {

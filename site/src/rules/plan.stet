@@ -19,11 +19,12 @@ pub type Measure = Hundredths where 0 < it <= 1_000_000, "Give a number above 0.
 pub type Trillionths = Decimal(12)
 pub type PlotSize = Trillionths where 0.005 <= it < 1_000_000.005
 
-// A plot has measures of its own only where the plan gives them.
+// A plot has a block, or measures of its own, only where the plan gives them.
 pub data Cell {
   kind: Kind,
   name: Text,
   variety: Text = "",
+  block: Text? = none,
   length: PlotSize? = none,
   width: PlotSize? = none,
   area: PlotSize? = none,
@@ -63,6 +64,16 @@ pub fn Plan.offsets(self, spot: Spot) -> (Int, Int) {
 }
 
 pub fn Plan.has_alleys(self) -> Bool { @cells.any((_, cell) => cell.kind == :alley) }
+
+// A trial whose plan gives no blocks is one block.
+pub fn Plan.block_count(self) -> Int {
+  var blocks = Set<Text>()
+  for _, cell in @cells {
+    if cell.block is some(block) { blocks.add(block) }
+  }
+
+  max(blocks.size, 1)
+}
 
 pub fn Plan.title_at(self, spot: Spot) -> Text {
   @cells.get(spot)?.title() else "range {spot.range}, column {spot.column}"

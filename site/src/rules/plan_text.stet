@@ -56,7 +56,14 @@ fn read_map(rows: [Row]) -> Reading {
   Reading { plan: plan_of(cells) }
 }
 
-data Columns { range: Int, column: Int, variety: Int, name: Int?, sizes: List<SizeColumn> = [] }
+data Columns {
+  range: Int,
+  column: Int,
+  variety: Int,
+  name: Int?,
+  block: Int?,
+  sizes: List<SizeColumn> = [],
+}
 
 fn columns_of(headings: Row) -> Columns {
   // Some stations say range and row, and others row and column.
@@ -69,6 +76,8 @@ fn columns_of(headings: Row) -> Columns {
     variety: headings.column_named(["variety", "hybrid", "genotype", "treatment", "name", "entry"])
       else fail lacks(headings, "variety"),
     name: headings.columns_named(["plot", "plot number"], sheet.id_words).first(),
+    block: headings.columns_named(["rep", "replicate", "replication", "block"], sheet.id_words)
+      .first(),
   }
 }
 
@@ -115,15 +124,44 @@ fn lacks(headings: Row, name: Str) -> Unreadable {
 // A plot that has nothing but its place and its names has no size that could have slid over.
 fn fault_in_spacing(pasted: Sheet, row: Row, columns: Columns) -> Unreadable? {
   label_count = if columns.name is none { 3 } else { 4 }
-  is_plot = kind_of(row.cell(columns.variety).lower_ascii()) == :plot
-  if columns.sizes.is_empty() or not is_plot or row.cells.size <= label_count { return none }
+  if columns.sizes.is_empty() or not is_plot(row, columns) or row.cells.size <= label_count {
+    return none
+  }
+
   pasted.fault_in_spacing(row)
+}
+
+// If any plot has a block, each needs one, and not another column's cell that slid into its place.
+fn fault_in_blocks(pasted: Sheet, rows: [Row], columns: Columns) -> Unreadable? {
+  if not rows.any(row => gives_block(row, columns)) { return none }
+  for row in rows {
+    if not is_plot(row, columns) { continue }
+    if not gives_block(row, columns) {
+      return row.problem("this plot has no block. Give one to every plot, or to none.")
+    }
+
+    if pasted.fault_in_spacing(row) is some(fault) { return fault }
+  }
+
+  none
+}
+
+fn is_plot(row: Row, columns: Columns) -> Bool {
+  kind_of(row.cell(columns.variety).lower_ascii()) == :plot
+}
+
+fn gives_block(row: Row, columns: Columns) -> Bool {
+  not sheet.is_missing(row.cell(columns.block)) and is_plot(row, columns)
 }
 
 fn read_table(pasted: Sheet, units: Units) -> Reading {
   (headings, rows) = (pasted.rows[0], pasted.body())
+  headed = columns_of(headings)
+  block_fault = fault_in_blocks(pasted, rows, headed)
   columns = Columns {
-    ..columns_of(headings),
+    ..headed,
+    // A saved trial whose blocks would be refused is one block.
+    block: if block_fault is none { headed.block } else { none },
     sizes: Dimension.all.filter_map(dimension => size_column(headings, dimension, units)),
   }
 
@@ -148,16 +186,20 @@ fn read_table(pasted: Sheet, units: Units) -> Reading {
     usage: usage_of(headings, rows, columns, plan),
     fault: fault_in_sizes(headings, rows, units)
       else pasted.fault_in_commas(rows, columns.sizes.map(size => size.index))
-      else rows.filter_map(row => fault_in_spacing(pasted, row, columns)).first(),
+      else rows.filter_map(row => fault_in_spacing(pasted, row, columns)).first()
+      else block_fault,
   }
 }
 
 fn usage_of(headings: Row, rows: [Row], columns: Columns, plan: Plan) -> Usage {
   sizing = columns.sizes.filter(it => plan.cells.any((_, cell) => is_sized_by(cell, it.dimension)))
+  has_blocks = plan.cells.any((_, cell) => cell.block is not none)
   var usage = Usage { sizes: [], unused: [], lines_above: headings.line - 1 }
   for index, heading in headings.cells {
     is_empty = heading.is_empty() and rows.all(row => row.cell(index).is_empty())
-    is_read = [columns.range, columns.column, columns.variety].has(index) or columns.name == index
+    is_read = [columns.range, columns.column, columns.variety].has(index)
+      or columns.name == index
+      or (has_blocks and columns.block == index)
     if sizing.any(it => it.index == index) {
       usage.sizes.push(headings.column_title(index))
     } else if not is_read and not is_empty {
@@ -187,6 +229,7 @@ fn read_cell(row: Row, columns: Columns, spot: Spot, units: Units) -> Cell {
   Cell {
     ..plain,
     name: if name.is_empty() { plain.name } else { name },
+    block: if gives_block(row, columns) { row.cell(columns.block) } else { none },
     length: read_size(row, columns, :length, units),
     width: read_size(row, columns, :width, units),
     area: read_size(row, columns, :area, units),
@@ -214,17 +257,18 @@ fn read_size(row: Row, columns: Columns, dimension: Dimension, units: Units) -> 
   column.convert(row.cell(column.index), units)
 }
 
-// A slip of the Shift key or the space bar shouldn't split one variety's average into two.
+// A slip of the Shift key or the space bar shouldn't split one variety, or one block, into two.
 fn unify_spellings(edit cells: Map<Spot, Cell>) {
-  var spellings = Map<Text, Text>()
+  var varieties = Map<Text, Text>(), blocks = Map<Text, Text>()
   for _, edit cell in cells {
-    cell.variety = spellings.get_or_insert(key_of(cell.variety), cell.variety)
+    cell.variety = varieties.get_or_insert(key_of(cell.variety), cell.variety)
+    if cell.block is some(block) { cell.block = blocks.get_or_insert(key_of(block), block) }
   }
 }
 
-fn key_of(variety: Str) -> Text {
+fn key_of(name: Str) -> Text {
   var spaced = ""
-  for c in variety.chars {
+  for c in name.chars {
     spaced.push_char(if c.is_space() { ' ' } else { c })
   }
 

@@ -1,4 +1,5 @@
 import sim
+import ./fixtures { plan_in_blocks, three_by_three }
 
 fn plan_in(text: Str) -> Plan { read(text, :us).plan }
 
@@ -150,4 +151,52 @@ test "two plots share a variety just if their names have the same words, however
   (one, other) = ([Word.elan] + a, [Word.elan] + each(a, b))
   cells = plan_in("{typed(one)},{typed(other)}").cells.values()
   expect (cells[0].variety == cells[1].variety) == (one == other)
+}
+
+fn blocks_in(plan: Plan) -> Text {
+  plan.cells.values().map(cell => cell.block else "-").join(" ")
+}
+
+test "of several columns for the blocks, the first in the list is used, wherever it stands" {
+  names: List<Text> = ["REP", "Replicate", "replication", "Block"]
+  first = each(0..4)
+  headings = (if each(false, true) { names[first..].reversed() } else { names[first..] }).join(",")
+  found = read("range,column,variety,{headings}\n1,1,A,{headings}", :us)
+  expect blocks_in(found.plan) == names[first]
+  expect found.usage?.unused.sorted() == names[first + 1..].map(name => "“{name}”").sorted()
+}
+
+test "blocks are told apart as varieties are, and only plots have them" {
+  plan = plan_in(
+    "range,column,variety,block\n1,1,border,NORTH\n1,2,A,North\n1,3,alley,\n1,4,B,north\n1,5,north,1\n1,6,B,01\n1,7,border,9"
+  )
+  expect blocks_in(plan) == "- North - North 1 01 -" and plan.block_count() == 3
+  expect plan.cells.values()[4].variety == "north"
+}
+
+test "a plan in which only some plots have a block is refused at the first without" {
+  blank = each("", "NA", "na", "#N/A")
+  text = plan_in_blocks(three_by_three.replace("B2", "B{blank}").replace("A3", each("A3", "A")))
+  expect problem(text) == "Line 6: this plot has no block. Give one to every plot, or to none."
+  expect problem("Trial 2026\n{plan_in_blocks("A{blank} B1")}").starts_with("Line 3: this plot")
+
+  // One that was saved is one block.
+  expect read_under(text, 0, :us).plan.cells.all((_, cell) => cell.block is none)
+}
+
+test "a plan in which no plot has a block is one block" {
+  plan = plan_in(each("A B", plan_in_blocks("A BNA"), plan_in_blocks("A B") + "\n1,3,border,2"))
+  expect plan.block_count() == 1 and plan.cells.all((_, cell) => cell.block is none)
+}
+
+test "a printout's blank block isn't filled from the next column" {
+  top = "range column variety rep stand\n1 1 A 1 34\n"
+  expect problem(top + "1 2 B 35").starts_with("Line 3: a cell is blank")
+  expect blocks_in(read_under(top + "1 2 B 35", 0, :us).plan) == "- -"
+  expect problem(top + each("1 2 B 2 NA", "1 2 alley 3")) == "none"
+}
+
+test "a saved plan keeps its blocks, though its sizes would be refused" {
+  found = read_under("range,column,variety,rep,length\n1,1,A,1,short\n1,2,A,2,9", 0, :us)
+  expect found.fault is not none and blocks_in(found.plan) == "1 2"
 }

@@ -36,9 +36,12 @@ pub fn of_plan(text: Str, units: Units) -> Preview {
 }
 
 fn extent(found: Plan) -> Text {
-  counts = Kind.all.map(
-    kind => found.cells.count((_, cell) => cell.kind == kind).with_noun(kind.name, "{kind.name}s")
-  )
+  blocks = found.block_count().with_noun("block", "blocks")
+  counts = Kind.all.map(kind => {
+    count = found.cells.count((_, cell) => cell.kind == kind).with_noun(kind.name, "{kind.name}s")
+    if kind == :plot { "{count} in {blocks}" } else { count }
+  })
+
   ranges = found.ranges.size.with_noun("range", "ranges")
   columns = found.columns.size.with_noun("column", "columns")
   "{ranges} by {columns}: {counts.join(", ")}."

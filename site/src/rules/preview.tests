@@ -25,6 +25,7 @@ table Extra   | heading: Str {
   row         | "Row"
   entry       | "Entry"
   rep         | "Rep"
+  block       | "Block"
   length      | "Harvest length"
   width       | "Width (in)"
   area        | "Area (square feet)"
@@ -67,6 +68,7 @@ test said_of {
   "Length", "20"                  => "Plot sizes come from “Length”, and the rest from the size entered below."
   "Area", "50\n1,2,Ash,NA"        => "Plot sizes come from “Area”, and the rest from the size entered below."
   "Length,Area", "20,50"          => "Plot sizes come from “Area”. Not used: “Length”."
+  "Rep", "\n1,2,alley,9"          => "The size entered below applies to every plot. Not used: “Rep”."
   "Area", "\n1,2,alley,9"         => "The size entered below applies to every plot. Not used: “Area”."
 }
 
@@ -82,14 +84,15 @@ const titles: List<Text> = [
 
 test "a table reads the same under any lines, which are counted" (more: u8) {
   separator = sim.one_of([",", ";", "\t", " "])
-  plan = "range|column|variety|length|rep\n1|1|A|10|1\n1|2|B|12|1".replace("|", separator)
+  plan =
+    "range|column|variety|length|rep|stand\n1|1|A|10|1|30\n1|2|B|12|1|31".replace("|", separator)
   var above = List<Text>()
   for _ in 0..=more % 4 { above.push(sim.one_of(titles)) }
   titled = "{above.join("\n")}\n{plan}".replace("\n", sim.one_of(["\n", "\r\n", "\r"]))
 
   said = of_plan(titled, :us)
   expect said.message == of_plan(plan, :us).message and exported(titled) == exported(plan)
-  expect said.caution.starts_with("{above.size} line") and said.caution.ends_with("“rep”.")
+  expect said.caution.starts_with("{above.size} line") and said.caution.ends_with("“stand”.")
 }
 
 // A table of one full row and then one with blanks. Spaces give a blank no place.

@@ -25,7 +25,7 @@ const staked: List<Spot> = [
 pub fn trial() -> Trial {
   var rng = random.new(2026)
   field = plant(edit rng)
-  var plan_text = "plot,range,column,hybrid,length\n", lines = List<Text>(), repairs = Repairs()
+  var plan_text = "plot,range,column,hybrid,length,rep\n", lines = List<Text>(), repairs = Repairs()
   var notes = ""
   for stand in field {
     plan_text.add(stand.plan_line())
@@ -48,10 +48,11 @@ data Stand {
   weight: F64,
   moisture: F64,
   length: F64 = 17.5,
+  block: Text = "",
 }
 
 fn Stand.plan_line(self) -> Text {
-  "{@name},{@spot.range},{@spot.column},{@hybrid},{@length.to_fixed(1)}\n"
+  "{@name},{@spot.range},{@spot.column},{@hybrid},{@length.to_fixed(1)},{@block}\n"
 }
 
 fn Stand.log_lines(self) -> List<Text> {
@@ -106,5 +107,6 @@ fn grow(spot: Spot, block: [Int], vigors: [F64], edit rng: random.Rng) -> Stand 
     weight: (soil + vigors[hybrid]) * length / 17.5,
     moisture: 16.0 + 0.35 * F64(days - 100) + rng.float(),
     length,
+    block: "{spot.range / 4 + 1}",
   }
 }

@@ -91,7 +91,7 @@ pub view DataForm(title: Str, original: Trial, harvest: Harvest?, on.save: Trial
           preview={@plan_preview}
           example={preview.plan_example}
         >
-          "A table of range, column and variety, and if you like plot, length, width or area. "
+          "A table of range, column and variety, and if you like plot, rep, length, width or area. "
           "Or a map, with a variety in each cell. Leave off a map's edge labels, which would be read as varieties. "
           "Write “alley” or “border” wherever else the combine weighed."
         </Paste>

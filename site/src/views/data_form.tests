@@ -14,7 +14,7 @@ test "a new trial is pasted, and starts with none of the sample's pins" {
   tab.type("Field plan", "Ash alley Oak")
   expect tab.texts(css(".paste p")) == [
     "3 weighings, starting with 28 lb at 15.5%.",
-    "1 range by 3 columns: 2 plots, 1 alley, 0 borders.",
+    "1 range by 3 columns: 2 plots in 1 block, 1 alley, 0 borders.",
   ]
   expect tab.has_text(css(".data-form"), "Leave off a map's edge labels")
   tab.type("Plot length (ft)", "20")
@@ -242,10 +242,10 @@ test "a length in meters is refused until the units are metric" {
 
 test "columns that aren't used are named, and don't stop the form" {
   set_time_limit(120s)
-  tab = paste_plan(oak_and_ash("Rep,Ear length", "1,7", "1,8"))
+  tab = paste_plan(oak_and_ash("Notes,Ear length", "1,7", "1,8"))
   expect said_of_plan(tab) == [
-    "1 range by 2 columns: 2 plots, 0 alleys, 0 borders. The size entered below applies to every plot.",
-    "Not used: “Rep” and “Ear length”.",
+    "1 range by 2 columns: 2 plots in 1 block, 0 alleys, 0 borders. The size entered below applies to every plot.",
+    "Not used: “Notes” and “Ear length”.",
   ]
   expect lay_and_rank(tab) == ["Oak 1 213.4", "Ash 2 142.2"]
 }
@@ -261,7 +261,7 @@ test "a title above a table is passed over" {
   set_time_limit(120s)
   tab = paste_plan("Trial 2026,,\nrange,column,variety\n1,1,A\n1,2,B")
   expect said_of_plan(tab) == [
-    "1 range by 2 columns: 2 plots, 0 alleys, 0 borders. The size entered below applies to every plot.",
+    "1 range by 2 columns: 2 plots in 1 block, 0 alleys, 0 borders. The size entered below applies to every plot.",
     "1 line above the headings was passed over.",
   ]
   expect lay_and_rank(tab) == ["A 1 213.4", "B 2 142.2"]

@@ -15,14 +15,14 @@ fn exported(tab: BrowserTab, button: Str) -> List<List<Text>> {
 // Each plot's variety, yield, status and doubt in its export. Choosing it shows the same doubt.
 fn plots(tab: BrowserTab) -> List<Text> {
   file = exported(tab, "Export plots")
-  expect file[0][9..] == ["Status", "Doubt"]
+  expect file[0][9..] == ["Status", "Doubt", "Block"]
   tab.click("Field")
   for row in file[1..] {
     tab.click(tile(row[0]))
     expect tab.texts(css(".inspector .doubt")).join("") == row[10]
   }
 
-  file[1..].map(row => "{row[1]}|{row[8..].join("|")}")
+  file[1..].map(row => "{row[1]}|{row[8..11].join("|")}")
 }
 
 // Each variety's name, yield and doubtful plots in its export. The copy and the table agree with

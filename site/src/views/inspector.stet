@@ -35,6 +35,7 @@ view Facts(harvest: Harvest, stop: Stop) {
     </h2>
     <p>
       "Range {stop.spot.range}, column {stop.spot.column}"
+      if stop.cell.block is some(block) { " · Block {block}" }
       if stop.cell.kind == :plot {
         " · {harvest.settings.area_of(stop.cell).to_fixed(1)} {units.length}²"
       }
