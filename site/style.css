@@ -46,3 +46,7 @@ main > .alert { margin: 0 0 .75rem }
 @media (max-width: 60rem) {
   .workbench { grid-template-columns: minmax(0, 1fr) }
 }
+
+/* Headings on two lines let every column of the yields fit a laptop. */
+.wrapped-headings thead th, .wrapped-headings thead th * { white-space: normal; line-height: 1.2 }
+.wrapped-headings thead th * { text-align: inherit }

@@ -2,6 +2,7 @@
 import ./fixtures { at }
 import ./grain { Settings, Units }
 import ./repairs { Repairs }
+import ./textbook { Point }
 import ./trial { Trial }
 
 pub type Hybrid = ash | elm | oak
@@ -53,6 +54,14 @@ pub fn Sown.by_hand(self, units: Units) -> F64? {
   } else {
     (at_15_percent / 1000.0) / (F64(@size()) / 10_000.0)
   }
+}
+
+pub fn points(plots: [Sown], units: Units) -> List<Point> {
+  plots.filter_map(plot => Point {
+    variety: plot.hybrid.name,
+    block: plot.block.name,
+    amount: try plot.by_hand(units),
+  })
 }
 
 pub fn average(amounts: [F64]) -> F64? {

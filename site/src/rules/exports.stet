@@ -1,5 +1,6 @@
 // The files that leave the page.
 import csv
+import ./comparison { Comparison, used_plots }
 import ./grain { Units }
 import ./harvest { Harvest, Stop }
 import ./report { Line }
@@ -11,11 +12,12 @@ pub fn by_variety(harvest: Harvest, separator: csv.Separator = ',') -> Text {
     "Plots used", "Held back", "Missing", "Doubtful",
   ]
 
-  written(headings, variety_rows(harvest), csv.Writer.for_people(separator, columns: [:words]))
+  rows = variety_rows(harvest, Comparison(used_plots(harvest.stops)))
+  written(headings, rows, csv.Writer.for_people(separator, columns: [:words]))
 }
 
-fn variety_rows(harvest: Harvest) -> List<List<Text>> {
-  spec all = report.lines(harvest)
+fn variety_rows(harvest: Harvest, compared: Comparison) -> List<List<Text>> {
+  spec all = report.lines(harvest, compared)
   claim result.size == all.size
   claim every index, line in all { is_variety_row(result[index], line, harvest.settings.units) }
 
@@ -24,7 +26,8 @@ fn variety_rows(harvest: Harvest) -> List<List<Text>> {
     "doubtful",
   ]
 
-  report.lines(harvest).map(line => fields.map(field => line.text(field, harvest.settings.units)))
+  report.lines(harvest, compared)
+    .map(line => fields.map(field => line.text(field, harvest.settings.units)))
 }
 
 // A variety with no mean has a blank for its yield and its rank, and never a zero.

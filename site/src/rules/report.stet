@@ -1,5 +1,6 @@
 // The results, as they're shown and exported.
 import fields
+import ./comparison { Comparison }
 import ./grain { Precise, Units }
 import ./harvest { Harvest, Stop }
 import ./varieties { Variety }
@@ -62,6 +63,7 @@ pub data Line {
   rank: Int?,
   name: Text,
   mean: Precise?,
+  adjusted: Precise?,
   percent: F64?,
   error: F64?,
   moisture: F64?,
@@ -74,10 +76,12 @@ pub data Line {
 
 pub Line is fields.Fields
 
-pub fn lines(harvest: Harvest) -> List<Line> {
+// `compared` is the harvest's own, which is worked out once for the lines and for the totals.
+pub fn lines(harvest: Harvest, compared: Comparison) -> List<Line> {
   claim are_lines_of(result, harvest.stops)
+  claim every line in result { line.adjusted == compared.adjusted.get(line.name) }
 
-  all = varieties.ranked(harvest.stops)
+  all = varieties.ranked(harvest.stops, adjusted: compared.adjusted)
   trial_mean = varieties.trial_mean(harvest.stops)
   prove every variety in all {
     are_counts_of(
@@ -94,6 +98,7 @@ pub fn lines(harvest: Harvest) -> List<Line> {
     rank: variety.rank_among(all),
     name: variety.name,
     mean: variety.mean,
+    adjusted: variety.adjusted,
     percent: percent_of(variety, trial_mean),
     error: variety.standard_error(),
     moisture: variety.moisture(),
@@ -131,16 +136,21 @@ spec fn is_line_of(line: Line, stops: [Stop]) -> Bool {
     and line.doubtful == own.count(plot => plot.doubt is not none)
 }
 
-// Its rank is one more than the number that beat it by over two millionths. With no mean, it has no
-// rank.
+// Its rank is one more than the number that beat it by over two millionths. With no yield, it has
+// no rank.
 spec fn is_ranked(line: Line, all: [Line]) -> Bool {
-  mean = line.mean else return line.rank is none
+  own = standing_of(line) else return line.rank is none
   line.rank is some(rank)
-    and rank == 1 + all.count(other => other.mean is some(theirs) and theirs.units - mean.units > 2)
+    and rank
+      == 1 + all.count(other => standing_of(other) is some(theirs) and theirs.units - own.units > 2)
+}
+
+spec fn standing_of(line: Line) -> Precise? {
+  if line.adjusted is some(amount) { amount } else { line.mean }
 }
 
 fn percent_of(variety: Variety, trial_mean: Precise?) -> F64? {
-  100.0 * F64(try variety.mean) / F64(try trial_mean)
+  100.0 * F64(try variety.standing()) / F64(try trial_mean)
 }
 
 // It's empty where there's no figure, so that no spreadsheet takes it for a zero.
@@ -149,6 +159,7 @@ pub fn Line.text(self, field: Str, units: Units) -> Text {
     "rank" => @rank.map(rank => "{rank}") else ""
     "name" => @name
     "mean" => @mean.map(mean => wording.yield(mean, units)) else ""
+    "adjusted" => @adjusted.map(amount => wording.yield(amount, units)) else ""
     "percent" => @percent?.to_fixed(0) else ""
     "error" => @error?.to_fixed(units.places) else ""
     "moisture" => @moisture?.to_fixed(1) else ""

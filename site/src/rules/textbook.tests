@@ -56,7 +56,9 @@ pub fn Textbook.pairs(self) -> List<(Text, Text)> {
 
 fn distinct(names: [Text]) -> List<Text> { Map.of(names, name => (name, true)).keys().sorted() }
 
-fn flag(is_set: Bool) -> F64 { if is_set { 1.0 } else { 0.0 } }
+fn flag(is_set: Bool) -> F64 {
+  if is_set { 1.0 } else { 0.0 }
+}
 
 fn dot(a: [F64], b: [F64]) -> F64 { List.filled_by(a.size, at => a[at] * b[at]).sum() }
 
@@ -67,7 +69,8 @@ fn inverse_of(matrix: [List<F64>]) -> List<List<F64>>? {
   for at in 0..size {
     if rows[at][at].abs() < 1e-9 { return none }
     pivot = rows[at].map(it => it / rows[at][at])
-    rows = rows.map(row => List.filled_by(2 * size, column => row[column] - row[at] * pivot[column]))
+    rows =
+      rows.map(row => List.filled_by(2 * size, column => row[column] - row[at] * pivot[column]))
     rows[at] = pivot
   }
 

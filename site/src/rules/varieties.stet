@@ -3,11 +3,23 @@ import ./grain { Precise, Yield }
 import ./harvest { Stop }
 
 // `yields` has one item for each plot that was measured, and `mean` is their average.
-pub data Variety { name: Text, plots: List<Stop>, yields: List<Yield>, mean: Precise? }
+pub data Variety {
+  name: Text,
+  plots: List<Stop>,
+  yields: List<Yield>,
+  mean: Precise?,
+  adjusted: Precise?,
+}
 
-// The highest mean comes first, and those with none come last.
-pub fn ranked(stops: [Stop]) -> List<Variety> {
+// What it's ranked by. Plain means decide where there are no adjusted yields.
+pub fn Variety.standing(self) -> Precise? {
+  if @adjusted is none { @mean } else { @adjusted }
+}
+
+// The highest comes first, and those with no yield come last, since an adjusted one can be below 0.
+pub fn ranked(stops: [Stop], adjusted: Map<Text, Precise> = Map()) -> List<Variety> {
   claim every variety in result { is_summary(variety, stops) }
+  claim every variety in result { variety.adjusted == adjusted.get(variety.name) }
 
   // No variety goes unreported, even if all of its plots are missing.
   claim every stop in stops {
@@ -25,26 +37,30 @@ pub fn ranked(stops: [Stop]) -> List<Variety> {
 
   claim every a in 0..result.size {
     every b in 0..a {
-      (result[a].mean?.units else 0) <= (result[b].mean?.units else 0)
+      if result[a].standing() is some(lower) {
+        result[b].standing() is some(higher) and lower <= higher
+      }
     }
   }
 
   var found = List<Variety>()
   for stop in stops {
     if stop.cell.kind == :plot and not found.any(variety => variety.name == stop.cell.variety) {
-      found.push(summarize(stop.cell.variety, stops))
+      found.push(summarize(stop.cell.variety, stops, adjusted.get(stop.cell.variety)))
     }
   }
 
-  found.sorted_by(variety => (-(variety.mean?.units else 0), variety.name[..]))
+  found.sorted_by(
+    variety => (variety.standing() is none, -(variety.standing()?.units else 0), variety.name[..])
+  )
 }
 
-fn summarize(name: Str, stops: [Stop]) -> Variety {
-  claim result.name == name and is_summary(result, stops)
+fn summarize(name: Str, stops: [Stop], adjusted: Precise?) -> Variety {
+  claim result.name == name and result.adjusted == adjusted and is_summary(result, stops)
 
   plots = stops.filter(stop => stop.cell.kind == :plot and stop.cell.variety == name)
   yields = plots.filter_map(plot => plot.outcome.yield())
-  Variety { name, plots, yields, mean: mean_of(yields) }
+  Variety { name, plots, yields, mean: mean_of(yields), adjusted }
 }
 
 pub spec fn plots_of(name: Str, stops: [Stop]) -> [Stop] {
@@ -97,8 +113,10 @@ const rounding: Precise = 0.000002
 
 // Varieties that tie share a rank.
 pub fn Variety.rank_among(self, all: [Variety]) -> Int? {
-  mean = try @mean
-  1 + all.count(other => other.mean is some(theirs) and theirs.units - mean.units > rounding.units)
+  own = try @standing()
+  1 + all.count(
+    other => other.standing() is some(theirs) and theirs.units - own.units > rounding.units
+  )
 }
 
 pub fn Variety.standard_error(self) -> F64? {

@@ -1,5 +1,6 @@
 // Yields by variety.
 import extra/data_table { column }
+import ../rules/comparison { Comparison, used_plots }
 import ../rules/grain { Precise }
 import ../rules/harvest { Harvest }
 import ../rules/report { Line, Span, Tally }
@@ -10,30 +11,51 @@ import ./skipped_passes { SkippedPasses }
 
 pub view Yields(harvest: Harvest) {
   live units = harvest.settings.units
-  live lines = report.lines(harvest)
+  live compared = Comparison(used_plots(harvest.stops))
+  live lines = report.lines(harvest, @compared)
+  live is_adjusted = harvest.plan.block_count() > 1 and not @compared.adjusted.is_empty()
+  live main = if @is_adjusted { "adjusted" } else { "mean" }
   live span = report.span_of(@lines)
   live tally = report.tally(harvest)
   live trial_mean = varieties.trial_mean(harvest.stops)
   live columns = [
     column("name", "Variety", width: 140),
     column("rank", "Rank", width: 80, searchable: false),
-    column("mean", "Yield ({@units.yield})", width: 128, searchable: false),
+    column(
+      "adjusted",
+      "Adjusted ({@units.yield})",
+      hidden: not @is_adjusted,
+      width: 112,
+      searchable: false,
+    ),
+    column(
+      "mean",
+      "{if @is_adjusted { "Plain mean" } else { "Yield" }} ({@units.yield})",
+      width: 120,
+      searchable: false,
+    ),
     column("spread", "Plots and their mean", width: 168, has_data: false),
-    column("percent", "% of trial", width: 100, searchable: false),
-    column("error", "Std. error", width: 100, searchable: false),
-    column("moisture", "Moisture (%)", width: 120, searchable: false),
-    column("measured", "Plots used", width: 108, searchable: false),
-    column("held", "Held back", width: 104, searchable: false),
+    column("percent", "% of trial", width: 84, searchable: false),
+    column("error", "Std. error", width: 80, searchable: false),
+    column("moisture", "Moisture (%)", width: 100, searchable: false),
+    column("measured", "Plots used", width: 80, searchable: false),
+    column("held", "Held back", width: 80, searchable: false),
     column("missing", "Missing", width: 90, searchable: false),
     column("doubtful", "Doubtful", width: 96, searchable: false),
   ]
   live table =
-    data_table.table(@lines, line => line.name, @columns, default_sort: "-mean", is_paged: false)
+    data_table.table(@lines, line => line.name, @columns, default_sort: "-{@main}", is_paged: false)
 
   <div class="card stack">
     <Totals harvest={harvest} tally={@tally} trial_mean={@trial_mean}/>
     <Cautions tally={@tally}/>
     <SkippedPasses harvest={harvest}/>
+    if @compared.obstacle is some(:unlinked(pair)) {
+      <p class="alert warning obstacle">
+        "{pair.one} and {pair.other} aren't linked: they have no used plots in the same block, even through other varieties. "
+        "So there are no adjusted yields, and the plain means decide the ranks."
+      </p>
+    }
     <div class="row">
       <data_table.Search table={@table}/>
       <ExportButtons harvest={harvest}/>
@@ -42,7 +64,7 @@ pub view Yields(harvest: Harvest) {
       table={@table}
       label="Yields by variety"
       cards={false}
-      class="pin-first"
+      class="pin-first wrapped-headings"
       style.max-height="75vh"
     >
       view cell(line, field) {
@@ -51,14 +73,19 @@ pub view Yields(harvest: Harvest) {
         } else {
           text = line.text(field, @units)
           is_doubtful = field == "doubtful" and line.doubtful > 0
-          <span class.mean={field == "mean"} class.muted={text == "0"} class.danger={is_doubtful}>
+          <span class.mean={field == @main} class.muted={text == "0"} class.danger={is_doubtful}>
             {if text.is_empty() { "–" } else { text }}
           </span>
         }
       }
     </data_table.Table>
     <small class="muted">
-      "Each yield is the plain mean of the plots used, with no correction for blocks. "
+      if @is_adjusted {
+        "An adjusted yield is corrected for the blocks that a variety's used plots are in, and decides its rank and its % of trial. "
+        "The standard error is that of the plain mean. "
+      } else {
+        "Each yield is the plain mean of the plots used, with no correction for blocks. "
+      }
       "A dot is a plot, and the dashed line is the trial's mean. "
       "A doubtful plot is used, but may have the wrong grain. Choose it under Field to see why."
     </small>

@@ -1,4 +1,4 @@
-import test_tabs { BrowserTab, css }
+import test_tabs { BrowserTab, css, open_tab }
 import ../pages { clean_log, open_trial, rows, short_log, tile }
 import ../rules/fixtures { at }
 import ../rules/plan { Spot }
@@ -81,4 +81,17 @@ test "a laptop shows the doubtful plots' column without scrolling" {
   (column, card) = (tab.bounding_box(css("thead th:last-child")), tab.bounding_box(css(".card")))
   expect tab.texts(css("thead th:last-child")) == ["Doubtful"]
   expect column.x + column.width <= card.x + card.width
+}
+
+test "so it does beside the adjusted yields, and cuts no heading short, whatever it's sorted by" {
+  set_time_limit(120s)
+  tab = open_tab("/")
+  tab.resize(1366, 768)
+  tab.click("Yields")
+  (column, card) = (tab.bounding_box(css("thead th:last-child")), tab.bounding_box(css(".card")))
+  expect tab.count(css("thead th")) == 12 and column.x + column.width <= card.x + card.width
+  for heading in tab.texts(css("thead th button")) {
+    tab.click(css("thead th button", text: heading))
+    expect not tab.overflows_horizontally(css("thead th *"))
+  }
 }
