@@ -2,6 +2,7 @@
 import ./fit { Fit, Observation, Unlinked }
 import ./grain { Precise, Yield }
 import ./harvest { Stop }
+import ./student { Level }
 
 // All that the comparison knows of a plot.
 pub data Used { variety: Text, block: Text?, amount: Yield }
@@ -14,21 +15,45 @@ pub fn used_plots(stops: [Stop]) -> List<Used> {
   })
 }
 
-// Why some of the figures don't exist.
-pub type Obstacle = no_yields | unlinked(Unlinked)
+// How large a difference has to be to be real, or why that can't be told.
+pub type Precision = known(Margins) | no_yields | unlinked(Unlinked) | one_variety | no_freedom
 
 // `adjusted` has every variety that has a yield, or else none at all.
-pub data Comparison { adjusted: Map<Text, Precise> = Map(), obstacle: Obstacle? = none }
+pub data Comparison { adjusted: Map<Text, Precise> = Map(), precision: Precision }
 
-pub fn Comparison.new(plots: [Used]) -> Comparison {
-  if plots.is_empty() { return Comparison { obstacle: :no_yields } }
+pub fn Comparison.new(plots: [Used], level: Level) -> Comparison {
+  if plots.is_empty() { return Comparison { precision: :no_yields } }
   (observations, bases) = within_blocks(plots)
-  fitted = Fit(observations) catch pair { return Comparison { obstacle: :unlinked(pair) } }
+  fitted = Fit(observations) catch pair { return Comparison { precision: :unlinked(pair) } }
   base = bases.sum(amount => F64(amount.units)) / F64(bases.size)
   Comparison {
     adjusted: Map.of(plots, plot => (plot.variety, cut(base + fitted.fitted(plot.variety)))),
+    precision: precision_of(fitted, level),
   }
 }
+
+pub fn Comparison.margins(self) -> read Margins? {
+  if @precision is :known(margins) { margins } else { none }
+}
+
+// `deviation` is the root of the error mean square.
+pub type Margins { fit: Fit, deviation: F64, t: F64 }
+
+fn precision_of(take fitted: Fit, level: Level) -> Precision {
+  if fitted.varieties().size < 2 { return :one_variety }
+  if fitted.freedom < 1 { return :no_freedom }
+  deviation = (fitted.squared_residuals / F64(fitted.freedom)).sqrt() / 1e6
+  t = student.two_sided_t(level, fitted.freedom)
+  :known(Margins { fit: fitted, deviation, t })
+}
+
+pub fn Margins.between(self, one: Str, other: Str) -> F64 {
+  @t * @deviation * @fit.pair_variance(one, other).sqrt()
+}
+
+pub fn Margins.lsd(self) -> F64 { @t * @deviation * @fit.mean_pair_variance().sqrt() }
+
+pub fn Margins.cv(self, trial_mean: Precise) -> F64 { 100.0 * @deviation / F64(trial_mean) }
 
 // Measures each yield, in millionths, from the first in its block, and gives those firsts too. So
 // how good a block is never enters the fit, even as a rounding error.

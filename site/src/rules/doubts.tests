@@ -95,8 +95,8 @@ fn expect_doubts_exported(drawn: Drawn) {
     expect row[10..] == [if row[9] == "Used" { doubts[column - 1] } else { "" }, ""]
   }
 
-  for row in csv.rows(exports.by_variety(harvest), ',')[1..] {
-    expect row[9..] == ["{plots.count(plot => plot[1] == row[0] and plot[10] != "")}"]
+  for row in csv.rows(exports.by_variety(harvest, :five_percent), ',')[1..] {
+    expect row[9] == "{plots.count(plot => plot[1] == row[0] and plot[10] != "")}"
   }
 }
 

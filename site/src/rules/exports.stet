@@ -4,15 +4,17 @@ import ./comparison { Comparison, used_plots }
 import ./grain { Units }
 import ./harvest { Harvest, Stop }
 import ./report { Line }
+import ./student { Level }
 import ./wording
 
-pub fn by_variety(harvest: Harvest, separator: csv.Separator = ',') -> Text {
+pub fn by_variety(harvest: Harvest, level: Level, separator: csv.Separator = ',') -> Text {
   headings: List<Text> = [
     "Variety", "Rank", yield_heading(harvest), "% of trial", "Std. error", "Moisture (%)",
-    "Plots used", "Held back", "Missing", "Doubtful",
+    "Plots used", "Held back", "Missing", "Doubtful", "Adjusted", "With the best",
+    "LSD ({level.label})", "CV (%)",
   ]
 
-  rows = variety_rows(harvest, Comparison(used_plots(harvest.stops)))
+  rows = variety_rows(harvest, Comparison(used_plots(harvest.stops), level))
   written(headings, rows, csv.Writer.for_people(separator, columns: [:words]))
 }
 
@@ -23,16 +25,19 @@ fn variety_rows(harvest: Harvest, compared: Comparison) -> List<List<Text>> {
 
   fields = [
     "name", "rank", "mean", "percent", "error", "moisture", "measured", "held", "missing",
-    "doubtful",
+    "doubtful", "adjusted", "is_with_best",
   ]
 
+  lsd = report.lsd_text(harvest, compared) else ""
+  cv = report.cv_text(harvest, compared) else ""
   report.lines(harvest, compared)
-    .map(line => fields.map(field => line.text(field, harvest.settings.units)))
+    .map(line => fields.map(field => line.text(field, harvest.settings.units)) + [lsd, cv])
 }
 
 // A variety with no mean has a blank for its yield and its rank, and never a zero.
 spec fn is_variety_row(row: [Text], line: Line, units: Units) -> Bool {
-  [name, rank, mean, _, _, _, measured, held, missing, doubtful] = row else return false
+  [name, rank, mean, _, _, _, measured, held, missing, doubtful, adjusted, mark, _, _] =
+    row else return false
   name == line.name
     and (if line.rank is some(place) { rank == "{place}" } else { rank == "" })
     and (if line.mean is some(amount) { mean == wording.yield(amount, units) } else { mean == "" })
@@ -40,6 +45,16 @@ spec fn is_variety_row(row: [Text], line: Line, units: Units) -> Bool {
     and held == "{line.held}"
     and missing == "{line.missing}"
     and doubtful == "{line.doubtful}"
+    and (if line.adjusted is some(amount) {
+      adjusted == wording.yield(amount, units)
+    } else {
+      adjusted == ""
+    })
+    and match line.is_with_best {
+      some(true) => mark == "yes"
+      some(false) => mark == "no"
+      none => mark == ""
+    }
 }
 
 // One row for each plot, in the order of the route, for a statistics program.

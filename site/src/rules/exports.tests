@@ -1,5 +1,6 @@
 import ./drawn { Hybrid, Sown }
 import ./fixtures { in_blocks, strip }
+import ./textbook
 
 // A figure is right to its last place, and a cell with none to give is blank.
 fn shows(cell: Str, wanted: F64?, places: Int) -> Bool {
@@ -52,13 +53,20 @@ test "the varieties' file has each variety once, with the mean of its measured p
   first: Sown,
   others: List<Sown>,
   units: Units,
+  level: Level,
 ) {
   plots = [first] + others
   separator = each(csv.Separator(','), '\t')
-  rows = csv.rows(by_variety(drawn.trial(plots, units).harvest(), separator: separator), separator)
+  rows = csv.rows(
+    by_variety(drawn.trial(plots, units).harvest(), level, separator: separator),
+    separator,
+  )
   sown = Hybrid.all.filter(hybrid => plots.any(plot => plot.hybrid == hybrid))
   expect rows[1..].map(row => row[0]).sorted() == sown.map(hybrid => Text(hybrid.name))
 
+  points = drawn.points(plots, units)
+  book = textbook.regress(points)
+  t = book?.t(level)
   for row in rows[1..] {
     own = plots.filter(plot => plot.hybrid.name == row[0])
     amounts = own.filter_map(plot => plot.by_hand(units))
@@ -67,9 +75,18 @@ test "the varieties' file has each variety once, with the mean of its measured p
     doubtful = List
       .filled_by(plots.size, index => index)
       .count(index => plots[index].hybrid.name == row[0] and is_doubtful(plots, index))
-    expect row[6..]
+    expect row[6..10]
       == ["{amounts.size}", "{held}", "{own.size - amounts.size - held}", "{doubtful}"]
     if amounts.is_empty() { expect row[1..6].all(cell => cell.is_empty()) }
+
+    places = if units == :us { 1 } else { 2 }
+    expect row.size == 14 and shows(row[10], book?.adjusted(row[0]), places)
+    if (book, t) is (some(fitted), some(known)) {
+      expect row[11] == fitted.mark(row[0], known)
+      expect shows(row[12], fitted.lsd(known), places) and shows(row[13], fitted.cv(points), 1)
+    } else {
+      expect row[11..] == ["", "", ""]
+    }
   }
 }
 
@@ -78,7 +95,7 @@ test "a name can't move a figure to another column, or run as a formula" {
   names: List<Text> = ["Oak, late", `Ash "B"`, "'=1+1", "'3-4"]
   yields: List<Text> = ["9.00", "8.00", "7.00", "6.00"]
 
-  varieties = csv.rows(by_variety(harvest), ',')[1..]
+  varieties = csv.rows(by_variety(harvest, :five_percent), ',')[1..]
   expect varieties.map(row => row[0]) == names and varieties.map(row => row[2]) == yields
   plots = csv.rows(by_plot(harvest), ',')[1..]
   expect plots.map(row => row[1]) == names and plots.map(row => row[8]) == yields
@@ -92,5 +109,5 @@ test "a block's name isn't taken for a date or a formula" {
 test "a mean is of the plots' yields before they're rounded" {
   harvest = strip("A A A", "8.004 20|8.004 20|8.007 20")
   expect csv.rows(by_plot(harvest), ',')[1..].map(row => row[8]) == ["8.00", "8.00", "8.01"]
-  expect csv.rows(by_variety(harvest), ',')[1][2] == "8.01"
+  expect csv.rows(by_variety(harvest, :five_percent), ',')[1][2] == "8.01"
 }

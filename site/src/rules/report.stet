@@ -64,6 +64,7 @@ pub data Line {
   name: Text,
   mean: Precise?,
   adjusted: Precise?,
+  is_with_best: Bool?,
   percent: F64?,
   error: F64?,
   moisture: F64?,
@@ -82,6 +83,7 @@ pub fn lines(harvest: Harvest, compared: Comparison) -> List<Line> {
   claim every line in result { line.adjusted == compared.adjusted.get(line.name) }
 
   all = varieties.ranked(harvest.stops, adjusted: compared.adjusted)
+  leaders = all.filter(variety => variety.rank_among(all) == 1)
   trial_mean = varieties.trial_mean(harvest.stops)
   prove every variety in all {
     are_counts_of(
@@ -99,6 +101,11 @@ pub fn lines(harvest: Harvest, compared: Comparison) -> List<Line> {
     name: variety.name,
     mean: variety.mean,
     adjusted: variety.adjusted,
+    is_with_best: if compared.margins() is some(margins) {
+      variety.is_with_best(leaders, margins)
+    } else {
+      none
+    },
     percent: percent_of(variety, trial_mean),
     error: variety.standard_error(),
     moisture: variety.moisture(),
@@ -160,6 +167,7 @@ pub fn Line.text(self, field: Str, units: Units) -> Text {
     "name" => @name
     "mean" => @mean.map(mean => wording.yield(mean, units)) else ""
     "adjusted" => @adjusted.map(amount => wording.yield(amount, units)) else ""
+    "is_with_best" => @is_with_best.map(is_with => if is_with { "yes" } else { "no" }) else ""
     "percent" => @percent?.to_fixed(0) else ""
     "error" => @error?.to_fixed(units.places) else ""
     "moisture" => @moisture?.to_fixed(1) else ""
@@ -169,6 +177,15 @@ pub fn Line.text(self, field: Str, units: Units) -> Text {
     "doubtful" => "{@doubtful}"
     else => panic("a line has no such figure")
   }
+}
+
+// These two are of the whole trial, and are none where they don't exist.
+pub fn lsd_text(harvest: Harvest, compared: Comparison) -> Text? {
+  compared.margins()?.lsd().to_fixed(harvest.settings.units.places)
+}
+
+pub fn cv_text(harvest: Harvest, compared: Comparison) -> Text? {
+  compared.margins()?.cv(try varieties.trial_mean(harvest.stops)).to_fixed(1)
 }
 
 // The lowest and the highest of the plots' yields.

@@ -7,7 +7,7 @@ import ./textbook
 import ./trial { Trial }
 
 fn lines_of(harvest: Harvest) -> List<Line> {
-  lines(harvest, Comparison(used_plots(harvest.stops)))
+  lines(harvest, Comparison(used_plots(harvest.stops), :five_percent))
 }
 
 fn is_near(found: F64?, wanted: F64?) -> Bool {

@@ -1,5 +1,6 @@
 // Least squares as a textbook does it, apart from the page's rules: a column for each variety and
-// for each block but the first, and the inverse of the whole matrix.
+// for each block but the first, and the inverse of the whole matrix. Only t is the page's own.
+import ./student { Level }
 
 pub data Point { variety: Text, block: Text, amount: F64 }
 
@@ -52,6 +53,37 @@ pub fn Textbook.pair_variance(self, one: Str, other: Str) -> F64 {
 
 pub fn Textbook.pairs(self) -> List<(Text, Text)> {
   @varieties.flat_map(one => @varieties.filter(it => it < one).map(other => (one, other)))
+}
+
+pub fn Textbook.t(self, level: Level) -> F64? {
+  if @freedom == 0 or @varieties.size == 1 { none } else { student.two_sided_t(level, @freedom) }
+}
+
+fn Textbook.error_mean_square(self) -> F64 { @squared_residuals / F64(@freedom) }
+
+pub fn Textbook.cv(self, points: [Point]) -> F64 {
+  100.0 * @error_mean_square().sqrt() * F64(points.size) / points.sum(point => point.amount)
+}
+
+fn Textbook.margin(self, one: Str, other: Str, t: F64) -> F64 {
+  t * (@error_mean_square() * @pair_variance(one, other)).sqrt()
+}
+
+pub fn Textbook.lsd(self, t: F64) -> F64 {
+  (@pairs().sum(((a, b)) => @margin(a, b, t).powi(2)) / F64(@pairs().size)).sqrt()
+}
+
+pub fn Textbook.mark(self, variety: Str, t: F64) -> Text {
+  own = @adjusted(variety) else return ""
+  for other in @varieties {
+    theirs = @adjusted(other) else panic("it was fitted")
+    is_first = @varieties.all(it => @adjusted(it) is some(amount) and amount - theirs <= 2e-6)
+    if is_first and (other == variety or theirs - own <= @margin(variety, other, t)) {
+      return "yes"
+    }
+  }
+
+  "no"
 }
 
 fn distinct(names: [Text]) -> List<Text> { Map.of(names, name => (name, true)).keys().sorted() }

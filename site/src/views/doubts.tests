@@ -29,7 +29,7 @@ fn plots(tab: BrowserTab) -> List<Text> {
 // it.
 fn varieties(tab: BrowserTab) -> List<Text> {
   file = exported(tab, "Export varieties")
-  expect file[0][8..] == ["Missing", "Doubtful"]
+  expect file[0][8..10] == ["Missing", "Doubtful"]
   tab.click("Copy varieties")
   expect csv.rows(tab.copied() else "", '\t') == file
   shown = rows(tab).map(row => row.split_text("|")).map(cells => "{cells[0]} {cells[10]}")

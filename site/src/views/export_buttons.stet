@@ -3,17 +3,18 @@ import icons { Icon }
 import widgets/toasts
 import ../rules/exports
 import ../rules/harvest { Harvest }
+import ../rules/student { Level }
 import ../session
 
-pub view ExportButtons(harvest: Harvest) {
+pub view ExportButtons(harvest: Harvest, level: Level) {
   <div class="row end">
-    <button class="ghost" on.click={copy_text(exports.by_variety(harvest, separator: '\t'))}>
+    <button class="ghost" on.click={copy_text(exports.by_variety(harvest, level, separator: '\t'))}>
       <Icon name={icons.clipboard_copy}/>"Copy varieties"
     </button>
     <button on.click={download("plots", exports.by_plot(harvest))}>
       <Icon name={icons.download}/>"Export plots"
     </button>
-    <button class="primary" on.click={download("varieties", exports.by_variety(harvest))}>
+    <button class="primary" on.click={download("varieties", exports.by_variety(harvest, level))}>
       <Icon name={icons.download}/>"Export varieties"
     </button>
   </div>

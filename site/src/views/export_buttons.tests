@@ -17,10 +17,10 @@ test "the varieties' file leaves a missing yield blank" {
   tab.click("Yields")
   tab.click("Export varieties")
   expect downloaded(tab, "Top field varieties.csv") == [
-    "Variety,Rank,Yield (t/ha at 20%),% of trial,Std. error,Moisture (%),Plots used,Held back,Missing,Doubtful",
-    "Oak,1,12.50,132,,20.0,1,1,0,0",
-    "Elm,2,8.00,84,1.00,25.0,2,0,0,1",
-    "Ash,,,,,,0,2,0,0",
+    "Variety,Rank,Yield (t/ha at 20%),% of trial,Std. error,Moisture (%),Plots used,Held back,Missing,Doubtful,Adjusted,With the best,LSD (0.05),CV (%)",
+    "Oak,1,12.50,132,,20.0,1,1,0,0,12.50,yes,22.01,14.9",
+    "Elm,2,8.00,84,1.00,25.0,2,0,0,1,8.00,yes,22.01,14.9",
+    "Ash,,,,,,0,2,0,0,,,22.01,14.9",
   ]
 }
 
@@ -51,5 +51,6 @@ test "the varieties are copied as a spreadsheet's cells" {
   tab = open_trial(clean_log)
   tab.click("Yields")
   tab.click("Copy varieties")
-  expect (tab.copied() else "").lines()[1] == "Oak\t1\t12.25\t120\t0.25\t20.0\t2\t0\t0\t0"
+  expect (tab.copied() else "").lines()[1]
+    == "Oak\t1\t12.25\t120\t0.25\t20.0\t2\t0\t0\t0\t12.25\tyes\t2.98\t9.1"
 }

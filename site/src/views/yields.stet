@@ -4,14 +4,15 @@ import ../rules/comparison { Comparison, used_plots }
 import ../rules/grain { Precise }
 import ../rules/harvest { Harvest }
 import ../rules/report { Line, Span, Tally }
+import ../rules/student { Level }
 import ../rules/varieties
 import ../rules/wording
 import ./export_buttons { ExportButtons }
 import ./skipped_passes { SkippedPasses }
 
-pub view Yields(harvest: Harvest) {
+pub view Yields(harvest: Harvest, level: Level) {
   live units = harvest.settings.units
-  live compared = Comparison(used_plots(harvest.stops))
+  live compared = Comparison(used_plots(harvest.stops), level)
   live lines = report.lines(harvest, @compared)
   live is_adjusted = harvest.plan.block_count() > 1 and not @compared.adjusted.is_empty()
   live main = if @is_adjusted { "adjusted" } else { "mean" }
@@ -50,7 +51,7 @@ pub view Yields(harvest: Harvest) {
     <Totals harvest={harvest} tally={@tally} trial_mean={@trial_mean}/>
     <Cautions tally={@tally}/>
     <SkippedPasses harvest={harvest}/>
-    if @compared.obstacle is some(:unlinked(pair)) {
+    if @compared.precision is :unlinked(pair) {
       <p class="alert warning obstacle">
         "{pair.one} and {pair.other} aren't linked: they have no used plots in the same block, even through other varieties. "
         "So there are no adjusted yields, and the plain means decide the ranks."
@@ -58,7 +59,7 @@ pub view Yields(harvest: Harvest) {
     }
     <div class="row">
       <data_table.Search table={@table}/>
-      <ExportButtons harvest={harvest}/>
+      <ExportButtons harvest={harvest} level={level}/>
     </div>
     <data_table.Table
       table={@table}
