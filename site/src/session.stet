@@ -11,6 +11,7 @@ import ./rules/repairs { Repair }
 import ./rules/wording
 import ./rules/route { Driving }
 import ./rules/sample
+import ./rules/student { Level }
 import ./rules/trial { Trial }
 
 // An Undo from before another tab's change would erase that tab's work.
@@ -61,6 +62,8 @@ pub fn take_back(repair: Repair) {
 }
 
 pub fn drive(driving: Driving) { save(Trial { ..@trial, driving }) }
+
+pub fn set_level(level: Level) { save(Trial { ..@trial, level }) }
 
 // This is for an edit of the open trial's data. Another trial has to come by `open`.
 pub fn revise(edited: Trial) {

@@ -8,6 +8,7 @@ import ./plan { Plan, Spot }
 import ./plan_text
 import ./repairs { Repair, Repairs }
 import ./route { Driving }
+import ./student { Level }
 
 pub data Trial {
   name: Text = "",
@@ -19,6 +20,7 @@ pub data Trial {
   // A table under a title that was saved without this was laid out as a map. It stays one until
   // it's edited, since its repairs name that map's spots.
   has_title: Bool = false,
+  level: Level = :five_percent,
 }
 
 pub Trial is Json

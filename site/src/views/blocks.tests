@@ -53,6 +53,12 @@ test "an older trial gains its blocks, and editing one keeps its pin" {
 
   // The last three plots are held back.
   expect exported_blocks(tab) == "Block,1,1,1,2,2,2,3,3,3"
+  expect exported(tab, "Export varieties").map(row => row[10..].join("|")) == [
+    "Adjusted|With the best|LSD (0.05)|CV (%)",
+    "10.90|yes|1.53|3.5",
+    "10.50|yes|1.53|3.5",
+    "8.80|no|1.53|3.5",
+  ]
 
   tab.click("Edit data")
   tab.type("Field plan", plan_in_blocks(three_by_three.replace("C2", "C1")))
@@ -91,7 +97,7 @@ test "the plain means decide while some varieties aren't linked, and Yields says
   tab.click("Yields")
   expect rows(tab).map(row => row.split_text("|")[..3].join(" "))
     == ["C 1 11.50", "A 2 10.00", "B 3 9.00", "D – –"]
-  expect tab.has_text(css(".obstacle"), "A and C aren't linked")
+  expect tab.has_text(css(".differences .alert"), "A and C aren't linked")
 
   tab.click("Undo")
   expect rows(tab).map(row => row.split_text("|")[..4].join(" "))

@@ -43,7 +43,7 @@ pub view Workspace(harvest: Harvest) {
     match @tab {
       :field => <Workbench harvest={harvest} on.finish={@tab = :yields}/>
       :weighings => <Weighings harvest={harvest} on.show={show(value)}/>
-      :yields => <Yields harvest={harvest} level={:five_percent}/>
+      :yields => <Yields harvest={harvest} level={session.trial.level}/>
     }
   </tabs.Panel>
 }

@@ -7,6 +7,7 @@ import ../rules/report { Line, Span, Tally }
 import ../rules/student { Level }
 import ../rules/varieties
 import ../rules/wording
+import ./differences { BestMark, Differences }
 import ./export_buttons { ExportButtons }
 import ./skipped_passes { SkippedPasses }
 
@@ -48,15 +49,16 @@ pub view Yields(harvest: Harvest, level: Level) {
     data_table.table(@lines, line => line.name, @columns, default_sort: "-{@main}", is_paged: false)
 
   <div class="card stack">
-    <Totals harvest={harvest} tally={@tally} trial_mean={@trial_mean}/>
+    <Totals
+      harvest={harvest}
+      tally={@tally}
+      trial_mean={@trial_mean}
+      compared={@compared}
+      level={level}
+    />
     <Cautions tally={@tally}/>
     <SkippedPasses harvest={harvest}/>
-    if @compared.precision is :unlinked(pair) {
-      <p class="alert warning obstacle">
-        "{pair.one} and {pair.other} aren't linked: they have no used plots in the same block, even through other varieties. "
-        "So there are no adjusted yields, and the plain means decide the ranks."
-      </p>
-    }
+    <Differences compared={@compared} level={level}/>
     <div class="row">
       <data_table.Search table={@table}/>
       <ExportButtons harvest={harvest} level={level}/>
@@ -74,6 +76,7 @@ pub view Yields(harvest: Harvest, level: Level) {
         } else {
           text = line.text(field, @units)
           is_doubtful = field == "doubtful" and line.doubtful > 0
+          if field == "rank" and line.is_with_best == true { <BestMark/> }
           <span class.mean={field == @main} class.muted={text == "0"} class.danger={is_doubtful}>
             {if text.is_empty() { "–" } else { text }}
           </span>
@@ -93,7 +96,13 @@ pub view Yields(harvest: Harvest, level: Level) {
   </div>
 }
 
-view Totals(harvest: Harvest, tally: Tally, trial_mean: Precise?) {
+view Totals(
+  harvest: Harvest,
+  tally: Tally,
+  trial_mean: Precise?,
+  compared: Comparison,
+  level: Level,
+) {
   units = harvest.settings.units
   moisture = harvest.settings.standard_moisture.text().without_trailing_zeros()
 
@@ -106,6 +115,16 @@ view Totals(harvest: Harvest, tally: Tally, trial_mean: Precise?) {
     <div><dt>"Plots used"</dt><dd>"{tally.measured}"</dd><dd>"of {tally.plots()}"</dd></div>
     <div><dt>"Held back"</dt><dd>"{tally.held}"</dd><dd>"until their counts agree"</dd></div>
     <div><dt>"Missing"</dt><dd>"{tally.missing}"</dd><dd>"left out, and never a zero"</dd></div>
+    <div>
+      <dt>"LSD ({level.label})"</dt>
+      <dd>{report.lsd_text(harvest, compared) else "–"}</dd>
+      <dd>"{units.yield}, a typical pair's margin"</dd>
+    </div>
+    <div>
+      <dt>"CV"</dt>
+      <dd>{report.cv_text(harvest, compared) else "–"}</dd>
+      <dd>"% of the trial's mean"</dd>
+    </div>
   </dl>
 }
 

@@ -15,7 +15,8 @@ test "varieties are ranked by their adjusted yields" {
     "Ash|2|10.50||102|0.50|20.0|2|0|0|0",
     "Elm|3|8.00||78|1.00|25.0|2|0|0|0",
   ]
-  expect totals(tab) == ["10.25", "6", "0", "0"] and tab.is_visible("t/ha at 20% moisture")
+  expect totals(tab) == ["10.25", "6", "0", "0", "2.98", "9.1"]
+    and tab.is_visible("t/ha at 20% moisture")
   expect tab.count(css(".alert")) == 0
 }
 
@@ -37,7 +38,7 @@ test "a plot that's skipped or left out doesn't drag its variety down" {
   tab.click("Leave out")
   tab.click("Yields")
   expect rows(tab)[1..] == ["Ash|2|10.00||92|–|20.0|1|0|1|0", "Elm|3|9.00||83|–|20.0|1|0|1|0"]
-  expect totals(tab) == ["10.88", "4", "0", "2"]
+  expect totals(tab) == ["10.88", "4", "0", "2", "5.80", "3.3"]
 }
 
 test "a stretch that's held back is in no average, and the page says so" {
@@ -55,7 +56,7 @@ test "a stretch that's held back is in no average, and the page says so" {
 test "with everything held back, there's no mean at all" {
   tab = open_trial(short_log)
   tab.click("Yields")
-  expect totals(tab) == ["–", "0", "6", "0"]
+  expect totals(tab) == ["–", "0", "6", "0", "–", "–"]
 
   // The alleys have grain, but only in a preview.
   expect tab.count(css(".alert.warning")) == 1 and tab.count(css(".alert.danger")) == 0
