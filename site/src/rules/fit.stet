@@ -57,8 +57,17 @@ pub fn Fit.pair_variance(self, one: Str, other: Str) -> F64 {
 pub fn Fit.mean_pair_variance(self) -> F64 {
   all = @estimates.values()
   count = F64(all.size)
-  center = List.filled_by(all[0].point.size, axis => all.sum(it => it.point[axis]) / count)
+  center = center_of(all.map(it => it.point))
   2.0 * all.sum(it => it.own / count + squared_distance(it.point, center) / (count - 1.0))
+}
+
+fn center_of(points: [List<F64>]) -> List<F64> {
+  var center = List.filled(points[0].size, 0.0)
+  for point in points {
+    for axis, along in point { center[axis] += along / F64(points.size) }
+  }
+
+  center
 }
 
 fn squared_distance(a: [F64], b: [F64]) -> F64 {
@@ -101,18 +110,21 @@ fn estimate(plots: [Numbered], variety_count: Size, block_count: Size) -> (List<
   })
 
   block_mean = mean(if is_by_variety { solved } else { levels })
+
+  // Each unknown has a point, and a group's is the center of its members'.
+  points = List.filled_by(
+    count,
+    unknown => equations.whiten(List.filled_by(count, at => if at == unknown { 1.0 } else { 0.0 })),
+  )
+
   estimates = List.filled_by(variety_count, variety => if is_by_variety {
     Estimate {
       fitted: levels[variety] + block_mean,
       own: 1.0 / F64(groups[variety].size),
-      point: equations.whiten(shares_of(groups[variety], count)),
+      point: center_of(groups[variety].map(it => points[it.unknown])),
     }
   } else {
-    Estimate {
-      fitted: solved[variety] + block_mean,
-      own: 0.0,
-      point: equations.whiten(List.filled_by(count, at => if at == variety { 1.0 } else { 0.0 })),
-    }
+    Estimate { fitted: solved[variety] + block_mean, own: 0.0, point: points[variety] }
   })
 
   (estimates, squared_residuals)

@@ -1,6 +1,6 @@
 // The results, as they're shown and exported.
 import fields
-import ./comparison { Comparison }
+import ./comparison { Comparison, Margins }
 import ./grain { Precise, Units }
 import ./harvest { Harvest, Stop }
 import ./varieties { Variety }
@@ -64,7 +64,6 @@ pub data Line {
   name: Text,
   mean: Precise?,
   adjusted: Precise?,
-  is_with_best: Bool?,
   percent: F64?,
   error: F64?,
   moisture: F64?,
@@ -73,6 +72,7 @@ pub data Line {
   missing: Int,
   doubtful: Int,
   yields: List<F64>,
+  is_with_best: Bool? = none,
 }
 
 pub Line is fields.Fields
@@ -82,8 +82,23 @@ pub fn lines(harvest: Harvest, compared: Comparison) -> List<Line> {
   claim are_lines_of(result, harvest.stops)
   claim every line in result { line.adjusted == compared.adjusted.get(line.name) }
 
-  all = varieties.ranked(harvest.stops, adjusted: compared.adjusted)
-  leaders = all.filter(variety => variety.rank_among(all) == 1)
+  unmarked = unmarked_lines(harvest, compared.adjusted)
+  margins = compared.margins() else return unmarked
+  leaders = unmarked.filter(line => line.rank == 1)
+  unmarked.map(line => Line { ..line, is_with_best: mark_of(line, leaders, margins) })
+}
+
+fn mark_of(line: Line, leaders: [Line], margins: Margins) -> Bool? {
+  own = try line.adjusted
+  line.rank == 1
+    or leaders.any(
+      leader => leader.adjusted is some(best)
+        and F64(best) - F64(own) <= margins.between(leader.name, line.name)
+    )
+}
+
+fn unmarked_lines(harvest: Harvest, adjusted: Map<Text, Precise>) -> List<Line> {
+  all = varieties.ranked(harvest.stops, adjusted: adjusted)
   trial_mean = varieties.trial_mean(harvest.stops)
   prove every variety in all {
     are_counts_of(
@@ -101,11 +116,6 @@ pub fn lines(harvest: Harvest, compared: Comparison) -> List<Line> {
     name: variety.name,
     mean: variety.mean,
     adjusted: variety.adjusted,
-    is_with_best: if compared.margins() is some(margins) {
-      variety.is_with_best(leaders, margins)
-    } else {
-      none
-    },
     percent: percent_of(variety, trial_mean),
     error: variety.standard_error(),
     moisture: variety.moisture(),

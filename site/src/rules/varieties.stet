@@ -1,5 +1,4 @@
 // Yields by variety.
-import ./comparison { Margins }
 import ./grain { Precise, Yield }
 import ./harvest { Stop }
 
@@ -118,16 +117,6 @@ pub fn Variety.rank_among(self, all: [Variety]) -> Int? {
   1 + all.count(
     other => other.standing() is some(theirs) and theirs.units - own.units > rounding.units
   )
-}
-
-// `leaders` are those that rank 1.
-pub fn Variety.is_with_best(self, leaders: [Variety], margins: Margins) -> Bool? {
-  own = try @adjusted
-  leaders.any(leader => leader.name == @name)
-    or leaders.any(
-      leader => leader.adjusted is some(best)
-        and F64(best) - F64(own) <= margins.between(leader.name, @name)
-    )
 }
 
 pub fn Variety.standard_error(self) -> F64? {
