@@ -4,10 +4,21 @@ import ./grain { Precise, Yield }
 import ./harvest { Stop }
 import ./student { Level }
 
+part proofs/comparison
+
 // All that the comparison knows of a plot.
 pub data Used { variety: Text, block: Text?, amount: Yield }
 
 pub fn used_plots(stops: [Stop]) -> List<Used> {
+  // It has each plot that has a yield, even a doubtful one, and nothing else.
+  spec measured = stops.filter(stop => stop.outcome is :measured(_))
+  claim result.size == measured.size
+  claim every index, stop in measured {
+    result[index].variety == stop.cell.variety
+      and result[index].block == stop.cell.block
+      and stop.outcome == :measured(result[index].amount)
+  }
+
   stops.filter_map(stop => Used {
     variety: stop.cell.variety,
     block: stop.cell.block,
@@ -19,9 +30,17 @@ pub fn used_plots(stops: [Stop]) -> List<Used> {
 pub type Precision = known(Margins) | no_yields | unlinked(Unlinked) | one_variety | no_freedom
 
 // `adjusted` has every variety that has a yield, or else none at all.
-pub data Comparison { adjusted: Map<Text, Precise> = Map(), precision: Precision }
+pub type Comparison {
+  pub readonly adjusted: Map<Text, Precise> = Map(),
+  pub readonly precision: Precision,
+}
 
 pub fn Comparison.new(plots: [Used], level: Level) -> Comparison {
+  claim every name: Text {
+    result.adjusted.has(name)
+      == (result.precision is not :unlinked(_) and any plot in plots { plot.variety == name })
+  }
+
   if plots.is_empty() { return Comparison { precision: :no_yields } }
   (observations, bases) = within_blocks(plots)
   fitted = Fit(observations) catch pair { return Comparison { precision: :unlinked(pair) } }
@@ -58,13 +77,30 @@ pub fn Margins.cv(self, trial_mean: Precise) -> F64 { 100.0 * @deviation / F64(t
 // Measures each yield, in millionths, from the first in its block, and gives those firsts too. So
 // how good a block is never enters the fit, even as a rounding error.
 fn within_blocks(plots: [Used]) -> (List<Observation>, List<Yield>) {
+  claim result.0 == plots.map(plot => measured_from_first(plot, plots))
+
   var bases = Map<Text?, Yield>(), observations = List<Observation>()
-  for Used { variety, block, amount } in plots {
+  for index, Used { variety, block, amount } in plots {
+    invariant every name: Text? {
+      bases.get(name) == plots[..index].first_where(plot => plot.block == name)?.amount
+    }
+
+    invariant observations == plots[..index].map(plot => measured_from_first(plot, plots))
+
     base = bases.get_or_insert(block, amount)
     observations.push(Observation { variety, block, amount: amount.units - base.units })
   }
 
   (observations, bases.values())
+}
+
+spec fn measured_from_first(plot: Used, plots: [Used]) -> Observation {
+  first = plots.first_where(other => other.block == plot.block) else plot
+  Observation {
+    variety: plot.variety,
+    block: plot.block,
+    amount: plot.amount.units - first.amount.units,
+  }
 }
 
 // A plain mean is cut at its last place. This is cut in the same way, but not for a float's own

@@ -23,6 +23,13 @@ fn variety_rows(harvest: Harvest, compared: Comparison) -> List<List<Text>> {
   claim result.size == all.size
   claim every index, line in all { is_variety_row(result[index], line, harvest.settings.units) }
 
+  // The LSD and the CV are on every row, and are blank if there are no margins.
+  claim every row in result {
+    row[12] == (report.lsd_text(harvest, compared) else "")
+      and row[13] == (report.cv_text(harvest, compared) else "")
+      and if compared.precision is not :known(_) { row[12] == "" and row[13] == "" }
+  }
+
   fields = [
     "name", "rank", "mean", "percent", "error", "moisture", "measured", "held", "missing",
     "doubtful", "adjusted", "is_with_best",

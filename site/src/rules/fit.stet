@@ -18,8 +18,9 @@ pub type Fit {
   pub readonly freedom: Int,
 }
 
-// There has to be at least one observation.
 pub fn Fit.new(observations: [Observation]) -> Fit {
+  require not observations.is_empty()
+
   var varieties = Map<Text, Size>(), blocks = Map<Text?, Size>(), plots = List<Numbered>()
   for seen in observations {
     plots.push(Numbered {

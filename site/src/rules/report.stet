@@ -3,8 +3,11 @@ import fields
 import ./comparison { Comparison, Margins }
 import ./grain { Precise, Units }
 import ./harvest { Harvest, Stop }
+import ./student { Level }
 import ./varieties { Variety }
 import ./wording
+
+part proofs/report
 
 // Each of the trial's plots is in just one of the first three counts.
 pub data Tally { measured: Int, held: Int, missing: Int, alleys_with_grain: Int, is_settled: Bool }
@@ -81,14 +84,50 @@ pub Line is fields.Fields
 pub fn lines(harvest: Harvest, compared: Comparison) -> List<Line> {
   claim are_lines_of(result, harvest.stops)
   claim every line in result { line.adjusted == compared.adjusted.get(line.name) }
+  claim every line in result { is_marked(line, result, compared) }
+
+  // No line is below one that it beat, or below one that has no yield.
+  claim every later in 0..result.size {
+    every earlier in 0..later { is_in_order(result[earlier], result[later]) }
+  }
 
   unmarked = unmarked_lines(harvest, compared.adjusted)
   margins = compared.margins() else return unmarked
   leaders = unmarked.filter(line => line.rank == 1)
-  unmarked.map(line => Line { ..line, is_with_best: mark_of(line, leaders, margins) })
+  marked = unmarked.map(line => Line { ..line, is_with_best: mark_of(line, leaders, margins) })
+  prove every line in unmarked {
+    if standing_of(line) is some(own) { count_above(own, marked) == count_above(own, unmarked) }
+  } by {
+    if standing_of(line) is some(own) { marks_change_no_rank(own, marked, unmarked) }
+  }
+
+  prove every index, line in unmarked {
+    identical(marked[index], Line { ..line, is_with_best: marked[index].is_with_best })
+  }
+
+  prove every leader in leaders {
+    any line in marked {
+      line.rank == 1 and line.name == leader.name and line.adjusted == leader.adjusted
+    }
+  }
+
+  prove every line in marked {
+    if line.rank == 1 {
+      any leader in leaders {
+        line.name == leader.name and line.adjusted == leader.adjusted
+      }
+    }
+  }
+
+  marked
 }
 
 fn mark_of(line: Line, leaders: [Line], margins: Margins) -> Bool? {
+  claim (result is none) == (line.adjusted is none)
+  claim if result is some(is_with) {
+    is_with == (line.rank == 1 or any leader in leaders { is_within_margin(line, leader, margins) })
+  }
+
   own = try line.adjusted
   line.rank == 1
     or leaders.any(
@@ -98,6 +137,15 @@ fn mark_of(line: Line, leaders: [Line], margins: Margins) -> Bool? {
 }
 
 fn unmarked_lines(harvest: Harvest, adjusted: Map<Text, Precise>) -> List<Line> {
+  claim are_lines_of(result, harvest.stops)
+  claim every line in result {
+    line.adjusted == adjusted.get(line.name) and line.is_with_best is none
+  }
+
+  claim every later in 0..result.size {
+    every earlier in 0..later { is_in_order(result[earlier], result[later]) }
+  }
+
   all = varieties.ranked(harvest.stops, adjusted: adjusted)
   trial_mean = varieties.trial_mean(harvest.stops)
   prove every variety in all {
@@ -157,9 +205,30 @@ spec fn is_line_of(line: Line, stops: [Stop]) -> Bool {
 // no rank.
 spec fn is_ranked(line: Line, all: [Line]) -> Bool {
   own = standing_of(line) else return line.rank is none
-  line.rank is some(rank)
-    and rank
-      == 1 + all.count(other => standing_of(other) is some(theirs) and theirs.units - own.units > 2)
+  line.rank is some(rank) and rank == 1 + count_above(own, all)
+}
+
+spec fn count_above(own: Precise, all: [Line]) -> Int {
+  all.count(other => standing_of(other) is some(theirs) and theirs.units - own.units > 2)
+}
+
+spec fn is_in_order(earlier: Line, later: Line) -> Bool {
+  lower = standing_of(later) else return true
+  standing_of(earlier) is some(higher) and lower <= higher
+}
+
+// It's with the best if it ranks 1, or trails one that does by no more than their own margin. With
+// no margins, or no adjusted yield, it's neither with them nor behind.
+spec fn is_marked(line: Line, all: [Line], compared: Comparison) -> Bool {
+  :known(margins) = compared.precision else return line.is_with_best is none
+  if line.adjusted is none { return line.is_with_best is none }
+  is_close = any other in all { other.rank == 1 and is_within_margin(line, other, margins) }
+  line.is_with_best == some(line.rank == 1 or is_close)
+}
+
+spec fn is_within_margin(line: Line, other: Line, margins: Margins) -> Bool {
+  (line.adjusted, other.adjusted) is (some(own), some(best))
+    and F64(best) - F64(own) <= margins.between(other.name, line.name)
 }
 
 spec fn standing_of(line: Line) -> Precise? {

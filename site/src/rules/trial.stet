@@ -52,7 +52,8 @@ pub fn stale_repairs(harvest: Harvest, plan: Plan, weighings: [Weighing]) -> Lis
     }
   }
 
-  // With the plan as it was, a repair outlasts another line's correction, or an edit further down.
+  // With the plan as it was, but for its blocks and sizes, a repair outlasts another line's
+  // correction, or an edit further down.
   claim every repair in result {
     is_plan_edited(repair, harvest.plan, plan)
       or is_line_edited(repair, harvest.weighings, weighings)
@@ -99,7 +100,11 @@ spec fn names_same_line(repair: Repair, before: [Weighing], after: [Weighing]) -
 }
 
 spec fn is_plan_edited(repair: Repair, before: Plan, after: Plan) -> Bool {
-  spot_of(repair) is some(spot) and (not before.cells.has(spot) or before.cells != after.cells)
+  spot = spot_of(repair) else return false
+  not before.cells.has(spot) or any other, was in before.cells {
+    not (after.cells.get(other) is some(now)
+      and (was.kind, was.name, was.variety) == (now.kind, now.name, now.variety))
+  }
 }
 
 spec fn is_line_edited(repair: Repair, before: [Weighing], after: [Weighing]) -> Bool {
