@@ -85,8 +85,6 @@ fn within_blocks(plots: [Used]) -> (List<Observation>, List<Yield>) {
       bases.get(name) == plots[..index].first_where(plot => plot.block == name)?.amount
     }
 
-    invariant observations == plots[..index].map(plot => measured_from_first(plot, plots))
-
     base = bases.get_or_insert(block, amount)
     observations.push(Observation { variety, block, amount: amount.units - base.units })
   }

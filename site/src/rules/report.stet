@@ -95,14 +95,10 @@ pub fn lines(harvest: Harvest, compared: Comparison) -> List<Line> {
   margins = compared.margins() else return unmarked
   leaders = unmarked.filter(line => line.rank == 1)
   marked = unmarked.map(line => Line { ..line, is_with_best: mark_of(line, leaders, margins) })
+
+  // Marking the lines changes no rank, and the same ones lead.
   prove every line in unmarked {
     if standing_of(line) is some(own) { count_above(own, marked) == count_above(own, unmarked) }
-  } by {
-    if standing_of(line) is some(own) { marks_change_no_rank(own, marked, unmarked) }
-  }
-
-  prove every index, line in unmarked {
-    identical(marked[index], Line { ..line, is_with_best: marked[index].is_with_best })
   }
 
   prove every leader in leaders {

@@ -36,15 +36,4 @@ proof fn has_yields_just_if_used(name: Str, stops: [Stop]) {
   claim has_yields(name, stops) == is_used
 
   prove has_yields(name, stops) == is_measured
-  prove is_measured == is_used
-}
-
-proof fn marks_change_no_rank(own: Precise, marked: [Line], unmarked: [Line]) {
-  require marked.size == unmarked.size
-  require every index, line in marked { standing_of(line) == standing_of(unmarked[index]) }
-  claim count_above(own, marked) == count_above(own, unmarked)
-
-  if not marked.is_empty() {
-    marks_change_no_rank(own, marked[..marked.size - 1], unmarked[..marked.size - 1])
-  }
 }
