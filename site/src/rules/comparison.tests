@@ -145,3 +145,26 @@ test "a plot that isn't used changes no figure, whatever its variety, block and 
       .filter(row => not row.starts_with("A  |||"))
     == figures(trial_of(plots), level: level)
 }
+
+test "2,000 plots give back the varieties that made them, in few blocks or in many" {
+  set_time_limit(120s)
+  (varieties, blocks) = each((1000, 2), (20, 100), (1000, 100), (2, 1000))
+
+  // The second half of the field is sown a few plots further on, so that its blocks overlap the
+  // first's.
+  plots = List.filled_by(2000, index => {
+    (variety, block) = ((index + index / 1000 * 7) % varieties, index * blocks / 2000)
+    Used {
+      variety: "{variety}",
+      block: "{block}",
+      amount: Precise.units(9_000_000 + 1000 * variety + 2000 * block),
+    }
+  })
+
+  found = Comparison(plots, :five_percent)
+  for variety in 0..varieties {
+    expect found.adjusted["{variety}"].units == 9_000_000 + 1000 * variety + 1000 * (blocks - 1)
+  }
+
+  expect found.margins()?.lsd().to_fixed(6) == "0.000000"
+}
