@@ -85,7 +85,7 @@ column numbers, since they can't be told from varieties.
 used, doubtful ones included. A variety's is its fitted yield, averaged equally over the blocks that
 have a used plot. Ranks, their ties, the rows' order and `% of trial` go by it. The plain mean, its
 standard error and the trial's mean take no account of blocks. Where the plan has several blocks,
-**Yields** shows the adjusted yield beside the plain one.
+**Yields** shows the adjusted yield beside the plain one. A star there marks those with the best.
 
 Two varieties are linked if they have used plots in the same block, or through others that do. If any
 two with yields aren't linked, there are no adjusted yields and none of the figures below, and the
@@ -139,32 +139,45 @@ as they were read, and says nothing of a call that panics.
 - **Each variety is reported once,** with that mean, its rank, and the true counts of its plots that
   were used, held back, missing and doubtful. The trial's own counts are true too, as is its count of
   settled alleys that have grain.
+- **Ranks and the rows' order go by the adjusted yields,** which every variety with a yield has, unless
+  some are found not to be linked. Then none has one, and the plain means decide. A variety with no
+  yield comes last, and has no rank, adjusted yield or mark.
+- **Where there are margins, a variety is with the best just if** it ranks 1, or trails one that does
+  by no more than their own margin. The fit itself, finding the links, Student's t, the margins, the
+  LSD, the CV and when they exist are only tested, against a textbook's regression and tables.
+- **The comparison takes just the plots that are used,** doubtful ones included. Taking any other stop
+  away changes no adjusted yield, margin or LSD. That it changes no CV is only tested.
+- **Raising every used plot's yield in one block by the same amount changes no margin, and no LSD.**
+  That it changes no difference between adjusted yields is only tested. They're cut at six decimals,
+  so a difference can move by one millionth.
 - **The exports' rows** are one for each variety, and one for each plot, with the right name, yield,
-  rank, counts, weighings' numbers, status and doubt. A missing yield is blank, and a plot that's held
-  back or skipped has no weight or moisture. The proof stops at those cells. How a number is written
-  and rounded, the words for a status or a doubt, the other figures, the headings and the CSV itself
-  are only tested.
+  adjusted yield, rank, mark, counts, weighings' numbers, status, doubt and block. A missing yield is
+  blank, and a plot that's held back or skipped has no weight or moisture. Every variety's row has the
+  same LSD and CV, which are blank with no margins. The proof stops at those cells. That Yields and the
+  export are given the open trial's own comparison and level, how a number is written and rounded, the
+  words for a status or a doubt, the other figures, the headings and the CSV itself are only tested.
 - **After an edit of the data, a repair is kept only if its plot and its weighing read the same.**
   It's never kept if the edit just deletes or adds one block of lines, starting at its line or above.
   For a single line, that holds even if another is added or deleted further down to keep the length,
   unless the result differs in only one line, which is taken for a correction. Nor is it kept if its
   line has moved any distance along with the one above it, where that one reads like no other. With
-  the plan unchanged, it does outlast another line's correction, and any edit below the next line
-  that reads differently, unless such a block could have given the same list. Other edits of several
-  lines, a map's cells moving over, and the form's removing the repairs are only tested.
+  the plan unchanged but for its blocks and sizes, it does outlast another line's correction, and any
+  edit below the next line that reads differently, unless such a block of lines could have given the
+  same list. Other edits of several lines, a map's cells moving over, and the form's removing the
+  repairs are only tested.
 - **A pasted list is refused if it has moisture readings, and all are below 1.** That the form stops
   at it, that other lists are accepted, and that 0 and `NA` are no reading, are only tested.
 - **Another trial replaces unsaved work only if you let it go,** or after saving it to a file. Telling
   whether there's unsaved work, the question's buttons, what's in the file, and that **New trial** and
   **File** go by this rule are only tested. The page can't tell if the browser's download is cancelled.
 
-These are only tested, too: reading what's pasted, that each column of a plan is used or named as
-unused, that a yield is the same in any accepted unit, the order of each route, the advice under
-**To settle** and its suggested repairs, the warnings that a stretch with no plots disagrees and that
-a pass is skipped, which spellings are one variety, a variety's percentage, standard error and
-moisture, saving and Undo, and all that's drawn, including the doubts on the page. Drawn trials are
-followed from their text to both exports, and compared with figures that are worked out apart from
-the page's rules.
+These are only tested, too: reading what's pasted, blocks included, that each column of a plan is used
+or named as unused, that a yield is the same in any accepted unit, the order of each route, the advice
+under **To settle** and its suggested repairs, the warnings that a stretch with no plots disagrees and
+that a pass is skipped, which spellings are one variety or block, a variety's percentage, standard
+error and moisture, saving and Undo, and all that's drawn, including the doubts and marks on the page.
+Drawn trials are followed from their text to both exports, and compared with figures that are worked
+out apart from the page's rules.
 
 A saved trial is checked as it's opened, so that its repairs can't contradict each other. One that
 names a plot or a weighing that isn't there brings a warning, which is only tested.
@@ -181,7 +194,10 @@ names a plot or a weighing that isn't there brings a warning, which is only test
 - Names that differ only in case, in the width of a space or in how an accent was typed are one
   variety, or one block.
 - `N/A`, `#N/A`, `.` and `-` are no block, just as `NA` is. Blocks go by their one column, so a name
-  that's used in two places is one block.
+  that's used in two places is one block. If no plot has one, the form names that column as unused.
+- An adjusted yield is an estimate for blocks that the variety may not be in, so it can be below 0.
+  The fit's time grows with the cube of the varieties or the blocks, whichever are fewer. With 500 of
+  each, **Yields** takes about half a second to open.
 - Joined weighings add their weights, and each moisture counts by its weight.
 - Yield is weight × (100 − moisture) ÷ (100 − standard moisture) ÷ area, in 56 lb bushels an acre or
   tonnes a hectare. Ranks go by the yields before they're rounded for show, and those within two
@@ -226,9 +242,9 @@ names a plot or a weighing that isn't there brings a warning, which is only test
     stet test           # runs the tests, some of them in Chromium
     stet release        # writes the site to site/dist
 
-site/src/rules has no vars or views. Begin there with alignment.stet, layout.stet and
-varieties.stet. Longer proofs are in its folder proofs. site/src/session.stet has the state, and
-site/src/views draws it.
+site/src/rules has no vars or views. Begin there with alignment.stet, layout.stet,
+varieties.stet and comparison.stet. Longer proofs are in its folder proofs. site/src/session.stet has
+the state, and site/src/views draws it.
 
 The page uses Stet's look, data_table, zoomable, undo, uploads, icons, dialog, toasts, tabs, menus,
 tooltips and shortcuts. It leaves out panes, since the side column has to move under the picture on a
