@@ -145,8 +145,8 @@ as they were read, and says nothing of a call that panics.
 - **Where there are margins, a variety is with the best just if** it ranks 1, or trails one that does
   by no more than their own margin. The fit itself, finding the links, Student's t, the margins, the
   LSD, the CV and when they exist are only tested, against a textbook's regression and tables.
-- **The comparison takes just the plots that are used,** doubtful ones included. Taking any other stop
-  away changes no adjusted yield, margin or LSD. That it changes no CV is only tested.
+- **The comparison takes just the plots that are used,** doubtful ones included. Once the list is laid,
+  no other stop affects an adjusted yield, a margin or the LSD. That none affects the CV is only tested.
 - **Raising every used plot's yield in one block by the same amount changes no margin, and no LSD.**
   That it changes no difference between adjusted yields is only tested. They're cut at six decimals,
   so a difference can move by one millionth.
