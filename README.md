@@ -79,6 +79,31 @@ column numbers, since they can't be told from varieties.
 - Under a table, the form says where the sizes come from, and names each column that it doesn't use,
   even a size that no plot needs. Those don't stop you going on.
 
+## Filling in a missing moisture
+
+A light plot may give too little grain for a moisture reading, and leaving it out flatters its variety.
+While **Fill in missing moistures** is ticked under **Yields**, a plot that would be `No moisture`
+takes the plain mean of its variety's other moistures, from any block. The tick is saved with the trial
+and can be undone. It's off in a new trial, and in one that was saved before there was a box.
+
+- **Only plots that are used, with a reading of their own, give a moisture,** doubtful ones included.
+  One that's left out, held back or missing gives none, even if it has a reading, since a plot that
+  isn't used must affect no figure. A filled moisture is never passed on.
+- Each counts once, whatever it weighs, and a joined plot counts with its combined moisture, unrounded.
+  The mean is rounded to two decimals, with a half going up. With none to take, the plot stays
+  `No moisture`.
+- A filled plot is `Used`, with the yield of its own weight and area at that moisture. It counts in
+  every figure, its variety's moisture and the picture's too, and can have a doubt.
+- Only a plot that's used is filled. So one that you leave out has no moisture again, and nor has one
+  that would get an `Impossible yield`, which is then its status.
+- Choosing the plot shows its moisture and says that it's filled in, and **Yields** counts such plots.
+  The plots' export gives that moisture, and always ends with `Moisture filled`, which is `yes` or
+  blank. The list, and its readings under **Weighings**, stay as they were pasted.
+
+Two things must always hold:
+- Ticking the box never changes the moisture or the yield of a plot that has its own reading.
+- With the box off, nothing is filled, and every figure comes from the readings alone.
+
 ## Comparing varieties
 
 **Adjusted yields** come from fitting yield = variety + block by least squares to the plots that are
@@ -104,8 +129,8 @@ says why a figure is missing. There you also choose the margins' level, 0.05 or 
 with the trial and can be undone. A new trial starts at 0.05.
 
 The varieties' export and its copy end with `Adjusted`, `With the best`, `LSD (0.05)` or `LSD (0.10)`,
-and `CV (%)`. The last two repeat on every row, and what doesn't exist is blank. The plots' export ends
-with `Block`, which is blank if the plan gives none.
+and `CV (%)`. The last two repeat on every row, and what doesn't exist is blank. The plots' export has
+`Block`, which is blank if the plan gives none.
 
 Two things must always hold:
 - Raising every used plot's yield in one block by the same amount changes no difference between
@@ -187,8 +212,8 @@ names a plot or a weighing that isn't there brings a warning, which is only test
 - An alley in the plan is a stop with a weighing of its own. If your combine doesn't weigh there,
   leave the alleys out of the plan.
 - A plot that weighs nothing (under 1 lb or kg, unless you change that) is missing, even if its crop
-  really failed, which raises its variety's mean. So is one with no moisture reading, and a moisture
-  of 0 is no reading.
+  really failed, which raises its variety's mean. So is one with no moisture reading, unless it's
+  filled in, and a moisture of 0 is no reading.
 - In a plan, `NA` is a variety's name like any other, and so are a map's edge labels. Only the
   headings under "Using it" give a size.
 - Names that differ only in case, in the width of a space or in how an accent was typed are one
