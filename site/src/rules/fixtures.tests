@@ -28,7 +28,10 @@ pub fn strip(map: Str, lines: Str, made: [Repair] = []) -> Harvest {
 // A table of one range. Each plot is a variety's letter and then its block, as in "A1 B1 A2".
 pub fn plan_in_blocks(plots: Str) -> Text {
   var text = "range,column,variety,Rep"
-  for index, plot in plots.words().list() { text.add("\n1,{index + 1},{plot[..1]},{plot[1..]}") }
+  for index, plot in plots.words().list() {
+    cells = if plot is "alley" | "border" { "{plot}," } else { "{plot[..1]},{plot[1..]}" }
+    text.add("\n1,{index + 1},{cells}")
+  }
 
   text
 }
@@ -50,4 +53,18 @@ pub const nine_weights = "10.6 10 8 11.2 11 9.6 14.5 13.5 12.4"
 // Block 3 has a weighing too many, so it's held back, and the pin before it is doubtful.
 pub fn with_block_held(plots: Str = three_by_three) -> Trial {
   in_blocks(plots, "{nine_weights} 12", made: [:pin(at(6), 5)])
+}
+
+// A trial whose missing moistures are filled in. "12/20" is a weighing of 12 kg at 20%.
+pub fn filling(cells: Str, weighings: Str, made: [Repair] = []) -> Trial {
+  Trial {
+    ..in_blocks(cells, "", made: made),
+    log_text: weighings.replace(" ", "\n").replace("/", " "),
+    fills_moistures: true,
+  }
+}
+
+// A's third plot is light, and has no moisture.
+pub fn with_light_plot(made: [Repair] = []) -> Trial {
+  filling("A1 B1 A2 B2 A3 B3", "12/20 11/18 13/22 12/19 7/NA 10/17", made: made)
 }

@@ -2,7 +2,8 @@
 import ./doubts { Doubt, Doubts }
 import ./grain { Grain, Settings, Yield }
 import ./layout { Fate, Layout, Leg, Load }
-import ./log { Weighing }
+import ./log { Moisture, Weighing }
+import ./moistures
 import ./plan { Cell, Plan, Spot }
 import ./repairs { Repair, Repairs }
 import ./route { Driving, Route }
@@ -30,7 +31,8 @@ pub fn Outcome.yield(self) -> Yield? {
   if self is :measured(amount) { amount } else { none }
 }
 
-// In a stretch that's held back, `grain` is only the preview's.
+// In a stretch that's held back, `grain` is only the preview's. It's always as it was weighed, and
+// a moisture that's filled in is in `filled`.
 pub type Stop {
   pub readonly spot: Spot,
   pub readonly cell: Cell,
@@ -38,6 +40,7 @@ pub type Stop {
   pub readonly grain: Grain?,
   pub readonly outcome: Outcome,
   pub readonly doubt: Doubt?,
+  pub readonly filled: Moisture? = none,
 }
   // Only a plot whose weighing is settled has a yield.
   claim if @outcome is :measured(_) { @cell.kind == :plot and @fate is :weighed(_) }
@@ -46,6 +49,12 @@ pub type Stop {
   claim (@outcome == :missing(:skipped)) == (@fate == :skipped)
   // Only a plot that's used has a doubt.
   claim @doubt is none or @outcome is :measured(_)
+  // Only a plot that's used, and has no reading of its own, has a moisture filled in.
+  claim @filled is none or (@outcome is :measured(_) and @grain?.moisture is none)
+
+pub fn Stop.moisture(self) -> F64? {
+  if @filled is some(moisture) { F64(moisture) } else { @grain?.moisture }
+}
 
 // `stops` are in the order of the route, and include those that were skipped.
 pub data Harvest {
@@ -63,6 +72,7 @@ pub fn Harvest.new(
   driving: Driving,
   repairs: Repairs,
   settings: Settings,
+  fills_moistures: Bool = false,
 ) -> Harvest {
   // What the page shows and exports is just what the layout decided.
   claim result.stops.map(stop => stop.spot) == Route(plan, driving).spots
@@ -109,6 +119,11 @@ pub fn Harvest.new(
     outcome = outcome_of(cell, fate, weighed, repairs.has(:leave_out(spot)), settings)
     doubt = if outcome is :measured(_) { in_doubt.at(spot) } else { none }
     stops.push(Stop { spot, cell, fate, grain: weighed, outcome, doubt })
+  }
+
+  if fills_moistures {
+    means = moistures.by_variety(stops)
+    stops = stops.map(stop => filled_in(stop, means.get(stop.cell.variety), in_doubt, settings))
   }
 
   prove every stop in stops { full_alleys.has(stop.spot) == is_full_alley(stop, settings) }
@@ -178,6 +193,22 @@ fn outcome_of(
   if settings.is_nothing(sample.weight) { return :missing(:empty) }
   moisture = sample.moisture else return :missing(:no_moisture)
   :measured(settings.yield_of(cell, sample.weight, moisture) else return :missing(:impossible))
+}
+
+// It changes only a plot that lacks nothing but a moisture.
+fn filled_in(stop: Stop, mean: Moisture?, in_doubt: Doubts, settings: Settings) -> Stop {
+  if stop.outcome != :missing(:no_moisture) { return stop }
+  moisture = mean else return stop
+  sample = stop.grain else panic("a plot that lacks only a moisture has a weight")
+  match settings.yield_of(stop.cell, sample.weight, F64(moisture)) {
+    some(amount) => Stop {
+      ..stop,
+      outcome: :measured(amount),
+      doubt: in_doubt.at(stop.spot),
+      filled: moisture,
+    }
+    none => Stop { ..stop, outcome: :missing(:impossible) }
+  }
 }
 
 pub fn Harvest.stop_at(self, spot: Spot) -> read Stop? {

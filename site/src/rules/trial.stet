@@ -21,6 +21,7 @@ pub data Trial {
   // it's edited, since its repairs name that map's spots.
   has_title: Bool = false,
   level: Level = :five_percent,
+  fills_moistures: Bool = false,
 }
 
 pub Trial is Json
@@ -29,7 +30,8 @@ pub Trial is Json
 pub fn Trial.harvest(self) -> Harvest {
   lines_above = if @has_title { plan_text.title_lines(@plan_text) } else { 0 }
   plan = plan_text.read_under(@plan_text, lines_above, @settings.units).plan
-  Harvest(plan, log.read_saved(@log_text).weighings, @driving, @repairs, @settings)
+  weighings = log.read_saved(@log_text).weighings
+  Harvest(plan, weighings, @driving, @repairs, @settings, fills_moistures: @fills_moistures)
 }
 
 // Any JSON object would read as a blank trial, so it has to have a plan and a log that work.

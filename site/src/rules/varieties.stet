@@ -129,8 +129,8 @@ pub fn Variety.standard_error(self) -> F64? {
 // The mean moisture at harvest of the plots that were measured.
 pub fn Variety.moisture(self) -> F64? {
   measured = @plots.filter(plot => plot.outcome is :measured(_))
-  readings = measured.filter_map(plot => plot.grain?.moisture)
-  if readings.is_empty() { none } else { readings.sum() / F64(readings.size) }
+  moistures = measured.filter_map(plot => plot.moisture())
+  if moistures.is_empty() { none } else { moistures.sum() / F64(moistures.size) }
 }
 
 pub fn Variety.held_count(self) -> Int { @plots.count(plot => plot.outcome == :missing(:held)) }
