@@ -92,7 +92,7 @@ fn expect_doubts_exported(drawn: Drawn) {
   plots = csv.rows(exports.by_plot(harvest), ',')[1..]
   for row in plots {
     column = row[3].to_int() else panic("a column is a number")
-    expect row[10..] == [if row[9] == "Used" { doubts[column - 1] } else { "" }, ""]
+    expect row[10..] == [if row[9] == "Used" { doubts[column - 1] } else { "" }, "", ""]
   }
 
   for row in csv.rows(exports.by_variety(harvest, :five_percent), ',')[1..] {

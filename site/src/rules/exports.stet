@@ -70,6 +70,7 @@ pub fn by_plot(harvest: Harvest) -> Text {
   headings: List<Text> = [
     "Plot", "Variety", "Range", "Column", "Weighings", "Weight ({units.weight})", "Moisture (%)",
     "Area (sq {units.length})", yield_heading(harvest), "Status", "Doubt", "Block",
+    "Moisture filled",
   ]
 
   // A block's name, such as 1-2, is no more a date than a variety's is.
@@ -92,7 +93,7 @@ fn plot_rows(harvest: Harvest) -> List<List<Text>> {
 
 // Only a plot that was measured has a yield, and only one that's settled has any reading at all.
 spec fn is_plot_row(row: [Text], plot: Stop, units: Units) -> Bool {
-  [name, variety, range, column, weighings, weight, moisture, _, yield, status, doubt, block] =
+  [name, variety, range, column, weighings, weight, moisture, _, yield, status, doubt, block, _] =
     row else return false
 
   has_own_readings = match plot.fate {
@@ -105,12 +106,20 @@ spec fn is_plot_row(row: [Text], plot: Stop, units: Units) -> Bool {
     :missing(gap) => yield == "" and status == gap.label and status != "Used"
   }
 
+  // A moisture that's filled in never passes for a reading.
+  reading = if plot.fate is :weighed(_) { plot.grain?.moisture } else { none }
+  has_own_moisture = match plot.filled {
+    some(mean) => moisture == F64(mean).to_fixed(2) and row[12] == "yes"
+    none => moisture == (reading?.to_fixed(2) else "") and row[12] == ""
+  }
+
   name == plot.cell.name
     and variety == plot.cell.variety
     and range == "{plot.spot.range}"
     and column == "{plot.spot.column}"
     and has_own_readings
     and has_own_yield
+    and has_own_moisture
     and (if plot.doubt is some(own) { doubt == own.label and doubt != "" } else { doubt == "" })
     and block == (plot.cell.block else "")
 }
@@ -126,12 +135,13 @@ fn plot_row(harvest: Harvest, stop: Stop) -> List<Text> {
     "{stop.spot.column}",
     if stop.fate is :weighed(load) { wording.numbers(load) } else { "" },
     settled.map(grain => grain.weight.text().without_trailing_zeros()) else "",
-    settled?.moisture?.to_fixed(2) else "",
+    if settled is none { "" } else { stop.moisture()?.to_fixed(2) else "" },
     harvest.settings.area_of(stop.cell).to_fixed(2),
     stop.outcome.yield().map(amount => wording.yield(amount, harvest.settings.units)) else "",
     if stop.outcome is :missing(gap) { gap.label } else { "Used" },
     stop.doubt?.label else "",
     stop.cell.block else "",
+    if stop.filled is none { "" } else { "yes" },
   ]
 }
 

@@ -1,6 +1,7 @@
 import ./drawn { Hybrid, Sown }
-import ./fixtures { in_blocks, strip }
+import ./fixtures { at, in_blocks, strip, with_light_plot }
 import ./textbook
+import ./trial { Trial }
 
 // A figure is right to its last place, and a cell with none to give is blank.
 fn shows(cell: Str, wanted: F64?, places: Int) -> Bool {
@@ -44,7 +45,7 @@ test "the plots' file reads back as the trial that was drawn" (
     expect shows(row[7], F64(plot.size()), 2)
     expect shows(row[8], plot.by_hand(units), if units == :us { 1 } else { 2 })
     doubt = if is_doubtful(plots, index) { "Beside a held stretch" } else { "" }
-    expect row[9..] == [plot.event.status, doubt, plot.block.name]
+    expect row[9..] == [plot.event.status, doubt, plot.block.name, ""]
     number += plot.lines().size
   }
 }
@@ -104,6 +105,24 @@ test "a name can't move a figure to another column, or run as a formula" {
 test "a block's name isn't taken for a date or a formula" {
   plots = csv.rows(by_plot(in_blocks("A1 A3-4 A=1+1", "9 8 7").harvest()), ',')
   expect plots.map(row => row[11]) == ["Block", "1", "'3-4", "'=1+1"]
+}
+
+test "the plots' file marks a moisture that's filled in, and has that column even with none" {
+  (trial, light_plot) = each(
+    (with_light_plot(), "#5,7,21.00,10.00,6.54,Used,,3,yes"),
+    (Trial { ..with_light_plot(), fills_moistures: false }, "#5,7,,10.00,,No moisture,,3,"),
+    (with_light_plot(made: [:leave_out(at(5))]), "#5,7,,10.00,,Left out,,3,"),
+  )
+  rows = csv.rows(by_plot(trial.harvest()), ',')
+  expect rows[0][11..] == ["Block", "Moisture filled"]
+  expect rows[1..].map(row => row[4..].join(",")) == [
+    "#1,12,20.00,10.00,11.36,Used,,1,",
+    "#2,11,18.00,10.00,10.67,Used,,1,",
+    "#3,13,22.00,10.00,12.00,Used,,2,",
+    "#4,12,19.00,10.00,11.50,Used,,2,",
+    light_plot,
+    "#6,10,17.00,10.00,9.82,Used,,3,",
+  ]
 }
 
 test "a mean is of the plots' yields before they're rounded" {

@@ -15,7 +15,7 @@ fn exported(tab: BrowserTab, button: Str) -> List<List<Text>> {
 }
 
 fn exported_blocks(tab: BrowserTab) -> Text {
-  exported(tab, "Export plots").map(row => row[11..].join("|")).join(",")
+  exported(tab, "Export plots").map(row => row[11]).join(",")
 }
 
 // This is `with_block_held`, as the page saved it before it knew of blocks.

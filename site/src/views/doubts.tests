@@ -15,7 +15,7 @@ fn exported(tab: BrowserTab, button: Str) -> List<List<Text>> {
 // Each plot's variety, yield, status and doubt in its export. Choosing it shows the same doubt.
 fn plots(tab: BrowserTab) -> List<Text> {
   file = exported(tab, "Export plots")
-  expect file[0][9..] == ["Status", "Doubt", "Block"]
+  expect file[0][9..] == ["Status", "Doubt", "Block", "Moisture filled"]
   tab.click("Field")
   for row in file[1..] {
     tab.click(tile(row[0]))

@@ -29,13 +29,13 @@ test "the plots' file has no weight for a plot that's held back" {
   tab.click("Yields")
   tab.click("Export plots")
   expect downloaded(tab, "Top field plots.csv") == [
-    "Plot,Variety,Range,Column,Weighings,Weight (kg),Moisture (%),Area (sq m),Yield (t/ha at 20%),Status,Doubt,Block",
-    "101,Ash,1,1,,,,10.00,,Held back,,",
-    "201,Oak,3,1,,,,10.00,,Held back,,",
-    "202,Ash,3,2,,,,10.00,,Held back,,",
-    "102,Elm,1,2,#5,8,30.00,10.00,7.00,Used,Beside a held stretch,",
-    "103,Oak,1,3,#6,12.5,20.00,10.00,,Left out,,",
-    "203,Elm,3,3,#8,4.5,20.00,5.00,9.00,Used,,",
+    "Plot,Variety,Range,Column,Weighings,Weight (kg),Moisture (%),Area (sq m),Yield (t/ha at 20%),Status,Doubt,Block,Moisture filled",
+    "101,Ash,1,1,,,,10.00,,Held back,,,",
+    "201,Oak,3,1,,,,10.00,,Held back,,,",
+    "202,Ash,3,2,,,,10.00,,Held back,,,",
+    "102,Elm,1,2,#5,8,30.00,10.00,7.00,Used,Beside a held stretch,,",
+    "103,Oak,1,3,#6,12.5,20.00,10.00,,Left out,,,",
+    "203,Elm,3,3,#8,4.5,20.00,5.00,9.00,Used,,,",
   ]
 }
 
@@ -44,7 +44,7 @@ test "a joined plot names both of its weighings" {
   tab.click("Yields")
   tab.click("Export plots")
   expect downloaded(tab, "Top field plots.csv")[2]
-    == "201,Oak,3,1,#3 + #4,12,20.00,10.00,12.00,Used,,"
+    == "201,Oak,3,1,#3 + #4,12,20.00,10.00,12.00,Used,,,"
 }
 
 test "the varieties are copied as a spreadsheet's cells" {
