@@ -65,6 +65,8 @@ pub fn drive(driving: Driving) { save(Trial { ..@trial, driving }) }
 
 pub fn set_level(level: Level) { save(Trial { ..@trial, level }) }
 
+pub fn set_filling(fills_moistures: Bool) { save(Trial { ..@trial, fills_moistures }) }
+
 // This is for an edit of the open trial's data. Another trial has to come by `open`.
 pub fn revise(edited: Trial) {
   save(edited)

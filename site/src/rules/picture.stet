@@ -103,7 +103,7 @@ pub fn look_of(harvest: Harvest, stop: Stop) -> Look {
 fn value_of(stop: Stop, layer: Layer) -> F64? {
   match layer {
     :weight => F64(try stop.grain?.weight)
-    :moisture => stop.grain?.moisture
+    :moisture => stop.moisture()
     :yield => F64(try stop.outcome.yield())
   }
 }
@@ -124,6 +124,7 @@ fn describe(harvest: Harvest, stop: Stop) -> Text {
     parts.push("{wording.numbers(load)}: {wording.reading(stop.grain, harvest.settings.units)}")
   }
 
+  if stop.filled is some(moisture) { parts.push("moisture filled in at {moisture}%") }
   if stop.outcome is :missing(gap) and gap != :not_a_plot { parts.push(gap.label.lower_ascii()) }
   if harvest.repairs.pin_at(stop.spot) is not none { parts.push("pinned") }
   if harvest.looks_wrong(stop) { parts.push("looks wrong") }

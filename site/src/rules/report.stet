@@ -10,7 +10,14 @@ import ./wording
 part proofs/report
 
 // Each of the trial's plots is in just one of the first three counts.
-pub data Tally { measured: Int, held: Int, missing: Int, alleys_with_grain: Int, is_settled: Bool }
+pub data Tally {
+  measured: Int,
+  held: Int,
+  missing: Int,
+  filled: Int,
+  alleys_with_grain: Int,
+  is_settled: Bool,
+}
 
 pub fn Tally.plots(self) -> Int { @measured + @held + @missing }
 
@@ -21,6 +28,8 @@ pub fn tally(harvest: Harvest) -> Tally {
     result.held,
     result.missing,
   )
+
+  claim result.filled == harvest.stops.count(stop => stop.filled is not none)
 
   // The warning counts every alley that was settled with grain in it, and nothing else.
   claim result.alleys_with_grain == harvest.stops.count(
@@ -33,6 +42,7 @@ pub fn tally(harvest: Harvest) -> Tally {
   plots = harvest.stops.filter(stop => stop.cell.kind == :plot)
   measured = plots.count(plot => plot.outcome is :measured(_))
   held = plots.count(plot => plot.outcome == :missing(:held))
+  filled = harvest.stops.count(stop => stop.filled is not none)
 
   // An alley that's held back casts no doubt on the yields that are counted.
   alleys_with_grain = harvest.stops.count(
@@ -43,7 +53,8 @@ pub fn tally(harvest: Harvest) -> Tally {
 
   // A stretch can disagree and have no plot to hold back, as between two pins side by side.
   is_settled = not harvest.legs.any(leg => leg.is_held)
-  Tally { measured, held, missing: plots.size - measured - held, alleys_with_grain, is_settled }
+  missing = plots.size - measured - held
+  Tally { measured, held, missing, filled, alleys_with_grain, is_settled }
 }
 
 spec fn are_counts_of(plots: [Stop], measured: Int, held: Int, missing: Int) -> Bool {

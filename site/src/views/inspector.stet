@@ -60,6 +60,11 @@ view Facts(harvest: Harvest, stop: Stop) {
       </dd>
     </div>
   </dl>
+  if stop.filled is some(moisture) {
+    <p class="alert filled">
+      "Its moisture of {moisture}% is filled in, from its variety's other plots."
+    </p>
+  }
   if stop.doubt is some(doubt) { <p class="alert warning doubt">{doubt.label}</p> }
 }
 

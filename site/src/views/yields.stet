@@ -9,6 +9,7 @@ import ../rules/varieties
 import ../rules/wording
 import ./differences { BestMark, Differences }
 import ./export_buttons { ExportButtons }
+import ./filling { Filling }
 import ./skipped_passes { SkippedPasses }
 
 pub view Yields(harvest: Harvest, level: Level) {
@@ -58,6 +59,7 @@ pub view Yields(harvest: Harvest, level: Level) {
     />
     <Cautions tally={@tally}/>
     <SkippedPasses harvest={harvest}/>
+    <Filling filled_count={@tally.filled}/>
     <Differences compared={@compared} level={level}/>
     <div class="row">
       <data_table.Search table={@table}/>
