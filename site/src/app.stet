@@ -144,7 +144,11 @@ view TopBar() {
   match @form {
     some(:new_trial) => <DataForm
       title="New trial"
-      original={Trial { settings: session.trial.settings, level: :five_percent, fills_moistures: false }}
+      original={Trial {
+        settings: session.trial.settings,
+        level: :five_percent,
+        fills_moistures: false,
+      }}
       harvest={none}
       on.save={start(value)}
       on.close={@form = none}

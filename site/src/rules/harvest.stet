@@ -49,8 +49,15 @@ pub type Stop {
   claim (@outcome == :missing(:skipped)) == (@fate == :skipped)
   // Only a plot that's used has a doubt.
   claim @doubt is none or @outcome is :measured(_)
-  // Only a plot that's used, and has no reading of its own, has a moisture filled in.
-  claim @filled is none or (@outcome is :measured(_) and @grain?.moisture is none)
+  // A moisture is missing, or is filled in, only on a settled plot with a weight and no reading.
+  claim if @outcome == :missing(:no_moisture) or @filled is not none {
+    @cell.kind == :plot
+      and @fate is :weighed(_)
+      and @grain is some(sample)
+      and sample.moisture is none
+  }
+  // A plot that's filled is used.
+  claim @filled is none or @outcome is :measured(_)
 
 pub fn Stop.moisture(self) -> F64? {
   if @filled is some(moisture) { F64(moisture) } else { @grain?.moisture }
@@ -72,7 +79,6 @@ pub fn Harvest.new(
   driving: Driving,
   repairs: Repairs,
   settings: Settings,
-  fills_moistures: Bool = false,
 ) -> Harvest {
   // What the page shows and exports is just what the layout decided.
   claim result.stops.map(stop => stop.spot) == Route(plan, driving).spots
@@ -91,6 +97,12 @@ pub fn Harvest.new(
 
   // A settled plot with a good weight and moisture gets their yield, for its own area.
   claim every stop in result.stops { has_own_yield(stop, repairs, settings) }
+
+  // One that lacks only a moisture is reported as that, and nothing is filled in yet.
+  claim every stop in result.stops {
+    (stop.outcome == :missing(:no_moisture)) == lacks_only_moisture(stop, repairs, settings)
+      and stop.filled is none
+  }
 
   // A plot has a doubt just if it's used, and one of the layout's stretches gives cause for it.
   claim result.legs == Layout(Route(plan, driving), weighings.size, repairs).legs
@@ -119,11 +131,6 @@ pub fn Harvest.new(
     outcome = outcome_of(cell, fate, weighed, repairs.has(:leave_out(spot)), settings)
     doubt = if outcome is :measured(_) { in_doubt.at(spot) } else { none }
     stops.push(Stop { spot, cell, fate, grain: weighed, outcome, doubt })
-  }
-
-  if fills_moistures {
-    means = moistures.by_variety(stops)
-    stops = stops.map(stop => filled_in(stop, means.get(stop.cell.variety), in_doubt, settings))
   }
 
   prove every stop in stops { full_alleys.has(stop.spot) == is_full_alley(stop, settings) }
@@ -155,6 +162,15 @@ spec fn has_own_yield(stop: Stop, repairs: Repairs, settings: Settings) -> Bool 
   } else {
     stop.outcome is :missing(_)
   }
+}
+
+spec fn lacks_only_moisture(stop: Stop, repairs: Repairs, settings: Settings) -> Bool {
+  stop.cell.kind == :plot
+    and stop.fate is :weighed(_)
+    and not repairs.has(:leave_out(stop.spot))
+    and stop.grain is some(sample)
+    and not settings.is_nothing(sample.weight)
+    and sample.moisture is none
 }
 
 spec fn doubt_of(stop: Stop, stops: [Stop], legs: [Leg], settings: Settings) -> Doubt? {
@@ -195,7 +211,56 @@ fn outcome_of(
   :measured(settings.yield_of(cell, sample.weight, moisture) else return :missing(:impossible))
 }
 
-// It changes only a plot that lacks nothing but a moisture.
+pub fn Harvest.with_moistures_filled(self) -> Harvest {
+  claim identical(result, Harvest { ..self, stops: result.stops })
+    and result.stops.size == @stops.size
+
+  // Nothing changes for a plot that has its own reading, or that's missing for another reason.
+  claim every index, was in @stops {
+    if was.grain?.moisture is not none or was.outcome != :missing(:no_moisture) {
+      identical(result.stops[index], was)
+    }
+  }
+
+  // No stop moves, or gets other weighings.
+  claim every index, was in @stops { is_laid_alike(was, result.stops[index]) }
+
+  claim every index, was in @stops {
+    if was.outcome == :missing(:no_moisture) { takes_its_mean(result.stops[index], self) }
+  }
+
+  // A filled plot has a doubt for just the same reasons as any other.
+  claim every index, was in @stops {
+    if was.outcome == :missing(:no_moisture) {
+      result.stops[index].doubt == doubt_of(result.stops[index], @stops, @legs, @settings)
+    }
+  }
+
+  full_alleys = @stops.filter(stop => stop.cell.kind == :alley and @looks_wrong(stop))
+  in_doubt = Doubts(@legs, Set.of(full_alleys.map(alley => alley.spot)))
+  means = moistures.by_variety(@stops)
+  stops = @stops.map(stop => filled_in(stop, means.get(stop.cell.variety), in_doubt, @settings))
+  Harvest { ..self, stops }
+}
+
+spec fn is_laid_alike(was: Stop, now: Stop) -> Bool {
+  identical((was.spot, was.cell, was.fate, was.grain), (now.spot, now.cell, now.fate, now.grain))
+}
+
+// It yields what its own weight and area give at its variety's mean, if there is one.
+spec fn takes_its_mean(plot: Stop, before: Harvest) -> Bool {
+  readings = moistures.readings_of(plot.cell.variety, before.stops)
+  hundredths = moistures.mean_of(readings) else return plot.outcome == :missing(:no_moisture)
+  sample = plot.grain else return false
+  any mean: Moisture {
+    mean.units == hundredths
+      and match before.settings.yield_of(plot.cell, sample.weight, F64(mean)) {
+        some(amount) => plot.outcome == :measured(amount) and plot.filled == mean
+        none => plot.outcome == :missing(:impossible)
+      }
+  }
+}
+
 fn filled_in(stop: Stop, mean: Moisture?, in_doubt: Doubts, settings: Settings) -> Stop {
   if stop.outcome != :missing(:no_moisture) { return stop }
   moisture = mean else return stop

@@ -30,8 +30,8 @@ pub Trial is Json
 pub fn Trial.harvest(self) -> Harvest {
   lines_above = if @has_title { plan_text.title_lines(@plan_text) } else { 0 }
   plan = plan_text.read_under(@plan_text, lines_above, @settings.units).plan
-  weighings = log.read_saved(@log_text).weighings
-  Harvest(plan, weighings, @driving, @repairs, @settings, fills_moistures: @fills_moistures)
+  as_weighed = Harvest(plan, log.read_saved(@log_text).weighings, @driving, @repairs, @settings)
+  if @fills_moistures { as_weighed.with_moistures_filled() } else { as_weighed }
 }
 
 // Any JSON object would read as a blank trial, so it has to have a plan and a log that work.
