@@ -21,7 +21,7 @@ It opens on a sample that has three slips to practice on.
 5. Under **Yields**, see which varieties are with the best, and export by variety or by plot. A plot
    that's used but may have the wrong grain has a **doubt**, which shows when you choose it, and under
    `Doubt` in the plots' export. **Yields** and the varieties' export count those plots under
-   `Doubtful`.
+   `Doubtful`. There you can also **fill in missing moistures**.
 
 Changes can be undone until you reload. The browser keeps one trial, and **File** saves or opens others.
 Before a new trial, a file or the sample replaces the open one, the page names it, and lets you save
@@ -151,8 +151,17 @@ as they were read, and says nothing of a call that panics.
   if pins that are out of order cross it. Any other stretch is laid in order.
 - **A plot's yield comes from its own weighings and its own area.** Its weight is their sum, and a
   lone weighing keeps its moisture. A settled plot with grain and a moisture gets whatever the
-  formula gives for those, unless you left it out. No other stop has a yield. The formula itself, and
-  the moisture of joined weighings, are only tested.
+  formula gives for those, unless you left it out. No other stop has a yield, unless its moisture is
+  filled in. The formula itself, and the moisture of joined weighings, are only tested.
+- **Filling changes only the plots that would be `No moisture`.** Any other stop stays just as it was,
+  with its moisture, yield and doubt, and no stop's weighings change. Without it, nothing is filled.
+  That it's done just while the box is ticked, and that no figure has changed with it off, are only
+  tested.
+- **Each such plot takes the mean of the readings of its variety's used plots,** if there are any, and
+  gets what the formula gives for that, with its own weight and area. No unused plot or filled moisture
+  enters the mean, which but for its rounding lies between the driest reading and the wettest. A half
+  goes up, as may a mean that's under it by two trillionths or less. The count of filled plots is true.
+  That a variety's moisture and the picture take them in is only tested.
 - **Missing plots are left out of averages.** A variety's mean, and the trial's, is the sum of the
   measured plots over their number, and is never below the worst of them. With none measured,
   there's no mean.
@@ -176,11 +185,12 @@ as they were read, and says nothing of a call that panics.
   That it changes no difference between adjusted yields is only tested. They're cut at six decimals,
   so a difference can move by one millionth.
 - **The exports' rows** are one for each variety, and one for each plot, with the right name, yield,
-  adjusted yield, rank, mark, counts, weighings' numbers, status, doubt and block. A missing yield is
-  blank, and a plot that's held back or skipped has no weight or moisture. Every variety's row has the
-  same LSD and CV, which are blank with no margins. The proof stops at those cells. That Yields and the
-  export are given the open trial's own comparison and level, how a number is written and rounded, the
-  words for a status or a doubt, the other figures, the headings and the CSV itself are only tested.
+  adjusted yield, rank, mark, counts, weighings' numbers, status, doubt and block. A plot's moisture is
+  its own, or else is marked as filled. A missing yield is blank, and a plot that's held back or skipped
+  has no weight or moisture. Every variety's row has the same LSD and CV, which are blank with no
+  margins. The proof stops at those cells. That Yields and the export are given the open trial's own
+  comparison and level, how a number is written and rounded, the words for a status or a doubt, the
+  other figures, the headings and the CSV itself are only tested.
 - **After an edit of the data, a repair is kept only if its plot and its weighing read the same.**
   It's never kept if the edit just deletes or adds one block of lines, starting at its line or above.
   For a single line, that holds even if another is added or deleted further down to keep the length,
@@ -267,7 +277,7 @@ names a plot or a weighing that isn't there brings a warning, which is only test
     stet test           # runs the tests, some of them in Chromium
     stet release        # writes the site to site/dist
 
-site/src/rules has no vars or views. Begin there with alignment.stet, layout.stet,
+site/src/rules has no vars or views. Begin there with alignment.stet, layout.stet, harvest.stet,
 varieties.stet and comparison.stet. Longer proofs are in its folder proofs. site/src/session.stet has
 the state, and site/src/views draws it.
 
