@@ -142,6 +142,12 @@ pub fn Harvest.new(
     stop.doubt == if stop.outcome is :measured(_) { in_doubt.at(stop.spot) } else { none }
   }
 
+  // This saves the prover a long search for the doubts.
+  prove every leg in layout.legs {
+    (any spot in leg.spots { full_alleys.has(spot) })
+      == any other in stops { leg.spots.has(other.spot) and is_full_alley(other, settings) }
+  }
+
   Harvest { plan, weighings, repairs, settings, stops, legs: layout.legs }
 }
 
