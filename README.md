@@ -90,8 +90,8 @@ and can be undone. It's off in a new trial, and in one that was saved before the
   One that's left out, held back or missing gives none, even if it has a reading, since a plot that
   isn't used must affect no figure. A filled moisture is never passed on.
 - Each counts once, whatever it weighs, and a joined plot counts with its combined moisture, unrounded.
-  The mean is rounded to two decimals, with a half going up. With none to take, the plot stays
-  `No moisture`.
+  The mean is rounded to two decimals, with a half going up, as may a mean that's within two
+  trillionths of one. With none to take, the plot stays `No moisture`.
 - A filled plot is `Used`, with the yield of its own weight and area at that moisture. It counts in
   every figure, its variety's moisture and the picture's too, and can have a doubt.
 - Only a plot that's used is filled. So one that you leave out has no moisture again, and nor has one
@@ -139,83 +139,109 @@ Two things must always hold:
 
 ## The rules that it keeps
 
-These are proved, for any plan, list, route and repairs. Each proof begins with the plan and the list
-as they were read, and says nothing of a call that panics.
+These rules are proved for any plan, list, route and repairs, except where they say "only tested".
+The proofs cover the calculations, unless one stops with an error. **What comes before and after is
+only tested:** reading what you paste, what the controls do, using the open trial's own route,
+repairs, settings, tick box and level, and all that's drawn.
+
+A *stop* is a plot, an alley or a border. A *stretch* is the stops between two pins, and the start and
+the end of the harvest count as pins. A plot is *used* if it has a yield.
+
+### Laying the list on the field
 
 - **No weighing is on two plots,** even in the preview of a stretch that's held back. A dropped
-  weighing is on no plot, and a route visits each cell of the plan once.
-- **A pinned plot never shifts.** It has its weighing whatever the route and the other repairs are,
-  provided that the list has that weighing, and a repair that contradicts a pin is refused.
-- **If the counts between two pins disagree, every plot between them is held back,** apart from any
-  that you skipped. The start and the end of the harvest count as pins. A stretch is also held back
-  if pins that are out of order cross it. Any other stretch is laid in order.
-- **A plot's yield comes from its own weighings and its own area.** Its weight is their sum, and a
-  lone weighing keeps its moisture. A settled plot with grain and a moisture gets whatever the
-  formula gives for those, unless you left it out. No other stop has a yield, unless its moisture is
-  filled in. The formula itself, and the moisture of joined weighings, are only tested.
-- **Filling changes only the plots that would be `No moisture`.** Any other stop stays just as it was,
-  with its moisture, yield and doubt, and no stop's weighings change. Without it, nothing is filled.
-  That it's done just while the box is ticked, and that no figure has changed with it off, are only
-  tested.
-- **Each such plot takes the mean of the readings of its variety's used plots,** if there are any, and
-  gets what the formula gives for that, with its own weight and area. No unused plot or filled moisture
-  enters the mean, which but for its rounding lies between the driest reading and the wettest. A half
-  goes up, as may a mean that's under it by two trillionths or less. The count of filled plots is true.
-  That a variety's moisture and the picture take them in is only tested.
-- **Missing plots are left out of averages.** A variety's mean, and the trial's, is the sum of the
-  measured plots over their number, and is never below the worst of them. With none measured,
-  there's no mean.
+  weighing is on no plot, and a route visits each stop once.
+- **A pinned plot never shifts,** whatever the route and the other repairs are, provided that the list
+  has its weighing. A repair that contradicts a pin is refused. Editing the data has its own rules,
+  below.
+- **If a stretch's counts of stops and weighings disagree, every plot in it is held back,** apart from
+  any that you skipped. A stretch is also held back if pins that are out of order cross it. Any
+  other stretch is laid in order.
 - **A plot has a doubt just if it's used, and one of these applies.**
   - `Beside a held stretch`: it's pinned, and the stretch just before or after it is held back, even
     one with no plots in it.
   - `Alley has grain`: it isn't pinned, and an alley in its stretch has grain. A pinned alley is in
     no stretch.
-- **Each variety is reported once,** with that mean, its rank, and the true counts of its plots that
-  were used, held back, missing and doubtful. The trial's own counts are true too, as is its count of
-  settled alleys that have grain.
-- **Ranks and the rows' order go by the adjusted yields,** which every variety with a yield has, unless
-  some are found not to be linked. Then none has one, and the plain means decide. A variety with no
-  yield comes last, and has no rank, adjusted yield or mark.
+
+### Yields and moistures
+
+- **A plot's yield comes from its own weighings.** Its weight is their sum, and a lone weighing keeps
+  its moisture. A plot with grain and a moisture gets what the yield formula gives for those, unless
+  it's held back or left out. No other stop has a yield, unless its moisture is filled in. The
+  formula, including that it divides by the plot's own area, is only tested. So is the moisture of
+  joined weighings.
+- **Filling changes only the plots that would be `No moisture`.** Every other stop keeps its moisture,
+  yield and doubt, and no stop's weighings change. That every figure is as before with the box off is
+  only tested.
+- **A filled moisture is the mean of the readings of its variety's used plots,** rounded to two
+  decimals. No unused plot or filled moisture enters it. The plot gets what the formula gives for its
+  own weight at that moisture. With no reading to take, it stays `No moisture`.
+- **Missing plots are left out of averages.** A variety's plain mean, and the trial's, is the mean of
+  its used plots, and is never below the worst of them. With none used, there's no mean.
+- **Each variety is reported once,** with its plain mean, its rank, and true counts of its plots that
+  are used, held back, missing and doubtful. The trial's counts of plots used, held back, missing and
+  filled are true too, as is its count of alleys that have grain and aren't held back.
+
+### The comparison
+
+**The statistics themselves are only tested,** against a textbook's regression and tables. Those are
+the adjusted yields, which varieties are linked, the margins, the LSD, the CV, and when the last three
+exist. What's proved is how they're used:
+
+- **Ranks and the exported rows' order go by the adjusted yields.** If some varieties aren't linked,
+  none has an adjusted yield, and the plain means decide. A variety with no yield comes last, and has
+  no rank, adjusted yield or mark.
 - **Where there are margins, a variety is with the best just if** it ranks 1, or trails one that does
-  by no more than their own margin. The fit itself, finding the links, Student's t, the margins, the
-  LSD, the CV and when they exist are only tested, against a textbook's regression and tables.
-- **The comparison takes just the plots that are used,** doubtful ones included. Once the list is laid,
-  no other stop affects an adjusted yield, a margin or the LSD. That none affects the CV is only tested.
+  by no more than their own margin.
+- **The comparison is given just the plots that are used,** doubtful ones included. Once the list is
+  laid, no other stop affects an adjusted yield, a margin or the LSD. That none affects the CV is only
+  tested.
 - **Raising every used plot's yield in one block by the same amount changes no margin, and no LSD.**
-  That it changes no difference between adjusted yields is only tested. They're cut at six decimals,
-  so a difference can move by one millionth.
-- **The exports' rows** are one for each variety, and one for each plot, with the right name, yield,
-  adjusted yield, rank, mark, counts, weighings' numbers, status, doubt and block. A plot's moisture is
-  its own, or else is marked as filled. A missing yield is blank, and a plot that's held back or skipped
-  has no weight or moisture. Every variety's row has the same LSD and CV, which are blank with no
-  margins. The proof stops at those cells. That Yields and the export are given the open trial's own
-  comparison and level, how a number is written and rounded, the words for a status or a doubt, the
-  other figures, the headings and the CSV itself are only tested.
+  That it changes no difference between adjusted yields, by more than a millionth, is only tested.
+
+### The exports
+
+- **Each variety has one row,** with its own name, plain mean, adjusted yield, rank, mark and counts.
+  Every row has the same LSD and CV, which are blank if there are no margins.
+- **Each plot has one row,** with its own name, variety, place, block, weighings, yield, status and
+  doubt. Its moisture is its own, or else is marked as filled.
+- **A missing yield is blank,** and a plot that's held back or skipped has no weight or moisture.
+
+The rest is only tested: the other columns, such as a plot's weight and area, the headings, how
+weighings are numbered, how figures are rounded, the words for a status or a doubt, and the CSV itself.
+
+### Editing and replacing a trial
+
 - **After an edit of the data, a repair is kept only if its plot and its weighing read the same.**
-  It's never kept if the edit just deletes or adds one block of lines, starting at its line or above.
-  For a single line, that holds even if another is added or deleted further down to keep the length,
-  unless the result differs in only one line, which is taken for a correction. Nor is it kept if its
-  line has moved any distance along with the one above it, where that one reads like no other. With
-  the plan unchanged but for its blocks and sizes, it does outlast another line's correction, and any
-  edit below the next line that reads differently, unless such a block of lines could have given the
-  same list. Other edits of several lines, a map's cells moving over, and the form's removing the
-  repairs are only tested.
-- **A pasted list is refused if it has moisture readings, and all are below 1.** That the form stops
-  at it, that other lists are accepted, and that 0 and `NA` are no reading, are only tested.
-- **Another trial replaces unsaved work only if you let it go,** or after saving it to a file. Telling
-  whether there's unsaved work, the question's buttons, what's in the file, and that **New trial** and
-  **File** go by this rule are only tested. The page can't tell if the browser's download is cancelled.
+  That alone doesn't show that they are the same, since plots and lines can read alike. The next two
+  rules go further, and "Its other rules" gives the edits that can still pass a repair to another stop.
+- **A pin, a join or a drop isn't kept if its line has moved in one of these ways.**
+  - The only edit deleted or added lines in one place, at its line or above.
+  - One line was deleted or added there, and the length was made up further down. If the list then
+    differs in only one line, though, that's taken for a correction.
+  - It moved along with the line above it, and that one reads like no other.
+- **A repair outlasts the correction of one other line,** if the plan is unchanged but for its blocks
+  and sizes. It also outlasts edits that are all below the next line that reads differently from its
+  own, unless deleting or adding lines at or above its own could have given the same list.
+- **A pasted list is refused if it has moisture readings, and all are below 1.** That other lists are
+  accepted, and that 0 and `NA` are no reading, are only tested.
+- **Opening another trial replaces unsaved work only if you let it go,** or after saving it to a file.
+  Telling whether there's unsaved work, and what's in the file, are only tested. The page can't tell
+  if the browser's download is cancelled. **Undo** can bring back an earlier trial, and doesn't ask.
+- **A saved trial's repairs can't contradict each other,** which is checked as it's opened.
 
-These are only tested, too: reading what's pasted, blocks included, that each column of a plan is used
-or named as unused, that a yield is the same in any accepted unit, the order of each route, the advice
-under **To settle** and its suggested repairs, the warnings that a stretch with no plots disagrees and
-that a pass is skipped, which spellings are one variety or block, a variety's percentage, standard
-error and moisture, saving and Undo, and all that's drawn, including the doubts and marks on the page.
-Drawn trials are followed from their text to both exports, and compared with figures that are worked
-out apart from the page's rules.
+### Also only tested
 
-A saved trial is checked as it's opened, so that its repairs can't contradict each other. One that
-names a plot or a weighing that isn't there brings a warning, which is only tested.
+- Which spellings are one variety or block, that each column of a plan is used or named as unused, and
+  that a yield is the same in any accepted unit.
+- The order of each route, and the advice and suggested repairs under **To settle**.
+- The warnings that a stretch with no plots disagrees, that a pass is skipped, and that a saved repair
+  names a plot or a weighing that isn't there.
+- A variety's `% of trial`, standard error and moisture.
+- Other edits of several lines, a map's cells moving over, saving and Undo.
+
+The tests also follow random trials from their text to both exports, and compare them with figures
+that are worked out separately.
 
 ## Its other rules, and their limits
 
@@ -258,7 +284,7 @@ names a plot or a weighing that isn't there brings a warning, which is only test
   - An edit that leaves those signs intact keeps the repair, as when an alley and the plot after it
     are deleted, and the plot after the next alley is corrected too. A map that keeps its shape is
     compared cell by cell, even if a column left one side and another joined the other. So a few such
-    edits can pass a repair to another alley.
+    edits can pass a repair to another alley, or to another plot that reads alike.
   - Rewriting a list's moistures from fractions changes its weighings, so the repairs that name them
     are listed and removed.
   - If the saved text was damaged and can't be read, every repair is listed and removed.
