@@ -69,3 +69,24 @@ pub fn rows(tab: BrowserTab) -> List<Text> {
   for row in cells.chunks(tab.count(css("thead th"))) { found.push(row.join("|")) }
   found
 }
+
+// Fills in the form for a new trial, with its first settings. " / " parts the lines of a paste.
+pub fn paste_trial(plan: Str, list: Str) -> BrowserTab {
+  tab = open_tab("/")
+  tab.click("New trial")
+  tab.type("Field plan", plan.replace(" / ", "\n"))
+  tab.type("Combine's list", list.replace(" / ", "\n"))
+  tab
+}
+
+pub fn lay_trial(plan: Str, list: Str) -> BrowserTab {
+  tab = paste_trial(plan, list)
+  tab.click("Lay it on the field")
+  tab
+}
+
+// Opens Yields, and gives each variety's name, rank and yield.
+pub fn ranking(tab: BrowserTab) -> List<Text> {
+  tab.click("Yields")
+  rows(tab).map(row => row.split_text("|")[..3].join(" "))
+}

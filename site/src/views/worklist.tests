@@ -1,5 +1,7 @@
 import test_tabs { css, open_tab }
-import ../pages { clean_log, figures, names, open_trial, short_log, split_log, tile }
+import ../pages {
+  clean_log, figures, lay_trial, names, open_trial, ranking, short_log, split_log, tile,
+}
 import ../rules/fixtures { at }
 import ../rules/plan { Spot }
 
@@ -17,6 +19,29 @@ test "a split weighing is explained, shown and joined" {
   tab.click("Join them")
   expect figures(tab) == "10.0 0.0 12.0 11.0 0.1 8.0 12.5 0.2 4.5"
   expect tab.is_visible("The counts agree")
+}
+
+const poor_repeat = "24.1,18.0 / 17.3,21.4 / 17.3,21.4 / 25.2,17.1 / 26.0,19.5"
+
+test "a poor plot's repeat is dropped, and doesn't double its yield" {
+  set_time_limit(120s)
+  tab = lay_trial("A,B,C,D", poor_repeat)
+  expect tab.is_visible("#3 repeats #2 exactly, in weight and moisture.")
+  expect tab.texts(css(".worklist li button")) == ["Drop the repeat", "Show"]
+  tab.click("Drop the repeat")
+  expect ranking(tab) == ["D 1 220.2", "C 2 219.8", "A 3 207.9", "B 4 143.1"]
+}
+
+test "equal weights with different moistures are still offered as a join" {
+  tab = lay_trial("A,B,C,D", poor_repeat.replace("21.4 / 25.2", "21.6 / 25.2"))
+  expect tab.texts(css(".worklist li button")) == ["Join them", "Show"]
+}
+
+test "two equal halves can be joined by hand" {
+  tab = lay_trial("A,B,C,D", poor_repeat)
+  tab.click("Show")
+  tab.click("Join #3")
+  expect figures(tab) == "24.1 34.6 25.2 26.0"
 }
 
 test "pinning the alleys round a skip holds back only the plots between them" {
