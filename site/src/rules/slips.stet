@@ -35,6 +35,17 @@ pub fn Slip.place(self) -> Spot? {
 // There's one for each stretch whose counts disagree. There's also one if the counts agree but an
 // alley has grain, since a skip and a double can cancel out.
 pub fn find(harvest: Harvest) -> List<Slip> {
+  // Two weighings that read the same are never offered as a join, which would count grain twice.
+  claim every slip in result {
+    if slip.clue is some(:split(first, second)) {
+      every one in first.first..first.end {
+        every other in second.first..second.end {
+          harvest.weighings.get(one) != harvest.weighings.get(other)
+        }
+      }
+    }
+  }
+
   usual = usual_weight(harvest)
   var found = List<Slip>()
   for leg in harvest.legs {

@@ -79,3 +79,26 @@ test "whatever the log, the advice can be followed to an end" (
     expect made.size <= 2 * (alleys.size + 1) + log.size
   }
 }
+
+type Tenths = Int where 10 <= it <= 400
+
+fn written(tenths: Int) -> Text { "{tenths / 10}.{tenths % 10}" }
+
+test "a repeat is dropped however light it is, even if it repeats the end of a joined plot" (
+  tenths: Tenths,
+) {
+  twin = "{written(tenths)} {each("21.4", "NA")}"
+  expect advice(strip("A B C", "41 18|{twin}|{twin}|42 19")) == [:drop(2)]
+
+  joined = strip("A B C", "41 18|3 17|{twin}|{twin}|42 19", made: [:join(2)])
+  [slip] = find(joined) else panic("there's one slip")
+  expect slip.clue == :repeat(Load { first: 2, end: 3 }, Load { first: 3, end: 4 })
+  expect slip.place() == at(2)
+}
+
+test "a join isn't offered if it would put two weighings that read the same on one plot" {
+  lines = "20 18|9 17|8 17|9 17|25 19|19 18|18 18"
+  expect advice(strip("A B C D E", lines.replace("9 17|25", "9 16|25"), made: [:join(2)]))
+    == [:join(3)]
+  expect advice(strip("A B C D E", lines, made: [:join(2)])) == []
+}
