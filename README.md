@@ -79,6 +79,13 @@ column numbers, since they can't be told from varieties.
 - Under a table, the form says where the sizes come from, and names each column that it doesn't use,
   even a size that no plot needs. Those don't stop you going on.
 
+## The advice
+
+**The advice under To settle is a guess,** so check it against the driver's notes.
+
+- Where two weighings in a row have the same weight and moisture, however light, it offers to drop the
+  second, and never to join them. **Two equal halves look like a repeat,** so join those by hand.
+
 ## Filling in a missing moisture
 
 A light plot may give too little grain for a moisture reading, and leaving it out flatters its variety.
@@ -157,6 +164,8 @@ the end of the harvest count as pins. A plot is *used* if it has a yield.
 - **If a stretch's counts of stops and weighings disagree, every plot in it is held back,** apart from
   any that you skipped. A stretch is also held back if pins that are out of order cross it. Any
   other stretch is laid in order.
+- **The advice never offers to join two weighings with the same weight and moisture,** even if one is
+  already joined to others. That it offers the drop in its place is only tested.
 - **A plot has a doubt just if it's used, and one of these applies.**
   - `Beside a held stretch`: it's pinned, and the stretch just before or after it is held back, even
     one with no plots in it.
@@ -234,7 +243,7 @@ weighings are numbered, how figures are rounded, the words for a status or a dou
 
 - Which spellings are one variety or block, that each column of a plan is used or named as unused, and
   that a yield is the same in any accepted unit.
-- The order of each route, and the advice and suggested repairs under **To settle**.
+- The order of each route, and the rest of the advice and suggested repairs under **To settle**.
 - The warnings that a stretch with no plots disagrees, that a pass is skipped, and that a saved repair
   names a plot or a weighing that isn't there.
 - A variety's `% of trial`, standard error and moisture.

@@ -2,6 +2,7 @@
 // nothing here changes the layout until the agronomist accepts it.
 import ./harvest { Harvest, grain_of }
 import ./layout { Leg, Load }
+import ./log { Weighing }
 import ./plan { Spot }
 import ./repairs { Repair }
 
@@ -26,7 +27,8 @@ pub data Slip { leg: Leg, suspects: List<Spot>, clue: Clue? }
 // The stop to look at first.
 pub fn Slip.place(self) -> Spot? {
   match @clue {
-    some(:split(load, _) | :repeat(load, _)) => @leg.spots.get(try @leg.loads.find(load))
+    some(:split(load, _) | :repeat(load, _)) =>
+      @leg.spots.get(try @leg.loads.find_where(it => it.has(load.first)))
     some(:merged(_, spot, _)) => spot
     else => if @suspects.is_empty() { @leg.pin_before else @leg.pin_after } else { @suspects[0] }
   }
@@ -36,15 +38,7 @@ pub fn Slip.place(self) -> Spot? {
 // alley has grain, since a skip and a double can cancel out.
 pub fn find(harvest: Harvest) -> List<Slip> {
   // Two weighings that read the same are never offered as a join, which would count grain twice.
-  claim every slip in result {
-    if slip.clue is some(:split(first, second)) {
-      every one in first.first..first.end {
-        every other in second.first..second.end {
-          harvest.weighings.get(one) != harvest.weighings.get(other)
-        }
-      }
-    }
-  }
+  claim every slip in result { not joins_twins(slip.clue, harvest.weighings) }
 
   usual = usual_weight(harvest)
   var found = List<Slip>()
@@ -56,6 +50,13 @@ pub fn find(harvest: Harvest) -> List<Slip> {
   }
 
   found
+}
+
+spec fn joins_twins(clue: Clue?, weighings: [Weighing]) -> Bool {
+  some(:split(first, second)) = clue else return false
+  any one in first.first..first.end {
+    any other in second.first..second.end { weighings.get(one) == weighings.get(other) }
+  }
 }
 
 // The median of the weighings that have grain.
@@ -96,6 +97,8 @@ fn weight_at(harvest: Harvest, leg: Leg, index: Int) -> F64? {
 
 // Two plots can weigh the same by chance, so a cause has to move the list the way that it slipped.
 fn cause(harvest: Harvest, leg: Leg, from: Int, to: Int, usual: F64) -> Clue? {
+  claim not joins_twins(result, harvest.weighings)
+
   slipped_by = shift_at(harvest, leg, to) else leg.surplus()
   var clues = List<Clue>()
   for index in from..to {
@@ -121,13 +124,26 @@ fn misfit(clue: Clue, harvest: Harvest, usual: F64) -> F64 {
 }
 
 fn double_at(harvest: Harvest, leg: Leg, index: Int, usual: F64) -> Clue? {
+  claim not joins_twins(result, harvest.weighings)
+
   total = (try weight_at(harvest, leg, index)) + (try weight_at(harvest, leg, index + 1))
   (first, second) = (leg.loads[index], leg.loads[index + 1])
 
+  // If the first was joined, the second may repeat just its last weighing.
+  for earlier in [first, Load { first: first.end - 1, end: first.end }] {
+    if grain_of(earlier, harvest.weighings) == grain_of(second, harvest.weighings) {
+      return :repeat(earlier, second)
+    }
+  }
+
+  if share_a_reading(first, second, harvest.weighings) { return none }
+
   // Together they're nearer to one plot than to two.
-  if total <= 1.5 * usual { return :split(first, second) }
-  is_same = grain_of(first, harvest.weighings) == grain_of(second, harvest.weighings)
-  if is_same { :repeat(first, second) } else { none }
+  if total <= 1.5 * usual { :split(first, second) } else { none }
+}
+
+fn share_a_reading(first: Load, second: Load, weighings: [Weighing]) -> Bool {
+  weighings[first.first..first.end].any(it => weighings[second.first..second.end].has(it))
 }
 
 fn merge_at(harvest: Harvest, leg: Leg, index: Int, usual: F64) -> Clue? {

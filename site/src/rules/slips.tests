@@ -12,14 +12,15 @@ test "a clean harvest has no slips, though two plots weigh the same" {
 }
 
 test "a split, a repeat and two plots in one weighing are told apart" {
-  expect advice(strip(field, "10|11|0|9|5|5|12|0|10|9")) == [:join(5)]
+  expect advice(strip(field, "10|11|0|9|5.5|4.5|12|0|10|9")) == [:join(5)]
+  expect advice(strip(field, "10|11|0|9|5|5|12|0|10|9")) == [:drop(5)]
   expect advice(strip(field, "10|10|0|9|11|11|12|0|10|9")) == [:drop(5)]
   expect advice(strip(field, "10|11|0|9|11|12|0|10|9|9")) == [:drop(9)]
   expect advice(strip(field, "10|11|0|9|21|0|10|9")) == [:skip(at(5)), :leave_out(at(6))]
 }
 
 test "a heavy plot's split is found, and the likelier of two splits is chosen" {
-  expect advice(strip(field, "10|11|0|9|7|7|12|0|10|10")) == [:join(5)]
+  expect advice(strip(field, "10|11|0|9|7.5|6.5|12|0|10|10")) == [:join(5)]
   expect advice(strip(field, "10|11|0|7|7.5|6|4|0|10|10")) == [:join(6)]
 }
 
@@ -62,6 +63,7 @@ test "each of the sample's slips is among the suspects" {
 table Reading | line: Str {
   nothing     | "0"
   half        | "5"
+  other_half  | "4"
   usual       | "10"
   double      | "20"
   blank       | "NA"
