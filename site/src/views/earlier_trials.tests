@@ -1,0 +1,38 @@
+// Trials that an earlier version of the page saved, whose text would now be read another way.
+import test_tabs { BrowserTab, css, open_tab }
+import ../pages { figures, names }
+
+with test_tabs
+
+// This is just what that version wrote. " / " parts the lines of a paste.
+fn open_earlier(plan: Str, list: Str, repair: Str) -> BrowserTab {
+  saved = `{"name":"Older","plan_text":"PLAN","log_text":"LIST","settings":{"units":"us","length":17.50,"width":5.00,"standard_moisture":15.50,"least_weight":1.00},"driving":{"corner":"bottom_left","heading":"along_columns","pattern":"serpentine"},"repairs":{"all":[REPAIR]},"has_title":false,"level":"five_percent","fills_moistures":true}`
+  filled = saved.replace("PLAN", plan).replace("LIST", list).replace("REPAIR", repair)
+  tab = open_tab("/")
+  tab.store(:unsent, "trial", filled.replace(" / ", `\n`))
+  tab.reload()
+  tab
+}
+
+test "a list whose note was counted keeps its pin on the same grain, under a warning" {
+  list =
+    `time,weight,moisture / 9:01,20,15.5 / \"# D not cut, too wet\",, / 9:02,25,15.5 / 9:03,30,15.5`
+  tab = open_earlier("A,B,C,D", list, `{"pin":[{"range":1,"column":3},2]}`)
+  expect figures(tab) == "20.0 – 25.0 30.0" and names(tab, "[aria-label*=pinned]") == "R1C3"
+  expect tab.count(css(".list-fault")) == 1
+
+  // Another repair doesn't change how it's read.
+  tab.click(css("#tile-1-1"))
+  tab.click("Leave out")
+  tab.reload()
+  expect figures(tab) == "20.0 – 25.0 30.0" and tab.count(css(".list-fault")) == 1
+
+  tab.click("Edit data")
+  expect tab.has_text(css(".stale"), "have changed: Plot R1C3 is pinned to #3.")
+  tab.click("Lay it on the field")
+  expect figures(tab) == "20.0 25.0 30.0 –" and tab.count(css(".list-fault")) == 0
+  expect tab.is_visible("Pins and repairs (1)")
+
+  tab.click("Undo")
+  expect figures(tab) == "20.0 – 25.0 30.0" and tab.count(css(".list-fault")) == 1
+}
