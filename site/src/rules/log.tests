@@ -143,3 +143,62 @@ test "the same grain is read in percentages and refused in fractions, among any 
 test "a list with no moisture readings, or with one of 1%, has no fractions" {
   expect problem(each("24", "24 0\n25 NA", "24 0.99\n25 1")) == "none"
 }
+
+type Line = weighed | unweighed | remarked | note
+
+const remarks: List<Text> = ["D not cut", "wet, lodged", "Dry; windy", `30" rows`, "24 18"]
+
+// As a spreadsheet writes a cell, which may be quoted even where it needn't be.
+fn as_cell(text: Str, separator: Str) -> Text {
+  is_quoted = text.contains(separator) or text.has('"') or sim.one_of([false, true])
+  if is_quoted { "\"{text.replace("\"", "\"\"")}\"" } else { text }
+}
+
+fn note_line(remark: Str, separator: Str) -> Text {
+  (before, after) = (separator.repeat(sim.one_of([0, 1, 3])), separator.repeat(sim.one_of([0, 2])))
+  "{before}{as_cell("# {remark}", separator)}{after}"
+}
+
+test "a line is a note just if it has nothing else, however a spreadsheet writes it" (
+  lines: List<Line>,
+) {
+  separator = sim.one_of([",", ";", "\t", " "])
+  var text = "", weights = List<Weight?>(), notes = List<Text>()
+  if sim.one_of([false, true]) {
+    notes.push(sim.one_of(remarks))
+    text.add("{note_line(notes[0], separator)}\n")
+  }
+
+  text.add("time|weight|moisture|notes\n9:00|30|18|ok\n".replace("|", separator))
+  weights.push(30)
+  for line in lines {
+    remark = sim.one_of(remarks)
+
+    // Spaces would split a remark beside a weighing into cells.
+    beside = if separator == " " { "#" } else { as_cell("# {remark}", separator) }
+    written = match line {
+      :weighed => "9:01|20|18|ok".replace("|", separator)
+      :unweighed => "9:02|||".replace("|", separator)
+      :remarked => "|NA|NA|{beside}".replace("|", separator)
+      :note => note_line(remark, separator)
+    }
+
+    text.add("{written}\n")
+    if line == :note {
+      notes.push(remark)
+    } else {
+      weights.push(if line == :weighed { 20 } else { none })
+    }
+  }
+
+  found = read(text)
+  expect found.weighings.map(it => it.weight) == weights
+  expect found.notes.size == notes.size
+  for index, note in notes { expect found.notes[index].starts_with(note) }
+}
+
+test "a cell isn't a note without its space, or beside another" {
+  line = each(",#N/A,,", `,,,"#3 wet"`, ",,,#", `"# D",,,"# wet"`, `"# lodged",20,18,"ok"`)
+  found = read("time,weight,moisture,notes\n9:00,30,18\n{line}")
+  expect found.weighings.size == 2 and found.notes == []
+}

@@ -13,6 +13,11 @@ test "a list in kilograms isn't read as pounds" {
   expect of_log(text, :metric).is_usable
 }
 
+test "a note above the headings doesn't let kilograms pass for pounds" {
+  text = "{each("# Dry", `"# Dry, windy",`, ",# Dry")}\nWeight (kg),Moisture\n11,18"
+  expect of_log(text, :us).message == "Its headings say kg, so change the units below."
+}
+
 test "a plan in meters isn't read as feet, but a variety can have any name" {
   text = "range,column,variety,length (m)\n1,1,A,5"
   expect of_plan(text, :us).message == "Its headings say m, so change the units below."

@@ -175,3 +175,26 @@ test "a saved trial keeps the size that it had, where its plan gives two or a ba
   expect saved_area("Harvest length,Length (in)", "8,9") == "87.50"
   expect saved_area("Harvest length", each("short", "0")) == "87.50"
 }
+
+// Opens a file from before notes could be in cells. It has no field that has been added since.
+fn from_earlier(plan: Str, list: Str, repair: Repair) -> Harvest {
+  texts = "\"plan_text\":{json.encode(Text(plan))},\"log_text\":{json.encode(Text(list))}"
+  file = "\{{texts},\"repairs\":\{\"all\":[{json.encode(repair)}]}}"
+  (Trial.from_file(file) else panic("it opened before")).harvest()
+}
+
+test "a pin that was saved earlier keeps its grain, wherever the list has notes in cells" (
+  are_notes: List<Bool>,
+) {
+  var list = "time,weight,moisture,notes"
+  for is_note in are_notes {
+    list.add(
+      if is_note { sim.one_of(["\n\"# Wet, lodged\",,,", "\n,,,# Wet"]) } else { "\n9:00,20,18," }
+    )
+  }
+
+  // Each of those lines was counted as a weighing.
+  pin = Repair.pin(at(1), are_notes.size)
+  opened = from_earlier("A", "{list}\n9:01,25,18,\n9:02,30,18,", pin)
+  expect opened.repairs.all == [pin] and opened.stops[0].grain?.weight == 25
+}
