@@ -34,8 +34,12 @@ the trial's data meanwhile.
 
 **The list** has a line for each weighing: the weight, and then the moisture. With headings, it can
 have other columns, but not two that could each be the weight, or the moisture. `NA` keeps a
-weighing's place, a blank line doesn't, and `# ` begins a note. Moistures are percentages, read to two
-decimals, so write `18.2` and not `0.182`.
+weighing's place, and a blank line doesn't. Moistures are percentages, read to two decimals, so write
+`18.2` and not `0.182`.
+
+**A note** is a line that begins with `# `. In the list, it's also a line whose only cell that isn't
+blank begins with `# `, in any column, quoted or not. The list's notes show under **Driver's notes**. A
+line that has anything else beside such a cell is a weighing.
 
 **The plan** is a table headed `range`, `column` and `variety`, and if you like `plot`, `rep` and the
 plots' sizes. Or it's a map with a variety in each cell, whose last line is range 1. Write `alley` or
@@ -304,6 +308,9 @@ that are worked out separately.
   copy can't be read at all, the sample opens, and says so.
 - A table under a title that was saved as a map opens as that map, under the same warning, so that no
   repair passes to another plot. Laying it again from **Edit data** makes it a table.
+- Likewise, a list that was saved when a quoted note, or one in a later column, counted as a weighing
+  is still read that way, under a warning. Laying it again reads it by today's rules, and lists and
+  removes the repairs that would move.
 
 ## The code
 

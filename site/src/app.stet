@@ -8,6 +8,7 @@ import ./rules/harvest { Harvest }
 import ./rules/plan { Plan }
 import ./rules/plan_text
 import ./rules/preview
+import ./rules/sheet
 import ./rules/trial { Trial }
 import ./rules/wording
 import ./views/data_form { DataForm }
@@ -72,15 +73,20 @@ view PlanFault(plan: Plan) {
   }
 }
 
-// It may also have a list that the form would refuse.
+// The same goes for its list.
 view ListFault() {
   live text = session.trial.log_text
   live units = session.trial.settings.units
   live if_pasted = preview.of_log(@text, @units)
+  live has_notes_in_cells = sheet.has_notes_in_cells(@text)
 
   if not @if_pasted.is_usable {
     <p class="alert warning list-fault" role="alert">
       "This trial's list needs mending before you rely on its yields. Choose Edit data to see why."
+    </p>
+  } else if @has_notes_in_cells and not session.trial.has_notes_in_cells {
+    <p class="alert warning list-fault" role="alert">
+      "A note in this trial's list is counted as a weighing, so don't rely on its yields. Choose Edit data, and lay it on the field again."
     </p>
   }
 }

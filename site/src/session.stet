@@ -5,7 +5,6 @@ import storage
 import extra/undo
 import widgets/toasts
 import ./rules/harvest { Harvest }
-import ./rules/log
 import ./rules/plan { Spot }
 import ./rules/repairs { Repair }
 import ./rules/wording
@@ -35,7 +34,7 @@ pub live can_redo = @history.can_redo()
 
 // It's none only if the saved plan or log has been damaged.
 pub live harvest: Harvest? = @trial.harvest() catch _ { none }
-pub live notes: List<Text> = (log.read_saved(@trial.log_text).notes) catch _ { [] }
+pub live notes: List<Text> = (@trial.list().notes) catch _ { [] }
 
 pub var chosen: Spot? = none
 

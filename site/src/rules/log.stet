@@ -28,13 +28,13 @@ pub fn read(text: Str) -> HarvestLog {
     any weighing in result.weighings { weighing.moisture is some(moisture) and moisture >= 1 }
   }
 
-  found = read_saved(text)
+  found = read_saved(text, true)
   if found.fault is some(fault) { fail fault }
   found
 }
 
-pub fn read_saved(text: Str) -> HarvestLog {
-  pasted = sheet.read(text)
+pub fn read_saved(text: Str, has_notes_in_cells: Bool) -> HarvestLog {
+  pasted = sheet.read(text, has_notes_in_cells: has_notes_in_cells)
   first = pasted.rows.first() else fail Unreadable { message: "There are no weighings yet." }
   columns = columns_of(first)
   rows = if columns.has_headings { pasted.body() } else { copy pasted.rows }

@@ -137,7 +137,7 @@ test "the same grain is read in percentages and refused in fractions, among any 
   expect read(percentages).weighings.map(it => it.moisture?.units)
     == samples.map(sample => sample.map(it => it * 10))
   expect problem(fractions) == fractions_refused
-  expect read_saved(fractions).weighings.size == samples.size
+  expect read_saved(fractions, true).weighings.size == samples.size
 }
 
 test "a list with no moisture readings, or with one of 1%, has no fractions" {
@@ -179,7 +179,7 @@ test "a line is a note just if it has nothing else, however a spreadsheet writes
     written = match line {
       :weighed => "9:01|20|18|ok".replace("|", separator)
       :unweighed => "9:02|||".replace("|", separator)
-      :remarked => "|NA|NA|{beside}".replace("|", separator)
+      :remarked => "NA|NA|NA|{beside}".replace("|", separator)
       :note => note_line(remark, separator)
     }
 

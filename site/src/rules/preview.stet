@@ -72,7 +72,7 @@ fn source_of_sizes(found: Plan, usage: Usage) -> Text {
 
 // The units that the weight's heading names, as "Weight (kg)" does.
 fn units_named_in(text: Str) -> Units? {
-  pasted = sheet.read(text) catch _ { return none }
+  pasted = sheet.read(text, has_notes_in_cells: true) catch _ { return none }
   headings = try pasted.rows.first()
   sheet.words_of(headings.cell(log.weight_columns(headings).first()))
     .filter_map(word => units_of(word))

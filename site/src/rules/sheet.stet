@@ -12,8 +12,10 @@ pub data Sheet { rows: List<Row>, notes: List<Text>, separator: csv.Separator? }
 
 fn Sheet.is_split_at_spaces(self) -> Bool { @separator is none }
 
-pub fn read(text: Str, lines_above: Size = 0) -> Sheet {
-  lines = lines_of(text)[lines_above..]
+pub fn read(text: Str, lines_above: Size = 0, has_notes_in_cells: Bool = false) -> Sheet {
+  var lines = lines_of(text)
+  lines.remove_range(0, lines_above)
+  if has_notes_in_cells { lines = lines.map(line => note_in_cell(line) else line) }
   separator = separator_of(lines)
   var rows = List<Row>(), notes = List<Text>()
   for index, line in lines {
@@ -105,6 +107,22 @@ fn may_be_thousands(cell: Str) -> Bool {
 
 // The space matters, since a spreadsheet's #N/A is a cell that has to keep its place.
 fn is_note(line: Str) -> Bool { line.trim().starts_with("# ") }
+
+// A spreadsheet may quote a note, or have it in a later column. The line is tried alone, since a
+// note's own commas mustn't have a say in how the other lines are parted.
+fn note_in_cell(line: Str) -> Text? {
+  if is_note(line) or not line.contains("# ") { return none }
+  for separator in [csv.Separator('\t'), ';', ','] {
+    cells = split(line, separator) catch _ { continue }
+    if cells.filter(cell => not cell.is_empty()) is [only] and is_note(only) { return only }
+  }
+
+  none
+}
+
+pub fn has_notes_in_cells(text: Str) -> Bool {
+  lines_of(text).any(line => note_in_cell(line) is not none)
+}
 
 // Commas come last, since they may be decimal commas. With none of these, spaces part the cells.
 fn separator_of(pasted: [Text]) -> csv.Separator? {

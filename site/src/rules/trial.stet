@@ -3,7 +3,7 @@ import json { Json }
 import ./edits
 import ./grain { Settings }
 import ./harvest { Harvest }
-import ./log { Weighing }
+import ./log { HarvestLog, Weighing }
 import ./plan { Plan, Spot }
 import ./plan_text
 import ./repairs { Repair, Repairs }
@@ -22,6 +22,9 @@ pub data Trial {
   has_title: Bool = false,
   level: Level = :five_percent,
   fills_moistures: Bool = false,
+  // In a list that was saved without this, a note that's quoted or in a later column was counted as
+  // a weighing. It still is until it's edited, since the repairs go by that count.
+  has_notes_in_cells: Bool = false,
 }
 
 pub Trial is Json
@@ -30,9 +33,11 @@ pub Trial is Json
 pub fn Trial.harvest(self) -> Harvest {
   lines_above = if @has_title { plan_text.title_lines(@plan_text) } else { 0 }
   plan = plan_text.read_under(@plan_text, lines_above, @settings.units).plan
-  as_weighed = Harvest(plan, log.read_saved(@log_text).weighings, @driving, @repairs, @settings)
+  as_weighed = Harvest(plan, @list().weighings, @driving, @repairs, @settings)
   if @fills_moistures { as_weighed.with_moistures_filled() } else { as_weighed }
 }
+
+pub fn Trial.list(self) -> HarvestLog { log.read_saved(@log_text, @has_notes_in_cells) }
 
 // Any JSON object would read as a blank trial, so it has to have a plan and a log that work.
 pub fn Trial.from_file(text: Str) -> Trial? {

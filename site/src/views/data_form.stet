@@ -11,6 +11,7 @@ import ../rules/plan { Measure, Plan }
 import ../rules/plan_text
 import ../rules/preview { Preview }
 import ../rules/repairs { Repair }
+import ../rules/sheet
 import ../rules/trial { Trial, stale_repairs }
 import ../rules/wording
 
@@ -47,6 +48,7 @@ pub view DataForm(title: Str, original: Trial, harvest: Harvest?, on.save: Trial
       log_text: @log_text,
       settings: @settings else return,
       has_title: plan_text.title_lines(@plan) > 0,
+      has_notes_in_cells: sheet.has_notes_in_cells(@log_text),
     }
 
     for repair in @stale { trial.repairs.remove(repair) }
