@@ -36,3 +36,17 @@ test "a list whose note was counted keeps its pin on the same grain, under a war
   tab.click("Undo")
   expect figures(tab) == "20.0 – 25.0 30.0" and tab.count(css(".list-fault")) == 1
 }
+
+test "a list with a short line keeps its repair, under a warning" {
+  list = "no weight moisture / 1 30 18.0 / 2    18.4 / 3 26 18.0 / 4 27 18.0"
+  tab = open_earlier("A,A,B,B", list, `{"pin":[{"range":1,"column":3},2]}`)
+  expect figures(tab) == "30.0 18.4 26.0 27.0" and names(tab, "[aria-label*=pinned]") == "R1C3"
+  expect tab.count(css(".list-fault")) == 1
+
+  tab.click("Edit data")
+  expect tab.has_text(css(".paste p.danger"), "Line 3: a cell is blank")
+  tab.type("Combine's list", list.replace("2    ", "2 NA ").replace(" / ", "\n"))
+  tab.click("Lay it on the field")
+  expect figures(tab) == "30.0 – 26.0 27.0" and names(tab, "[aria-label*=pinned]") == "R1C3"
+  expect tab.count(css(".list-fault")) == 0
+}
