@@ -1,5 +1,5 @@
 // The combine's running list of weights and moistures.
-import ./sheet { Row, Unreadable }
+import ./sheet { Row, Sheet, Unreadable }
 import ./wording
 
 pub type Thousandths = Decimal(3)
@@ -28,9 +28,25 @@ pub fn read(text: Str) -> HarvestLog {
     any weighing in result.weighings { weighing.moisture is some(moisture) and moisture >= 1 }
   }
 
+  // If spaces part it, no short line weighs 1 or more.
+  claim if succeeds {
+    not has_heavy_short_line(sheet.read(text, has_notes_in_cells: true), result.weighings)
+  }
+
   found = read_saved(text, true)
   if found.fault is some(fault) { fail fault }
   found
+}
+
+// A line is short if it has fewer cells than the headings or, with no headings, than any other.
+spec fn has_heavy_short_line(pasted: Sheet, weighings: [Weighing]) -> Bool {
+  heading_count = pasted.rows.size - weighings.size
+  pasted.separator is none and any index, weighing in weighings {
+    weighing.weight is some(weight) and weight >= 1 and any at, other in pasted.rows {
+      (heading_count == 0 or at == 0)
+        and pasted.rows[heading_count + index].cells.size < other.cells.size
+    }
+  }
 }
 
 pub fn read_saved(text: Str, has_notes_in_cells: Bool) -> HarvestLog {

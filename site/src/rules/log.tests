@@ -202,3 +202,34 @@ test "a cell isn't a note without its space, or beside another" {
   found = read("time,weight,moisture,notes\n9:00,30,18\n{line}")
   expect found.weighings.size == 2 and found.notes == []
 }
+
+table Printed | cells: Str | is_short: Bool | has_grain: Bool {
+  full        | "24 18"    | false          | true
+  unsampled   | "24 NA"    | false          | true
+  heavy       | "18.4"     | true           | true
+  least       | "1"        | true           | true
+  chaff       | "0.999"    | true           | false
+  drift       | "-2"       | true           | false
+  unweighed   | "NA"       | true           | false
+}
+
+test "between spaces, a list is refused just if a short line has grain, and at the first such" (
+  drawn: List<Printed>,
+) {
+  has_headings = sim.one_of([false, true])
+  lines = (if has_headings { [Printed.full] } else { [Printed.chaff] }) + drawn
+  top = if has_headings { "# Dry\nweight moisture\n" } else { "# Dry\n\n" }
+  text = top + lines.map(line => line.cells).join("\n")
+
+  // A list of weights alone has no short line.
+  refused = lines.find_where(line => line.is_short and line.has_grain)
+  if refused is some(index) and lines.any(line => not line.is_short) {
+    expect problem(text)
+      == "Line {index + 3}: a cell is blank, and spaces can't show which. Write NA in it."
+  } else {
+    expect problem(text) == "none"
+  }
+
+  expect problem(text.replace("24 ", "24,").replace("weight ", "weight,")) == "none"
+  expect read_saved(text, true).weighings.size == lines.size
+}

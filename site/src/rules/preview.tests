@@ -116,7 +116,11 @@ test "a printout with blanks is refused, or gives no yield that its spreadsheet 
   ) else panic("there are two")
 
   found = log.read(printed).weighings catch _ { return }
-  if found is [_, second] and second.weight is not none and second.moisture is not none {
+
+  // A plot with a weight alone can have a yield, if its moisture is filled in.
+  if found is [_, second]
+      and second.weight is some(weight)
+      and (weight >= 1 or second.moisture is not none) {
     expect second == log.read(tabbed).weighings[1]
   }
 }
