@@ -51,9 +51,14 @@ block, and an alley's or a border's isn't counted. The form says how many blocks
 choosing a plot shows its own.
 
 **In both,** tabs, commas, semicolons or spaces can part the cells. Spaces can't show which cell is
-blank, so with them a line that gives a yield, a size or a block needs `NA` in its blanks. Between
-tabs or semicolons, a number can have a decimal comma. One such as `1,050` is refused, unless
-semicolons or another number show that its comma is decimal.
+blank, so with them a line that gives a size or a block needs `NA` in its blanks. Between tabs or
+semicolons, a number can have a decimal comma. One such as `1,050` is refused, unless semicolons or
+another number show that its comma is decimal.
+
+**Where spaces part the list,** a short line is refused if it reads as a weight of 1 or more, or as a
+weight and a moisture, whether or not filling is on. Write `NA` in its blanks. A line is short if it
+has fewer cells than the headings or, with no headings, than the longest line. So an empty alley's
+short line is accepted, and so is a list of weights alone. **Empty under** doesn't change that 1.
 
 A table begins at the first line that heads range, column and variety. The form says how many lines
 above it were passed over, blank ones included. **Leave off a map's edge labels,** such as range and
@@ -238,6 +243,8 @@ weighings are numbered, how figures are rounded, the words for a status or a dou
   own, unless deleting or adding lines at or above its own could have given the same list.
 - **A pasted list is refused if it has moisture readings, and all are below 1.** That other lists are
   accepted, and that 0 and `NA` are no reading, are only tested.
+- **In a pasted list that's parted by spaces, no short line weighs 1 or more.** Splitting the text into
+  lines and cells is only tested, and so are the refusal's words, and that other lists are accepted.
 - **Opening another trial replaces unsaved work only if you let it go,** or after saving it to a file.
   Telling whether there's unsaved work, and what's in the file, are only tested. The page can't tell
   if the browser's download is cancelled. **Undo** can bring back an earlier trial, and doesn't ask.

@@ -3,8 +3,9 @@ import ./grain { Units }
 import ./fixtures { at, strip }
 
 test "each plot has a yield, or a reason for having none" {
-  harvest =
-    strip("A A A A A A border", "8 30|9 20|NA|0.2|9|7 20", made: [:skip(at(2)), :leave_out(at(3))])
+  harvest = strip("A A A A A A border", "8 30|9 20|NA|0.2|9 NA|7 20", made: [
+    :skip(at(2)), :leave_out(at(3)),
+  ])
   expect harvest.stops.map(stop => stop.outcome) == [
     :measured(7), :missing(:skipped), :missing(:left_out), :missing(:no_weight), :missing(:empty),
     :missing(:no_moisture), :missing(:not_a_plot),

@@ -50,10 +50,22 @@ spec fn has_heavy_short_line(pasted: Sheet, weighings: [Weighing]) -> Bool {
 }
 
 pub fn read_saved(text: Str, has_notes_in_cells: Bool) -> HarvestLog {
+  claim if succeeds and result.fault is none {
+    not has_heavy_short_line(
+      sheet.read(text, has_notes_in_cells: has_notes_in_cells),
+      result.weighings,
+    )
+  }
+
   pasted = sheet.read(text, has_notes_in_cells: has_notes_in_cells)
   first = pasted.rows.first() else fail Unreadable { message: "There are no weighings yet." }
   columns = columns_of(first)
   rows = if columns.has_headings { pasted.body() } else { copy pasted.rows }
+  full_row = if columns.has_headings {
+    first
+  } else {
+    rows.max_by(row => row.cells.size) else first
+  }
 
   var found = HarvestLog {
     notes: pasted.notes,
@@ -61,13 +73,22 @@ pub fn read_saved(text: Str, has_notes_in_cells: Bool) -> HarvestLog {
       else pasted.fault_in_commas(rows, [columns.weight, columns.moisture]),
   }
 
-  for row in rows {
+  for index, row in rows {
+    invariant found.weighings.size == index
+    invariant if found.fault is none and pasted.separator is none {
+      every at, done in found.weighings {
+        if done.weight is some(weight) and weight >= 1 {
+          rows[at].cells.size >= full_row.cells.size
+        }
+      }
+    }
+
     weighing = read_weighing(row, columns)
     found.weighings.push(weighing)
 
-    // An alley's line is often short, and gives no yield however it's read.
-    if weighing.weight is not none and weighing.moisture is not none {
-      found.fault = found.fault else pasted.fault_in_spacing(row)
+    // An empty alley's line is often short. Any other weight may be a moisture that slid over.
+    if weighing.weight is some(weight) and (weight >= 1 or weighing.moisture is not none) {
+      found.fault = found.fault else pasted.fault_in_spacing(row, full_row)
     }
   }
 

@@ -128,7 +128,7 @@ fn fault_in_spacing(pasted: Sheet, row: Row, columns: Columns) -> Unreadable? {
     return none
   }
 
-  pasted.fault_in_spacing(row)
+  pasted.fault_in_spacing(row, pasted.rows[0])
 }
 
 // If any plot has a block, each needs one, and not another column's cell that slid into its place.
@@ -140,7 +140,7 @@ fn fault_in_blocks(pasted: Sheet, rows: [Row], columns: Columns) -> Unreadable? 
       return row.problem("this plot has no block. Give one to every plot, or to none.")
     }
 
-    if pasted.fault_in_spacing(row) is some(fault) { return fault }
+    if pasted.fault_in_spacing(row, pasted.rows[0]) is some(fault) { return fault }
   }
 
   none

@@ -77,8 +77,8 @@ pub fn Sheet.body(self) -> List<Row> {
 }
 
 // Spaces can't show which cell is blank, so a short row's later cells may have slid to the left.
-pub fn Sheet.fault_in_spacing(self, row: Row) -> Unreadable? {
-  if not @is_split_at_spaces() or row.cells.size >= @rows[0].cells.size { return none }
+pub fn Sheet.fault_in_spacing(self, row: Row, full_row: Row) -> Unreadable? {
+  if not @is_split_at_spaces() or row.cells.size >= full_row.cells.size { return none }
   row.problem("a cell is blank, and spaces can't show which. Write NA in it.")
 }
 
