@@ -60,6 +60,10 @@ test "each of the sample's slips is among the suspects" {
   }
 }
 
+test "the sample is offered a join, a drop and a pin" {
+  expect advice(sample.trial().harvest()) == [:join(51), :drop(157), :pin(Spot { range: 4, column: 17 }, 244)]
+}
+
 table Reading | line: Str {
   nothing     | "0"
   half        | "5"

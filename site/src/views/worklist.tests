@@ -1,4 +1,4 @@
-import test_tabs { css, open_tab }
+import test_tabs { BrowserTab, css, open_tab }
 import ../pages {
   clean_log, figures, lay_trial, names, open_trial, ranking, short_log, split_log, tile,
 }
@@ -42,6 +42,36 @@ test "two equal halves can be joined by hand" {
   tab.click("Show")
   tab.click("Join #3")
   expect figures(tab) == "24.1 34.6 25.2 26.0"
+}
+
+// One range of plots from A on, with these lengths in feet, and grain at 15.5%.
+fn lay_lengths(lengths: Str, weights: Str) -> BrowserTab {
+  var plan = "range,column,variety,length"
+  for index, length in lengths.words().list() {
+    plan.add(" / 1,{index + 1},{"ABCDEFG"[index..index + 1]},{length}")
+  }
+
+  lay_trial(plan, weights.words().list().map(weight => "{weight} 15.5").join(" / "))
+}
+
+test "one long plot isn't taken for two" {
+  tab = lay_lengths("17.5 35 17.5 17.5 17.5", "24 48 30 20")
+  expect tab.count(css(".tile.look-held")) == 5
+    and tab.texts(css(".worklist li button")) == ["Show"]
+}
+
+test "a weighing that's heavy enough for a long plot and the next is taken for both" {
+  tab = lay_lengths("17.5 35 17.5 17.5 17.5", "24 74 25 23")
+  expect tab.is_visible("#2 (74 lb) is heavy enough to be plot R1C2 and plot R1C3 together.")
+  expect tab.is_visible("Leave both out")
+}
+
+test "two short plots aren't taken for one" {
+  tab = lay_lengths("17.5 8.75 8.75 17.5 17.5 17.5 17.5", "24 12 13 25 14 12 26 25")
+  expect tab.is_visible("#5 (14 lb) and #6 (12 lb) look like one plot, weighed in two parts.")
+  tab.click("Join them")
+  tab.click("Yield")
+  expect figures(tab) == "213.4 213.4 231.1 222.2 231.1 231.1 222.2"
 }
 
 test "pinning the alleys round a skip holds back only the plots between them" {
