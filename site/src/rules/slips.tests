@@ -1,3 +1,4 @@
+import sim
 import ./fixtures { at, strip }
 import ./sample
 
@@ -61,7 +62,8 @@ test "each of the sample's slips is among the suspects" {
 }
 
 test "the sample is offered a join, a drop and a pin" {
-  expect advice(sample.trial().harvest()) == [:join(51), :drop(157), :pin(Spot { range: 4, column: 17 }, 244)]
+  expect advice(sample.trial().harvest())
+    == [:join(51), :drop(157), :pin(Spot { range: 4, column: 17 }, 244)]
 }
 
 table Reading | line: Str {
@@ -107,4 +109,54 @@ test "a join isn't offered if it would put two weighings that read the same on o
   expect advice(strip("A B C D E", lines.replace("9 17|25", "9 16|25"), made: [:join(2)]))
     == [:join(3)]
   expect advice(strip("A B C D E", lines, made: [:join(2)])) == []
+}
+
+// A plot's length, which is also what it weighs.
+table Length | meters: Int {
+  short      | 6
+  usual      | 12
+  longer     | 18
+  long       | 24
+}
+
+type Lengths = List<Length> where 1 <= it.size <= 8
+
+// Its neighbors' moistures differ, so that no line is a repeat.
+fn sized(lengths: [Int], weights: [Int]) -> Harvest {
+  var plan = "range,column,variety,length"
+  for index, length in lengths { plan.add("\n1,{index + 1},A,{length}") }
+  strip(plan, List.filled_by(weights.size, index => "{weights[index]} {15 + index % 2}").join("|"))
+}
+
+test "where plots weigh what their sizes say, the advice names just the slip that there was" (
+  drawn: Lengths,
+) {
+  // Most plots are of the usual length.
+  lengths = drawn.map(length => length.meters) + List.filled(drawn.size + 4, 12)
+  index = Sim.below(drawn.size)
+  (before, own, next) = (lengths[..index], lengths[index], lengths[index + 1])
+
+  split = sized(lengths, before + [own / 3, own - own / 3] + lengths[index + 1..])
+  expect advice(split) == [:join(index + 1)]
+
+  merged = sized(lengths, before + [own + next] + lengths[index + 2..])
+  expect advice(merged) == [:skip(at(index + 1)), :leave_out(at(index + 2))]
+
+  last_not_cut = sized(lengths, lengths[..lengths.size - 1])
+  expect advice(last_not_cut) == []
+}
+
+test "where all plots have one size, it makes no difference what that is, or what a border's is" (
+  borders: List<Bool>,
+  log: List<Reading>,
+) {
+  cells = ["A"] + borders.map(is_border => if is_border { "border" } else { "A" })
+  (length, border_length) = each(("0.7", ""), ("35", "3"))
+  var plan = "range,column,variety,length"
+  for index, cell in cells {
+    plan.add("\n1,{index + 1},{cell},{if cell == "A" { length } else { border_length }}")
+  }
+
+  lines = "10|" + log.map(reading => reading.line).join("|")
+  expect advice(strip(plan, lines)) == advice(strip(cells.join(" "), lines))
 }
