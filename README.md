@@ -94,6 +94,14 @@ column numbers, since they can't be told from varieties.
 
 - Where two weighings in a row have the same weight and moisture, however light, it offers to drop the
   second, and never to join them. **Two equal halves look like a repeat,** so join those by hand.
+- A plot of the median area is expected to weigh the median of the weighings that have grain, and one
+  of twice that area twice as much. A border is expected to weigh the median, whatever its size.
+- It offers a join if two weighings come to no more than 1.5 times what's expected of their own plot.
+  Of several, it takes the nearest. So with no real split in sight, it can offer to join a plot and a
+  much smaller one after it.
+- It takes a weighing for two plots if it has at least 0.8 of what's expected of both together, and 1.2
+  of what's expected of the first. After a skip, a large plot's grain that has slid onto a small plot
+  can still look like that.
 
 ## Filling in a missing moisture
 

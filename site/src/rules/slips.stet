@@ -40,7 +40,7 @@ pub fn find(harvest: Harvest) -> List<Slip> {
   // Two weighings that read the same are never offered as a join, which would count grain twice.
   claim every slip in result { not joins_twins(slip.clue, harvest.weighings) }
 
-  usual = usual_weight(harvest)
+  usual = Usual { weight: usual_weight(harvest), area: usual_area(harvest) }
   var found = List<Slip>()
   for leg in harvest.legs {
     (from, to) = suspect_range(harvest, leg)
@@ -59,11 +59,28 @@ spec fn joins_twins(clue: Clue?, weighings: [Weighing]) -> Bool {
   }
 }
 
+// What a plot of this area is expected to weigh.
+data Usual { weight: F64, area: F64 }
+
 // The median of the weighings that have grain.
 pub fn usual_weight(harvest: Harvest) -> F64 {
   weights = harvest.weighings.filter_map(weighing => weighing.weight)
   full = weights.filter(weight => not harvest.settings.is_nothing(weight)).sorted()
   F64(full.get(full.size / 2) else 0)
+}
+
+// The median of the plots' areas.
+fn usual_area(harvest: Harvest) -> F64 {
+  plots = harvest.plan.cells.values().filter(cell => cell.kind == :plot)
+  areas = plots.map(plot => harvest.settings.area_of(plot)).sorted()
+  areas.get(areas.size / 2) else panic("a plan has a plot")
+}
+
+// Only plots' sizes are used, so a border is expected to weigh what's usual.
+fn expected_weight(harvest: Harvest, spot: Spot, usual: Usual) -> F64 {
+  cell = harvest.plan.cells.get(spot) else panic("a route has only the plan's spots")
+  if cell.kind != :plot { return usual.weight }
+  usual.weight * (harvest.settings.area_of(cell) / usual.area)
 }
 
 fn suspect_range(harvest: Harvest, leg: Leg) -> (Int, Int) {
@@ -96,34 +113,35 @@ fn weight_at(harvest: Harvest, leg: Leg, index: Int) -> F64? {
 }
 
 // Two plots can weigh the same by chance, so a cause has to move the list the way that it slipped.
-fn cause(harvest: Harvest, leg: Leg, from: Int, to: Int, usual: F64) -> Clue? {
+fn cause(harvest: Harvest, leg: Leg, from: Int, to: Int, usual: Usual) -> Clue? {
   claim not joins_twins(result, harvest.weighings)
 
   slipped_by = shift_at(harvest, leg, to) else leg.surplus()
-  var clues = List<Clue>()
+  var clues = List<(Clue, F64)>()
   for index in from..to {
+    expected = expected_weight(harvest, leg.spots[index], usual)
     clue = if slipped_by < 0 {
       merge_at(harvest, leg, index, usual)
     } else {
-      double_at(harvest, leg, index, usual)
+      double_at(harvest, leg, index, expected)
     }
 
     if clue is some(found) and found.repairs().all(it => harvest.repairs.clash_with(it) is none) {
-      clues.push(found)
+      clues.push((found, misfit(found, harvest, expected)))
     }
   }
 
-  clues.min_by(clue => misfit(clue, harvest, usual))
+  clues.min_by(((_, off_by)) => off_by)?.0
 }
 
-// Two poor plots can pass for a split, so the pair that's nearest to a usual plot is preferred.
-fn misfit(clue: Clue, harvest: Harvest, usual: F64) -> F64 {
+// Two poor plots can pass for a split, so the pair that's nearest to its own plot is preferred.
+fn misfit(clue: Clue, harvest: Harvest, expected: F64) -> F64 {
   :split(first, second) = clue else return 0.0
   weights = [first, second].filter_map(load => grain_of(load, harvest.weighings)?.weight)
-  (weights.sum(weight => F64(weight)) - usual).abs()
+  (weights.sum(weight => F64(weight)) - expected).abs()
 }
 
-fn double_at(harvest: Harvest, leg: Leg, index: Int, usual: F64) -> Clue? {
+fn double_at(harvest: Harvest, leg: Leg, index: Int, expected: F64) -> Clue? {
   claim not joins_twins(result, harvest.weighings)
 
   total = (try weight_at(harvest, leg, index)) + (try weight_at(harvest, leg, index + 1))
@@ -139,16 +157,21 @@ fn double_at(harvest: Harvest, leg: Leg, index: Int, usual: F64) -> Clue? {
   if share_a_reading(first, second, harvest.weighings) { return none }
 
   // Together they're nearer to one plot than to two.
-  if total <= 1.5 * usual { :split(first, second) } else { none }
+  if total <= 1.5 * expected { :split(first, second) } else { none }
 }
 
 fn share_a_reading(first: Load, second: Load, weighings: [Weighing]) -> Bool {
   weighings[first.first..first.end].any(it => weighings[second.first..second.end].has(it))
 }
 
-fn merge_at(harvest: Harvest, leg: Leg, index: Int, usual: F64) -> Clue? {
+fn merge_at(harvest: Harvest, leg: Leg, index: Int, usual: Usual) -> Clue? {
   (first, second) = (leg.spots[index], try leg.spots.get(index + 1))
-  if is_alley(harvest, second) or (try weight_at(harvest, leg, index)) < 1.6 * usual { return none }
+  if is_alley(harvest, second) { return none }
+  weight = try weight_at(harvest, leg, index)
+  (own, next) = (expected_weight(harvest, first, usual), expected_weight(harvest, second, usual))
+
+  // A plot that's much larger than the next would be heavy enough for both by itself.
+  if weight < 0.8 * (own + next) or weight < 1.2 * own { return none }
   :merged(leg.loads[index], first, second)
 }
 
