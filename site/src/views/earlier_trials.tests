@@ -50,3 +50,29 @@ test "a list with a short line keeps its repair, under a warning" {
   expect figures(tab) == "30.0 – 26.0 27.0" and names(tab, "[aria-label*=pinned]") == "R1C3"
   expect tab.count(css(".list-fault")) == 0
 }
+
+test "a plan that was laid by its feet of row keeps its pin on the same plot, under a warning" {
+  plan = each(
+    "Range,Row (ft),Row,Variety / 1,35,1,A / 1,30,2,B",
+    "Range,Row (ft),Variety / 1,35,A / 1,30,B",
+  )
+  tab = open_earlier(plan, "20 15.5 / 30 15.5", `{"pin":[{"range":1,"column":35},1]}`)
+  expect tab.attribute(css(".tile[aria-label*=pinned]"), "aria-label")
+    == "Plot R1C35, A, #2: 30 lb at 15.5%, pinned"
+  expect tab.count(css(".plan-fault")) == 1 and tab.count(css(".stray-repairs")) == 0
+
+  tab.click("Edit data")
+  tab.type("Field plan", "Range,Row (ft),Row,Variety\n1,35,1,A\n1,30,2,B")
+  expect tab.has_text(css(".stale"), "have changed: Plot R1C35 is pinned to #2.")
+  tab.click("Lay it on the field")
+  expect names(tab, ".tile") == "R1C1 R1C2" and tab.count(css(".plan-fault")) == 0
+}
+
+test "a trial that reads as it did has no warning, and laying it again changes nothing" {
+  plan = "Range No,Row,Row (ft),Variety,Variety ID / 1,1,35,A,7 / 1,2,30,B,8"
+  tab = open_earlier(plan, "# Dry / 20 15.5 / 30 15.5", `{"pin":[{"range":1,"column":2},1]}`)
+  expect tab.count(css(".plan-fault, .list-fault")) == 0
+  tab.click("Edit data")
+  tab.click("Lay it on the field")
+  expect tab.is_disabled("Undo") and tab.is_visible("Pins and repairs (1)")
+}
