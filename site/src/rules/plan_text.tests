@@ -1,3 +1,4 @@
+import random
 import sim
 import ./fixtures { plan_in_blocks, three_by_three }
 
@@ -199,4 +200,65 @@ test "a printout's blank block isn't filled from the next column" {
 test "a saved plan keeps its blocks, though its sizes would be refused" {
   found = read_under("range,column,variety,rep,length\n1,1,A,1,short\n1,2,A,2,9", 0, :us)
   expect found.fault is not none and blocks_in(found.plan) == "1 2"
+}
+
+table Role | names: List<Text>                            | cell: Str {
+  range    | ["Range"]                                    | "3"
+  column   | ["Column", "Col", "Pass", "Row"]             | "4"
+  variety  | ["Variety", "Hybrid", "Genotype", "Treatment", "Name", "Entry"] | "Oak"
+  plot     | ["Plot", "Plot number"]                      | "101"
+  block    | ["Rep", "Replicate", "Replication", "Block"] | "North"
+}
+
+const numberings: List<Text> = [" No", " no.", "_ID", " #"]
+
+const unit_endings: List<Text> = [
+  " (ft)",
+  "_feet",
+  " [m]",
+  " (sq ft)",
+  " m2",
+  " (')",
+  " (\u{2033})",
+  " (%)",
+  " No (ft)",
+]
+
+test "a plan reads the same among any headings that give way to its own, in any order" (
+  decoys: List<Role>,
+  seed: u64,
+) {
+  var columns = List<(Text, Text)>()
+  for role in Role.all {
+    rank = Sim.below(role.names.size)
+    is_plain = sim.one_of([true, false])
+    columns.push((role.names[rank] + if is_plain { "" } else { sim.one_of(numberings) }, role.cell))
+
+    var losers = role.names[rank + 1..] + [sim.one_of(role.names) + sim.one_of(unit_endings)]
+    if is_plain {
+      losers.push(role.names[rank] + sim.one_of(numberings + [" (м)"]))
+    }
+
+    for _ in 0..decoys.count(decoy => decoy == role) { columns.push((sim.one_of(losers), "7")) }
+  }
+
+  var rng = random.new(seed)
+  rng.shuffle(edit columns)
+  plan = plan_in("{columns.map(it => it.0).join(",")}\n{columns.map(it => it.1).join(",")}")
+  expect plan.cells.keys() == [Spot { range: 3, column: 4 }]
+  expect plan.cells.values() == [Cell { kind: :plot, name: "101", variety: "Oak", block: "North" }]
+}
+
+test "a table whose place or variety has a unit is refused, and isn't taken for a map" {
+  unit = unit_endings[each(0..unit_endings.size)]
+  (headings, lacking) = each(
+    ("Range*,Column,Variety", "range"),
+    ("Range,Row*,Variety", "column"),
+    ("Range*,Row,Variety", "column"),
+    ("Range,Column,Entry*", "variety"),
+    ("Row*,Col*,Hybrid", "range"),
+  )
+  (title, line) = each(("", 1), ("Trial 2026\n", 2))
+  expect problem("{title}{headings.replace("*", unit)}\n1,1,A")
+    == "Line {line}: no column is headed “{lacking}”."
 }

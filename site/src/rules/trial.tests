@@ -176,7 +176,7 @@ test "a saved trial keeps the size that it had, where its plan gives two or a ba
   expect saved_area("Harvest length", each("short", "0")) == "87.50"
 }
 
-// Opens a file from before notes could be in cells. It has no field that has been added since.
+// Opens a file that has only the fields of the page's first version.
 fn from_earlier(plan: Str, list: Str, repair: Repair) -> Harvest {
   texts = "\"plan_text\":{json.encode(Text(plan))},\"log_text\":{json.encode(Text(list))}"
   file = "\{{texts},\"repairs\":\{\"all\":[{json.encode(repair)}]}}"
@@ -197,4 +197,20 @@ test "a pin that was saved earlier keeps its grain, wherever the list has notes 
   pin = Repair.pin(at(1), are_notes.size)
   opened = from_earlier("A", "{list}\n9:01,25,18,\n9:02,30,18,", pin)
   expect opened.repairs.all == [pin] and opened.stops[0].grain?.weight == 25
+}
+
+test "a pin that was saved earlier keeps its plot, whichever heading was taken for another" {
+  (mistaken, ending) = (each(0..3), each(" (ft)", " No", " ID", " (')"))
+  plain: List<Text> = ["Range", "Row", "Variety"]
+
+  // The first of two such headings was used, so the second's cells had no say.
+  plan = "{plain[mistaken]}{ending},{plain.join(",")}\n2,1,1,A\n1,2,2,B"
+  (spot, variety) = [
+    (Spot { range: 2, column: 1 }, "A"),
+    (Spot { range: 1, column: 2 }, "A"),
+    (Spot { range: 1, column: 1 }, "2"),
+  ][mistaken]
+  opened = from_earlier(plan, "20 18\n30 18", :pin(spot, 1))
+  stop = opened.stop_at(spot) else panic("the pin's plot is there")
+  expect stop.cell.variety == variety and stop.grain?.weight == 30
 }
