@@ -72,6 +72,11 @@ column numbers, since they can't be told from varieties.
 | Plot | `plot`, `plot number` |
 | Block | `rep`, `replicate`, `replication`, `block` |
 
+**A heading with a unit,** such as `Row (ft)` or `Row (')`, gives none of these. A table that has no
+other for its range, column or variety is refused. **A heading with `No`, `ID` or `#`** counts, but
+gives way to the same heading without it, wherever that stands. So `Variety` comes before `Variety No`,
+which comes before `Hybrid`. Words in another script are treated like `No`.
+
 **A size's heading** is `length`, `width` or `area`, with no other words but `plot`, `harvest`,
 `harvested` and a unit, as in `Harvest Length (ft)`. Any other, such as `Ear length`, `Row width`,
 `Length (cm)` or `Area ID`, gives no size.
@@ -265,6 +270,8 @@ weighings are numbered, how figures are rounded, the words for a status or a dou
 - The order of each route, and the rest of the advice and suggested repairs under **To settle**.
 - The warnings that a stretch with no plots disagrees, that a pass is skipped, and that a saved repair
   names a plot or a weighing that isn't there.
+- Which lines are notes, which heading gives each column, and that opening a trial that was saved
+  earlier passes no repair to another plot or weighing.
 - A variety's `% of trial`, standard error and moisture.
 - Other edits of several lines, a map's cells moving over, saving and Undo.
 
@@ -316,16 +323,18 @@ that are worked out separately.
   - Rewriting a list's moistures from fractions changes its weighings, so the repairs that name them
     are listed and removed.
   - If the saved text was damaged and can't be read, every repair is listed and removed.
-- A saved trial is read by today's rules. If the form would refuse its plan or its list, it still
+- Opening a trial that was saved earlier passes no repair to another plot or weighing. It's read by
+  today's rules, apart from the cases below. If the form would refuse its plan or its list, it still
   opens with its repairs, under a warning. Sizes in the other system are converted. Of two columns
   for one size, it uses the one headed plainly (`Length`, or else `Plot length`), or neither. A size
   that can't be read is left out. If its blocks would be refused, it's one block. If the browser's
   copy can't be read at all, the sample opens, and says so.
 - A table under a title that was saved as a map opens as that map, under the same warning, so that no
   repair passes to another plot. Laying it again from **Edit data** makes it a table.
-- Likewise, a list that was saved when a quoted note, or one in a later column, counted as a weighing
-  is still read that way, under a warning. Laying it again reads it by today's rules, and lists and
-  removes the repairs that would move.
+- Likewise, a trial is still read the old way, under a warning, if it was saved when a quoted note or
+  one in a later column counted as a weighing, or when `Row (ft)` or `Variety No` could be taken for
+  `Row` or `Variety`. Laying it again reads it by today's rules. That's an edit, so the form lists and
+  removes the repairs whose plots or weighings change, within the limits above.
 
 ## The code
 

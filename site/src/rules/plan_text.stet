@@ -13,8 +13,12 @@ pub data Reading { plan: Plan, usage: Usage? = none, fault: Unreadable? = none }
 // What became of a table's columns, by their titles, and how many lines were above its headings.
 pub data Usage { sizes: List<Text>, unused: List<Text>, lines_above: Int }
 
+// A `loose` match takes the first heading that fits, even "Row (ft)" or "Variety No". It tells a
+// table from a map, and reads a trial that was saved with its columns chosen that way.
+pub type Matching = strict | loose
+
 pub fn read(text: Str, units: Units) -> Reading {
-  found = read_under(text, title_lines(text), units)
+  found = read_under(text, title_lines(text), units, :strict)
   if found.fault is some(fault) { fail fault }
   found
 }
@@ -23,15 +27,25 @@ pub fn read(text: Str, units: Units) -> Reading {
 pub fn title_lines(text: Str) -> Size { sheet.lines_before_row(text, heads_a_table) else 0 }
 
 fn heads_a_table(row: Row) -> Bool {
-  _ = columns_of(row) catch _ { return false }
+  _ = columns_of(row, :loose) catch _ { return false }
   true
 }
 
-pub fn read_under(text: Str, lines_above: Size, units: Units) -> Reading {
+// Whether it's a table in which a loose match would choose other columns.
+pub fn has_lookalike_headings(text: Str) -> Bool {
+  {
+    headings = sheet.read(text, lines_above: title_lines(text)).rows.first() else return false
+    columns_of(headings, :loose) != columns_of(headings, :strict)
+  } catch _ {
+    false
+  }
+}
+
+pub fn read_under(text: Str, lines_above: Size, units: Units, matching: Matching) -> Reading {
   pasted = sheet.read(text, lines_above: lines_above)
   first = pasted.rows.first() else fail Unreadable { message: "There's no plan yet." }
   has_headings = first.column_named(["plot", "range", "row", "column", "variety"]) is not none
-  if has_headings { read_table(pasted, units) } else { read_map(pasted.rows) }
+  if has_headings { read_table(pasted, units, matching) } else { read_map(pasted.rows) }
 }
 
 fn plan_of(take cells: Map<Spot, Cell>) -> Plan {
@@ -65,20 +79,43 @@ data Columns {
   sizes: List<SizeColumn> = [],
 }
 
-fn columns_of(headings: Row) -> Columns {
+fn columns_of(headings: Row, matching: Matching) -> Columns {
   // Some stations say range and row, and others row and column.
-  has_range = headings.column_named(["range"]) is not none
-  column = headings.column_named(["column", "col", "pass", if has_range { "row" } else { "col" }])
+  has_range = column_for(headings, ["range"], matching) is not none
+  column_names = ["column", "col", "pass", if has_range { "row" } else { "col" }]
+  variety_names = ["variety", "hybrid", "genotype", "treatment", "name", "entry"]
+  block_names = ["rep", "replicate", "replication", "block"]
 
   Columns {
-    range: headings.column_named(["range", "row"]) else fail lacks(headings, "range"),
-    column: column else fail lacks(headings, "column"),
-    variety: headings.column_named(["variety", "hybrid", "genotype", "treatment", "name", "entry"])
-      else fail lacks(headings, "variety"),
-    name: headings.columns_named(["plot", "plot number"], sheet.id_words).first(),
-    block: headings.columns_named(["rep", "replicate", "replication", "block"], sheet.id_words)
-      .first(),
+    range: column_for(headings, ["range", "row"], matching) else fail lacks(headings, "range"),
+    column: column_for(headings, column_names, matching) else fail lacks(headings, "column"),
+    variety: column_for(headings, variety_names, matching) else fail lacks(headings, "variety"),
+    name: column_for(headings, ["plot", "plot number"], matching, loose_words: sheet.id_words),
+    block: column_for(headings, block_names, matching, loose_words: sheet.id_words),
   }
+}
+
+// The column that has the earliest of these headings, with no unit.
+fn column_for(
+  headings: Row,
+  names: [Str],
+  matching: Matching,
+  loose_words: [Text] = sheet.plan_words,
+) -> Int? {
+  if matching == :loose { return headings.columns_named(names, loose_words).first() }
+  for name in names {
+    found = headings.columns_named([name], sheet.id_words)
+      .filter(column => not sizes.has_unit_sign(headings.cell(column)))
+    if found.is_empty() { continue }
+    return found.first_where(column => says_only(headings.cell(column), name)) else found[0]
+  }
+
+  none
+}
+
+// A "#" means "No", and what's in another script could mean anything.
+fn says_only(heading: Str, name: Str) -> Bool {
+  sheet.words_of(heading).join(" ") == name and not heading.has('#') and heading.bytes.is_ascii()
 }
 
 // Only a saved trial can have several to choose from. It keeps to the plainest heading, which is
@@ -154,9 +191,9 @@ fn gives_block(row: Row, columns: Columns) -> Bool {
   not sheet.is_missing(row.cell(columns.block)) and is_plot(row, columns)
 }
 
-fn read_table(pasted: Sheet, units: Units) -> Reading {
+fn read_table(pasted: Sheet, units: Units, matching: Matching) -> Reading {
   (headings, rows) = (pasted.rows[0], pasted.body())
-  headed = columns_of(headings)
+  headed = columns_of(headings, matching)
   block_fault = fault_in_blocks(pasted, rows, headed)
   columns = Columns {
     ..headed,

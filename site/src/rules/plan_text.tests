@@ -182,7 +182,7 @@ test "a plan in which only some plots have a block is refused at the first witho
   expect problem("Trial 2026\n{plan_in_blocks("A{blank} B1")}").starts_with("Line 3: this plot")
 
   // One that was saved is one block.
-  expect read_under(text, 0, :us).plan.cells.all((_, cell) => cell.block is none)
+  expect read_under(text, 0, :us, :loose).plan.cells.all((_, cell) => cell.block is none)
 }
 
 test "a plan in which no plot has a block is one block" {
@@ -193,12 +193,12 @@ test "a plan in which no plot has a block is one block" {
 test "a printout's blank block isn't filled from the next column" {
   top = "range column variety rep stand\n1 1 A 1 34\n"
   expect problem(top + "1 2 B 35").starts_with("Line 3: a cell is blank")
-  expect blocks_in(read_under(top + "1 2 B 35", 0, :us).plan) == "- -"
+  expect blocks_in(read_under(top + "1 2 B 35", 0, :us, :loose).plan) == "- -"
   expect problem(top + each("1 2 B 2 NA", "1 2 alley 3")) == "none"
 }
 
 test "a saved plan keeps its blocks, though its sizes would be refused" {
-  found = read_under("range,column,variety,rep,length\n1,1,A,1,short\n1,2,A,2,9", 0, :us)
+  found = read_under("range,column,variety,rep,length\n1,1,A,1,short\n1,2,A,2,9", 0, :us, :loose)
   expect found.fault is not none and blocks_in(found.plan) == "1 2"
 }
 
@@ -244,9 +244,13 @@ test "a plan reads the same among any headings that give way to its own, in any 
 
   var rng = random.new(seed)
   rng.shuffle(edit columns)
-  plan = plan_in("{columns.map(it => it.0).join(",")}\n{columns.map(it => it.1).join(",")}")
+  text = "{columns.map(it => it.0).join(",")}\n{columns.map(it => it.1).join(",")}"
+  plan = plan_in(text)
   expect plan.cells.keys() == [Spot { range: 3, column: 4 }]
   expect plan.cells.values() == [Cell { kind: :plot, name: "101", variety: "Oak", block: "North" }]
+
+  // A trial is read loosely unless it's marked, so any plan that would differ has to be marked.
+  expect has_lookalike_headings(text) or read_under(text, 0, :us, :loose).plan == plan
 }
 
 test "a table whose place or variety has a unit is refused, and isn't taken for a map" {

@@ -181,7 +181,7 @@ pub fn Row.columns_named(self, names: [Str], extra: [Text]) -> List<Int> {
 }
 
 pub const id_words: List<Text> = ["no", "id"]
-const plan_words: List<Text> = id_words + ["ft", "feet", "m", "sq", "sqft", "ft2", "m2"]
+pub const plan_words: List<Text> = id_words + ["ft", "feet", "m", "sq", "sqft", "ft2", "m2"]
 
 // Finds the plan's column that has the earliest of these headings, whatever unit follows it.
 pub fn Row.column_named(self, names: [Str]) -> Int? { @columns_named(names, plan_words).first() }

@@ -76,6 +76,8 @@ fn with_signs_spelled(heading: Str) -> Text {
   spelled
 }
 
+pub fn has_unit_sign(heading: Str) -> Bool { with_signs_spelled(heading) != heading }
+
 // "ft²" arrives here as "ft".
 table unit_named(dimension: Dimension, name: Str) -> Unit? {
   :length or :width | "in" or "ins" or "inch" or "inches"       => :inch

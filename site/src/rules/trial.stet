@@ -5,7 +5,7 @@ import ./grain { Settings }
 import ./harvest { Harvest }
 import ./log { HarvestLog, Weighing }
 import ./plan { Plan, Spot }
-import ./plan_text
+import ./plan_text { Matching }
 import ./repairs { Repair, Repairs }
 import ./route { Driving }
 import ./student { Level }
@@ -25,6 +25,8 @@ pub data Trial {
   // In a list that was saved without this, a note that's quoted or in a later column was counted as
   // a weighing. It still is until it's edited, since the repairs go by that count.
   has_notes_in_cells: Bool = false,
+  // In the same way, a plan that was saved without this goes on taking "Row (ft)" for "Row".
+  has_lookalike_headings: Bool = false,
 }
 
 pub Trial is Json
@@ -32,7 +34,8 @@ pub Trial is Json
 // Fails if the plan or the log can't be read.
 pub fn Trial.harvest(self) -> Harvest {
   lines_above = if @has_title { plan_text.title_lines(@plan_text) } else { 0 }
-  plan = plan_text.read_under(@plan_text, lines_above, @settings.units).plan
+  matching: Matching = if @has_lookalike_headings { :strict } else { :loose }
+  plan = plan_text.read_under(@plan_text, lines_above, @settings.units, matching).plan
   as_weighed = Harvest(plan, @list().weighings, @driving, @repairs, @settings)
   if @fills_moistures { as_weighed.with_moistures_filled() } else { as_weighed }
 }

@@ -49,6 +49,7 @@ pub view DataForm(title: Str, original: Trial, harvest: Harvest?, on.save: Trial
       settings: @settings else return,
       has_title: plan_text.title_lines(@plan) > 0,
       has_notes_in_cells: sheet.has_notes_in_cells(@log_text),
+      has_lookalike_headings: plan_text.has_lookalike_headings(@plan),
     }
 
     for repair in @stale { trial.repairs.remove(repair) }
