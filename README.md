@@ -122,7 +122,8 @@ and can be undone. It's off in a new trial, and in one that was saved before the
   The mean is rounded to two decimals, with a half going up, as may a mean that's within two
   trillionths of one. With none to take, the plot stays `No moisture`.
 - A filled plot is `Used`, with the yield of its own weight and area at that moisture. It counts in
-  every figure, its variety's moisture and the picture's too, and can have a doubt.
+  full in every figure, including the LSD, its variety's moisture and the picture's, and can have a
+  doubt.
 - Only a plot that's used is filled. So one that you leave out has no moisture again, and nor has one
   that would get an `Impossible yield`, which is then its status.
 - Choosing the plot shows its moisture and says that it's filled in, and **Yields** counts such plots.
@@ -335,6 +336,49 @@ that are worked out separately.
   one in a later column counted as a weighing, or when `Row (ft)` or `Variety No` could be taken for
   `Row` or `Variety`. Laying it again reads it by today's rules. That's an edit, so the form lists and
   removes the repairs whose plots or weighings change, within the limits above.
+
+## Other known limits
+
+The reviews found most of these, and REVIEWS.md has their inputs. Unless it says so, none gives a warning.
+
+**The list**
+- Any line that isn't a note is a weighing, so it can hide a skip. That includes a footer such as
+  `Mean,25,15.5`, a remark with no `# `, and an unquoted note that's split at its own comma.
+- An unbelievable reading gives no doubt. A moisture of 99.9, a weight of 9999 and a last line that's
+  cut short to `25,1` are all used. So is a moisture under 1%, if any other is 1 or more.
+- The form doesn't name the list's unused columns, or check its counter. A list numbered 3, 2, 1 is
+  laid from the top.
+
+**The plan**
+- Where spaces part a table, a blank plot number can make a plot's size its variety. A name with a
+  space can lose its end to a blank last column, so that `Amber 104` and `Amber 109` are one variety.
+- Where spaces part a map, it can't have a gap. A short line's cells are put in the first columns.
+- A blank line in a map isn't a range, so the ranges above it are numbered one lower.
+- One stray tab or comma can turn a table into a map, whose plots are named for its lines.
+- A heading's words in another script aren't read, even a unit. `Length (м)` and `穗 length` give the
+  plot's length in the trial's own unit, and `Row (м)` can give the column if there's no plain `Row`.
+
+**Repairs and doubts**
+- The advice offers one join even if another fits about as well, and doesn't show the moistures that
+  could tell them apart. Following it can put grain on the wrong plot, with no doubt.
+- It can suggest pinning alleys in a way that can't be done. Nothing changes, and the page blames a pin
+  that doesn't exist.
+- A skip and a double that cancel with no alley between them can't be seen.
+- Pinning an alley that has grain clears its neighbors' doubts. **Yields** still warns, but the exports
+  show nothing.
+- A filled plot doesn't share the doubt of the plots that gave its moisture.
+- A joined plot takes a moisture even from a part that weighs nothing. `9,NA` joined to `0.2,3` is used
+  at 3%, and isn't filled.
+
+**Exports and saving**
+- The exports put an apostrophe before a name that a spreadsheet would take for a date, a number or a
+  formula, as in `'209-15` and `'01`. A statistics program won't match those to the plan's names.
+- A `% of trial` can be written `-0`.
+- A download that fails counts as saved, so the trial can be replaced with no question. A very long
+  name, of about 240 letters or 85 Chinese characters, can make it fail, even for **Save and go on**.
+- **Undo** takes away a new trial without asking, and a reload then loses what was pasted.
+- After you discard a form that has a bad number in it, a notice can wrongly say that the page has
+  changed and your text may not have been saved.
 
 ## The code
 
