@@ -75,7 +75,7 @@ column numbers, since they can't be told from varieties.
 **A heading with a unit,** such as `Row (ft)` or `Row (')`, gives none of these. A table that has no
 other for its range, column or variety is refused. **A heading with `No`, `ID` or `#`** counts, but
 gives way to the same heading without it, wherever that stands. So `Variety` comes before `Variety No`,
-which comes before `Hybrid`. Words in another script are treated like `No`.
+which comes before `Hybrid`. A heading that also has words in another script gives way too.
 
 **A size's heading** is `length`, `width` or `area`, with no other words but `plot`, `harvest`,
 `harvested` and a unit, as in `Harvest Length (ft)`. Any other, such as `Ear length`, `Row width`,
@@ -97,8 +97,9 @@ which comes before `Hybrid`. Words in another script are treated like `No`.
 
 **The advice under To settle is a guess,** so check it against the driver's notes.
 
-- Where two weighings in a row have the same weight and moisture, however light, it offers to drop the
-  second, and never to join them. **Two equal halves look like a repeat,** so join those by hand.
+- Where a weighing seems to be extra, and two in a row have grain with the same weight and moisture,
+  however light, it offers to drop the second, and never to join them. **Two equal halves look like a
+  repeat,** so join those by hand.
 - A plot of the median area is expected to weigh the median of the weighings that have grain, and one
   of twice that area twice as much. A border is expected to weigh the median, whatever its size.
 - It offers a join if two weighings come to no more than 1.5 times what's expected of their own plot.
@@ -187,8 +188,9 @@ the end of the harvest count as pins. A plot is *used* if it has a yield.
 - **If a stretch's counts of stops and weighings disagree, every plot in it is held back,** apart from
   any that you skipped. A stretch is also held back if pins that are out of order cross it. Any
   other stretch is laid in order.
-- **The advice never offers to join two weighings with the same weight and moisture,** even if one is
-  already joined to others. That it offers the drop in its place is only tested.
+- **The advice never takes two weighings with the same weight and moisture for one plot's parts,** even
+  if one is already joined to others. The repair that its button makes is only tested, and so is
+  offering the drop.
 - **A plot has a doubt just if it's used, and one of these applies.**
   - `Beside a held stretch`: it's pinned, and the stretch just before or after it is held back, even
     one with no plots in it.
@@ -339,7 +341,7 @@ that are worked out separately.
 
 ## Other known limits
 
-The reviews found most of these, and REVIEWS.md has their inputs. Unless it says so, none gives a warning.
+The reviews found most of these, and REVIEWS.md has their inputs. Don't count on a warning for any.
 
 **The list**
 - Any line that isn't a note is a weighing, so it can hide a skip. That includes a footer such as

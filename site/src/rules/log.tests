@@ -194,7 +194,11 @@ test "a line is a note just if it has nothing else, however a spreadsheet writes
   found = read(text)
   expect found.weighings.map(it => it.weight) == weights
   expect found.notes.size == notes.size
-  for index, note in notes { expect found.notes[index].starts_with(note) }
+
+  // A line that begins with "# " is shown whole, with any blank cells after it.
+  for index, note in notes {
+    expect found.notes[index] == note or found.notes[index] == note + separator.repeat(2)
+  }
 }
 
 test "a cell isn't a note without its space, or beside another" {

@@ -12,6 +12,7 @@ pub data Sheet { rows: List<Row>, notes: List<Text>, separator: csv.Separator? }
 
 fn Sheet.is_split_at_spaces(self) -> Bool { @separator is none }
 
+// With `has_notes_in_cells`, a line is also a note if its only cell is one.
 pub fn read(text: Str, lines_above: Size = 0, has_notes_in_cells: Bool = false) -> Sheet {
   var lines = lines_of(text)
   lines.remove_range(0, lines_above)

@@ -1,6 +1,6 @@
 import csv
 import test_tabs { BrowserTab, css, open_tab }
-import ../pages { clean_log, figures, open_trial, rows }
+import ../pages { clean_log, figures, open_trial, ranking }
 import ../rules/fixtures { at }
 import ../rules/plan { Spot }
 
@@ -198,8 +198,7 @@ fn said_of_plan(tab: BrowserTab) -> List<Text> { tab.texts(css(".paste p"))[1..]
 // Each variety's name, rank and yield.
 fn lay_and_rank(tab: BrowserTab) -> List<Text> {
   tab.click("Lay it on the field")
-  tab.click("Yields")
-  rows(tab).map(row => row.split_text("|")[..3].join(" "))
+  ranking(tab)
 }
 
 test "a smaller plot is judged by its own size" {
