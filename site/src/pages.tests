@@ -1,4 +1,5 @@
 // What the page tests share: a small trial whose figures can be worked out by hand.
+import csv
 import json
 import test_tabs { BrowserTab, css, open_tab }
 import ./rules/fixtures { even_settings, repairs_of }
@@ -70,7 +71,8 @@ pub fn rows(tab: BrowserTab) -> List<Text> {
   found
 }
 
-// Fills in the form for a new trial, with its first settings. " / " parts the lines of a paste.
+// Fills in the form for a new trial, with its first settings: 17.5 ft by 5 ft, at 15.5%. " / "
+// parts the lines of a paste.
 pub fn paste_trial(plan: Str, list: Str) -> BrowserTab {
   tab = open_tab("/")
   tab.click("New trial")
@@ -89,4 +91,11 @@ pub fn lay_trial(plan: Str, list: Str) -> BrowserTab {
 pub fn ranking(tab: BrowserTab) -> List<Text> {
   tab.click("Yields")
   rows(tab).map(row => row.split_text("|")[..3].join(" "))
+}
+
+// Presses one of the export buttons under Yields, and gives the file.
+pub fn exported(tab: BrowserTab, button: Str) -> List<List<Text>> {
+  tab.click("Yields")
+  tab.click(button)
+  csv.rows(tab.downloads().last()?.text() else panic("a file was exported"), ',')
 }

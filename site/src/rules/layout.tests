@@ -1,8 +1,7 @@
+import ./fixtures { at, repairs_of }
 import ./plan { Cell, Plan }
 import ./repairs { Repair }
 import ./route { Driving }
-
-fn at(column: Int) -> Spot { Spot { range: 1, column } }
 
 fn strip(length: Int, driving: Driving = Driving {}) -> Route {
   var cells = Map<Spot, Cell>()
@@ -10,25 +9,19 @@ fn strip(length: Int, driving: Driving = Driving {}) -> Route {
   Route(Plan(cells), driving)
 }
 
-fn made(list: [Repair]) -> Repairs {
-  var repairs = Repairs()
-  for repair in list { repairs.add(repair) }
-  repairs
-}
-
 fn holds(layout: Layout) -> List<Leg> { layout.legs.filter(leg => leg.is_held) }
 
 fn weighed(first: Size, count: Size = 1) -> Fate { :weighed(Load { first, end: first + count }) }
 
 test "a skip moves later weighings on, and a join or a drop moves them back" {
-  layout = Layout(strip(4), 5, made([:skip(at(1)), :join(2), :drop(3)]))
+  layout = Layout(strip(4), 5, repairs_of([:skip(at(1)), :join(2), :drop(3)]))
   expect strip(4).spots.map(spot => layout.fate(spot))
     == [weighed(0), :skipped, weighed(1, count: 2), weighed(4)]
   expect holds(layout) == []
 }
 
 test "a pinned plot keeps its weighing when the route turns round" {
-  layout = Layout(strip(4, Driving { corner: :bottom_right }), 4, made([:pin(at(1), 1)]))
+  layout = Layout(strip(4, Driving { corner: :bottom_right }), 4, repairs_of([:pin(at(1), 1)]))
   expect layout.fate(at(1)) == weighed(1)
   expect holds(layout).map(hold => (hold.pin_before, hold.pin_after))
     == [(none, at(1)), (at(1), none)]
@@ -68,7 +61,7 @@ fn drive(events: [Event]) -> (List<Fate>, List<Repair>, Size) {
 
 test "the true repairs recover any harvest" (events: List<Event>) {
   (truth, needed, count) = drive(events)
-  layout = Layout(strip(events.size), count, made(needed))
+  layout = Layout(strip(events.size), count, repairs_of(needed))
   expect holds(layout) == []
   for column, fate in truth { expect layout.fate(at(column)) == fate }
 }
@@ -79,7 +72,7 @@ test "a mistake that isn't repaired holds back just the plots between its two pi
 ) {
   events = before + [each(Event.missed, :split, :repeated)] + after
   (truth, needed, count) = drive(events)
-  var repairs = made(needed)
+  var repairs = repairs_of(needed)
   repairs.remove(needed[before.count(event => event != :plain)])
   from = before.find_last_where(event => event == :known) else -1
   to = before.size + 1 + (after.find(:known) else after.size)
@@ -99,17 +92,17 @@ test "a mistake that isn't repaired holds back just the plots between its two pi
 
 test "the ends of the harvest count as pins" {
   spots = strip(4).spots
-  extra_at_start = Layout(strip(4), 5, made([:pin(at(1), 2)]))
+  extra_at_start = Layout(strip(4), 5, repairs_of([:pin(at(1), 2)]))
   expect spots.map(spot => extra_at_start.fate(spot))
     == [:held(Load { first: 0, end: 1 }), weighed(2), weighed(3), weighed(4)]
 
-  extra_at_end = Layout(strip(4), 5, made([:pin(at(2), 2)]))
+  extra_at_end = Layout(strip(4), 5, repairs_of([:pin(at(2), 2)]))
   expect spots.map(spot => extra_at_end.fate(spot))
     == [weighed(0), weighed(1), weighed(2), :held(Load { first: 3, end: 4 })]
 }
 
 test "crossed pins hold back a stretch whose counts agree, but not one that's clear of them" {
-  layout = Layout(strip(7), 7, made([:pin(at(1), 1), :pin(at(3), 0), :pin(at(5), 5)]))
+  layout = Layout(strip(7), 7, repairs_of([:pin(at(1), 1), :pin(at(3), 0), :pin(at(5), 5)]))
   expect strip(7).spots.map(spot => layout.fate(spot))
     == [:held(none), weighed(1), :held(none), weighed(0), :held(none), weighed(5), weighed(6)]
 }

@@ -1,18 +1,11 @@
 // A plan's blocks, from the form to the exports.
-import csv
 import test_tabs { BrowserTab, css, open_tab }
-import ../pages { open_saved, rows, tile }
+import ../pages { exported, open_saved, rows, tile }
 import ../rules/fixtures {
   at, in_blocks, nine_weights, plan_in_blocks, three_by_three, with_block_held,
 }
 
 with test_tabs
-
-fn exported(tab: BrowserTab, button: Str) -> List<List<Text>> {
-  tab.click("Yields")
-  tab.click(button)
-  csv.rows(tab.downloads().last()?.text() else panic("a file was exported"), ',')
-}
 
 fn exported_blocks(tab: BrowserTab) -> Text {
   exported(tab, "Export plots").map(row => row[11]).join(",")

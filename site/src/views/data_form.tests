@@ -1,6 +1,6 @@
 import csv
 import test_tabs { BrowserTab, css, open_tab }
-import ../pages { clean_log, figures, open_trial, ranking }
+import ../pages { clean_log, figures, open_trial, paste_trial, ranking }
 import ../rules/fixtures { at }
 import ../rules/plan { Spot }
 
@@ -184,14 +184,7 @@ fn oak_and_ash(headings: Str, oak: Str, ash: Str) -> Text {
   "Range,Column,Variety,{headings}\n1,1,Oak,{oak}\n1,2,Ash,{ash}"
 }
 
-// The settings are the sample's: 17.5 ft by 5 ft, at 15.5%.
-fn paste_plan(plan: Str) -> BrowserTab {
-  tab = open_tab("/")
-  tab.click("New trial")
-  tab.type("Combine's list", "24 15.5\n16 15.5")
-  tab.type("Field plan", plan)
-  tab
-}
+const two_weighings = "24 15.5 / 16 15.5"
 
 fn said_of_plan(tab: BrowserTab) -> List<Text> { tab.texts(css(".paste p"))[1..] }
 
@@ -203,18 +196,19 @@ fn lay_and_rank(tab: BrowserTab) -> List<Text> {
 
 test "a smaller plot is judged by its own size" {
   set_time_limit(120s)
-  tab = paste_plan(
+  tab = paste_trial(
     each(
       oak_and_ash("Area (square feet)", "87.5", "50"),
       oak_and_ash("Harvest Length (ft)", "17.5", "10"),
-    )
+    ),
+    two_weighings,
   )
   expect lay_and_rank(tab) == ["Ash 1 248.9", "Oak 2 213.4"]
 }
 
 test "an area in acres loses no digits" {
   set_time_limit(120s)
-  tab = paste_plan(oak_and_ash("Plot Area (ac)", "0.002", "0.00125"))
+  tab = paste_trial(oak_and_ash("Plot Area (ac)", "0.002", "0.00125"), two_weighings)
   expect lay_and_rank(tab) == ["Ash 1 228.6", "Oak 2 214.3"]
   tab.click("Export plots")
   expect csv.rows(tab.downloads()[0].text(), ',').map(cells => cells[7])
@@ -223,13 +217,13 @@ test "an area in acres loses no digits" {
 
 test "a width can be in inches" {
   set_time_limit(120s)
-  tab = paste_plan(oak_and_ash("Width (in)", "60", "120"))
+  tab = paste_trial(oak_and_ash("Width (in)", "60", "120"), two_weighings)
   expect lay_and_rank(tab) == ["Oak 1 213.4", "Ash 2 71.1"]
 }
 
 test "a length in meters is refused until the units are metric" {
   set_time_limit(120s)
-  tab = paste_plan(oak_and_ash("Length (meters)", "5", "2.5"))
+  tab = paste_trial(oak_and_ash("Length (meters)", "5", "2.5"), two_weighings)
   expect said_of_plan(tab) == ["Its headings say m, so change the units below."]
   expect tab.is_disabled("Lay it on the field")
   tab.type("Units", "Kilograms, meters and t/ha")
@@ -241,7 +235,7 @@ test "a length in meters is refused until the units are metric" {
 
 test "columns that aren't used are named, and don't stop the form" {
   set_time_limit(120s)
-  tab = paste_plan(oak_and_ash("Notes,Ear length", "1,7", "1,8"))
+  tab = paste_trial(oak_and_ash("Notes,Ear length", "1,7", "1,8"), two_weighings)
   expect said_of_plan(tab) == [
     "1 range by 2 columns: 2 plots in 1 block, 0 alleys, 0 borders. The size entered below applies to every plot.",
     "Not used: “Notes” and “Ear length”.",
@@ -250,7 +244,7 @@ test "columns that aren't used are named, and don't stop the form" {
 }
 
 test "two columns for one measure are refused by name" {
-  tab = paste_plan(oak_and_ash("Length,Harvest length", "17.5,17.5", "17.5,10"))
+  tab = paste_trial(oak_and_ash("Length,Harvest length", "17.5,17.5", "17.5,10"), two_weighings)
   expect said_of_plan(tab)
     == ["Line 1: “Length” and “Harvest length” each give the plots' length. Keep just one."]
   expect tab.is_disabled("Lay it on the field")
@@ -258,7 +252,7 @@ test "two columns for one measure are refused by name" {
 
 test "a title above a table is passed over" {
   set_time_limit(120s)
-  tab = paste_plan("Trial 2026,,\nrange,column,variety\n1,1,A\n1,2,B")
+  tab = paste_trial("Trial 2026,,\nrange,column,variety\n1,1,A\n1,2,B", two_weighings)
   expect said_of_plan(tab) == [
     "1 range by 2 columns: 2 plots in 1 block, 0 alleys, 0 borders. The size entered below applies to every plot.",
     "1 line above the headings was passed over.",
@@ -267,14 +261,14 @@ test "a title above a table is passed over" {
 }
 
 test "a title doesn't let meters pass for feet" {
-  tab = paste_plan("Trial 2026,,,\n" + oak_and_ash("Length (meters)", "5", "2.5"))
+  tab = paste_trial("Trial 2026,,,\n" + oak_and_ash("Length (meters)", "5", "2.5"), two_weighings)
   expect said_of_plan(tab) == ["Its headings say m, so change the units below."]
   expect tab.is_disabled("Lay it on the field")
 }
 
 test "fractions stop the form, but one low moisture among percentages doesn't" {
   set_time_limit(120s)
-  tab = paste_plan("A,alley,B")
+  tab = paste_trial("A,alley,B", two_weighings)
   tab.type("Combine's list", "24.6 0.182\n0 0\n25.1 0.19")
   expect tab.has_text(css(".paste p.danger"), "Write 18.2 for 18.2%.")
   expect tab.is_disabled("Lay it on the field")

@@ -1,16 +1,10 @@
 // A plot's doubt has to be the same wherever it's shown.
 import csv
 import test_tabs { BrowserTab, css }
-import ../pages { north, open_saved, rows, tile }
+import ../pages { exported, north, open_saved, rows, tile }
 import ../rules/fixtures { at }
 
 with test_tabs
-
-fn exported(tab: BrowserTab, button: Str) -> List<List<Text>> {
-  tab.click("Yields")
-  tab.click(button)
-  csv.rows(tab.downloads().last()?.text() else panic("a file was exported"), ',')
-}
 
 // Each plot's variety, yield, status and doubt in its export. Choosing it shows the same doubt.
 fn plots(tab: BrowserTab) -> List<Text> {

@@ -1,7 +1,6 @@
 // A moisture that's filled in, from the tick box to the exports.
-import csv
 import test_tabs { BrowserTab, css, open_tab }
-import ../pages { figures, open_saved, rows, tile }
+import ../pages { exported, figures, open_saved, rows, tile }
 import ../rules/fixtures { filling, with_light_plot }
 import ../rules/trial { Trial }
 
@@ -16,12 +15,6 @@ fn open_unticked() -> BrowserTab {
 }
 
 fn count_shown(tab: BrowserTab) -> Text { tab.texts(css(".filling [role=status]")).join("") }
-
-fn exported(tab: BrowserTab, button: Str) -> List<List<Text>> {
-  tab.click("Yields")
-  tab.click(button)
-  csv.rows(tab.downloads().last()?.text() else panic("a file was exported"), ',')
-}
 
 // Its moisture, yield, status and mark in the plots' export.
 fn light_plot(tab: BrowserTab) -> Text {
