@@ -88,7 +88,7 @@ test "a saved trial whose plan would now be refused opens with its repairs, and 
 }
 
 test "a saved trial whose list would now be refused opens with its repairs, and a warning" {
-  tab = open_trial("Weight,Wt,Moisture|10,11,20", made: [:pin(at(1), 0)], plan: "Oak")
+  tab = open_trial("Weight,Wt,Moisture / 10,11,20", made: [:pin(at(1), 0)], plan: "Oak")
   expect figures(tab) == "10.0" and tab.has_text(css(".list-fault"), "needs mending")
   tab.click("Edit data")
   tab.type("Combine's list", "Weight,Other,Moisture\n10,11,20")
@@ -97,7 +97,7 @@ test "a saved trial whose list would now be refused opens with its repairs, and 
 }
 
 test "a trial that was saved with fractions for moistures opens with its repairs, and a warning" {
-  tab = open_trial("24.6 0.182|0 0|25.1 0.19", made: [:pin(at(1), 0)], plan: "A,alley,B")
+  tab = open_trial("24.6 0.182 / 0 0 / 25.1 0.19", made: [:pin(at(1), 0)], plan: "A,alley,B")
   expect figures(tab) == "24.6 0.0 25.1" and tab.is_visible("Pins and repairs (1)")
   expect tab.texts(css(".list-fault")).size == 1
   tab.click("Edit data")
@@ -105,7 +105,7 @@ test "a trial that was saved with fractions for moistures opens with its repairs
 }
 
 test "a saved pin to a weighing that the list doesn't have brings a warning" {
-  tab = open_trial("10 20|12 20", made: [:pin(at(1), 5)], plan: "Oak Ash")
+  tab = open_trial("10 20 / 12 20", made: [:pin(at(1), 5)], plan: "Oak Ash")
   expect tab.texts(css(".stray-repairs")).size == 1
   expect tab.has_text(css(".stray-repairs"), "Plot R1C1 is pinned to #6.")
   tab.click("Pins and repairs (1)")
@@ -124,13 +124,13 @@ test "a saved repair brings a warning just if it names something that isn't ther
     (Repair.drop(line), has_line),
     (Repair.join(line), has_line and line > 0),
   )
-  tab = open_trial("10 20|12 20", made: [repair], plan: "Oak Ash")
+  tab = open_trial("10 20 / 12 20", made: [repair], plan: "Oak Ash")
   expect (tab.count(css(".stray-repairs")) == 0) == is_sound
 }
 
 test "a table that was saved as a map keeps its pins on their plots, until it's laid again" {
   plan = "Trial 2026,,\nrange,column,variety\n1,1,A\n1,2,B"
-  tab = open_trial("10 20|12 20", made: [:pin(at(3), 1)], plan: plan)
+  tab = open_trial("10 20 / 12 20", made: [:pin(at(3), 1)], plan: plan)
   expect tab.count(css(".tile")) == 10 and tab.texts(css("#tile-1-3 .figure")) == ["12.0"]
   expect tab.has_text(css(".plan-fault"), "needs mending")
 
@@ -146,7 +146,7 @@ test "the page speaks of alleys to check just if the plan has any" {
   middle = each("border", "alley")
 
   // These agree, have an empty plot, fall short and run over.
-  log = each("10 20|9 20|12 20", "0|0|12 20", "10 20", "10 20|4 20|5 20|12 20")
+  log = each("10 20 / 9 20 / 12 20", "0 / 0 / 12 20", "10 20", "10 20 / 4 20 / 5 20 / 12 20")
   tab = open_trial(
     log,
     made: if each(false, true) { [:pin(at(1), 0)] } else { [] },

@@ -2,7 +2,7 @@
 import csv
 import json
 import test_tabs { BrowserTab, css, open_tab }
-import ./rules/fixtures { even_settings, repairs_of }
+import ./rules/fixtures { even_settings, pasted, repairs_of }
 import ./rules/repairs { Repair }
 import ./rules/trial { Trial }
 
@@ -22,23 +22,21 @@ pub const plan_text = """
   """
 
 // In t/ha, Ash yields 10 and 11, Oak 12 and 12.5, and Elm 7 and 9.
-pub const clean_log = "10 20|0|12 20|11 20|0.1|8 30|12.5 20|0.2|4.5 20"
+pub const clean_log = "10 20 / 0 / 12 20 / 11 20 / 0.1 / 8 30 / 12.5 20 / 0.2 / 4.5 20"
 
 // The same, with nothing recorded for plot 202.
-pub const short_log = "10 20|0|12 20|0.1|8 30|12.5 20|0.2|4.5 20"
+pub const short_log = "10 20 / 0 / 12 20 / 0.1 / 8 30 / 12.5 20 / 0.2 / 4.5 20"
 
 // The same, with plot 201 weighed in two parts.
-pub const split_log = "10 20|0|6.5 20|5.5 20|11 20|0.1|8 30|12.5 20|0.2|4.5 20"
+pub const split_log = "10 20 / 0 / 6.5 20 / 5.5 20 / 11 20 / 0.1 / 8 30 / 12.5 20 / 0.2 / 4.5 20"
 
 pub fn open_trial(log: Str, made: [Repair] = [], plan: Str = plan_text) -> BrowserTab {
-  log_text = log.replace("|", "\n")
-  repairs = repairs_of(made)
   open_saved(Trial {
     name: "Top field",
-    plan_text: plan,
-    log_text,
+    plan_text: pasted(plan),
+    log_text: pasted(log),
     settings: even_settings,
-    repairs,
+    repairs: repairs_of(made),
   })
 }
 
@@ -71,13 +69,12 @@ pub fn rows(tab: BrowserTab) -> List<Text> {
   found
 }
 
-// Fills in the form for a new trial, with its first settings: 17.5 ft by 5 ft, at 15.5%. " / "
-// parts the lines of a paste.
+// Fills in the form for a new trial, with its first settings: 17.5 ft by 5 ft, at 15.5%.
 pub fn paste_trial(plan: Str, list: Str) -> BrowserTab {
   tab = open_tab("/")
   tab.click("New trial")
-  tab.type("Field plan", plan.replace(" / ", "\n"))
-  tab.type("Combine's list", list.replace(" / ", "\n"))
+  tab.type("Field plan", pasted(plan))
+  tab.type("Combine's list", pasted(list))
   tab
 }
 

@@ -84,7 +84,7 @@ fn by_hand(drawn: Drawn) -> List<Text> {
 fn expect_doubts_exported(drawn: Drawn) {
   harvest = strip(
     drawn.visits.map(visit => visit.sown.name).join(" "),
-    drawn.log.map(has_grain => if has_grain { "9 20" } else { "0.2 0" }).join("|"),
+    drawn.log.map(has_grain => if has_grain { "9 20" } else { "0.2 0" }).join(" / "),
     made: drawn.repairs.all,
   )
 

@@ -92,7 +92,7 @@ test "the varieties' file has each variety once, with the mean of its measured p
 }
 
 test "a name can't move a figure to another column, or run as a formula" {
-  harvest = strip(`"Oak, late","Ash ""B""",=1+1,3-4`, "9 20|8 20|7 20|6 20")
+  harvest = strip(`"Oak, late","Ash ""B""",=1+1,3-4`, "9 20 / 8 20 / 7 20 / 6 20")
   names: List<Text> = ["Oak, late", `Ash "B"`, "'=1+1", "'3-4"]
   yields: List<Text> = ["9.00", "8.00", "7.00", "6.00"]
 
@@ -126,7 +126,7 @@ test "the plots' file marks a moisture that's filled in, and has that column eve
 }
 
 test "a mean is of the plots' yields before they're rounded" {
-  harvest = strip("A A A", "8.004 20|8.004 20|8.007 20")
+  harvest = strip("A A A", "8.004 20 / 8.004 20 / 8.007 20")
   expect csv.rows(by_plot(harvest), ',')[1..].map(row => row[8]) == ["8.00", "8.00", "8.01"]
   expect csv.rows(by_variety(harvest, :five_percent), ',')[1][2] == "8.01"
 }

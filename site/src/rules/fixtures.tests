@@ -11,6 +11,9 @@ import ./trial { Trial }
 // With these, a plot at 20% moisture yields as many t/ha as it weighs in kg.
 pub const even_settings = Settings { units: :metric, length: 5, width: 2, standard_moisture: 20 }
 
+// A test writes a paste on one line, with " / " between its lines.
+pub fn pasted(lines: Str) -> Text { lines.replace(" / ", "\n") }
+
 pub fn at(column: Int) -> Spot { Spot { range: 1, column } }
 
 pub fn repairs_of(made: [Repair]) -> Repairs {
@@ -19,10 +22,10 @@ pub fn repairs_of(made: [Repair]) -> Repairs {
   repairs
 }
 
-// A field of one range, driven from the left. The log's lines are parted by "|".
+// A field of one range, driven from the left.
 pub fn strip(map: Str, lines: Str, made: [Repair] = []) -> Harvest {
-  weighings = log.read(lines.replace("|", "\n")).weighings
-  Harvest(plan_text.read(map, :metric).plan, weighings, Driving {}, repairs_of(made), even_settings)
+  plan = plan_text.read(pasted(map), :metric).plan
+  Harvest(plan, log.read(pasted(lines)).weighings, Driving {}, repairs_of(made), even_settings)
 }
 
 // A table of one range. Each plot is a variety's letter and then its block, as in "A1 B1 A2".
@@ -55,16 +58,12 @@ pub fn with_block_held(plots: Str = three_by_three) -> Trial {
   in_blocks(plots, "{nine_weights} 12", made: [:pin(at(6), 5)])
 }
 
-// A trial whose missing moistures are filled in. "12/20" is a weighing of 12 kg at 20%.
-pub fn filling(cells: Str, weighings: Str, made: [Repair] = []) -> Trial {
-  Trial {
-    ..in_blocks(cells, "", made: made),
-    log_text: weighings.replace(" ", "\n").replace("/", " "),
-    fills_moistures: true,
-  }
+// A trial whose missing moistures are filled in.
+pub fn filling(cells: Str, lines: Str, made: [Repair] = []) -> Trial {
+  Trial { ..in_blocks(cells, "", made: made), log_text: pasted(lines), fills_moistures: true }
 }
 
 // A's third plot is light, and has no moisture.
 pub fn with_light_plot(made: [Repair] = []) -> Trial {
-  filling("A1 B1 A2 B2 A3 B3", "12/20 11/18 13/22 12/19 7/NA 10/17", made: made)
+  filling("A1 B1 A2 B2 A3 B3", "12 20 / 11 18 / 13 22 / 12 19 / 7 NA / 10 17", made: made)
 }

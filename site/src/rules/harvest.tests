@@ -3,7 +3,7 @@ import ./grain { Units }
 import ./fixtures { at, strip }
 
 test "each plot has a yield, or a reason for having none" {
-  harvest = strip("A A A A A A border", "8 30|9 20|NA|0.2|9 NA|7 20", made: [
+  harvest = strip("A A A A A A border", "8 30 / 9 20 / NA / 0.2 / 9 NA / 7 20", made: [
     :skip(at(2)), :leave_out(at(3)),
   ])
   expect harvest.stops.map(stop => stop.outcome) == [
@@ -18,7 +18,7 @@ test "a plot that's held back shows a weight, but has no yield" {
 }
 
 test "grain in an alley looks wrong, and so does corn that weighs nothing" {
-  harvest = strip("A - A - border", "8 20|0|0|8 20|0")
+  harvest = strip("A - A - border", "8 20 / 0 / 0 / 8 20 / 0")
   expect harvest.stops.map(stop => harvest.looks_wrong(stop)) == [false, false, true, true, true]
 }
 

@@ -45,34 +45,34 @@ test "a variety no longer gains by a light plot that has no moisture" {
 }
 
 test "each plot counts once, a half goes up, and a filled moisture isn't passed on" {
-  trial = filling("A A A A", "5/18.01 15/21.02 8/NA 9/0")
+  trial = filling("A A A A", "5 18.01 / 15 21.02 / 8 NA / 9 0")
   expect plots(trial)[2..] == ["19.52* 7.62", "19.52* 8.57"]
 }
 
 test "a joined plot counts with its combined moisture, and one reading makes it its own" {
-  list = "4/18 8/21 10/23 6/NA 3/NA 9/24.5 1/NA"
+  list = "4 18 / 8 21 / 10 23 / 6 NA / 3 NA / 9 24.5 / 1 NA"
   expect plots(filling("A A A A", list, made: [:join(1), :join(4), :join(6)]))
     == ["20.00 11.36", "23.00 9.11", "22.50* 8.25", "24.50 8.93"]
 }
 
 test "a joined plot's moisture isn't rounded before the mean is" {
   // Three thirds make an exact half, which goes up.
-  thirds = "2/20 1/20.01 2/20 1/20.01 2/20 1/20.01 9/20.01 8/NA"
+  thirds = "2 20 / 1 20.01 / 2 20 / 1 20.01 / 2 20 / 1 20.01 / 9 20.01 / 8 NA"
   expect plots(filling("A A A A A", thirds, made: [:join(1), :join(3), :join(5)]))[4]
     == "20.01* 7.57"
 
   // This is under a half by 25 trillionths, and goes down.
-  nearly = "100000/20 99999.999/20.01 8/NA"
+  nearly = "100000 20 / 99999.999 20.01 / 8 NA"
   expect plots(filling("A A", nearly, made: [:join(1)]))[1] == "20.00* 7.57"
 }
 
 test "no moisture comes from another variety or a border, and only grain is given one" {
-  expect plots(filling("A B border A A", "10/20 9/NA 11/18 NA/NA 0/0"))
+  expect plots(filling("A B border A A", "10 20 / 9 NA / 11 18 / NA NA / 0 0"))
     == ["20.00 9.47", "– No moisture", "– No weight", "– Weighs nothing"]
 }
 
 test "a doubtful plot gives its moisture, and a filled plot can have a doubt" {
-  trial = filling("A alley A", "10/20 5/18 8/NA")
+  trial = filling("A alley A", "10 20 / 5 18 / 8 NA")
   expect plots(trial) == ["20.00 9.47", "20.00* 7.57"]
   expect trial.harvest().stops.map(stop => stop.doubt) == [:alley_has_grain, none, :alley_has_grain]
   expect varieties(trial)[0].split_text("|")[9] == "2"
@@ -86,28 +86,28 @@ test "a plot that's left out isn't filled" {
 test "a plot that isn't used gives no moisture, though it has a reading" {
   none_made = List<Repair>()
   (last, made, shown) = each(
-    ("9/30", [Repair.leave_out(at(3))] + none_made, "30.00 Left out"),
-    ("9/30 9/31", [Repair.pin(at(2), 1)] + none_made, "30.00 Held back"),
-    ("0.5/30", none_made, "30.00 Weighs nothing"),
-    ("NA/30", none_made, "– No weight"),
+    ("9 30", [Repair.leave_out(at(3))] + none_made, "30.00 Left out"),
+    ("9 30 / 9 31", [Repair.pin(at(2), 1)] + none_made, "30.00 Held back"),
+    ("0.5 30", none_made, "30.00 Weighs nothing"),
+    ("NA 30", none_made, "– No weight"),
   )
-  expect plots(filling("A A A", "10/20 8/NA {last}", made: made))
+  expect plots(filling("A A A", "10 20 / 8 NA / {last}", made: made))
     == ["20.00 9.47", "20.00* 7.57", shown]
 }
 
 test "a plot that's held back isn't filled, even in its preview" {
-  trial = filling("A A", "10/20 8/NA 7/NA", made: [:pin(at(1), 0)])
+  trial = filling("A A", "10 20 / 8 NA / 7 NA", made: [:pin(at(1), 0)])
   expect plots(trial) == ["20.00 9.47", "– Held back"]
 }
 
 test "a plot whose yield is impossible neither gives a moisture nor takes one" {
   plan_text = "range,column,variety,area\n1,1,A,10\n1,2,A,0.01\n1,3,A,0.01\n1,4,A,10"
-  expect plots(Trial { ..filling("A", "10/20 9000/30 9000/NA 8/NA"), plan_text })
+  expect plots(Trial { ..filling("A", "10 20 / 9000 30 / 9000 NA / 8 NA"), plan_text })
     == ["20.00 9.47", "30.00 Impossible yield", "– Impossible yield", "20.00* 7.57"]
 }
 
 test "a variety gives its moisture however it's spelled" {
-  expect plots(filling("A a", "10/20 8/NA"))[1] == "20.00* 7.57"
+  expect plots(filling("A a", "10 20 / 8 NA"))[1] == "20.00* 7.57"
 }
 
 test "the sample has nothing to fill" {

@@ -95,7 +95,7 @@ test "a harvest is settled just if all is placed, in the order of the list" (
   }
 
   map = "A" + each(" A", " border").repeat(length)
-  harvest = strip(map, "9 20" + "|9 20".repeat(count), made: repairs.all)
+  harvest = strip(map, "9 20" + " / 9 20".repeat(count), made: repairs.all)
   visited = harvest.stops.filter(stop => stop.fate != :skipped)
   placed = visited.map(stop => if stop.fate is :weighed(load) { Int(load.first) } else { -1 })
   kept = List.filled_by(count + 1, line => Int(line)).filter(line => not repairs.has(:drop(line)))

@@ -6,24 +6,28 @@ const made: List<Repair> = [:pin(at(1), 0), :skip(at(2)), :pin(at(4), 2), :drop(
 
 fn stale_after(map: Str, lines: Str) -> List<Repair> {
   revised = strip(map, lines)
-  stale_repairs(strip("A B C - -", "9|8|0|0|7", made: made), revised.plan, revised.weighings)
+  stale_repairs(
+    strip("A B C - -", "9 / 8 / 0 / 0 / 7", made: made),
+    revised.plan,
+    revised.weighings,
+  )
 }
 
 test "repairs outlast a corrected weight, and more lines at the end" {
-  expect stale_after("A B C - -", "9|8.5|0|0|7") == []
-  expect stale_after("A B C - - D", "9|8|0|0|7|6") == []
+  expect stale_after("A B C - -", "9 / 8.5 / 0 / 0 / 7") == []
+  expect stale_after("A B C - - D", "9 / 8 / 0 / 0 / 7 / 6") == []
 }
 
 test "repairs don't outlast a line that's deleted before them, even on an equal reading" {
-  expect stale_after("A B C - -", "9|0|0|7") == [:pin(at(4), 2), :drop(4)]
+  expect stale_after("A B C - -", "9 / 0 / 0 / 7") == [:pin(at(4), 2), :drop(4)]
 }
 
 test "repairs don't outlast a line that's deleted before them and another that's added after" {
-  expect stale_after("A B C - -", "9|0|0|7|6") == [:pin(at(4), 2), :drop(4)]
-  expect stale_after("A B C - -", "9|0|0|6|7") == [:pin(at(4), 2)]
+  expect stale_after("A B C - -", "9 / 0 / 0 / 7 / 6") == [:pin(at(4), 2), :drop(4)]
+  expect stale_after("A B C - -", "9 / 0 / 0 / 6 / 7") == [:pin(at(4), 2)]
 }
 
-// The repairs that an edit of the list would remove. The lines are parted by "|".
+// The repairs that an edit of the list would remove.
 fn stale_lines(before: Str, after: Str, repair: Repair) -> List<Repair> {
   revised = strip("A", after)
   stale_repairs(strip("A", before, made: [repair]), revised.plan, revised.weighings)
@@ -31,65 +35,82 @@ fn stale_lines(before: Str, after: Str, repair: Repair) -> List<Repair> {
 
 test "a pin doesn't pass to the next alley when the list moves by a whole range" {
   pin = Repair.pin(at(1), each(1, 3, 5))
-  expect stale_lines("9|0|8|0|7|0", each("8|0|7|0|6|0", "6|0|9|0|8|0"), pin) == [pin]
+  expect stale_lines(
+    "9 / 0 / 8 / 0 / 7 / 0",
+    each("8 / 0 / 7 / 0 / 6 / 0", "6 / 0 / 9 / 0 / 8 / 0"),
+    pin,
+  ) == [pin]
 }
 
 test "a repeat's drop doesn't pass to its twin when the repeat is deleted" {
-  expect stale_lines("9|8|8|7", each("9|8|7", "9|8|7|6"), :drop(1)) == [:drop(1)]
+  expect stale_lines("9 / 8 / 8 / 7", each("9 / 8 / 7", "9 / 8 / 7 / 6"), :drop(1)) == [:drop(1)]
 }
 
 test "a repair doesn't pass to the next alley when its own is deleted with the plot after it" {
   repair = each(Repair.drop(1), :pin(at(1), 1))
-  expect stale_lines("9|0|8|0|7|6", each("9|0|7|6", "9|0|7|6.5", "9|0|7|6|5|4"), repair) == [repair]
-  expect stale_lines("9|0|7|6", each("9|0|8|0|7|6", "9|0|8|0|7|6.5"), repair) == [repair]
+  expect stale_lines(
+    "9 / 0 / 8 / 0 / 7 / 6",
+    each("9 / 0 / 7 / 6", "9 / 0 / 7 / 6.5", "9 / 0 / 7 / 6 / 5 / 4"),
+    repair,
+  ) == [repair]
+  expect stale_lines(
+    "9 / 0 / 7 / 6",
+    each("9 / 0 / 8 / 0 / 7 / 6", "9 / 0 / 8 / 0 / 7 / 6.5"),
+    repair,
+  ) == [repair]
 }
 
 test "drops don't pass to their twins when lines that were pasted twice are deleted" {
   repair = Repair.drop(each(1, 2))
-  expect stale_lines("9|8|7|8|7|6", "9|8|7|6", repair) == [repair]
+  expect stale_lines("9 / 8 / 7 / 8 / 7 / 6", "9 / 8 / 7 / 6", repair) == [repair]
 }
 
 test "a join doesn't pass to another first half, but outlasts a correction of it" {
-  expect stale_lines("9|4|5|7", "3|9|5|7", :join(2)) == [:join(2)]
-  expect stale_lines("9|4|5|7", "9|4.5|5|7", :join(2)) == []
+  expect stale_lines("9 / 4 / 5 / 7", "3 / 9 / 5 / 7", :join(2)) == [:join(2)]
+  expect stale_lines("9 / 4 / 5 / 7", "9 / 4.5 / 5 / 7", :join(2)) == []
 }
 
 test "repairs outlast corrections on both sides of them, and a line that's deleted after them" {
   pin = Repair.pin(at(1), each(1, 2))
-  expect stale_lines("9|8|0|7|6", each("9.5|8|0|7.5|6", "9|8|0|6"), pin) == []
-  expect stale_lines("9|8|0|7|6", "9|8.5|0|7.5|6", :pin(at(1), 2)) == []
+  expect stale_lines("9 / 8 / 0 / 7 / 6", each("9.5 / 8 / 0 / 7.5 / 6", "9 / 8 / 0 / 6"), pin) == []
+  expect stale_lines("9 / 8 / 0 / 7 / 6", "9 / 8.5 / 0 / 7.5 / 6", :pin(at(1), 2)) == []
 }
 
 test "repairs don't pass to another plot" {
-  expect stale_after("A C B", "9|8|0|0|7") == [:skip(at(2)), :pin(at(4), 2)]
+  expect stale_after("A C B", "9 / 8 / 0 / 0 / 7") == [:skip(at(2)), :pin(at(4), 2)]
 }
 
-// The repairs that an edit of the plan would remove. The lines are parted by "|".
+// The repairs that an edit of the plan would remove.
 fn stale_cells(before: Str, after: Str, repair: Repair) -> List<Repair> {
-  revised = strip(after.replace("|", "\n"), "0")
-  original = strip(before.replace("|", "\n"), "0", made: [repair])
+  revised = strip(after, "0")
+  original = strip(before, "0", made: [repair])
   stale_repairs(original, revised.plan, revised.weighings)
 }
 
 const first_alley = Spot { range: 2, column: 1 }
 
 test "a repair doesn't pass to a cell that reads alike when a map's cells move over" {
-  map = "C D|- -|A B"
+  map = "C D / - - / A B"
   pin = Repair.pin(first_alley, 0)
-  expect stale_cells(map, "C D|- -|A B|- -|border border", pin) == [pin]
-  expect stale_cells(map, "border C D|- - -|border A B", pin) == [pin]
-  expect stale_cells(map, "D|-|B", pin) == [pin]
-  expect stale_cells(map, "C D|- -|A B|A E", :skip(at(1))) == [:skip(at(1))]
+  expect stale_cells(map, "C D / - - / A B / - - / border border", pin) == [pin]
+  expect stale_cells(map, "border C D / - - - / border A B", pin) == [pin]
+  expect stale_cells(map, "D / - / B", pin) == [pin]
+  expect stale_cells(map, "C D / - - / A B / A E", :skip(at(1))) == [:skip(at(1))]
 }
 
 test "a repair outlasts a map's growing at the top or the right, and another cell's correction" {
-  revised = each("E F|- -|C D|- -|A B", "C D E|- - -|A B F", "C D|- -|E B", "C D|E F|- -|A B")
-  expect stale_cells("C D|- -|A B", revised, :pin(first_alley, 0)) == []
+  revised = each(
+    "E F / - - / C D / - - / A B",
+    "C D E / - - - / A B F",
+    "C D / - - / E B",
+    "C D / E F / - - / A B",
+  )
+  expect stale_cells("C D / - - / A B", revised, :pin(first_alley, 0)) == []
 }
 
 test "a plot that has a number keeps its repair whatever happens to the others" {
-  before = "plot,range,column,variety|101,1,1,A|102,1,2,B"
-  after = "plot,range,column,variety|101,1,1,C|102,1,2,B|103,1,3,D"
+  before = "plot,range,column,variety / 101,1,1,A / 102,1,2,B"
+  after = "plot,range,column,variety / 101,1,1,C / 102,1,2,B / 103,1,3,D"
   expect stale_cells(before, after, :pin(at(2), 0)) == []
 }
 

@@ -1,7 +1,7 @@
 import csv
 import test_tabs { BrowserTab, css, open_tab }
 import ../pages { clean_log, figures, open_trial, paste_trial, ranking }
-import ../rules/fixtures { at }
+import ../rules/fixtures { at, pasted }
 import ../rules/plan { Spot }
 
 with test_tabs
@@ -65,7 +65,7 @@ test "the settings change every yield, and keep the pins" {
 test "an edit that would shift a pin names it first, and then removes it" {
   tab = open_trial(clean_log, made: [:pin(at(1), 0), :pin(at(3), 6)])
   tab.click("Edit data")
-  tab.type("Combine's list", clean_log.replace("|12 20", "").replace("|", "\n"))
+  tab.type("Combine's list", pasted(clean_log.replace(" / 12 20", "")))
   expect tab.has_text(css(".stale"), "have changed: Plot 103 is pinned to #7.")
   tab.click("Lay it on the field")
   expect tab.is_visible("Pins and repairs (1)")
@@ -73,19 +73,19 @@ test "an edit that would shift a pin names it first, and then removes it" {
 
 test "a pinned alley doesn't take another's weighing, though the list keeps its length" {
   alley = Spot { range: 2, column: 2 }
-  tab = open_trial("10 20|0|12 20|11 20|0|8 30|12.5 20|0|4.5 20", made: [
+  tab = open_trial("10 20 / 0 / 12 20 / 11 20 / 0 / 8 30 / 12.5 20 / 0 / 4.5 20", made: [
     :pin(at(1), 0),
     :pin(alley, 4),
   ])
   tab.click("Edit data")
-  tab.type("Combine's list", "10 20|11 20|0|8 30|0|12.5 20|0|4.5 20|9 20".replace("|", "\n"))
+  tab.type("Combine's list", pasted("10 20 / 11 20 / 0 / 8 30 / 0 / 12.5 20 / 0 / 4.5 20 / 9 20"))
   expect tab.has_text(css(".stale"), "have changed: Alley R2C2 is pinned to #5.")
   tab.click("Lay it on the field")
   expect tab.is_visible("Pins and repairs (1)")
 }
 
 test "mending a list that couldn't be read doesn't shift its pins" {
-  tab = open_trial("10 20|ERR|12 20|11 20", made: [:pin(at(2), 2)], plan: "Oak Ash Elm")
+  tab = open_trial("10 20 / ERR / 12 20 / 11 20", made: [:pin(at(2), 2)], plan: "Oak Ash Elm")
   tab.click("Edit data")
   tab.type("Combine's list", "10 20\n12 20\n11 20")
   expect tab.texts(css(".stale")).size == 1
@@ -99,7 +99,7 @@ test "whichever line of a saved list is damaged, a pin that outlasts its deletio
   (damaged, pinned) = (each(0..3), each(0..3))
   var lines: List<Text> = ["10 20", "11 20", "12 20"]
   lines[damaged] = "ERR"
-  tab = open_trial(lines.join("|"), made: [:pin(at(1), pinned)], plan: "Oak Ash")
+  tab = open_trial(lines.join(" / "), made: [:pin(at(1), pinned)], plan: "Oak Ash")
   tab.click("Edit data")
   tab.type("Combine's list", lines.filter(line => line != "ERR").join("\n"))
   is_named = tab.count(css(".stale")) == 1
@@ -133,7 +133,7 @@ test "the form warns before it undoes another tab's correction" {
   tab.click("Edit data")
   other = open_tab("/")
   other.click("Edit data")
-  other.type("Combine's list", clean_log.replace("10 20", "19 20").replace("|", "\n"))
+  other.type("Combine's list", pasted(clean_log.replace("10 20", "19 20")))
   other.click("Lay it on the field")
   expect tab.count(css(".outdated")) == 1
   tab.click("Cancel")

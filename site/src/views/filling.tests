@@ -48,7 +48,7 @@ test "ticking the box counts the light plot, and can be undone" {
 
 test "a filled plot shows its moisture on the field, and its weighing stays as it was" {
   set_time_limit(120s)
-  tab = open_saved(filling("A A A A", "5/18.01 15/21.02 8/NA 9/0"))
+  tab = open_saved(filling("A A A A", "5 18.01 / 15 21.02 / 8 NA / 9 0"))
   tab.click(tile("R1C3"))
   expect tab.texts(css(".inspector .facts dd")) == ["8 kg", "7.62 t/ha"]
   expect tab.texts(css(".inspector .filled"))

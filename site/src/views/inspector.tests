@@ -61,7 +61,7 @@ test "a join adds two weighings, and a drop discards one" {
 }
 
 test "a plot that was weighed in three parts is joined twice" {
-  tab = open_trial(split_log.replace("5.5 20", "3.5 20|2 20"), made: [:join(3)])
+  tab = open_trial(split_log.replace("5.5 20", "3.5 20 / 2 20"), made: [:join(3)])
   tab.click(tile("201"))
   tab.click("Join #5")
   expect tab.texts(css(".facts dd")) == ["12 kg at 20.0%", "12.00 t/ha"]

@@ -18,7 +18,7 @@ test "each weighing says where it went, and can be joined from the list" {
 }
 
 test "a spare weighing after the last plot can be dropped, and restored" {
-  tab = open_trial("{clean_log}|50 0")
+  tab = open_trial("{clean_log} / 50 0")
   tab.click("Weighings")
   tab.click("Drop #10")
   expect rows(tab)[9] == "10|50.0||||Dropped|Restore" and tab.is_visible("6 of 6 plots have yields")

@@ -91,12 +91,12 @@ test "pins catch a wrong corner" {
 }
 
 test "grain in an alley is raised even when the counts agree" {
-  tab = open_trial("10 20|10 20|0|12 20|0.1|8 30|12.5 20|0.2|4.5 20")
+  tab = open_trial("10 20 / 10 20 / 0 / 12 20 / 0.1 / 8 30 / 12.5 20 / 0.2 / 4.5 20")
   expect tab.has_text(css(".worklist h3"), "Grain in an alley") and tab.is_visible("Still counted")
 }
 
 test "counts that agree don't hide an empty plot, or an alley that's pinned to grain" {
-  log = clean_log.replace("10 20|0|", "0|10 20|")
+  log = clean_log.replace("10 20 / 0 / ", "0 / 10 20 / ")
   tab = open_trial(log, made: [:pin(Spot { range: 2, column: 1 }, 1)])
   expect tab.is_visible("An alley is pinned to a weighing that has grain. Check that pin.")
   expect tab.is_visible("1 plot weighs nothing, and won't be averaged.")
@@ -115,7 +115,7 @@ test "the sample can be settled from its advice and the driver's note" {
 }
 
 test "with no alleys, only pins can confirm the order" {
-  tab = open_trial("10 20|12 20", plan: "Oak Ash")
+  tab = open_trial("10 20 / 12 20", plan: "Oak Ash")
   expect tab.texts(css(".inspector h2")) == ["Only pins can confirm the order"]
   expect tab.has_text(css(".worklist"), "With no alleys, only pins can confirm the order.")
   expect tab.has_text(css(".tape"), "With no alleys, only pins can confirm the order.")

@@ -69,7 +69,7 @@ test "grain in an alley that's counted brings a warning" {
 }
 
 test "a weighing that's left over between two pins brings a warning, though no plot is held back" {
-  tab = open_trial("5 20|5 20|9 20", made: [:pin(at(1), 0), :pin(at(2), 2)], plan: "Oak Ash")
+  tab = open_trial("5 20 / 5 20 / 9 20", made: [:pin(at(1), 0), :pin(at(2), 2)], plan: "Oak Ash")
   tab.click("Yields")
   expect tab.texts(css(".alert.warning")).size == 1
   expect tab.has_text(css(".alert.warning"), "the list and the field still disagree")
