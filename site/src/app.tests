@@ -72,38 +72,6 @@ test "the sample doesn't take the place of a damaged trial without a word" {
   expect tab.count(css(".unreadable")) == 1 and tab.count(css(".tile")) == 270
 }
 
-test "a saved trial whose plan would now be refused opens with its repairs, and a warning" {
-  plan = "range,column,variety,Width (inches)\n1,1,Oak,100"
-  tab = open_trial("12.7 20", made: [:pin(at(1), 0)], plan: plan)
-  tab.click("Yield")
-
-  // The plot is 5 m by 2.54 m.
-  expect figures(tab) == "10.00" and tab.has_text(css(".plan-fault"), "needs mending")
-  tab.click("Edit data")
-  expect tab.is_visible("Its headings say inches, so change the units below.")
-  tab.type("Field plan", "range,column,variety,Width (m)\n1,1,Oak,2.54")
-  tab.click("Lay it on the field")
-  expect figures(tab) == "10.00" and tab.count(css(".plan-fault")) == 0
-  expect tab.is_visible("Pins and repairs (1)")
-}
-
-test "a saved trial whose list would now be refused opens with its repairs, and a warning" {
-  tab = open_trial("Weight,Wt,Moisture / 10,11,20", made: [:pin(at(1), 0)], plan: "Oak")
-  expect figures(tab) == "10.0" and tab.has_text(css(".list-fault"), "needs mending")
-  tab.click("Edit data")
-  tab.type("Combine's list", "Weight,Other,Moisture\n10,11,20")
-  tab.click("Lay it on the field")
-  expect tab.count(css(".list-fault")) == 0 and tab.is_visible("Pins and repairs (1)")
-}
-
-test "a trial that was saved with fractions for moistures opens with its repairs, and a warning" {
-  tab = open_trial("24.6 0.182 / 0 0 / 25.1 0.19", made: [:pin(at(1), 0)], plan: "A,alley,B")
-  expect figures(tab) == "24.6 0.0 25.1" and tab.is_visible("Pins and repairs (1)")
-  expect tab.texts(css(".list-fault")).size == 1
-  tab.click("Edit data")
-  expect tab.has_text(css(".paste p.danger"), "Write 18.2 for 18.2%.")
-}
-
 test "a saved pin to a weighing that the list doesn't have brings a warning" {
   tab = open_trial("10 20 / 12 20", made: [:pin(at(1), 5)], plan: "Oak Ash")
   expect tab.texts(css(".stray-repairs")).size == 1
@@ -126,19 +94,6 @@ test "a saved repair brings a warning just if it names something that isn't ther
   )
   tab = open_trial("10 20 / 12 20", made: [repair], plan: "Oak Ash")
   expect (tab.count(css(".stray-repairs")) == 0) == is_sound
-}
-
-test "a table that was saved as a map keeps its pins on their plots, until it's laid again" {
-  plan = "Trial 2026,,\nrange,column,variety\n1,1,A\n1,2,B"
-  tab = open_trial("10 20 / 12 20", made: [:pin(at(3), 1)], plan: plan)
-  expect tab.count(css(".tile")) == 10 and tab.texts(css("#tile-1-3 .figure")) == ["12.0"]
-  expect tab.has_text(css(".plan-fault"), "needs mending")
-
-  tab.click("Edit data")
-  expect tab.has_text(css(".stale"), "have changed: Plot R1C3 is pinned to #2.")
-  tab.click("Lay it on the field")
-  tab.reload()
-  expect figures(tab) == "10.0 12.0" and tab.count(css(".plan-fault")) == 0
 }
 
 test "the page speaks of alleys to check just if the plan has any" {

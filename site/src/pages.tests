@@ -47,9 +47,11 @@ pub fn north(map: Str, pounds: [Int], made: [Repair] = []) -> Trial {
   Trial { name: "North", plan_text: map, log_text: lines.join("\n"), repairs: repairs_of(made) }
 }
 
-pub fn open_saved(trial: Trial) -> BrowserTab {
+pub fn open_saved(trial: Trial) -> BrowserTab { open_stored(json.encode(trial)) }
+
+pub fn open_stored(saved: Str) -> BrowserTab {
   tab = open_tab("/")
-  tab.store(:unsent, "trial", json.encode(trial))
+  tab.store(:unsent, "trial", saved)
   tab.reload()
   tab
 }

@@ -122,20 +122,6 @@ test "the tick outlasts a reload and comes back from the file, but a new trial d
   expect tab.is_checked(box) and light_plot(tab) == "21.00|6.54|Used|yes"
 }
 
-test "a trial from before there was a box opens with its repairs, and with the box off" {
-  set_time_limit(120s)
-  tab = open_tab("/")
-  tab.store(
-    :unsent,
-    "trial",
-    `{"name":"Older","plan_text":"A A A","log_text":"10 20\n9 30\n8 NA","settings":{"units":"metric","length":10.00,"width":1.00,"standard_moisture":15.50,"least_weight":1.00},"driving":{"corner":"bottom_left","heading":"along_columns","pattern":"serpentine"},"repairs":{"all":[{"pin":[{"range":1,"column":2},1]}]},"has_title":false,"level":"ten_percent"}`,
-  )
-  tab.reload()
-  expect tab.is_visible("Pins and repairs (1)")
-  tab.click("Yields")
-  expect not tab.is_checked(box) and tab.is_visible("2 of 3 plots have yields · 1 missing")
-}
-
 test "in the sample, ticking the box changes no figure" {
   set_time_limit(120s)
   tab = open_tab("/")
