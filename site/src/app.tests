@@ -1,11 +1,32 @@
 import test_tabs { BrowserTab, css, open_tab, wait }
-import ./pages { clean_log, figures, names, open_trial, short_log }
+import ./pages {
+  clean_log, exported, figures, lay_trial, names, open_trial, ranking, short_log, tile,
+}
 import ./rules/fixtures { at }
 import ./rules/repairs { Repair }
 
 with test_tabs
 
 test "the first visit shows the sample" { expect open_tab("/").count(css(".tile")) == 270 }
+
+test "README.md's example runs as it's shown" {
+  set_time_limit(120s)
+  tab = lay_trial(
+    "plot,range,column,variety,rep / 101,1,1,Amber,1 / ,2,1,alley, / 201,3,1,Loess,2 / 202,3,2,Amber,2 / ,2,2,alley, / 102,1,2,Loess,1",
+    "24,18 / 0,0 / 13,20 / 14,20.4 / 25,18.5 / 0.1,0 / 27.5,19.5",
+  )
+  expect tab.is_visible("0 of 4 plots have yields · 4 held back")
+  expect tab.is_visible("#3 (13 lb) and #4 (14 lb) look like one plot, weighed in two parts.")
+
+  tab.click("Join them")
+  tab.click(tile("201"))
+  expect tab.texts(css(".facts dd")) == ["27 lb at 20.2%", "226.7 bu/ac"]
+  expect ranking(tab) == ["Loess 1 229.8", "Amber 2 210.7"]
+  expect tab.count(css("tbody [aria-label='With the best']")) == 2
+  expect tab.texts(css(".stats dt, .stats dt + dd"))[8..] == ["LSD (0.05)", "86.1", "CV", "3.1"]
+  expect exported(tab, "Export plots")[2].join(",")
+    == "201,Loess,3,1,#3 + #4,27,20.21,87.50,226.7,Used,,2,"
+}
 
 test "the picture shows each plot's weight, moisture or yield, in its place" {
   tab = open_trial(clean_log)

@@ -14,6 +14,9 @@ pub const before_filling = `{"name":"Older","plan_text":"A A A","log_text":"10 2
 // From before a note could be in a cell, and before a heading with a unit gave way.
 pub const before_note_and_heading_rules = `{"name":"Older","plan_text":"PLAN","log_text":"LIST","settings":{"units":"us","length":17.50,"width":5.00,"standard_moisture":15.50,"least_weight":1.00},"driving":{"corner":"bottom_left","heading":"along_columns","pattern":"serpentine"},"repairs":{"all":[REPAIR]},"has_title":false,"level":"five_percent","fills_moistures":true}`
 
+// What the form saves today, for a plan and a list that each earlier rule would read another way.
+pub const with_every_rule = `{"name":"","plan_text":"PLAN","log_text":"LIST","settings":{"units":"us","length":17.50,"width":5.00,"standard_moisture":15.50,"least_weight":1.00},"driving":{"corner":"bottom_left","heading":"along_columns","pattern":"serpentine"},"repairs":{"all":[REPAIR]},"has_title":true,"level":"five_percent","fills_moistures":false,"has_notes_in_cells":true,"has_lookalike_headings":true}`
+
 pub fn filled_in(saved: Str, plan: Str, list: Str, repair: Str) -> Text {
   saved
     .replace(`"PLAN"`, json.quote(pasted(plan)))

@@ -1,6 +1,6 @@
 import random
 import sim
-import ./fixtures { plan_in_blocks, three_by_three }
+import ./fixtures { pasted, plan_in_blocks, three_by_three }
 
 fn plan_in(text: Str) -> Plan { read(text, :us).plan }
 
@@ -265,4 +265,15 @@ test "a table whose place or variety has a unit is refused, and isn't taken for 
   (title, line) = each(("", 1), ("Trial 2026\n", 2))
   expect problem("{title}{headings.replace("*", unit)}\n1,1,A")
     == "Line {line}: no column is headed “{lacking}”."
+}
+
+test "a quoted note isn't a note in a plan" {
+  expect problem(pasted(`range,column,variety / 1,1,A / "# wet, lodged",, / 1,2,B`))
+    == "Line 3: “# wet, lodged” isn't the number of a range or a column."
+}
+
+test "a plan is refused for its units before it is for a missing block" {
+  plan = pasted("range,column,variety,rep,Length (m) / 1,1,A,1,5 / 1,2,B,,5")
+  expect problem(plan) == "Its headings say m, so change the units below."
+  expect problem(plan.replace("(m)", "(ft)")).starts_with("Line 3: this plot has no block.")
 }

@@ -13,6 +13,11 @@ test "a list in kilograms isn't read as pounds" {
   expect of_log(text, :metric).is_usable
 }
 
+test "a list is refused for its fractions before it is for its units" {
+  expect of_log("Weight (kg),Moisture\n20,0.18\n30,0.19", :us).message
+    .starts_with("Every moisture is below 1")
+}
+
 test "a note above the headings doesn't let kilograms pass for pounds" {
   text = "{each("# Dry", `"# Dry, windy",`, ",# Dry")}\nWeight (kg),Moisture\n11,18"
   expect of_log(text, :us).message == "Its headings say kg, so change the units below."

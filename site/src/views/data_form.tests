@@ -71,6 +71,14 @@ test "an edit that would shift a pin names it first, and then removes it" {
   expect tab.is_visible("Pins and repairs (1)")
 }
 
+test "such a pin is named even while the list is refused for its units" {
+  tab = open_trial("10 20 / 12 20", made: [:pin(at(2), 1)], plan: "Oak Ash")
+  tab.click("Edit data")
+  tab.type("Combine's list", pasted("Weight (lb),Moisture / 22,20 / 26,20"))
+  expect tab.is_visible("Its headings say lb, so change the units below.")
+  expect tab.has_text(css(".stale"), "have changed: Plot R1C2 is pinned to #2.")
+}
+
 test "a pinned alley doesn't take another's weighing, though the list keeps its length" {
   alley = Spot { range: 2, column: 2 }
   tab = open_trial("10 20 / 0 / 12 20 / 11 20 / 0 / 8 30 / 12.5 20 / 0 / 4.5 20", made: [

@@ -1,7 +1,7 @@
 // A plot's doubt has to be the same wherever it's shown.
 import csv
 import test_tabs { BrowserTab, css }
-import ../pages { exported, north, open_saved, rows, tile }
+import ../pages { exported, lay_trial, names, north, open_saved, rows, tile }
 import ../rules/fixtures { at }
 
 with test_tabs
@@ -77,4 +77,26 @@ test "a pin ends an alley's stretch, and a pinned alley is in none" {
   expect plots(tab) == ["A|213.4|Used|", "B||Weighs nothing|", "C|195.6|Used|", "A|231.1|Used|"]
   expect varieties(tab) == ["A|222.2|0", "B||0", "C|195.6|0"]
   expect tab.has_text(css(".alert.danger"), "1 alley has grain")
+}
+
+test "a filled plot has the others' doubt, which only an alley with grain gives" {
+  set_time_limit(120s)
+  (cell, weight, doubt, red_tiles) = each(
+    ("alley", "1", "Alley has grain", "alley"),
+    ("alley", "0.99", "", ""),
+    ("border", "0", "", "border"),
+  )
+  tab = lay_trial("A,{cell},B,A", "20,15.5 / {weight},0 / 24,15.5 / 22,NA")
+  expect names(tab, ".look-wrong") == red_tiles
+  tab.click("Yields")
+  tab.click("Fill in missing moistures")
+  expect tab.is_visible("1 plot is filled.")
+  expect tab.texts(css(".alert"))
+    == if doubt == "" {
+      []
+    } else {
+      ["1 alley has grain, so some of these weights may be on the wrong plots."]
+    }
+
+  expect plots(tab) == ["A|177.8|Used|{doubt}", "B|213.4|Used|{doubt}", "A|195.6|Used|{doubt}"]
 }

@@ -1,10 +1,14 @@
 // Trials that an earlier version of the page saved, as they open on today's.
 import test_tabs { BrowserTab, css }
-import ../pages { exported, figures, names, open_stored, open_trial, tile }
-import ../rules/earlier_files { before_blocks, before_filling, before_note_and_heading_rules }
+import ../pages { exported, figures, lay_trial, names, open_stored, open_trial, tile }
+import ../rules/earlier_files {
+  before_blocks, before_filling, before_note_and_heading_rules, with_every_rule,
+}
 import ../rules/fixtures { at, pasted, plan_in_blocks, three_by_three }
 
 with test_tabs
+
+const second_pinned = `{"pin":[{"range":1,"column":2},1]}`
 
 fn open_earlier(saved: Str, plan: Str = "", list: Str = "", repair: Str = "") -> BrowserTab {
   open_stored(earlier_files.filled_in(saved, plan, list, repair))
@@ -85,7 +89,7 @@ test "a trial that reads as it did has no warning, and laying it again changes n
     before_note_and_heading_rules,
     plan: plan,
     list: "# Dry / 20 15.5 / 30 15.5",
-    repair: `{"pin":[{"range":1,"column":2},1]}`,
+    repair: second_pinned,
   )
   expect tab.count(css(".plan-fault, .list-fault")) == 0
   tab.click("Edit data")
@@ -182,4 +186,56 @@ test "a trial from before there was a box opens with its repairs, and with the b
   tab.click("Yields")
   expect not tab.is_checked("Fill in missing moistures")
   expect tab.is_visible("2 of 3 plots have yields · 1 missing")
+}
+
+const quoted_note = `time,weight,moisture / 9:01,20,15.5 / "# wet, lodged",, / 9:02,30,15.5`
+
+test "a trial whose plan and list are both read the old way has both warnings, the plan's first" {
+  tab = open_earlier(
+    before_note_and_heading_rules,
+    plan: "Range,Row (ft),Row,Variety / 1,35,1,A / 1,30,2,B / 1,32,3,C",
+    list: quoted_note,
+    repair: `{"pin":[{"range":1,"column":35},2]}`,
+  )
+  expect tab.texts(css("main > .alert")) == [
+    "This trial's plan needs mending before you rely on its yields. Choose Edit data, and lay it on the field again.",
+    "A note in this trial's list is counted as a weighing, so don't rely on its yields. Choose Edit data, and lay it on the field again.",
+  ]
+
+  tab.click("Yield")
+  expect figures(tab) == "177.8 – 266.7" and names(tab, ".tile") == "R1C30 R1C32 R1C35"
+  expect names(tab, "[aria-label$='no weight']") == "R1C32"
+  expect names(tab, "[aria-label*=pinned]") == "R1C35"
+}
+
+test "a trial that needs all of today's rules is saved as it always was, and opens with no warning" {
+  set_time_limit(120s)
+  plan = "Trial 2026,,, / Range,Row (ft),Row,Variety / 1,35,1,A / 1,30,2,B"
+  tab = lay_trial(plan, quoted_note)
+  tab.click(tile("R1C2"))
+  tab.click("Pin")
+  expect tab.stored(:unsent, "trial")
+    == earlier_files.filled_in(with_every_rule, plan, quoted_note, second_pinned)
+
+  tab.reload()
+  tab.click("Yield")
+  expect tab.count(css("main > .alert")) == 0 and tab.texts(css(".notes p")) == ["wet, lodged"]
+  expect figures(tab) == "177.8 266.7" and names(tab, "[aria-label*=pinned]") == "R1C2"
+}
+
+test "a list that's headed kg in a trial in pounds is read as pounds, under a warning" {
+  tab = open_earlier(
+    before_note_and_heading_rules,
+    plan: "A,B",
+    list: "Weight (kg),Moisture / 20,15.5 / 30,15.5",
+    repair: second_pinned,
+  )
+  expect tab.texts(css("main > .alert")) == [
+    "This trial's list needs mending before you rely on its yields. Choose Edit data to see why.",
+  ]
+
+  tab.click("Yield")
+  expect figures(tab) == "177.8 266.7" and names(tab, "[aria-label*=pinned]") == "R1C2"
+  tab.click("Edit data")
+  expect tab.is_visible("Its headings say kg, so change the units below.")
 }

@@ -35,6 +35,16 @@ test "a weighing keeps its place if it has a note beside it, or nothing but its 
   expect tab.count(css(".notes")) == 0
 }
 
+test "a line that begins with a note is all note, unless that's in quotes" {
+  (first_cell, count, yields) = each(
+    ("# lodged", "1 weighing for 2 stops", "– –"),
+    (`"# lodged"`, "The counts agree", "177.8 222.2"),
+  )
+  tab = lay_trial("A,B", "notes,weight,moisture / {first_cell},20,15.5 / ,25,15.5")
+  tab.click("Yield")
+  expect tab.has_text(css(".worklist"), count) and figures(tab) == yields
+}
+
 const blank_weight = "no weight moisture / 1 30 18.0 / 2    18.4 / 3 26 18.0 / 4 27 18.0"
 const lone_number = "30 18.0 / 18.4 / 26 18.0 / 27 18.0"
 

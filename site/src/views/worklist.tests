@@ -82,6 +82,15 @@ test "pinning the alleys round a skip holds back only the plots between them" {
   expect tab.is_visible("Between alley R2C1 and alley R2C2: 1 weighing for 2 stops.")
 }
 
+test "pinning the alley beside a skip releases the plots after it" {
+  tab = lay_trial("A,B,alley,C,D", "20 15.5 / 0 0 / 24 15.5 / 26 15.5")
+  expect tab.has_text(css(".worklist"), "Look at the 2 stops from plot R1C1 to plot R1C2.")
+  tab.click("Pin the alley beside it")
+  tab.click("Yield")
+  expect tab.is_visible("2 of 4 plots have yields · 2 held back")
+  expect figures(tab) == "– – – 213.4 231.1"
+}
+
 test "pins catch a wrong corner" {
   tab = open_trial(clean_log, made: [:pin(at(1), 0), :pin(at(3), 6)])
   expect tab.is_visible("The counts agree")
