@@ -5,9 +5,9 @@ import widgets/shortcuts { Command }
 import widgets/toasts
 import widgets/tooltips
 import ./rules/harvest { Harvest }
+import ./rules/log { HarvestLog }
 import ./rules/plan { Plan }
 import ./rules/plan_text
-import ./rules/preview
 import ./rules/sheet
 import ./rules/trial { Trial }
 import ./rules/wording
@@ -77,10 +77,10 @@ view PlanFault(plan: Plan) {
 view ListFault() {
   live text = session.trial.log_text
   live units = session.trial.settings.units
-  live if_pasted = preview.of_log(@text, @units)
+  live if_pasted: HarvestLog? = log.read(@text, @units) catch _ { none }
   live has_notes_in_cells = sheet.has_notes_in_cells(@text)
 
-  if not @if_pasted.is_usable {
+  if @if_pasted is none {
     <p class="alert warning list-fault" role="alert">
       "This trial's list needs mending before you rely on its yields. Choose Edit data to see why."
     </p>

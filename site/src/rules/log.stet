@@ -1,4 +1,5 @@
 // The combine's running list of weights and moistures.
+import ./grain { Units }
 import ./sheet { Row, Sheet, Unreadable }
 import ./wording
 
@@ -14,15 +15,10 @@ pub type Moisture = Hundredths where 0 <= it < 100, "Give a percentage from 0 to
 // A weighing that lacks a reading still has its place in the list.
 pub data Weighing { weight: Weight?, moisture: Moisture? }
 
-// A list that has a fault is refused when it's pasted. But a trial may have been saved with it
-// before there was a rule against it, and has to go on opening.
-pub data HarvestLog {
-  weighings: List<Weighing> = [],
-  notes: List<Text> = [],
-  fault: Unreadable? = none,
-}
+pub data HarvestLog { weighings: List<Weighing>, notes: List<Text> }
 
-pub fn read(text: Str) -> HarvestLog {
+// Reads a paste, or says why it's refused. With no `units`, its headings may name either system.
+pub fn read(text: Str, units: Units?) -> HarvestLog {
   // A list that's accepted has a moisture of 1% or more, if it has any.
   claim if succeeds and any weighing in result.weighings { weighing.moisture is not none } {
     any weighing in result.weighings { weighing.moisture is some(moisture) and moisture >= 1 }
@@ -33,8 +29,9 @@ pub fn read(text: Str) -> HarvestLog {
     not has_heavy_short_line(sheet.read(text, has_notes_in_cells: true), result.weighings)
   }
 
-  found = read_saved(text, true)
-  if found.fault is some(fault) { fail fault }
+  pasted = sheet_of(text)
+  found = from_sheet(pasted)
+  if first_fault(pasted, found.weighings, units) is some(fault) { fail fault }
   found
 }
 
@@ -49,63 +46,19 @@ spec fn has_heavy_short_line(pasted: Sheet, weighings: [Weighing]) -> Bool {
   }
 }
 
-pub fn read_saved(text: Str, has_notes_in_cells: Bool) -> HarvestLog {
-  claim if succeeds and result.fault is none {
-    not has_heavy_short_line(
-      sheet.read(text, has_notes_in_cells: has_notes_in_cells),
-      result.weighings,
-    )
-  }
+pub fn sheet_of(text: Str) -> Sheet { sheet.read(text, has_notes_in_cells: true) }
 
-  pasted = sheet.read(text, has_notes_in_cells: has_notes_in_cells)
+// It fails if a line can't be read, but doesn't look for faults.
+pub fn from_sheet(pasted: Sheet) -> HarvestLog {
   first = pasted.rows.first() else fail Unreadable { message: "There are no weighings yet." }
   columns = columns_of(first)
   rows = if columns.has_headings { pasted.body() } else { copy pasted.rows }
-  full_row = if columns.has_headings {
-    first
-  } else {
-    rows.max_by(row => row.cells.size) else first
-  }
-
-  var found = HarvestLog {
-    notes: pasted.notes,
-    fault: fault_in_headings(first)
-      else pasted.fault_in_commas(rows, [columns.weight, columns.moisture]),
-  }
-
-  for index, row in rows {
-    invariant found.weighings.size == index
-    invariant if found.fault is none and pasted.separator is none {
-      every at, done in found.weighings {
-        if done.weight is some(weight) and weight >= 1 {
-          rows[at].cells.size >= full_row.cells.size
-        }
-      }
-    }
-
-    weighing = read_weighing(row, columns)
-    found.weighings.push(weighing)
-
-    // An empty alley's line is often short. Any other weight may be a moisture that slid over.
-    if weighing.weight is some(weight) and (weight >= 1 or weighing.moisture is not none) {
-      found.fault = found.fault else pasted.fault_in_spacing(row, full_row)
-    }
-  }
-
-  found.fault = found.fault else fault_in_moistures(found.weighings)
-  found
-}
-
-// One reading can be below 1%, as in an alley, but no crop is that dry throughout.
-fn fault_in_moistures(weighings: [Weighing]) -> Unreadable? {
-  readings = weighings.filter_map(weighing => weighing.moisture)
-  if readings.is_empty() or readings.any(moisture => moisture >= 1) { return none }
-  Unreadable { message: "Every moisture is below 1, as a fraction would be. Write 18.2 for 18.2%." }
+  HarvestLog { weighings: rows.map(row => read_weighing(row, columns)), notes: pasted.notes }
 }
 
 data Columns { weight: Int, moisture: Int, count: Int, has_headings: Bool }
 
-pub fn weight_columns(headings: Row) -> List<Int> {
+fn weight_columns(headings: Row) -> List<Int> {
   names = ["weight", "plot weight", "grain weight", "wet weight", "wt", "mass"]
   headings.columns_named(names, ["lb", "lbs", "kg"])
 }
@@ -127,17 +80,6 @@ fn columns_of(first: Row) -> Columns {
     count: first.cells.size,
     has_headings: true,
   }
-}
-
-fn fault_in_headings(headings: Row) -> Unreadable? {
-  rivals_for("weight", weight_columns(headings), headings)
-    else rivals_for("moisture", moisture_columns(headings), headings)
-}
-
-fn rivals_for(reading: Str, columns: [Int], headings: Row) -> Unreadable? {
-  if columns.size < 2 { return none }
-  names = wording.listed(columns.map(column => headings.column_title(column)))
-  headings.problem("{names} could each be the {reading}. Keep just one.")
 }
 
 fn read_weighing(row: Row, columns: Columns) -> Weighing {
@@ -172,4 +114,78 @@ fn read_moisture(row: Row, cell: Str) -> Moisture? {
   }
 
   fail row.problem("“{cell}” isn't a moisture from 0 to 99%.")
+}
+
+// Why a list that can be read can't be trusted.
+fn first_fault(pasted: Sheet, weighings: [Weighing], units: Units?) -> Unreadable? {
+  first = pasted.rows[0]
+  columns = columns_of(first)
+  rows = pasted.rows[if columns.has_headings { 1 } else { 0 }..]
+  full_row = if columns.has_headings {
+    first
+  } else {
+    rows.max_by(row => row.cells.size) else first
+  }
+
+  fault_in_headings(first)
+    else pasted.fault_in_commas(rows, [columns.weight, columns.moisture])
+    else fault_in_short_lines(pasted, rows, weighings, full_row)
+    else fault_in_moistures(weighings)
+    else fault_in_units(first, try units)
+}
+
+fn fault_in_headings(headings: Row) -> Unreadable? {
+  rivals_for("weight", weight_columns(headings), headings)
+    else rivals_for("moisture", moisture_columns(headings), headings)
+}
+
+fn rivals_for(reading: Str, columns: [Int], headings: Row) -> Unreadable? {
+  if columns.size < 2 { return none }
+  names = wording.listed(columns.map(column => headings.column_title(column)))
+  headings.problem("{names} could each be the {reading}. Keep just one.")
+}
+
+// An empty alley's line is often short. Any other weight may be a moisture that slid over.
+fn fault_in_short_lines(
+  pasted: Sheet,
+  rows: [Row],
+  weighings: [Weighing],
+  full_row: Row,
+) -> Unreadable? {
+  claim if result is none and pasted.separator is none {
+    every index, weighing in weighings {
+      if weighing.weight is some(weight) and weight >= 1 {
+        rows[index].cells.size >= full_row.cells.size
+      }
+    }
+  }
+
+  for index, weighing in weighings {
+    if weighing.weight is some(weight) and (weight >= 1 or weighing.moisture is not none) {
+      if pasted.fault_in_spacing(rows[index], full_row) is some(fault) { return fault }
+    }
+  }
+
+  none
+}
+
+// One reading can be below 1%, as in an alley, but no crop is that dry throughout.
+fn fault_in_moistures(weighings: [Weighing]) -> Unreadable? {
+  readings = weighings.filter_map(weighing => weighing.moisture)
+  if readings.is_empty() or readings.any(moisture => moisture >= 1) { return none }
+  Unreadable { message: "Every moisture is below 1, as a fraction would be. Write 18.2 for 18.2%." }
+}
+
+// Only the weight's heading can name the list's units, as "Weight (kg)" does.
+fn fault_in_units(headings: Row, units: Units) -> Unreadable? {
+  heading = headings.cell(weight_columns(headings).first())
+  named = try sheet.words_of(heading).filter_map(word => units_of(word)).first()
+  if named == units { return none }
+  Unreadable { message: "Its headings say {named.weight}, so change the units below." }
+}
+
+table units_of(word: Str) -> Units? {
+  "kg"          => :metric
+  "lb" or "lbs" => :us
+  else          => none
 }

@@ -1,8 +1,10 @@
 import random
 import sim
 
+fn list_in(text: Str) -> HarvestLog { read(text, none) }
+
 fn problem(text: Str) -> Text {
-  _ = read(text) catch e { return e.message }
+  _ = list_in(text) catch e { return e.message }
   "none"
 }
 
@@ -19,21 +21,21 @@ test "a list reads alike from a spreadsheet, a CSV file or a printout" {
     "  31.2   18.4%\n -0.1\n",
     "31.20004, 18.399\n-0.1, NA",
   )
-  expect read(text).weighings == two
+  expect list_in(text).weighings == two
 }
 
 test "headings pick the columns, and a test weight isn't taken for the weight" {
   text = "\u{feff}Seq,Test Weight,Moisture (%),Plot_Weight_lb\n1,56.1,18.4,31.2\n2,0,0,-0.1"
-  expect read(text).weighings == two
+  expect list_in(text).weighings == two
 }
 
 test "a weighing with no reading keeps its place" {
-  weighings = read("30,18\n#N/A,#N/A\n32,19").weighings
+  weighings = list_in("30,18\n#N/A,#N/A\n32,19").weighings
   expect weighings.map(it => it.weight) == [30, none, 32]
 }
 
 test "notes are kept, and take no place in the list" {
-  log = read("# Dry; windy\n31.2,18.4\n  # Stopped\tfor fuel\n-0.1,0")
+  log = list_in("# Dry; windy\n31.2,18.4\n  # Stopped\tfor fuel\n-0.1,0")
   expect log == HarvestLog { weighings: two, notes: ["Dry; windy", "Stopped\tfor fuel"] }
 }
 
@@ -54,7 +56,7 @@ test "any text is read or refused" (text: Text) { expect not problem(text).is_em
 
 test "a counter isn't taken for the weight, nor the water's weight for the moisture" {
   headings = each("Weight no", "Weight ID", "Weight (lb/sq ft)", "Moisture (lb)")
-  expect read("{headings},Weight,Moisture\n1,31.2,18.4\n2,-0.1,0").weighings == two
+  expect list_in("{headings},Weight,Moisture\n1,31.2,18.4\n2,-0.1,0").weighings == two
   expect problem("Weight no,Net lb,Moisture\n1,24,18") == "Line 1: no column is headed “weight”."
 }
 
@@ -94,19 +96,19 @@ test "whatever other columns a list has, and in any order, it gives its own read
   if decoys.any(decoy => decoy.is_rival) {
     expect problem(text).ends_with("Keep just one.")
   } else {
-    expect read(text).weighings == two[..1]
+    expect list_in(text).weighings == two[..1]
   }
 }
 
 test "a printout's blank moisture isn't filled from the next column" {
   top = "Weight  Moisture  TestWt\n31.2    18.4      56.0\n"
   expect problem(top + "24.1              56.2").starts_with("Line 3: a cell is blank")
-  expect read(top + each("-0.1", "-0.1    0", "-0.1    NA        56.2")).weighings == two
+  expect list_in(top + each("-0.1", "-0.1    0", "-0.1    NA        56.2")).weighings == two
 }
 
 test "a thousands comma isn't taken for a decimal comma" {
   expect problem("980.5\t18.2\n1,020\t18.4").starts_with("Line 2: “1,020” could have")
-  expect read(each("1,020\t18,4", "1,020;18")).weighings[0].weight == 1.02
+  expect list_in(each("1,020\t18,4", "1,020;18")).weighings[0].weight == 1.02
 }
 
 const fractions_refused = "Every moisture is below 1, as a fraction would be. Write 18.2 for 18.2%."
@@ -134,10 +136,10 @@ test "the same grain is read in percentages and refused in fractions, among any 
     fractions.add("24\t{sample.map(it => "0{point}{it.zero_pad(3)}") else blank}\n")
   }
 
-  expect read(percentages).weighings.map(it => it.moisture?.units)
+  expect list_in(percentages).weighings.map(it => it.moisture?.units)
     == samples.map(sample => sample.map(it => it * 10))
   expect problem(fractions) == fractions_refused
-  expect read_saved(fractions, true).weighings.size == samples.size
+  expect from_sheet(sheet_of(fractions)).weighings.size == samples.size
 }
 
 test "a list with no moisture readings, or with one of 1%, has no fractions" {
@@ -191,7 +193,7 @@ test "a line is a note just if it has nothing else, however a spreadsheet writes
     }
   }
 
-  found = read(text)
+  found = list_in(text)
   expect found.weighings.map(it => it.weight) == weights
   expect found.notes.size == notes.size
 
@@ -203,7 +205,7 @@ test "a line is a note just if it has nothing else, however a spreadsheet writes
 
 test "a cell isn't a note without its space, or beside another" {
   line = each(",#N/A,,", `,,,"#3 wet"`, ",,,#", `"# D",,,"# wet"`, `"# lodged",20,18,"ok"`)
-  found = read("time,weight,moisture,notes\n9:00,30,18\n{line}")
+  found = list_in("time,weight,moisture,notes\n9:00,30,18\n{line}")
   expect found.weighings.size == 2 and found.notes == []
 }
 
@@ -235,5 +237,14 @@ test "between spaces, a list is refused just if a short line has grain, and at t
   }
 
   expect problem(text.replace("24 ", "24,").replace("weight ", "weight,")) == "none"
-  expect read_saved(text, true).weighings.size == lines.size
+  expect from_sheet(sheet_of(text)).weighings.size == lines.size
+}
+
+test "a list is refused if its weight's heading names the other system" {
+  text = "Weight (kg),Moisture\n11,18"
+  expect read(text, :us) fails Unreadable {
+    message: "Its headings say kg, so change the units below.",
+  }
+
+  expect read(text, :metric) == read(text, none)
 }

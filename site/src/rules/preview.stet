@@ -3,7 +3,6 @@ import ./grain { Units }
 import ./log
 import ./plan { Kind, Plan }
 import ./plan_text { Usage }
-import ./sheet
 import ./wording
 
 pub const log_example = "weight, moisture\n24.6, 18.2\n0.1, 0\n26.3, 19.0"
@@ -15,11 +14,7 @@ pub const plan_example =
 pub data Preview { message: Text, caution: Text = "", is_usable: Bool = false }
 
 pub fn of_log(text: Str, units: Units) -> Preview {
-  found = log.read(text) catch e { return Preview { message: e.message } }
-  if units_named_in(text) is some(named) and named != units {
-    return Preview { message: "Its headings say {named.weight}, so change the units below." }
-  }
-
+  found = log.read(text, units) catch e { return Preview { message: e.message } }
   first = wording.reading(grain.combine(found.weighings[..1]), units)
   count = found.weighings.size.with_noun("weighing", "weighings")
   Preview { message: "{count}, starting with {first}.", is_usable: true }
@@ -68,19 +63,4 @@ fn source_of_sizes(found: Plan, usage: Usage) -> Text {
   )
   rest = if has_gaps { ", and the rest from the size entered below" } else { "" }
   "Plot sizes come from {wording.listed(usage.sizes)}{rest}."
-}
-
-// The units that the weight's heading names, as "Weight (kg)" does.
-fn units_named_in(text: Str) -> Units? {
-  pasted = sheet.read(text, has_notes_in_cells: true) catch _ { return none }
-  headings = try pasted.rows.first()
-  sheet.words_of(headings.cell(log.weight_columns(headings).first()))
-    .filter_map(word => units_of(word))
-    .first()
-}
-
-table units_of(word: Str) -> Units? {
-  "kg"          => :metric
-  "lb" or "lbs" => :us
-  else          => none
 }

@@ -120,13 +120,13 @@ test "a printout with blanks is refused, or gives no yield that its spreadsheet 
     separator => with_blanks(order, ["11", "24", "18", "56"], [a, b, c, d], separator)
   ) else panic("there are two")
 
-  found = log.read(printed).weighings catch _ { return }
+  found = log.read(printed, :us).weighings catch _ { return }
 
   // A plot with a weight alone can have a yield, if its moisture is filled in.
   if found is [_, second]
       and second.weight is some(weight)
       and (weight >= 1 or second.moisture is not none) {
-    expect second == log.read(tabbed).weighings[1]
+    expect second == log.read(tabbed, :us).weighings[1]
   }
 }
 
@@ -160,7 +160,7 @@ test "a weight or an area is read at its true size or refused, however a sheet w
 
   is_plain = not is_grouped or size < 1000.0
   if is_plain or of_log(trial.log_text, :us).is_usable {
-    expect log.read(trial.log_text).weighings[0].weight.map(it => F64(it)) == size
+    expect log.read(trial.log_text, :us).weighings[0].weight.map(it => F64(it)) == size
   }
 
   if is_plain or of_plan(trial.plan_text, :us).is_usable {

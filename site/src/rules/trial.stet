@@ -8,6 +8,7 @@ import ./plan { Plan, Spot }
 import ./plan_text { Matching }
 import ./repairs { Repair, Repairs }
 import ./route { Driving }
+import ./sheet
 import ./student { Level }
 
 pub data Trial {
@@ -40,7 +41,9 @@ pub fn Trial.harvest(self) -> Harvest {
   if @fills_moistures { as_weighed.with_moistures_filled() } else { as_weighed }
 }
 
-pub fn Trial.list(self) -> HarvestLog { log.read_saved(@log_text, @has_notes_in_cells) }
+pub fn Trial.list(self) -> HarvestLog {
+  log.from_sheet(sheet.read(@log_text, has_notes_in_cells: @has_notes_in_cells))
+}
 
 // Any JSON object would read as a blank trial, so it has to have a plan and a log that work.
 pub fn Trial.from_file(text: Str) -> Trial? {

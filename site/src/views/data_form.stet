@@ -136,7 +136,8 @@ fn entries_of(trial: Trial) -> Entries {
   }
 }
 
-// While a paste can't be read, it can't be saved either, so there's nothing to warn of.
+// While a paste can't be read, it can't be saved either, so there's nothing to warn of. A list
+// that's only in the wrong units has the same weighings in the right ones.
 fn stale_in(
   original: Trial,
   harvest: Harvest?,
@@ -145,7 +146,7 @@ fn stale_in(
   units: Units,
 ) -> List<Repair> {
   before = harvest else return original.repairs.all
-  stale_repairs(before, plan_text.read(plan, units).plan, log.read(log_text).weighings) catch _ {
+  stale_repairs(before, plan_text.read(plan, units).plan, log.read(log_text, none).weighings) catch _ {
     []
   }
 }
