@@ -12,6 +12,15 @@ pub fn Spot.label(self) -> Text { "R{@range}C{@column}" }
 // The combine weighs at all three. An alley is bare ground, and a border is corn outside the trial.
 pub type Kind = plot | alley | border
 
+// A plan names an alley or a border in place of a variety.
+pub fn kind_of(variety: Str) -> Kind {
+  match variety.lower_ascii() {
+    "alley" | "empty" | "-" | "." => :alley
+    "border" | "buffer" | "fill" | "filler" => :border
+    else => :plot
+  }
+}
+
 // A length or an area, in feet or meters.
 pub type Measure = Hundredths where 0 < it <= 1_000_000, "Give a number above 0."
 

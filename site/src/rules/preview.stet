@@ -2,7 +2,8 @@
 import ./grain { Units }
 import ./log
 import ./plan { Kind, Plan }
-import ./plan_text { Usage }
+import ./plan_text
+import ./plan_usage { Usage }
 import ./wording
 
 pub const log_example = "weight, moisture\n24.6, 18.2\n0.1, 0\n26.3, 19.0"

@@ -5,7 +5,8 @@ import ./grain { Settings }
 import ./harvest { Harvest }
 import ./log { HarvestLog, Weighing }
 import ./plan { Plan, Spot }
-import ./plan_text { Matching }
+import ./plan_columns { Matching }
+import ./plan_text
 import ./repairs { Repair, Repairs }
 import ./route { Driving }
 import ./sheet
