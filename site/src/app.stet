@@ -5,13 +5,10 @@ import widgets/shortcuts { Command }
 import widgets/toasts
 import widgets/tooltips
 import ./rules/harvest { Harvest }
-import ./rules/log { HarvestLog }
-import ./rules/plan { Plan }
-import ./rules/plan_text
-import ./rules/sheet
 import ./rules/trial { Trial }
 import ./rules/wording
 import ./views/data_form { DataForm }
+import ./views/mismatch_warnings { MismatchWarnings }
 import ./session
 import ./views/trial_files { TrialFiles, UnsavedDialog }
 import ./views/workspace { Workspace }
@@ -43,8 +40,7 @@ view Page() {
         </p>
       }
       if session.harvest is some(harvest) {
-        <PlanFault plan={harvest.plan}/>
-        <ListFault/>
+        <MismatchWarnings plan={harvest.plan}/>
         <StrayRepairs harvest={harvest}/>
         <Workspace harvest={harvest}/>
       } else {
@@ -56,39 +52,6 @@ view Page() {
     <dialog.ConfirmDialog/>
     <UnsavedDialog/>
   </div>
-}
-
-// A trial that was saved under earlier rules may have a plan that the form would refuse, or would
-// read another way.
-view PlanFault(plan: Plan) {
-  // With these two apart from the trial, a repair doesn't have the plan read again.
-  live text = session.trial.plan_text
-  live units = session.trial.settings.units
-  live if_pasted: Plan? = (plan_text.read(@text, @units).plan) catch _ { none }
-
-  if @if_pasted != plan {
-    <p class="alert warning plan-fault" role="alert">
-      "This trial's plan needs mending before you rely on its yields. Choose Edit data, and lay it on the field again."
-    </p>
-  }
-}
-
-// The same goes for its list.
-view ListFault() {
-  live text = session.trial.log_text
-  live units = session.trial.settings.units
-  live if_pasted: HarvestLog? = log.read(@text, @units) catch _ { none }
-  live has_notes_in_cells = sheet.has_notes_in_cells(@text)
-
-  if @if_pasted is none {
-    <p class="alert warning list-fault" role="alert">
-      "This trial's list needs mending before you rely on its yields. Choose Edit data to see why."
-    </p>
-  } else if @has_notes_in_cells and not session.trial.has_notes_in_cells {
-    <p class="alert warning list-fault" role="alert">
-      "A note in this trial's list is counted as a weighing, so don't rely on its yields. Choose Edit data, and lay it on the field again."
-    </p>
-  }
 }
 
 view StrayRepairs(harvest: Harvest) {

@@ -4,7 +4,9 @@ import json
 import storage
 import extra/undo
 import widgets/toasts
+import ./rules/earlier_trials
 import ./rules/harvest { Harvest }
+import ./rules/log { HarvestLog }
 import ./rules/plan { Spot }
 import ./rules/repairs { Repair }
 import ./rules/wording
@@ -32,9 +34,10 @@ pub live is_unreadable = @saved.is_unreadable
 pub live can_undo = @history.can_undo()
 pub live can_redo = @history.can_redo()
 
-// It's none only if the saved plan or log has been damaged.
+// These are none only if the saved plan or log has been damaged.
 pub live harvest: Harvest? = @trial.harvest() catch _ { none }
-pub live notes: List<Text> = (@trial.list().notes) catch _ { [] }
+pub live list: HarvestLog? = earlier_trials.read_list(@trial) catch _ { none }
+pub live notes: List<Text> = @list?.notes else []
 
 pub var chosen: Spot? = none
 

@@ -1,13 +1,10 @@
-// How the rules read trials that an earlier version of the page saved.
 import json
 import sim
 import ./earlier_files { first_version }
 import ./fixtures { at }
 import ./harvest { Harvest }
 import ./plan { Spot }
-import ./plan_text
 import ./repairs { Repair }
-import ./trial { Trial }
 
 fn harvest_of_first_version(plan: Str, list: Str, repair: Repair) -> Harvest {
   file = earlier_files.filled_in(first_version, plan, list, json.encode(repair))
@@ -39,6 +36,12 @@ test "a saved trial keeps the size that it had, where its plan gives two or a ba
   expect saved_area("Harvest length,Plot length,Length", "8,9,10") == "50.00"
   expect saved_area("Harvest length,Length (in)", "8,9") == "87.50"
   expect saved_area("Harvest length", each("short", "0")) == "87.50"
+}
+
+test "a saved plan keeps its blocks, though its sizes would be refused" {
+  text = "range,column,variety,rep,length\n1,1,A,1,short\n1,2,A,2,9"
+  expect plan_text.read(text, :us) fails _
+  expect read_plan(Trial { plan_text: text }).cells.values().map(cell => cell.block) == ["1", "2"]
 }
 
 test "a pin that was saved earlier keeps its grain, wherever the list has notes in cells" (

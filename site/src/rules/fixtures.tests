@@ -25,7 +25,13 @@ pub fn repairs_of(made: [Repair]) -> Repairs {
 // A field of one range, driven from the left.
 pub fn strip(map: Str, lines: Str, made: [Repair] = []) -> Harvest {
   plan = plan_text.read(pasted(map), :metric).plan
-  Harvest(plan, log.read(pasted(lines), :metric).weighings, Driving {}, repairs_of(made), even_settings)
+  Harvest(
+    plan,
+    log.read(pasted(lines), :metric).weighings,
+    Driving {},
+    repairs_of(made),
+    even_settings,
+  )
 }
 
 // A table of one range. Each plot is a variety's letter and then its block, as in "A1 B1 A2".

@@ -26,7 +26,7 @@ pub fn read(text: Str, units: Units?) -> HarvestLog {
 
   // If spaces part it, no short line weighs 1 or more.
   claim if succeeds {
-    not has_heavy_short_line(sheet.read(text, has_notes_in_cells: true), result.weighings)
+    not has_heavy_short_line(sheet.read(text, notes_in: :lines_and_cells), result.weighings)
   }
 
   pasted = sheet_of(text)
@@ -46,7 +46,7 @@ spec fn has_heavy_short_line(pasted: Sheet, weighings: [Weighing]) -> Bool {
   }
 }
 
-pub fn sheet_of(text: Str) -> Sheet { sheet.read(text, has_notes_in_cells: true) }
+pub fn sheet_of(text: Str) -> Sheet { sheet.read(text, notes_in: :lines_and_cells) }
 
 // It fails if a line can't be read, but doesn't look for faults.
 pub fn from_sheet(pasted: Sheet) -> HarvestLog {
@@ -59,12 +59,12 @@ pub fn from_sheet(pasted: Sheet) -> HarvestLog {
 data Columns { weight: Int, moisture: Int, count: Int, has_headings: Bool }
 
 fn weight_columns(headings: Row) -> List<Int> {
-  names = ["weight", "plot weight", "grain weight", "wet weight", "wt", "mass"]
+  names: List<Text> = ["weight", "plot weight", "grain weight", "wet weight", "wt", "mass"]
   headings.columns_named(names, ["lb", "lbs", "kg"])
 }
 
 fn moisture_columns(headings: Row) -> List<Int> {
-  names = ["moisture", "grain moisture", "moist", "mst", "mc", "h2o"]
+  names: List<Text> = ["moisture", "grain moisture", "moist", "mst", "mc", "h2o"]
   headings.columns_named(names, ["pct", "percent"])
 }
 

@@ -2,11 +2,19 @@
 import ./grain { Units }
 import ./plan_columns { Columns }
 import ./sheet { Row, Sheet, Unreadable }
-import ./sizes { Dimension }
+import ./sizes { Dimension, SizeColumn }
 import ./wording
 
-pub fn in_sizes(headings: Row, rows: [Row], units: Units) -> Unreadable? {
-  columns = sizes.columns_in(headings, units)
+// `rows` are those under the headings.
+pub fn first(pasted: Sheet, rows: [Row], columns: Columns, units: Units) -> Unreadable? {
+  size_indexes = columns.sizes.sorted_by(size => Int(size.dimension)).map(size => size.index)
+  in_sizes(pasted.rows[0], rows, columns.sizes, units)
+    else pasted.fault_in_commas(rows, size_indexes)
+    else in_short_lines(pasted, rows, columns)
+    else in_blocks(pasted, rows, columns)
+}
+
+fn in_sizes(headings: Row, rows: [Row], columns: [SizeColumn], units: Units) -> Unreadable? {
   for dimension in Dimension.all {
     rivals = columns.filter(column => column.dimension == dimension)
     if rivals.size > 1 {
@@ -34,7 +42,7 @@ pub fn in_sizes(headings: Row, rows: [Row], units: Units) -> Unreadable? {
 }
 
 // A plot that has nothing but its place and its names has no size that could have slid over.
-pub fn in_short_lines(pasted: Sheet, rows: [Row], columns: Columns) -> Unreadable? {
+fn in_short_lines(pasted: Sheet, rows: [Row], columns: Columns) -> Unreadable? {
   if columns.sizes.is_empty() { return none }
   label_count = if columns.name is none { 3 } else { 4 }
   for row in rows {

@@ -1,59 +1,45 @@
 // Reads a field plan, from a table that has a line for each plot, or from a map of the field.
 import ./grain { Units }
 import ./plan { Cell, Plan, PlotSize, Spot, kind_of }
-import ./plan_columns { Columns, Matching, columns_of }
+import ./plan_columns { Columns }
 import ./plan_faults
 import ./plan_usage { Usage }
 import ./sheet { Row, Sheet, Unreadable }
-import ./sizes { Dimension, SizeColumn }
+import ./sizes { Dimension }
 import ./spellings
 
-// A plan that has a fault is refused when it's pasted. But a trial may have been saved with it
-// before there was a rule against it, and has to go on opening.
-pub data Reading { plan: Plan, usage: Usage? = none, fault: Unreadable? = none }
+// A map has no usage.
+pub data Reading { plan: Plan, usage: Usage? = none }
 
+// Reads a paste, or says why it's refused.
 pub fn read(text: Str, units: Units) -> Reading {
-  found = read_under(text, title_lines(text), units, :strict)
-  if found.fault is some(fault) { fail fault }
-  found
+  pasted = sheet_of(text)
+  if not is_table(pasted) { return Reading { plan: from_map(pasted.rows) } }
+
+  (headings, rows) = (pasted.rows[0], pasted.body())
+  columns = plan_columns.choose(headings, units)
+  plan = from_table(headings, rows, columns, units)
+  if plan_faults.first(pasted, rows, columns, units) is some(fault) { fail fault }
+  Reading { plan, usage: plan_usage.of_table(headings, rows, columns, plan) }
 }
 
-// How many lines are above a table's headings. A map has none.
-pub fn title_lines(text: Str) -> Size { sheet.lines_before_row(text, heads_a_table) else 0 }
+pub fn sheet_of(text: Str) -> Sheet { sheet.read(text, lines_above: title_lines(text)) }
 
-fn heads_a_table(row: Row) -> Bool {
-  _ = columns_of(row, :loose) catch _ { return false }
-  true
+// How many lines are above a table's headings. A title can have some of their words, so lines are
+// passed over only on the way to one that has all three of range, column and variety.
+pub fn title_lines(text: Str) -> Size {
+  sheet.lines_before_row(text, plan_columns.has_needed_headings) else 0
 }
 
-// Whether it's a table in which a loose match would choose other columns.
-pub fn has_lookalike_headings(text: Str) -> Bool {
-  {
-    headings = sheet.read(text, lines_above: title_lines(text)).rows.first() else return false
-    columns_of(headings, :loose) != columns_of(headings, :strict)
-  } catch _ {
-    false
-  }
-}
-
-pub fn read_under(text: Str, lines_above: Size, units: Units, matching: Matching) -> Reading {
-  pasted = sheet.read(text, lines_above: lines_above)
-  first = pasted.rows.first() else fail Unreadable { message: "There's no plan yet." }
-  has_headings = first.column_named(["plot", "range", "row", "column", "variety"]) is not none
-  if has_headings { read_table(pasted, units, matching) } else { read_map(pasted.rows) }
-}
-
-fn plan_of(take cells: Map<Spot, Cell>) -> Plan {
-  if not cells.any((_, cell) => cell.kind == :plot) {
-    fail Unreadable { message: "The plan has only alleys and borders." }
-  }
-
-  spellings.unify(edit cells)
-  Plan(cells)
+// With any title gone, one heading is enough. So a table that lacks a column is refused for that,
+// and isn't laid as a map with its headings for varieties.
+pub fn is_table(pasted: Sheet) -> Bool {
+  pasted.rows.first() is some(first) and plan_columns.has_any_heading(first)
 }
 
 // A map shows the field as the picture does, so its last line is range 1.
-fn read_map(rows: [Row]) -> Reading {
+pub fn from_map(rows: [Row]) -> Plan {
+  if rows.is_empty() { fail Unreadable { message: "There's no plan yet." } }
   var cells = Map<Spot, Cell>()
   for down, row in rows {
     for across, variety in row.cells {
@@ -62,28 +48,11 @@ fn read_map(rows: [Row]) -> Reading {
     }
   }
 
-  Reading { plan: plan_of(cells) }
+  plan_of(cells)
 }
 
-// Only a saved trial can have several to choose from. It keeps to the plainest heading, which is
-// the one that it was laid out with.
-fn size_column(headings: Row, dimension: Dimension, units: Units) -> SizeColumn? {
-  found = sizes.columns_in(headings, units).filter(column => column.dimension == dimension)
-  plainest = headings.column_named([dimension.name, "plot {dimension.name}"])
-  found.first_where(column => found.size == 1 or column.index == plainest)
-}
-
-fn read_table(pasted: Sheet, units: Units, matching: Matching) -> Reading {
-  (headings, rows) = (pasted.rows[0], pasted.body())
-  headed = columns_of(headings, matching)
-  block_fault = plan_faults.in_blocks(pasted, rows, headed)
-  columns = Columns {
-    ..headed,
-    // A saved trial whose blocks would be refused is one block.
-    block: if block_fault is none { headed.block } else { none },
-    sizes: Dimension.all.filter_map(dimension => size_column(headings, dimension, units)),
-  }
-
+// It fails if a line can't be read, but doesn't look for faults.
+pub fn from_table(headings: Row, rows: [Row], columns: Columns, units: Units) -> Plan {
   var cells = Map<Spot, Cell>()
   for row in rows {
     // A name that's split in two would lose its end, and be averaged with others that begin alike.
@@ -99,15 +68,16 @@ fn read_table(pasted: Sheet, units: Units, matching: Matching) -> Reading {
     cells[spot] = read_cell(row, columns, spot, units)
   }
 
-  plan = plan_of(cells)
-  Reading {
-    plan,
-    usage: plan_usage.of_table(headings, rows, columns, plan),
-    fault: plan_faults.in_sizes(headings, rows, units)
-      else pasted.fault_in_commas(rows, columns.sizes.map(size => size.index))
-      else plan_faults.in_short_lines(pasted, rows, columns)
-      else block_fault,
+  plan_of(cells)
+}
+
+fn plan_of(take cells: Map<Spot, Cell>) -> Plan {
+  if not cells.any((_, cell) => cell.kind == :plot) {
+    fail Unreadable { message: "The plan has only alleys and borders." }
   }
+
+  spellings.unify(edit cells)
+  Plan(cells)
 }
 
 fn read_cell(row: Row, columns: Columns, spot: Spot, units: Units) -> Cell {

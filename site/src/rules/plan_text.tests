@@ -1,8 +1,12 @@
 import random
 import sim
+import ./earlier_trials
 import ./fixtures { pasted, plan_in_blocks, three_by_three }
+import ./trial { Trial }
 
 fn plan_in(text: Str) -> Plan { read(text, :us).plan }
+
+fn as_saved_earlier(text: Str) -> Plan { earlier_trials.read_plan(Trial { plan_text: text }) }
 
 fn problem(text: Str) -> Text {
   _ = plan_in(text) catch e { return e.message }
@@ -182,7 +186,7 @@ test "a plan in which only some plots have a block is refused at the first witho
   expect problem("Trial 2026\n{plan_in_blocks("A{blank} B1")}").starts_with("Line 3: this plot")
 
   // One that was saved is one block.
-  expect read_under(text, 0, :us, :loose).plan.cells.all((_, cell) => cell.block is none)
+  expect as_saved_earlier(text).cells.all((_, cell) => cell.block is none)
 }
 
 test "a plan in which no plot has a block is one block" {
@@ -193,13 +197,8 @@ test "a plan in which no plot has a block is one block" {
 test "a printout's blank block isn't filled from the next column" {
   top = "range column variety rep stand\n1 1 A 1 34\n"
   expect problem(top + "1 2 B 35").starts_with("Line 3: a cell is blank")
-  expect blocks_in(read_under(top + "1 2 B 35", 0, :us, :loose).plan) == "- -"
+  expect blocks_in(as_saved_earlier(top + "1 2 B 35")) == "- -"
   expect problem(top + each("1 2 B 2 NA", "1 2 alley 3")) == "none"
-}
-
-test "a saved plan keeps its blocks, though its sizes would be refused" {
-  found = read_under("range,column,variety,rep,length\n1,1,A,1,short\n1,2,A,2,9", 0, :us, :loose)
-  expect found.fault is not none and blocks_in(found.plan) == "1 2"
 }
 
 table Role | names: List<Text>                            | cell: Str {
@@ -249,8 +248,9 @@ test "a plan reads the same among any headings that give way to its own, in any 
   expect plan.cells.keys() == [Spot { range: 3, column: 4 }]
   expect plan.cells.values() == [Cell { kind: :plot, name: "101", variety: "Oak", block: "North" }]
 
-  // A trial is read loosely unless it's marked, so any plan that would differ has to be marked.
-  expect has_lookalike_headings(text) or read_under(text, 0, :us, :loose).plan == plan
+  // A trial is read the old way unless it's flagged, so any plan that would differ has to be.
+  trial = earlier_trials.under_todays_rules(Trial { plan_text: text })
+  expect earlier_trials.read_plan(trial) == plan
 }
 
 test "a table whose place or variety has a unit is refused, and isn't taken for a map" {

@@ -52,7 +52,7 @@ fn one_plot(extras: [Extra], changed: Extra?) -> Text {
 }
 
 fn exported(plan: Str) -> Text {
-  exports.by_plot(Trial { plan_text: plan, log_text: "24 15.5", has_title: true }.harvest())
+  exports.by_plot(Trial { plan_text: plan, log_text: "24 15.5", passes_over_title: true }.harvest())
 }
 
 test "a column is named as unused just if changing it changes nothing" (drawn: List<Extra>) {

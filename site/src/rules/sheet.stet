@@ -12,11 +12,14 @@ pub data Sheet { rows: List<Row>, notes: List<Text>, separator: csv.Separator? }
 
 fn Sheet.is_split_at_spaces(self) -> Bool { @separator is none }
 
-// With `has_notes_in_cells`, a line is also a note if its only cell is one.
-pub fn read(text: Str, lines_above: Size = 0, has_notes_in_cells: Bool = false) -> Sheet {
+// A line that begins with "# " is always a note. With `lines_and_cells`, so is one whose only cell
+// does.
+pub type NotesIn = lines | lines_and_cells
+
+pub fn read(text: Str, lines_above: Size = 0, notes_in: NotesIn = :lines) -> Sheet {
   var lines = lines_of(text)
   lines.remove_range(0, lines_above)
-  if has_notes_in_cells { lines = lines.map(line => note_in_cell(line) else line) }
+  if notes_in == :lines_and_cells { lines = lines.map(line => note_in_cell(line) else line) }
   separator = separator_of(lines)
   var rows = List<Row>(), notes = List<Text>()
   for index, line in lines {
@@ -169,7 +172,7 @@ pub fn words_of(heading: Str) -> List<Text> {
 
 // The columns that have any of these headings, in the order of the names. A heading may also have
 // the `extra` words, which have to suit it, or else "Weight no" would pass for a weight.
-pub fn Row.columns_named(self, names: [Str], extra: [Text]) -> List<Int> {
+pub fn Row.columns_named(self, names: [Text], extra: [Text]) -> List<Int> {
   headings = @cells.map(cell => words_of(cell).filter(word => not extra.has(word)).join(" "))
   var found = List<Int>()
   for name in names {
@@ -180,12 +183,6 @@ pub fn Row.columns_named(self, names: [Str], extra: [Text]) -> List<Int> {
 
   found
 }
-
-pub const id_words: List<Text> = ["no", "id"]
-pub const plan_words: List<Text> = id_words + ["ft", "feet", "m", "sq", "sqft", "ft2", "m2"]
-
-// Finds the plan's column that has the earliest of these headings, whatever unit follows it.
-pub fn Row.column_named(self, names: [Str]) -> Int? { @columns_named(names, plan_words).first() }
 
 // These are the ways in which statistics programs and spreadsheets write that there's no value.
 pub fn is_missing(cell: Str) -> Bool {

@@ -1,15 +1,13 @@
 // Everything that the agronomist has entered. The rest is worked out from this.
 import json { Json }
+import ./earlier_trials
 import ./edits
 import ./grain { Settings }
 import ./harvest { Harvest }
-import ./log { HarvestLog, Weighing }
+import ./log { Weighing }
 import ./plan { Plan, Spot }
-import ./plan_columns { Matching }
-import ./plan_text
 import ./repairs { Repair, Repairs }
 import ./route { Driving }
-import ./sheet
 import ./student { Level }
 
 pub data Trial {
@@ -19,31 +17,27 @@ pub data Trial {
   settings: Settings = Settings {},
   driving: Driving = Driving {},
   repairs: Repairs = Repairs(),
-  // A table under a title that was saved without this was laid out as a map. It stays one until
-  // it's edited, since its repairs name that map's spots.
-  has_title: Bool = false,
+  passes_over_title: Bool = false,
   level: Level = :five_percent,
   fills_moistures: Bool = false,
-  // In a list that was saved without this, a note that's quoted or in a later column was counted as
-  // a weighing. It still is until it's edited, since the repairs go by that count.
-  has_notes_in_cells: Bool = false,
-  // In the same way, a plan that was saved without this goes on taking "Row (ft)" for "Row".
-  has_lookalike_headings: Bool = false,
+  finds_notes_in_cells: Bool = false,
+  prefers_plain_headings: Bool = false,
 }
 
-pub Trial is Json
+// These three flags say which rules read its text, as earlier_trials.stet explains. A file has them
+// under their first names.
+pub Trial is Json {
+  passes_over_title as "has_title"
+  finds_notes_in_cells as "has_notes_in_cells"
+  prefers_plain_headings as "has_lookalike_headings"
+}
 
 // Fails if the plan or the log can't be read.
 pub fn Trial.harvest(self) -> Harvest {
-  lines_above = if @has_title { plan_text.title_lines(@plan_text) } else { 0 }
-  matching: Matching = if @has_lookalike_headings { :strict } else { :loose }
-  plan = plan_text.read_under(@plan_text, lines_above, @settings.units, matching).plan
-  as_weighed = Harvest(plan, @list().weighings, @driving, @repairs, @settings)
+  plan = earlier_trials.read_plan(self)
+  weighings = earlier_trials.read_list(self).weighings
+  as_weighed = Harvest(plan, weighings, @driving, @repairs, @settings)
   if @fills_moistures { as_weighed.with_moistures_filled() } else { as_weighed }
-}
-
-pub fn Trial.list(self) -> HarvestLog {
-  log.from_sheet(sheet.read(@log_text, has_notes_in_cells: @has_notes_in_cells))
 }
 
 // Any JSON object would read as a blank trial, so it has to have a plan and a log that work.

@@ -4,6 +4,7 @@ import router
 import uploads
 import widgets/dialog
 import widgets/toasts
+import ../rules/earlier_trials
 import ../rules/grain { Settings, Units }
 import ../rules/harvest { Harvest }
 import ../rules/log { Moisture }
@@ -11,7 +12,6 @@ import ../rules/plan { Measure, Plan }
 import ../rules/plan_text
 import ../rules/preview { Preview }
 import ../rules/repairs { Repair }
-import ../rules/sheet
 import ../rules/trial { Trial, stale_repairs }
 import ../rules/wording
 
@@ -47,13 +47,10 @@ pub view DataForm(title: Str, original: Trial, harvest: Harvest?, on.save: Trial
       plan_text: @plan,
       log_text: @log_text,
       settings: @settings else return,
-      has_title: plan_text.title_lines(@plan) > 0,
-      has_notes_in_cells: sheet.has_notes_in_cells(@log_text),
-      has_lookalike_headings: plan_text.has_lookalike_headings(@plan),
     }
 
     for repair in @stale { trial.repairs.remove(repair) }
-    on.save(trial)
+    on.save(earlier_trials.under_todays_rules(trial))
   }
 
   action cancel() {
@@ -146,7 +143,11 @@ fn stale_in(
   units: Units,
 ) -> List<Repair> {
   before = harvest else return original.repairs.all
-  stale_repairs(before, plan_text.read(plan, units).plan, log.read(log_text, none).weighings) catch _ {
+  stale_repairs(
+    before,
+    plan_text.read(plan, units).plan,
+    log.read(log_text, none).weighings,
+  ) catch _ {
     []
   }
 }
