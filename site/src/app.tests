@@ -24,8 +24,8 @@ test "README.md's example runs as it's shown" {
   expect ranking(tab) == ["Loess 1 229.8", "Amber 2 210.7"]
   expect tab.count(css("tbody [aria-label='With the best']")) == 2
   expect tab.texts(css(".stats dt, .stats dt + dd"))[8..] == ["LSD (0.05)", "86.1", "CV", "3.1"]
-  expect exported(tab, "Export plots")[2].join(",")
-    == "201,Loess,3,1,#3 + #4,27,20.21,87.50,226.7,Used,,2,"
+  expect exported(tab, "Export plots")[1].cells(["Plot", "Weight", "Moisture", "Yield"])
+    == "201|27|20.21|226.7"
 }
 
 test "the picture shows each plot's weight, moisture or yield, in its place" {

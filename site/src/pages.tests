@@ -1,7 +1,7 @@
 // What the page tests share: a small trial whose figures can be worked out by hand.
-import csv
 import json
 import test_tabs { BrowserTab, css, open_tab }
+import ./rules/export_rows { ExportRow }
 import ./rules/fixtures { even_settings, pasted, repairs_of }
 import ./rules/repairs { Repair }
 import ./rules/trial { Trial }
@@ -93,8 +93,8 @@ pub fn ranking(tab: BrowserTab) -> List<Text> {
 }
 
 // Presses one of the export buttons under Yields, and gives the file.
-pub fn exported(tab: BrowserTab, button: Str) -> List<List<Text>> {
+pub fn exported(tab: BrowserTab, button: Str) -> List<ExportRow> {
   tab.click("Yields")
   tab.click(button)
-  csv.rows(tab.downloads().last()?.text() else panic("a file was exported"), ',')
+  export_rows.read(tab.downloads().last()?.text() else panic("a file was exported"))
 }

@@ -1,15 +1,17 @@
-import csv
 import random
+import ./export_rows
 import ./exports
 import ./fixtures { at, in_blocks, nine_weights, three_by_three, with_block_held }
 import ./repairs { Repair }
 import ./sample
 import ./trial { Trial }
 
-// Each variety's name, rank and plain mean in its export, and then the last four columns.
+// Each variety's name, rank and plain mean in its export, and then how it compares.
 fn figures(trial: Trial, level: Level = :five_percent) -> List<Text> {
-  rows = csv.rows(exports.by_variety(trial.harvest(), level), ',')
-  rows[1..].map(row => "{row[..3].join(" ")}|{row[10..].join("|")}")
+  export_rows.read(exports.by_variety(trial.harvest(), level)).map(row => {
+    plain = "{row.cell("Variety")} {row.cell("Rank")} {row.cell("Yield")}"
+    "{plain}|{row.cells(["Adjusted", "With the best", "LSD", "CV"])}"
+  })
 }
 
 test "complete blocks leave the means as they are, and a looser level tells more apart" {
@@ -43,7 +45,7 @@ test "a variety that lacks the best block ranks first, but only if the plan give
     "A 2 10.90|10.90|yes|4.13|16.9",
     "C 3 10.00|10.00|yes|4.13|16.9",
   ]
-  expect csv.rows(exports.by_plot(noted.harvest()), ',')[1..].all(row => row[11] == "")
+  expect export_rows.read(exports.by_plot(noted.harvest())).all(row => row.cell("Block") == "")
 }
 
 test "a block that's held back takes no part, and a doubtful plot does" {

@@ -1,5 +1,5 @@
 // Draws untidy harvests, and works out their doubts apart from the page's rules.
-import csv
+import ./export_rows
 import ./exports
 import ./fixtures { at, strip }
 import ./repairs { Repair, Repairs }
@@ -89,14 +89,16 @@ fn expect_doubts_exported(drawn: Drawn) {
   )
 
   doubts = by_hand(drawn)
-  plots = csv.rows(exports.by_plot(harvest), ',')[1..]
+  plots = export_rows.read(exports.by_plot(harvest))
   for row in plots {
-    column = row[3].to_int() else panic("a column is a number")
-    expect row[10..] == [if row[9] == "Used" { doubts[column - 1] } else { "" }, "", ""]
+    column = row.cell("Column").to_int() else panic("a column is a number")
+    expect row.cell("Doubt") == if row.cell("Status") == "Used" { doubts[column - 1] } else { "" }
+    expect row.cell("Block") == "" and row.cell("Moisture filled") == ""
   }
 
-  for row in csv.rows(exports.by_variety(harvest, :five_percent), ',')[1..] {
-    expect row[9] == "{plots.count(plot => plot[1] == row[0] and plot[10] != "")}"
+  for row in export_rows.read(exports.by_variety(harvest, :five_percent)) {
+    own = plots.filter(plot => plot.cell("Variety") == row.cell("Variety"))
+    expect row.cell("Doubtful") == "{own.count(plot => plot.cell("Doubt") != "")}"
   }
 }
 

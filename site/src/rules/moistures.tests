@@ -1,6 +1,6 @@
 import big { Nat }
-import csv
 import ./drawn { Sown }
+import ./export_rows { ExportRow }
 import ./exports
 import ./fixtures { at, filling, with_light_plot }
 import ./grain { Units }
@@ -23,8 +23,8 @@ fn plots(trial: Trial) -> List<Text> {
   })
 }
 
-fn varieties(trial: Trial, level: Level = :five_percent) -> List<Text> {
-  csv.rows(exports.by_variety(trial.harvest(), level), ',')[1..].map(row => row.join("|"))
+fn varieties(trial: Trial, level: Level = :five_percent) -> List<ExportRow> {
+  export_rows.read(exports.by_variety(trial.harvest(), level))
 }
 
 fn unticked(trial: Trial) -> Trial { Trial { ..trial, fills_moistures: false } }
@@ -32,13 +32,13 @@ fn unticked(trial: Trial) -> Trial { Trial { ..trial, fills_moistures: false } }
 test "a variety no longer gains by a light plot that has no moisture" {
   trial = with_light_plot()
   expect plots(unticked(trial))[4] == "– No moisture"
-  expect varieties(unticked(trial)) == [
+  expect varieties(unticked(trial)).map(row => row.texts.join("|")) == [
     "A|1|11.68|102|0.32|21.0|2|0|1|0|11.26|yes|1.20|0.9",
     "B|2|10.67|96|0.49|18.0|3|0|0|0|10.67|yes|1.20|0.9",
   ]
 
   expect plots(trial)[4] == "21.00* 6.54"
-  expect varieties(trial) == [
+  expect varieties(trial).map(row => row.texts.join("|")) == [
     "B|1|10.67|103|0.49|18.0|3|0|0|0|10.67|yes|5.56|15.3",
     "A|2|9.97|97|1.72|21.0|3|0|0|0|9.97|yes|5.56|15.3",
   ]
@@ -75,7 +75,7 @@ test "a doubtful plot gives its moisture, and a filled plot can have a doubt" {
   trial = filling("A alley A", "10 20 / 5 18 / 8 NA")
   expect plots(trial) == ["20.00 9.47", "20.00* 7.57"]
   expect trial.harvest().stops.map(stop => stop.doubt) == [:alley_has_grain, none, :alley_has_grain]
-  expect varieties(trial)[0].split_text("|")[9] == "2"
+  expect varieties(trial)[0].cell("Doubtful") == "2"
 }
 
 test "a plot that's left out isn't filled" {

@@ -246,22 +246,36 @@ fn percent_of(variety: Variety, trial_mean: Precise?) -> F64? {
   100.0 * F64(try variety.standing()) / F64(try trial_mean)
 }
 
+// Each is named for its field of Line, since a table on the page knows its columns by those names.
+pub type Figure =
+  | rank
+  | name
+  | mean
+  | adjusted
+  | is_with_best
+  | percent
+  | error
+  | moisture
+  | measured
+  | held
+  | missing
+  | doubtful
+
 // It's empty where there's no figure, so that no spreadsheet takes it for a zero.
-pub fn Line.text(self, field: Str, units: Units) -> Text {
-  match field {
-    "rank" => @rank.map(rank => "{rank}") else ""
-    "name" => @name
-    "mean" => @mean.map(mean => wording.yield(mean, units)) else ""
-    "adjusted" => @adjusted.map(amount => wording.yield(amount, units)) else ""
-    "is_with_best" => @is_with_best.map(is_with => if is_with { "yes" } else { "no" }) else ""
-    "percent" => @percent?.to_fixed(0) else ""
-    "error" => @error?.to_fixed(units.places) else ""
-    "moisture" => @moisture?.to_fixed(1) else ""
-    "measured" => "{@measured}"
-    "held" => "{@held}"
-    "missing" => "{@missing}"
-    "doubtful" => "{@doubtful}"
-    else => panic("a line has no such figure")
+pub fn Line.text(self, figure: Figure, units: Units) -> Text {
+  match figure {
+    :rank => @rank.map(rank => "{rank}") else ""
+    :name => @name
+    :mean => @mean.map(mean => wording.yield(mean, units)) else ""
+    :adjusted => @adjusted.map(amount => wording.yield(amount, units)) else ""
+    :is_with_best => @is_with_best.map(is_with => if is_with { "yes" } else { "no" }) else ""
+    :percent => @percent?.to_fixed(0) else ""
+    :error => @error?.to_fixed(units.places) else ""
+    :moisture => @moisture?.to_fixed(1) else ""
+    :measured => "{@measured}"
+    :held => "{@held}"
+    :missing => "{@missing}"
+    :doubtful => "{@doubtful}"
   }
 }
 

@@ -103,8 +103,8 @@ test "a harvest is settled just if all is placed, in the order of the list" (
 }
 
 fn ranking(trial: Trial) -> List<Text> {
-  fields = ["name", "rank", "adjusted", "mean", "percent"]
-  lines_of(trial.harvest()).map(line => fields.map(field => line.text(field, :metric)).join("|"))
+  figures: List<Figure> = [:name, :rank, :adjusted, :mean, :percent]
+  lines_of(trial.harvest()).map(line => figures.map(figure => line.text(figure, :metric)).join("|"))
 }
 
 test "adjusted yields that are equal share a rank, though the plain means differ" {

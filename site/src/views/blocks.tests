@@ -61,5 +61,6 @@ test "a variety with no yield comes last, even after one that's adjusted to belo
   tab = open_saved(in_blocks("A1 B1 B2 C2 B3", "0 2 20 1.5 2"))
   tab.click("Yields")
   expect tab.texts(css("tbody .mean")) == ["8.00", "-10.50", "–"]
-  expect exported(tab, "Export varieties")[1..].map(row => row[10]) == ["8.00", "-10.50", ""]
+  expect exported(tab, "Export varieties").map(row => row.cell("Adjusted"))
+    == ["8.00", "-10.50", ""]
 }

@@ -1,6 +1,5 @@
-import csv
 import test_tabs { BrowserTab, css, open_tab }
-import ../pages { clean_log, figures, open_trial, paste_trial, ranking }
+import ../pages { clean_log, exported, figures, open_trial, paste_trial, ranking }
 import ../rules/fixtures { at, pasted }
 import ../rules/plan { Spot }
 
@@ -218,9 +217,7 @@ test "an area in acres loses no digits" {
   set_time_limit(120s)
   tab = paste_trial(oak_and_ash("Plot Area (ac)", "0.002", "0.00125"), two_weighings)
   expect lay_and_rank(tab) == ["Ash 1 228.6", "Oak 2 214.3"]
-  tab.click("Export plots")
-  expect csv.rows(tab.downloads()[0].text(), ',').map(cells => cells[7])
-    == ["Area (sq ft)", "87.12", "54.45"]
+  expect exported(tab, "Export plots").map(row => row.cell("Area (sq ft)")) == ["87.12", "54.45"]
 }
 
 test "a width can be in inches" {

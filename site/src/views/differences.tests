@@ -1,6 +1,6 @@
-import csv
 import test_tabs { BrowserTab, css }
-import ../pages { open_saved }
+import ../pages { exported, open_saved }
+import ../rules/export_rows
 import ../rules/fixtures { in_blocks, nine_weights, three_by_three }
 
 with test_tabs
@@ -26,12 +26,11 @@ test "the level changes the LSD and the marks, on the page and in the exports, a
 
   tab.type("Significance level", "0.10")
   expect verdict(tab) == "LSD (0.10) 0.56 CV 2.9 A"
-  tab.click("Export varieties")
+  file = exported(tab, "Export varieties")
   tab.click("Copy varieties")
-  file = csv.rows(tab.downloads()[0].text(), ',')
-  expect csv.rows(tab.copied() else "", '\t') == file
-  expect file.map(row => row[11..13].join("|"))
-    == ["With the best|LSD (0.10)", "yes|0.56", "no|0.56", "no|0.56"]
+  expect export_rows.read(tab.copied() else "", separator: '\t') == file
+  expect file.map(row => row.cells(["With the best", "LSD (0.10)"]))
+    == ["yes|0.56", "no|0.56", "no|0.56"]
 
   tab.click("Undo")
   expect verdict(tab) == "LSD (0.05) 0.73 CV 2.9 A B"

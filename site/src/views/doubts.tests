@@ -1,7 +1,7 @@
 // A plot's doubt has to be the same wherever it's shown.
-import csv
 import test_tabs { BrowserTab, css }
 import ../pages { exported, lay_trial, names, north, open_saved, rows, tile }
+import ../rules/export_rows
 import ../rules/fixtures { at }
 
 with test_tabs
@@ -9,26 +9,24 @@ with test_tabs
 // Each plot's variety, yield, status and doubt in its export. Choosing it shows the same doubt.
 fn plots(tab: BrowserTab) -> List<Text> {
   file = exported(tab, "Export plots")
-  expect file[0][9..] == ["Status", "Doubt", "Block", "Moisture filled"]
   tab.click("Field")
-  for row in file[1..] {
-    tab.click(tile(row[0]))
-    expect tab.texts(css(".inspector .doubt")).join("") == row[10]
+  for row in file {
+    tab.click(tile(row.cell("Plot")))
+    expect tab.texts(css(".inspector .doubt")).join("") == row.cell("Doubt")
   }
 
-  file[1..].map(row => "{row[1]}|{row[8..11].join("|")}")
+  file.map(row => row.cells(["Variety", "Yield", "Status", "Doubt"]))
 }
 
 // Each variety's name, yield and doubtful plots in its export. The copy and the table agree with
 // it.
 fn varieties(tab: BrowserTab) -> List<Text> {
   file = exported(tab, "Export varieties")
-  expect file[0][8..10] == ["Missing", "Doubtful"]
   tab.click("Copy varieties")
-  expect csv.rows(tab.copied() else "", '\t') == file
-  shown = rows(tab).map(row => row.split_text("|")).map(cells => "{cells[0]} {cells[10]}")
-  expect shown.sorted() == file[1..].map(row => "{row[0]} {row[9]}").sorted()
-  file[1..].map(row => "{row[0]}|{row[2]}|{row[9]}").sorted()
+  expect export_rows.read(tab.copied() else "", separator: '\t') == file
+  shown = rows(tab).map(row => row.split_text("|")).map(cells => "{cells[0]}|{cells[10]}")
+  expect shown.sorted() == file.map(row => row.cells(["Variety", "Doubtful"])).sorted()
+  file.map(row => row.cells(["Variety", "Yield", "Doubtful"])).sorted()
 }
 
 test "the pins beside a weighing that's left over have a doubt, until it's joined" {

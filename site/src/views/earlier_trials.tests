@@ -143,7 +143,7 @@ test "a table that was saved as a map keeps its pins on their plots, until it's 
 }
 
 fn exported_blocks(tab: BrowserTab) -> Text {
-  exported(tab, "Export plots").map(row => row[11]).join(",")
+  exported(tab, "Export plots").map(row => row.cell("Block")).join(",")
 }
 
 test "an older trial gains its blocks, and editing one keeps its pin" {
@@ -154,9 +154,9 @@ test "an older trial gains its blocks, and editing one keeps its pin" {
   expect tab.texts(css(".inspector hgroup p")) == ["Range 1, column 6 · Block 2 · 10.0 m²"]
 
   // The last three plots are held back.
-  expect exported_blocks(tab) == "Block,1,1,1,2,2,2,3,3,3"
-  expect exported(tab, "Export varieties").map(row => row[10..].join("|")) == [
-    "Adjusted|With the best|LSD (0.05)|CV (%)",
+  expect exported_blocks(tab) == "1,1,1,2,2,2,3,3,3"
+  comparison = ["Adjusted", "With the best", "LSD (0.05)", "CV (%)"]
+  expect exported(tab, "Export varieties").map(row => row.cells(comparison)) == [
     "10.90|yes|1.53|3.5",
     "10.50|yes|1.53|3.5",
     "8.80|no|1.53|3.5",
@@ -166,7 +166,7 @@ test "an older trial gains its blocks, and editing one keeps its pin" {
   tab.type("Field plan", plan_in_blocks(three_by_three.replace("C2", "C1")))
   expect tab.count(css(".stale")) == 0
   tab.click("Lay it on the field")
-  expect exported_blocks(tab) == "Block,1,1,1,2,2,1,3,3,3"
+  expect exported_blocks(tab) == "1,1,1,2,2,1,3,3,3"
   tab.click("Field")
   expect tab.is_visible("Pins and repairs (1)")
 }
@@ -176,7 +176,7 @@ test "an older trial whose blocks would be refused opens as one block, under the
   tab = open_earlier(before_blocks, plan: plan_in_blocks(three_by_three.replace("B2", "B")))
   expect tab.is_visible("Pins and repairs (1)")
     and tab.has_text(css(".plan-fault"), "needs mending")
-  expect exported_blocks(tab) == "Block,,,,,,,,,"
+  expect exported_blocks(tab) == ",,,,,,,,"
 }
 
 test "a trial from before there was a box opens with its repairs, and with the box off" {

@@ -18,8 +18,7 @@ fn count_shown(tab: BrowserTab) -> Text { tab.texts(css(".filling [role=status]"
 
 // Its moisture, yield, status and mark in the plots' export.
 fn light_plot(tab: BrowserTab) -> Text {
-  row = exported(tab, "Export plots")[5]
-  "{row[6]}|{row[8]}|{row[9]}|{row[12]}"
+  exported(tab, "Export plots")[4].cells(["Moisture", "Yield", "Status", "Moisture filled"])
 }
 
 test "ticking the box counts the light plot, and can be undone" {

@@ -3,7 +3,7 @@ import extra/data_table { column }
 import ../rules/comparison { Comparison, used_plots }
 import ../rules/grain { Precise }
 import ../rules/harvest { Harvest }
-import ../rules/report { Line, Span, Tally }
+import ../rules/report { Figure, Line, Span, Tally }
 import ../rules/student { Level }
 import ../rules/varieties
 import ../rules/wording
@@ -73,15 +73,15 @@ pub view Yields(harvest: Harvest, level: Level) {
       style.max-height="75vh"
     >
       view cell(line, field) {
-        if field == "spread" {
-          <Spread line={line} span={@span} trial_mean={@trial_mean}/>
-        } else {
-          text = line.text(field, @units)
-          is_doubtful = field == "doubtful" and line.doubtful > 0
-          if field == "rank" and line.is_with_best == true { <BestMark/> }
+        if Figure.from_name(field) is some(figure) {
+          text = line.text(figure, @units)
+          is_doubtful = figure == :doubtful and line.doubtful > 0
+          if figure == :rank and line.is_with_best == true { <BestMark/> }
           <span class.mean={field == @main} class.muted={text == "0"} class.danger={is_doubtful}>
             {if text.is_empty() { "–" } else { text }}
           </span>
+        } else {
+          <Spread line={line} span={@span} trial_mean={@trial_mean}/>
         }
       }
     </data_table.Table>
