@@ -8,29 +8,29 @@ pub table Doubt   | label: Str {
 }
 
 // The stops that have each doubt, if they're used.
-pub type Doubts { beside_held: Set<Spot>, with_full_alley: Set<Spot> }
+pub type Doubts { beside_held: Set<Spot>, alley_has_grain: Set<Spot> }
 
-// `full_alleys` are the alleys that have grain.
-pub fn Doubts.new(legs: [Leg], full_alleys: Set<Spot>) -> Doubts {
+pub fn Doubts.new(legs: [Leg], alleys_with_grain: Set<Spot>) -> Doubts {
   claim every spot: Spot {
     result.beside_held.has(spot) == any leg in legs { is_held_beside(leg, spot) }
   }
 
   claim every spot: Spot {
-    result.with_full_alley.has(spot) == any leg in legs { shares_stretch(leg, spot, full_alleys) }
+    result.alley_has_grain.has(spot)
+      == any leg in legs { shares_stretch(leg, spot, alleys_with_grain) }
   }
 
-  var found = Doubts { beside_held: Set(), with_full_alley: Set() }
+  var found = Doubts { beside_held: Set(), alley_has_grain: Set() }
   for index, leg in legs {
     invariant every spot: Spot {
-      found.with_full_alley.has(spot)
-        == any done in legs[..index] { shares_stretch(done, spot, full_alleys) }
+      found.alley_has_grain.has(spot)
+        == any done in legs[..index] { shares_stretch(done, spot, alleys_with_grain) }
     }
 
     if leg.is_held and leg.pin_before is some(pin) { found.beside_held.add(pin) }
     if leg.is_held and leg.pin_after is some(pin) { found.beside_held.add(pin) }
-    if leg.spots.any(spot => full_alleys.has(spot)) {
-      for spot in leg.spots { found.with_full_alley.add(spot) }
+    if leg.spots.any(spot => alleys_with_grain.has(spot)) {
+      for spot in leg.spots { found.alley_has_grain.add(spot) }
     }
   }
 
@@ -39,7 +39,7 @@ pub fn Doubts.new(legs: [Leg], full_alleys: Set<Spot>) -> Doubts {
 
 pub fn Doubts.at(self, spot: Spot) -> Doubt? {
   if @beside_held.has(spot) { return :beside_held }
-  if @with_full_alley.has(spot) { :alley_has_grain } else { none }
+  if @alley_has_grain.has(spot) { :alley_has_grain } else { none }
 }
 
 pub spec fn is_held_beside(leg: Leg, spot: Spot) -> Bool {

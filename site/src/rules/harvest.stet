@@ -116,13 +116,12 @@ pub fn Harvest.new(
 
   route = Route(plan, driving)
   layout = Layout(route, weighings.size, repairs)
-  full_alleys = route.spots.filter(
-    spot => plan.cells.get(spot)?.kind == :alley
-      and grain_of(layout.fate(spot).shown(), weighings) is some(sample)
-      and not settings.is_nothing(sample.weight)
+  alleys_with_grain = route.spots.filter(
+    spot => plan.cells.get(spot) is some(cell)
+      and is_alley_with_grain(cell, grain_of(layout.fate(spot).shown(), weighings), settings)
   )
 
-  in_doubt = Doubts(layout.legs, Set.of(full_alleys))
+  in_doubt = Doubts(layout.legs, Set.of(alleys_with_grain))
   var stops = List<Stop>()
   for spot in route.spots {
     cell = plan.cells.get(spot) else panic("a route has only the plan's spots")
@@ -133,8 +132,11 @@ pub fn Harvest.new(
     stops.push(Stop { spot, cell, fate, grain: weighed, outcome, doubt })
   }
 
-  prove every stop in stops { full_alleys.has(stop.spot) == is_full_alley(stop, settings) }
-  prove every spot in full_alleys {
+  prove every stop in stops {
+    alleys_with_grain.has(stop.spot) == casts_doubt(stop, settings)
+  }
+
+  prove every spot in alleys_with_grain {
     any stop in stops { stop.spot == spot }
   }
 
@@ -144,8 +146,8 @@ pub fn Harvest.new(
 
   // This saves the prover a long search for the doubts.
   prove every leg in layout.legs {
-    (any spot in leg.spots { full_alleys.has(spot) })
-      == any other in stops { leg.spots.has(other.spot) and is_full_alley(other, settings) }
+    (any spot in leg.spots { alleys_with_grain.has(spot) })
+      == any other in stops { leg.spots.has(other.spot) and casts_doubt(other, settings) }
   }
 
   Harvest { plan, weighings, repairs, settings, stops, legs: layout.legs }
@@ -182,16 +184,21 @@ spec fn lacks_only_moisture(stop: Stop, repairs: Repairs, settings: Settings) ->
 spec fn doubt_of(stop: Stop, stops: [Stop], legs: [Leg], settings: Settings) -> Doubt? {
   if stop.outcome is :missing(_) { return none }
   if any leg in legs { doubts.is_held_beside(leg, stop.spot) } { return :beside_held }
-  has_full_alley = any leg in legs {
+  has_alley_with_grain = any leg in legs {
     leg.spots.has(stop.spot)
-      and any other in stops { leg.spots.has(other.spot) and is_full_alley(other, settings) }
+      and any other in stops { leg.spots.has(other.spot) and casts_doubt(other, settings) }
   }
 
-  if has_full_alley { :alley_has_grain } else { none }
+  if has_alley_with_grain { :alley_has_grain } else { none }
 }
 
-spec fn is_full_alley(stop: Stop, settings: Settings) -> Bool {
+// An alley that has grain casts doubt on its stretch.
+spec fn casts_doubt(stop: Stop, settings: Settings) -> Bool {
   stop.cell.kind == :alley and stop.grain is some(sample) and not settings.is_nothing(sample.weight)
+}
+
+pub fn is_alley_with_grain(cell: Cell, weighed: Grain?, settings: Settings) -> Bool {
+  cell.kind == :alley and weighed is some(sample) and not settings.is_nothing(sample.weight)
 }
 
 pub fn grain_of(load: Load?, weighings: [Weighing]) -> Grain? {
@@ -242,8 +249,8 @@ pub fn Harvest.with_moistures_filled(self) -> Harvest {
     }
   }
 
-  full_alleys = @stops.filter(stop => stop.cell.kind == :alley and @looks_wrong(stop))
-  in_doubt = Doubts(@legs, Set.of(full_alleys.map(alley => alley.spot)))
+  alleys_with_grain = @stops.filter(stop => is_alley_with_grain(stop.cell, stop.grain, @settings))
+  in_doubt = Doubts(@legs, Set.of(alleys_with_grain.map(alley => alley.spot)))
   means = moistures.by_variety(@stops)
   stops = @stops.map(stop => filled_in(stop, means.get(stop.cell.variety), in_doubt, @settings))
   Harvest { ..self, stops }
@@ -303,5 +310,6 @@ pub fn Harvest.variety_at(self, spot: Spot?) -> Text? {
 
 // An alley with grain in it, or corn that weighs nothing, is a sign that the list has slipped.
 pub fn Harvest.looks_wrong(self, stop: Stop) -> Bool {
-  stop.grain is some(sample) and @settings.is_nothing(sample.weight) != (stop.cell.kind == :alley)
+  if stop.cell.kind == :alley { return is_alley_with_grain(stop.cell, stop.grain, @settings) }
+  stop.grain is some(sample) and @settings.is_nothing(sample.weight)
 }

@@ -2,7 +2,7 @@
 import fields
 import ./comparison { Comparison, Margins }
 import ./grain { Precise, Units }
-import ./harvest { Harvest, Stop }
+import ./harvest { Harvest, Stop, is_alley_with_grain }
 import ./student { Level }
 import ./varieties { Variety }
 import ./wording
@@ -46,7 +46,8 @@ pub fn tally(harvest: Harvest) -> Tally {
 
   // An alley that's held back casts no doubt on the yields that are counted.
   alleys_with_grain = harvest.stops.count(
-    stop => stop.cell.kind == :alley and stop.fate is :weighed(_) and harvest.looks_wrong(stop)
+    stop => stop.fate is :weighed(_)
+      and is_alley_with_grain(stop.cell, stop.grain, harvest.settings)
   )
 
   proof counts_add_up(plots)
