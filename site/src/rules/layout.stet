@@ -54,18 +54,9 @@ pub fn Layout.new(route: Route, weighing_count: Size, repairs: Repairs) -> Layou
     }
   }
 
-  // If the counts between two pins disagree, every plot between them is held back.
-  spec visited = route.spots.filter(spot => not repairs.has(:skip(spot)))
-  claim every to in 0..visited.size {
-    every from in 0..to {
-      if counts_disagree(visited, from, to, weighing_count, repairs) {
-        every stop in from + 1..to { result.fate(visited[stop]) is :held(_) }
-      }
-    }
-  }
-
   // The start and the end of the harvest count as pins. A stretch is laid in order if its counts
   // agree and no pin crosses it, and otherwise all of it is held back.
+  spec visited = route.spots.filter(spot => not repairs.has(:skip(spot)))
   claim every to in 0..=visited.size {
     every from in 0..to {
       if is_between_pins(visited, from, to, weighing_count, repairs) {
@@ -89,15 +80,6 @@ pub fn Layout.new(route: Route, weighing_count: Size, repairs: Repairs) -> Layou
   loads = loads_of(weighing_count, repairs)
   pins = stops.map(spot => pinned_load(spot, loads, repairs))
   aligned = alignment.align(pins, loads.size)
-  prove every to in 0..stops.size {
-    every from in 0..to {
-      if counts_disagree(stops, from, to, weighing_count, repairs) {
-        alignment.is_stretch(pins, from + 1, to)
-          and every stop in from + 1..to { aligned.places[stop] is :held(_) }
-      }
-    }
-  }
-
   prove are_pins_of(pins, stops, weighing_count, repairs)
   proof laid_by_counts(stops, pins, aligned.places, loads, weighing_count, repairs)
 
@@ -111,23 +93,6 @@ spec fn share_no_weighing(a: Fate, b: Fate) -> Bool {
   if a.shown() is some(one) and b.shown() is some(other) {
     one.end <= other.first or other.end <= one.first
   }
-}
-
-// Stops `from` and `to` are neighboring pins, and are farther apart on the route than in the log,
-// or nearer.
-spec fn counts_disagree(
-  stops: [Spot],
-  from: Int,
-  to: Int,
-  weighing_count: Int,
-  repairs: Repairs,
-) -> Bool {
-  repairs.pin_at(stops[from]) is some(first)
-    and first < weighing_count
-    and repairs.pin_at(stops[to]) is some(last)
-    and last < weighing_count
-    and loads_before(last, repairs) - loads_before(first, repairs) != to - from
-    and every stop in from + 1..to { repairs.pin_at(stops[stop]) is none }
 }
 
 // A pin counts only if the log has its weighing.
