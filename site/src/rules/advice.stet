@@ -1,21 +1,21 @@
 // Puts a slip, and what might mend it, into words.
 import ./harvest { Harvest, grain_of }
-import ./layout { Leg, Load }
+import ./layout { Stretch, Load }
 import ./plan { Plan, Spot }
 import ./slips { Clue, Slip }
 import ./wording
 
-pub fn headline(leg: Leg) -> Text {
-  count = leg.surplus().abs().with_noun("weighing", "weighings")
-  if leg.surplus() > 0 { return "{count} too many" }
-  if leg.surplus() < 0 { "{count} too few" } else { "Grain in an alley" }
+pub fn headline(stretch: Stretch) -> Text {
+  count = stretch.surplus().abs().with_noun("weighing", "weighings")
+  if stretch.surplus() > 0 { return "{count} too many" }
+  if stretch.surplus() < 0 { "{count} too few" } else { "Grain in an alley" }
 }
 
-pub fn extent(leg: Leg, plan: Plan) -> Text {
-  from = if leg.pin_before is some(spot) { plan.title_at(spot) } else { "the start" }
-  to = if leg.pin_after is some(spot) { plan.title_at(spot) } else { "the end" }
-  weighings = leg.loads.size.with_noun("weighing", "weighings")
-  "Between {from} and {to}: {weighings} for {leg.spots.size.with_noun("stop", "stops")}."
+pub fn extent(stretch: Stretch, plan: Plan) -> Text {
+  from = if stretch.pin_before is some(spot) { plan.title_at(spot) } else { "the start" }
+  to = if stretch.pin_after is some(spot) { plan.title_at(spot) } else { "the end" }
+  weighings = stretch.loads.size.with_noun("weighing", "weighings")
+  "Between {from} and {to}: {weighings} for {stretch.spots.size.with_noun("stop", "stops")}."
 }
 
 pub fn explanation(slip: Slip, harvest: Harvest) -> Text {

@@ -16,34 +16,34 @@ pub fn Place.shown(self) -> Size? {
 // The stops `from..to` between two pins, and the loads `first_load..end_load` between the same two.
 // The start and the end of the harvest count as pins. It's crossed if the pins come in one order
 // along the route and in another in the log, so that its loads could belong to some other stretch.
-pub data Stretch { from: Size, to: Size, first_load: Size, end_load: Size, is_crossed: Bool }
+pub data StretchBounds { from: Size, to: Size, first_load: Size, end_load: Size, is_crossed: Bool }
 
-pub fn Stretch.stop_count(self) -> Int { @to - @from }
+pub fn StretchBounds.stop_count(self) -> Int { @to - @from }
 
-pub fn Stretch.load_count(self) -> Int { @end_load - @first_load }
+pub fn StretchBounds.load_count(self) -> Int { @end_load - @first_load }
 
-pub fn Stretch.is_held(self) -> Bool { @is_crossed or @stop_count() != @load_count() }
+pub fn StretchBounds.is_held(self) -> Bool { @is_crossed or @stop_count() != @load_count() }
 
-fn Stretch.place(self, load: Size) -> Place {
+fn StretchBounds.place(self, load: Size) -> Place {
   if @is_crossed or load >= @end_load { return :held(none) }
   if @is_held() { :held(load) } else { :settled(load) }
 }
 
-fn Stretch.places(self) -> List<Place> {
+fn StretchBounds.places(self) -> List<Place> {
   List.filled_by(@stop_count(), offset => @place(@first_load + offset))
 }
 
-fn stretch_between(pins: [Size?], load_count: Size, from: Size, to: Size) -> Stretch {
+fn stretch_between(pins: [Size?], load_count: Size, from: Size, to: Size) -> StretchBounds {
   first_load = if from > 0 and pins[from - 1] is some(load) { load + 1 } else { 0 }
   end_load = if to < pins.size and pins[to] is some(load) { load } else { load_count }
   is_crossed = first_load > end_load
     or pins[..from].any(pin => pin is some(load) and load >= first_load)
     or pins[to..].any(pin => pin is some(load) and load < end_load)
 
-  Stretch { from, to, first_load, end_load, is_crossed }
+  StretchBounds { from, to, first_load, end_load, is_crossed }
 }
 
-pub data Alignment { places: List<Place>, stretches: List<Stretch> }
+pub data Alignment { places: List<Place>, stretches: List<StretchBounds> }
 
 pub fn align(pins: [Size?], load_count: Size) -> Alignment {
   proved require every pin in pins {
@@ -83,7 +83,7 @@ pub fn align(pins: [Size?], load_count: Size) -> Alignment {
     }
   }
 
-  var places = List<Place>(), stretches = List<Stretch>(), from = 0
+  var places = List<Place>(), stretches = List<StretchBounds>(), from = 0
   for to in 0..=pins.size {
     invariant from <= to and places.size == min(from, pins.size)
     invariant from == 0 or from > pins.size or pins[from - 1] is not none
@@ -141,7 +141,7 @@ pub spec fn is_stretch(pins: [Size?], from: Int, to: Int) -> Bool {
     and every stop in from..to { pins[stop] is none }
 }
 
-pub spec fn is_true_of(stretch: Stretch, pins: [Size?], load_count: Int) -> Bool {
+pub spec fn is_true_of(stretch: StretchBounds, pins: [Size?], load_count: Int) -> Bool {
   is_stretch(pins, stretch.from, stretch.to)
     and stretch.is_held() != agrees(pins, load_count, stretch.from, stretch.to)
 }

@@ -1,7 +1,7 @@
 // A whole harvest, worked out: what each stop weighed, and what each plot yielded.
 import ./doubts { Doubt, Doubts }
 import ./grain { Grain, Settings, Yield }
-import ./layout { Fate, Layout, Leg, Load }
+import ./layout { Fate, Layout, Stretch, Load }
 import ./log { Moisture, Weighing }
 import ./moistures
 import ./plan { Cell, Plan, Spot }
@@ -70,7 +70,7 @@ pub data Harvest {
   repairs: Repairs,
   settings: Settings,
   stops: List<Stop>,
-  legs: List<Leg>,
+  stretches: List<Stretch>,
 }
 
 pub fn Harvest.new(
@@ -105,9 +105,9 @@ pub fn Harvest.new(
   }
 
   // A plot has a doubt just if it's used, and one of the layout's stretches gives cause for it.
-  claim result.legs == Layout(Route(plan, driving), weighings.size, repairs).legs
+  claim result.stretches == Layout(Route(plan, driving), weighings.size, repairs).stretches
   claim every stop in result.stops {
-    stop.doubt == doubt_of(stop, result.stops, result.legs, settings)
+    stop.doubt == doubt_of(stop, result.stops, result.stretches, settings)
   }
 
   // Reports and later edits go by what it was worked out from.
@@ -121,7 +121,7 @@ pub fn Harvest.new(
       and is_alley_with_grain(cell, grain_of(layout.fate(spot).shown(), weighings), settings)
   )
 
-  in_doubt = Doubts(layout.legs, Set.of(alleys_with_grain))
+  in_doubt = Doubts(layout.stretches, Set.of(alleys_with_grain))
   var stops = List<Stop>()
   for spot in route.spots {
     cell = plan.cells.get(spot) else panic("a route has only the plan's spots")
@@ -145,12 +145,13 @@ pub fn Harvest.new(
   }
 
   // This saves the prover a long search for the doubts.
-  prove every leg in layout.legs {
-    (any spot in leg.spots { alleys_with_grain.has(spot) })
-      == any other in stops { leg.spots.has(other.spot) and casts_doubt(other, settings) }
+  prove every stretch in layout.stretches {
+    (any spot in stretch.spots { alleys_with_grain.has(spot) }) == any other in stops {
+      stretch.spots.has(other.spot) and casts_doubt(other, settings)
+    }
   }
 
-  Harvest { plan, weighings, repairs, settings, stops, legs: layout.legs }
+  Harvest { plan, weighings, repairs, settings, stops, stretches: layout.stretches }
 }
 
 spec fn has_own_grain(stop: Stop, weighings: [Weighing]) -> Bool {
@@ -181,12 +182,13 @@ spec fn lacks_only_moisture(stop: Stop, repairs: Repairs, settings: Settings) ->
     and sample.moisture is none
 }
 
-spec fn doubt_of(stop: Stop, stops: [Stop], legs: [Leg], settings: Settings) -> Doubt? {
+spec fn doubt_of(stop: Stop, stops: [Stop], stretches: [Stretch], settings: Settings) -> Doubt? {
   if stop.outcome is :missing(_) { return none }
-  if any leg in legs { doubts.is_held_beside(leg, stop.spot) } { return :beside_held }
-  has_alley_with_grain = any leg in legs {
-    leg.spots.has(stop.spot)
-      and any other in stops { leg.spots.has(other.spot) and casts_doubt(other, settings) }
+  if any stretch in stretches { doubts.is_held_beside(stretch, stop.spot) } { return :beside_held }
+  has_alley_with_grain = any stretch in stretches {
+    stretch.spots.has(stop.spot) and any other in stops {
+      stretch.spots.has(other.spot) and casts_doubt(other, settings)
+    }
   }
 
   if has_alley_with_grain { :alley_has_grain } else { none }
@@ -245,12 +247,12 @@ pub fn Harvest.with_moistures_filled(self) -> Harvest {
   // A filled plot has a doubt for just the same reasons as any other.
   claim every index, was in @stops {
     if was.outcome == :missing(:no_moisture) {
-      result.stops[index].doubt == doubt_of(result.stops[index], @stops, @legs, @settings)
+      result.stops[index].doubt == doubt_of(result.stops[index], @stops, @stretches, @settings)
     }
   }
 
   alleys_with_grain = @stops.filter(stop => is_alley_with_grain(stop.cell, stop.grain, @settings))
-  in_doubt = Doubts(@legs, Set.of(alleys_with_grain.map(alley => alley.spot)))
+  in_doubt = Doubts(@stretches, Set.of(alleys_with_grain.map(alley => alley.spot)))
   means = moistures.by_variety(@stops)
   stops = @stops.map(stop => filled_in(stop, means.get(stop.cell.variety), in_doubt, @settings))
   Harvest { ..self, stops }

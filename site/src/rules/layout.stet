@@ -1,6 +1,6 @@
 // Puts the log onto the field: takes the skips out of the route and the doubles out of the log, and
 // aligns what's left.
-import ./alignment { Place, Stretch }
+import ./alignment { Place, StretchBounds }
 import ./plan { Spot }
 import ./repairs { Repairs }
 import ./route { Route }
@@ -24,7 +24,7 @@ pub fn Fate.shown(self) -> Load? {
 
 // A stretch of the route, with the pins on either side of it. It has no pin where it reaches an end
 // of the route.
-pub data Leg {
+pub data Stretch {
   pin_before: Spot?,
   pin_after: Spot?,
   spots: List<Spot>,
@@ -33,9 +33,9 @@ pub data Leg {
   is_held: Bool,
 }
 
-pub fn Leg.surplus(self) -> Int { @loads.size - @spots.size }
+pub fn Stretch.surplus(self) -> Int { @loads.size - @spots.size }
 
-pub type Layout { fates: Map<Spot, Fate>, pub readonly legs: List<Leg> }
+pub type Layout { fates: Map<Spot, Fate>, pub readonly stretches: List<Stretch> }
 
 pub fn Layout.fate(self, spot: Spot) -> Fate { @fates.get(spot) else :skipped }
 
@@ -67,8 +67,8 @@ pub fn Layout.new(route: Route, weighing_count: Size, repairs: Repairs) -> Layou
     }
   }
 
-  // Its legs are just those stretches, even the ones with no stops.
-  claim are_legs_of(result.legs, visited, weighing_count, repairs)
+  // It lists just those stretches, even the ones with no stops.
+  claim are_stretches_of(result.stretches, visited, weighing_count, repairs)
 
   // A plot is skipped just if she said so, and a weighing that she dropped is on no plot.
   claim every spot in route.spots { (result.fate(spot) == :skipped) == repairs.has(:skip(spot)) }
@@ -83,10 +83,10 @@ pub fn Layout.new(route: Route, weighing_count: Size, repairs: Repairs) -> Layou
   prove are_pins_of(pins, stops, weighing_count, repairs)
   proof laid_by_counts(stops, pins, aligned.places, loads, weighing_count, repairs)
 
-  legs = aligned.stretches.map(stretch => leg_of(stretch, stops, loads))
-  proof legs_by_counts(legs, aligned.stretches, stops, pins, weighing_count, repairs)
+  stretches = aligned.stretches.map(bounds => stretch_of(bounds, stops, loads))
+  proof stretches_by_counts(stretches, aligned.stretches, stops, pins, weighing_count, repairs)
 
-  Layout { fates: fates_of(stops, aligned.places, loads), legs }
+  Layout { fates: fates_of(stops, aligned.places, loads), stretches }
 }
 
 spec fn share_no_weighing(a: Fate, b: Fate) -> Bool {
@@ -154,9 +154,9 @@ spec fn is_fate_of(
   }
 }
 
-// The leg is the stretch `from..to`, and is held back just if that disagrees.
-spec fn is_leg_of(
-  leg: Leg,
+// It has the stops `from..to`, and is held back just if their counts disagree.
+spec fn is_stretch_of(
+  stretch: Stretch,
   stops: [Spot],
   from: Int,
   to: Int,
@@ -164,23 +164,32 @@ spec fn is_leg_of(
   repairs: Repairs,
 ) -> Bool {
   is_between_pins(stops, from, to, weighing_count, repairs)
-    and leg.spots == stops[from..to]
-    and leg.pin_before == stops.get(from - 1)
-    and leg.pin_after == stops.get(to)
-    and leg.is_held != agrees(stops, from, to, weighing_count, repairs)
+    and stretch.spots == stops[from..to]
+    and stretch.pin_before == stops.get(from - 1)
+    and stretch.pin_after == stops.get(to)
+    and stretch.is_held != agrees(stops, from, to, weighing_count, repairs)
 }
 
-spec fn are_legs_of(legs: [Leg], stops: [Spot], weighing_count: Size, repairs: Repairs) -> Bool {
-  has_no_others = every leg in legs {
+spec fn are_stretches_of(
+  stretches: [Stretch],
+  stops: [Spot],
+  weighing_count: Size,
+  repairs: Repairs,
+) -> Bool {
+  has_no_others = every stretch in stretches {
     any to in 0..=stops.size {
-      any from in 0..=to { is_leg_of(leg, stops, from, to, weighing_count, repairs) }
+      any from in 0..=to {
+        is_stretch_of(stretch, stops, from, to, weighing_count, repairs)
+      }
     }
   }
 
   has_no_others and every to in 0..=stops.size {
     every from in 0..=to {
       if is_between_pins(stops, from, to, weighing_count, repairs) {
-        any leg in legs { is_leg_of(leg, stops, from, to, weighing_count, repairs) }
+        any stretch in stretches {
+          is_stretch_of(stretch, stops, from, to, weighing_count, repairs)
+        }
       }
     }
   }
@@ -271,13 +280,13 @@ fn fate_of(place: Place, loads: [Load]) -> Fate {
   }
 }
 
-fn leg_of(stretch: Stretch, stops: [Spot], loads: [Load]) -> Leg {
-  Leg {
-    pin_before: stops.get(stretch.from - 1),
-    pin_after: stops.get(stretch.to),
-    spots: stops[stretch.from..stretch.to],
-    loads: if stretch.is_crossed { [] } else { loads[stretch.first_load..stretch.end_load] },
-    is_crossed: stretch.is_crossed,
-    is_held: stretch.is_held(),
+fn stretch_of(bounds: StretchBounds, stops: [Spot], loads: [Load]) -> Stretch {
+  Stretch {
+    pin_before: stops.get(bounds.from - 1),
+    pin_after: stops.get(bounds.to),
+    spots: stops[bounds.from..bounds.to],
+    loads: if bounds.is_crossed { [] } else { loads[bounds.first_load..bounds.end_load] },
+    is_crossed: bounds.is_crossed,
+    is_held: bounds.is_held(),
   }
 }

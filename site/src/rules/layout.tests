@@ -9,7 +9,7 @@ fn strip(length: Int, driving: Driving = Driving {}) -> Route {
   Route(Plan(cells), driving)
 }
 
-fn holds(layout: Layout) -> List<Leg> { layout.legs.filter(leg => leg.is_held) }
+fn holds(layout: Layout) -> List<Stretch> { layout.stretches.filter(stretch => stretch.is_held) }
 
 fn weighed(first: Size, count: Size = 1) -> Fate { :weighed(Load { first, end: first + count }) }
 
@@ -131,16 +131,20 @@ test "whatever the repairs, the stretches that are listed agree with the plots" 
   route = strip(length)
   layout = Layout(route, count, repairs)
   var listed = List<Spot>()
-  for leg in layout.legs {
-    expect leg.pin_before == listed.last()
-    for index, spot in leg.spots {
+  for stretch in layout.stretches {
+    expect stretch.pin_before == listed.last()
+    for index, spot in stretch.spots {
       expect layout.fate(spot)
-        == if leg.is_held { :held(leg.loads.get(index)) } else { :weighed(leg.loads[index]) }
+        == if stretch.is_held {
+          :held(stretch.loads.get(index))
+        } else {
+          :weighed(stretch.loads[index])
+        }
     }
 
-    expect leg.is_held == (leg.is_crossed or leg.surplus() != 0)
-    listed.extend(leg.spots)
-    if leg.pin_after is some(spot) { listed.push(spot) }
+    expect stretch.is_held == (stretch.is_crossed or stretch.surplus() != 0)
+    listed.extend(stretch.spots)
+    if stretch.pin_after is some(spot) { listed.push(spot) }
   }
 
   expect listed == route.spots.filter(spot => not repairs.has(:skip(spot)))

@@ -53,7 +53,7 @@ pub fn tally(harvest: Harvest) -> Tally {
   proof counts_add_up(plots)
 
   // A stretch can disagree and have no plot to hold back, as between two pins side by side.
-  is_settled = not harvest.legs.any(leg => leg.is_held)
+  is_settled = not harvest.stretches.any(stretch => stretch.is_held)
   missing = plots.size - measured - held
   Tally { measured, held, missing, filled, alleys_with_grain, is_settled }
 }

@@ -1,7 +1,7 @@
 test "the sample has three stretches to repair" {
   harvest = trial().harvest()
   expect harvest.stops.count(stop => stop.cell.kind == :plot) == 192
-  expect harvest.legs.map(leg => leg.surplus()) == [0, 1, 0, 1, 0, -1]
+  expect harvest.stretches.map(stretch => stretch.surplus()) == [0, 1, 0, 1, 0, -1]
 }
 
 test "a plot's block is the first digit of its number" {

@@ -1,7 +1,7 @@
 // Looks for the place where the list slipped, and for a likely cause. These are only suggestions:
 // nothing here changes the layout until the agronomist accepts it.
 import ./harvest { Harvest, grain_of }
-import ./layout { Leg, Load }
+import ./layout { Stretch, Load }
 import ./log { Weighing }
 import ./plan { Spot }
 import ./repairs { Repair }
@@ -22,15 +22,19 @@ pub fn Clue.repairs(self) -> List<Repair> {
 }
 
 // `suspects` are the stops after the last alley that's right, and before the first that's wrong.
-pub data Slip { leg: Leg, suspects: List<Spot>, clue: Clue? }
+pub data Slip { stretch: Stretch, suspects: List<Spot>, clue: Clue? }
 
 // The stop to look at first.
 pub fn Slip.place(self) -> Spot? {
   match @clue {
     some(:split(load, _) | :repeat(load, _)) =>
-      @leg.spots.get(try @leg.loads.find_where(it => it.has(load.first)))
+      @stretch.spots.get(try @stretch.loads.find_where(it => it.has(load.first)))
     some(:merged(_, spot, _)) => spot
-    else => if @suspects.is_empty() { @leg.pin_before else @leg.pin_after } else { @suspects[0] }
+    else => if @suspects.is_empty() {
+      @stretch.pin_before else @stretch.pin_after
+    } else {
+      @suspects[0]
+    }
   }
 }
 
@@ -42,11 +46,11 @@ pub fn find(harvest: Harvest) -> List<Slip> {
 
   usual = Usual { weight: usual_weight(harvest), area: usual_area(harvest) }
   var found = List<Slip>()
-  for leg in harvest.legs {
-    (from, to) = suspect_range(harvest, leg)
-    if leg.is_crossed or (to == leg.spots.size and not leg.is_held) { continue }
-    clue = cause(harvest, leg, from, to, usual) else fence(harvest, leg, from, to)
-    found.push(Slip { leg, suspects: leg.spots[from..to], clue })
+  for stretch in harvest.stretches {
+    (from, to) = suspect_range(harvest, stretch)
+    if stretch.is_crossed or (to == stretch.spots.size and not stretch.is_held) { continue }
+    clue = cause(harvest, stretch, from, to, usual) else fence(harvest, stretch, from, to)
+    found.push(Slip { stretch, suspects: stretch.spots[from..to], clue })
   }
 
   found
@@ -83,47 +87,47 @@ fn expected_weight(harvest: Harvest, spot: Spot, usual: Usual) -> F64 {
   usual.weight * (harvest.settings.area_of(cell) / usual.area)
 }
 
-fn suspect_range(harvest: Harvest, leg: Leg) -> (Int, Int) {
+fn suspect_range(harvest: Harvest, stretch: Stretch) -> (Int, Int) {
   var from = 0
-  for index, spot in leg.spots {
+  for index, spot in stretch.spots {
     if is_alley(harvest, spot) {
-      if weight_at(harvest, leg, index) is not none { return (from, index) }
-    } else if 0 < index <= leg.loads.size and confirms_count(harvest, leg, index - 1) {
+      if weight_at(harvest, stretch, index) is not none { return (from, index) }
+    } else if 0 < index <= stretch.loads.size and confirms_count(harvest, stretch, index - 1) {
       from = index
     }
   }
 
-  (from, leg.spots.size)
+  (from, stretch.spots.size)
 }
 
 // Alleys come at even steps, so one can be empty by luck, as when a whole pass was missed. It only
 // confirms the count if counting back from the next pin wouldn't fit there just as well.
-fn confirms_count(harvest: Harvest, leg: Leg, index: Int) -> Bool {
-  if not is_alley(harvest, leg.spots[index]) { return false }
-  shift = leg.surplus()
-  shift == 0 or (index + shift >= 0 and not looks_right(harvest, leg, index, index + 2, shift))
+fn confirms_count(harvest: Harvest, stretch: Stretch, index: Int) -> Bool {
+  if not is_alley(harvest, stretch.spots[index]) { return false }
+  shift = stretch.surplus()
+  shift == 0 or (index + shift >= 0 and not looks_right(harvest, stretch, index, index + 2, shift))
 }
 
 fn is_alley(harvest: Harvest, spot: Spot) -> Bool { harvest.plan.cells.get(spot)?.kind == :alley }
 
 // It's none unless the stretch has such a load, with grain in it.
-fn weight_at(harvest: Harvest, leg: Leg, index: Int) -> F64? {
-  weight = try grain_of(try leg.loads.get(index), harvest.weighings)?.weight
+fn weight_at(harvest: Harvest, stretch: Stretch, index: Int) -> F64? {
+  weight = try grain_of(try stretch.loads.get(index), harvest.weighings)?.weight
   if harvest.settings.is_nothing(weight) { none } else { F64(weight) }
 }
 
 // Two plots can weigh the same by chance, so a cause has to move the list the way that it slipped.
-fn cause(harvest: Harvest, leg: Leg, from: Int, to: Int, usual: Usual) -> Clue? {
+fn cause(harvest: Harvest, stretch: Stretch, from: Int, to: Int, usual: Usual) -> Clue? {
   claim not joins_twins(result, harvest.weighings)
 
-  slipped_by = shift_at(harvest, leg, to) else leg.surplus()
+  slipped_by = shift_at(harvest, stretch, to) else stretch.surplus()
   var clues = List<(Clue, F64)>()
   for index in from..to {
-    expected = expected_weight(harvest, leg.spots[index], usual)
+    expected = expected_weight(harvest, stretch.spots[index], usual)
     clue = if slipped_by < 0 {
-      merge_at(harvest, leg, index, usual)
+      merge_at(harvest, stretch, index, usual)
     } else {
-      double_at(harvest, leg, index, expected)
+      double_at(harvest, stretch, index, expected)
     }
 
     if clue is some(found) and found.repairs().all(it => harvest.repairs.clash_with(it) is none) {
@@ -141,11 +145,11 @@ fn misfit(clue: Clue, harvest: Harvest, expected: F64) -> F64 {
   (weights.sum(weight => F64(weight)) - expected).abs()
 }
 
-fn double_at(harvest: Harvest, leg: Leg, index: Int, expected: F64) -> Clue? {
+fn double_at(harvest: Harvest, stretch: Stretch, index: Int, expected: F64) -> Clue? {
   claim not joins_twins(result, harvest.weighings)
 
-  total = (try weight_at(harvest, leg, index)) + (try weight_at(harvest, leg, index + 1))
-  (first, second) = (leg.loads[index], leg.loads[index + 1])
+  total = (try weight_at(harvest, stretch, index)) + (try weight_at(harvest, stretch, index + 1))
+  (first, second) = (stretch.loads[index], stretch.loads[index + 1])
 
   // If the first was joined, the second may repeat just its last weighing.
   for earlier in [first, Load { first: first.end - 1, end: first.end }] {
@@ -164,27 +168,27 @@ fn share_a_reading(first: Load, second: Load, weighings: [Weighing]) -> Bool {
   weighings[first.first..first.end].any(it => weighings[second.first..second.end].has(it))
 }
 
-fn merge_at(harvest: Harvest, leg: Leg, index: Int, usual: Usual) -> Clue? {
-  (first, second) = (leg.spots[index], try leg.spots.get(index + 1))
+fn merge_at(harvest: Harvest, stretch: Stretch, index: Int, usual: Usual) -> Clue? {
+  (first, second) = (stretch.spots[index], try stretch.spots.get(index + 1))
   if is_alley(harvest, second) { return none }
-  weight = try weight_at(harvest, leg, index)
+  weight = try weight_at(harvest, stretch, index)
   (own, next) = (expected_weight(harvest, first, usual), expected_weight(harvest, second, usual))
 
   // A plot that's much larger than the next would be heavy enough for both by itself.
   if weight < 0.8 * (own + next) or weight < 1.2 * own { return none }
-  :merged(leg.loads[index], first, second)
+  :merged(stretch.loads[index], first, second)
 }
 
 // How many stops from a wrong alley on have to look right before a shift is believed.
 const stops_to_agree = 6
 
 // How many loads too many came before the stop at `index`, to judge by the stops that follow it.
-fn shift_at(harvest: Harvest, leg: Leg, index: Int) -> Int? {
-  if index == leg.spots.size { return none }
-  likelier = if leg.surplus() < 0 { -1 } else { 1 }
-  for shift in [likelier, -likelier, leg.surplus()] {
-    end = min(index + stops_to_agree, min(leg.spots.size, leg.loads.size - shift))
-    if index + shift >= 0 and index < end and looks_right(harvest, leg, index, end, shift) {
+fn shift_at(harvest: Harvest, stretch: Stretch, index: Int) -> Int? {
+  if index == stretch.spots.size { return none }
+  likelier = if stretch.surplus() < 0 { -1 } else { 1 }
+  for shift in [likelier, -likelier, stretch.surplus()] {
+    end = min(index + stops_to_agree, min(stretch.spots.size, stretch.loads.size - shift))
+    if index + shift >= 0 and index < end and looks_right(harvest, stretch, index, end, shift) {
       return shift
     }
   }
@@ -192,23 +196,23 @@ fn shift_at(harvest: Harvest, leg: Leg, index: Int) -> Int? {
   none
 }
 
-fn looks_right(harvest: Harvest, leg: Leg, from: Int, to: Int, shift: Int) -> Bool {
+fn looks_right(harvest: Harvest, stretch: Stretch, from: Int, to: Int, shift: Int) -> Bool {
   for index in from..to {
-    is_empty = weight_at(harvest, leg, index + shift) is none
-    if is_empty != is_alley(harvest, leg.spots[index]) { return false }
+    is_empty = weight_at(harvest, stretch, index + shift) is none
+    if is_empty != is_alley(harvest, stretch.spots[index]) { return false }
   }
 
   true
 }
 
-fn fence(harvest: Harvest, leg: Leg, from: Int, to: Int) -> Clue? {
+fn fence(harvest: Harvest, stretch: Stretch, from: Int, to: Int) -> Clue? {
   var pins = List<Repair>()
-  if from > 0 and leg.is_held {
-    pins.push(:pin(leg.spots[from - 1], leg.loads[from - 1].first))
+  if from > 0 and stretch.is_held {
+    pins.push(:pin(stretch.spots[from - 1], stretch.loads[from - 1].first))
   }
 
-  if shift_at(harvest, leg, to) is some(shift) {
-    pins.push(:pin(leg.spots[to], leg.loads[to + shift].first))
+  if shift_at(harvest, stretch, to) is some(shift) {
+    pins.push(:pin(stretch.spots[to], stretch.loads[to + shift].first))
   }
 
   if pins.is_empty() { none } else { :fence(pins) }
@@ -216,8 +220,8 @@ fn fence(harvest: Harvest, leg: Leg, from: Int, to: Int) -> Clue? {
 
 // Neighboring pins that come in one order along the route, and in the other in the log.
 pub fn crossed_pins(harvest: Harvest) -> List<(Spot, Spot)> {
-  harvest.legs.filter_map(leg => {
-    (before, after) = (try leg.pin_before, try leg.pin_after)
+  harvest.stretches.filter_map(stretch => {
+    (before, after) = (try stretch.pin_before, try stretch.pin_after)
     is_backward = (try harvest.repairs.pin_at(before)) > (try harvest.repairs.pin_at(after))
     if is_backward { some((before, after)) } else { none }
   })

@@ -32,7 +32,7 @@ test "a skip that left no trace is fenced in by its alleys, and isn't guessed at
   expect pins == [:pin(at(3), 2), :pin(at(7), 5)]
 
   [slip] = find(strip(field, lines, made: pins)) else panic("there's one slip")
-  expect slip.leg.spots == [at(4), at(5), at(6)] and slip.suspects == slip.leg.spots
+  expect slip.stretch.spots == [at(4), at(5), at(6)] and slip.suspects == slip.stretch.spots
   expect slip.clue is none
 }
 
@@ -49,7 +49,7 @@ test "alleys that would be empty wherever the slip was don't narrow it down" {
 test "a double and a skip that cancel out are still noticed" {
   [slip] =
     find(strip(field, "10 / 10 / 11 / 0 / 9 / 12 / 0 / 10 / 9")) else panic("there's one slip")
-  expect not slip.leg.is_held and slip.clue?.repairs() == [:drop(1)]
+  expect not slip.stretch.is_held and slip.clue?.repairs() == [:drop(1)]
 }
 
 test "crossed pins are named" {

@@ -72,14 +72,14 @@ view Settled(harvest: Harvest, on.finish) {
 view SlipCard(harvest: Harvest, slip: Slip) {
   <li>
     <h3>
-      {advice.headline(slip.leg)}
-      if slip.leg.is_held {
+      {advice.headline(slip.stretch)}
+      if slip.stretch.is_held {
         <span class="badge">"Held back"</span>
       } else {
         <span class="badge danger">"Still counted"</span>
       }
     </h3>
-    <p class="muted extent">{advice.extent(slip.leg, harvest.plan)}</p>
+    <p class="muted extent">{advice.extent(slip.stretch, harvest.plan)}</p>
     <p>{advice.explanation(slip, harvest)}</p>
     <div class="row">
       if slip.clue is some(clue) {

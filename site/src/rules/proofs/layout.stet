@@ -83,33 +83,33 @@ proof fn agree_alike(stops: [Spot], pins: [Size?], weighing_count: Size, repairs
   }
 }
 
-proof fn legs_by_counts(
-  legs: [Leg],
+proof fn stretches_by_counts(
   stretches: [Stretch],
+  all_bounds: [StretchBounds],
   stops: [Spot],
   pins: [Size?],
   weighing_count: Size,
   repairs: Repairs,
 ) {
-  require are_pins_of(pins, stops, weighing_count, repairs) and legs.size == stretches.size
-  require every index, stretch in stretches {
-    alignment.is_true_of(stretch, pins, loads_before(weighing_count, repairs))
-      and legs[index].spots == stops[stretch.from..stretch.to]
-      and legs[index].pin_before == stops.get(stretch.from - 1)
-      and legs[index].pin_after == stops.get(stretch.to)
-      and legs[index].is_held == stretch.is_held()
+  require are_pins_of(pins, stops, weighing_count, repairs) and stretches.size == all_bounds.size
+  require every index, bounds in all_bounds {
+    alignment.is_true_of(bounds, pins, loads_before(weighing_count, repairs))
+      and stretches[index].spots == stops[bounds.from..bounds.to]
+      and stretches[index].pin_before == stops.get(bounds.from - 1)
+      and stretches[index].pin_after == stops.get(bounds.to)
+      and stretches[index].is_held == bounds.is_held()
   }
 
   require every to in 0..=pins.size {
     if to == pins.size or pins[to] is not none {
-      any stretch in stretches { stretch.to == to }
+      any bounds in all_bounds { bounds.to == to }
     }
   }
 
-  claim are_legs_of(legs, stops, weighing_count, repairs)
+  claim are_stretches_of(stretches, stops, weighing_count, repairs)
 
   proof agree_alike(stops, pins, weighing_count, repairs)
-  prove every index, stretch in stretches {
-    is_leg_of(legs[index], stops, stretch.from, stretch.to, weighing_count, repairs)
+  prove every index, bounds in all_bounds {
+    is_stretch_of(stretches[index], stops, bounds.from, bounds.to, weighing_count, repairs)
   }
 }
