@@ -11,12 +11,12 @@ pub data Used { variety: Text, block: Text?, amount: Yield }
 
 pub fn used_plots(stops: [Stop]) -> List<Used> {
   // It has each plot that has a yield, even a doubtful one, and nothing else.
-  spec measured = stops.filter(stop => stop.outcome is :measured(_))
-  claim result.size == measured.size
-  claim every index, stop in measured {
+  spec used = stops.filter(stop => stop.outcome is :used(_))
+  claim result.size == used.size
+  claim every index, stop in used {
     result[index].variety == stop.cell.variety
       and result[index].block == stop.cell.block
-      and stop.outcome == :measured(result[index].amount)
+      and stop.outcome == :used(result[index].amount)
   }
 
   stops.filter_map(stop => Used {

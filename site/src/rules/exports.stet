@@ -42,7 +42,7 @@ fn variety_rows(harvest: Harvest, compared: Comparison, level: Level) -> List<He
     ("% of trial", line.text(:percent, units)),
     ("Std. error", line.text(:error, units)),
     ("Moisture (%)", line.text(:moisture, units)),
-    ("Plots used", line.text(:measured, units)),
+    ("Plots used", line.text(:used, units)),
     ("Held back", line.text(:held, units)),
     ("Missing", line.text(:missing, units)),
     ("Doubtful", line.text(:doubtful, units)),
@@ -76,7 +76,7 @@ spec fn is_variety_row(row: Headed, line: Line, settings: Settings) -> Bool {
   under("Variety", row) == line.name
     and under("Rank", row) == rank
     and under(yield_heading(settings), row) == mean
-    and under("Plots used", row) == "{line.measured}"
+    and under("Plots used", row) == "{line.used}"
     and under("Held back", row) == "{line.held}"
     and under("Missing", row) == "{line.missing}"
     and under("Doubtful", row) == "{line.doubtful}"
@@ -125,7 +125,7 @@ spec fn has_plot_headings(row: Headed, settings: Settings) -> Bool {
   ]
 }
 
-// Only a plot that was measured has a yield, and only one that's settled has any reading at all.
+// Only a plot that was used has a yield, and only one that's settled has any reading at all.
 spec fn is_plot_row(row: Headed, plot: Stop, settings: Settings) -> Bool {
   (weighings, moisture) = (under("Weighings", row), under("Moisture (%)", row))
   has_own_readings = match plot.fate {
@@ -136,7 +136,7 @@ spec fn is_plot_row(row: Headed, plot: Stop, settings: Settings) -> Bool {
 
   (yield, status) = (under(yield_heading(settings), row), under("Status", row))
   has_own_yield = match plot.outcome {
-    :measured(amount) => yield == wording.yield(amount, settings.units) and status == "Used"
+    :used(amount) => yield == wording.yield(amount, settings.units) and status == "Used"
     :missing(gap) => yield == "" and status == gap.label and status != "Used"
   }
 

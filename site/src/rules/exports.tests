@@ -54,7 +54,7 @@ test "the plots' file reads back as the trial that was drawn" (
   }
 }
 
-test "the varieties' file has each variety once, with the mean of its measured plots" (
+test "the varieties' file has each variety once, with the mean of its used plots" (
   first: Sown,
   others: List<Sown>,
   units: Units,

@@ -20,15 +20,15 @@ pub table Gap | label: Str {
   not_a_plot  | "Not in the trial"
 }
 
-pub type Outcome = measured(Yield) | missing(Gap)
+pub type Outcome = used(Yield) | missing(Gap)
 
 pub fn Outcome.yield(self) -> Yield? {
   claim match self {
-    :measured(amount) => result == amount
+    :used(amount) => result == amount
     :missing(_) => result is none
   }
 
-  if self is :measured(amount) { amount } else { none }
+  if self is :used(amount) { amount } else { none }
 }
 
 // In a stretch that's held back, `grain` is only the preview's. It's always as it was weighed, and
@@ -43,12 +43,12 @@ pub type Stop {
   pub readonly filled: Moisture? = none,
 }
   // Only a plot whose weighing is settled has a yield.
-  claim if @outcome is :measured(_) { @cell.kind == :plot and @fate is :weighed(_) }
+  claim if @outcome is :used(_) { @cell.kind == :plot and @fate is :weighed(_) }
   // It's reported as held back, or as skipped, just if it is.
   claim (@outcome == :missing(:held)) == (@fate is :held(_))
   claim (@outcome == :missing(:skipped)) == (@fate == :skipped)
   // Only a plot that's used has a doubt.
-  claim @doubt is none or @outcome is :measured(_)
+  claim @doubt is none or @outcome is :used(_)
   // A moisture is missing, or is filled in, only on a settled plot with a weight and no reading.
   claim if @outcome == :missing(:no_moisture) or @filled is not none {
     @cell.kind == :plot
@@ -57,7 +57,7 @@ pub type Stop {
       and sample.moisture is none
   }
   // A plot that's filled is used.
-  claim @filled is none or @outcome is :measured(_)
+  claim @filled is none or @outcome is :used(_)
 
 pub fn Stop.moisture(self) -> F64? {
   if @filled is some(moisture) { F64(moisture) } else { @grain?.moisture }
@@ -128,7 +128,7 @@ pub fn Harvest.new(
     fate = layout.fate(spot)
     weighed = grain_of(fate.shown(), weighings)
     outcome = outcome_of(cell, fate, weighed, repairs.has(:leave_out(spot)), settings)
-    doubt = if outcome is :measured(_) { in_doubt.at(spot) } else { none }
+    doubt = if outcome is :used(_) { in_doubt.at(spot) } else { none }
     stops.push(Stop { spot, cell, fate, grain: weighed, outcome, doubt })
   }
 
@@ -141,7 +141,7 @@ pub fn Harvest.new(
   }
 
   prove every stop in stops {
-    stop.doubt == if stop.outcome is :measured(_) { in_doubt.at(stop.spot) } else { none }
+    stop.doubt == if stop.outcome is :used(_) { in_doubt.at(stop.spot) } else { none }
   }
 
   // This saves the prover a long search for the doubts.
@@ -223,7 +223,7 @@ fn outcome_of(
   sample = weighed else return :missing(:no_weight)
   if settings.is_nothing(sample.weight) { return :missing(:empty) }
   moisture = sample.moisture else return :missing(:no_moisture)
-  :measured(settings.yield_of(cell, sample.weight, moisture) else return :missing(:impossible))
+  :used(settings.yield_of(cell, sample.weight, moisture) else return :missing(:impossible))
 }
 
 pub fn Harvest.with_moistures_filled(self) -> Harvest {
@@ -270,7 +270,7 @@ spec fn takes_its_mean(plot: Stop, before: Harvest) -> Bool {
   any mean: Moisture {
     mean.units == hundredths
       and match before.settings.yield_of(plot.cell, sample.weight, F64(mean)) {
-        some(amount) => plot.outcome == :measured(amount) and plot.filled == mean
+        some(amount) => plot.outcome == :used(amount) and plot.filled == mean
         none => plot.outcome == :missing(:impossible)
       }
   }
@@ -283,7 +283,7 @@ fn filled_in(stop: Stop, mean: Moisture?, in_doubt: Doubts, settings: Settings) 
   match settings.yield_of(stop.cell, sample.weight, F64(moisture)) {
     some(amount) => Stop {
       ..stop,
-      outcome: :measured(amount),
+      outcome: :used(amount),
       doubt: in_doubt.at(stop.spot),
       filled: moisture,
     }

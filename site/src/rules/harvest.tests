@@ -7,7 +7,7 @@ test "each plot has a yield, or a reason for having none" {
     :skip(at(2)), :leave_out(at(3)),
   ])
   expect harvest.stops.map(stop => stop.outcome) == [
-    :measured(7), :missing(:skipped), :missing(:left_out), :missing(:no_weight), :missing(:empty),
+    :used(7), :missing(:skipped), :missing(:left_out), :missing(:no_weight), :missing(:empty),
     :missing(:no_moisture), :missing(:not_a_plot),
   ]
 }
@@ -38,7 +38,7 @@ test "each plot of a drawn trial yields what its own weighings and size give" (
   for index, plot in plots {
     outcome = harvest.stops[index + 1].outcome
     match plot.by_hand(units) {
-      some(amount) => expect outcome is :measured(found) and (F64(found) - amount).abs() < 0.000001
+      some(amount) => expect outcome is :used(found) and (F64(found) - amount).abs() < 0.000001
       none => expect outcome is :missing(gap) and gap.label == plot.event.status
     }
   }

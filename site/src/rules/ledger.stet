@@ -6,11 +6,11 @@ import ./picture { Look }
 import ./plan { Spot }
 import ./wording
 
-pub table Standing | label: Str {
-  placed           | "Placed"
-  pinned           | "Pinned"
-  held             | "Held back"
-  dropped          | "Dropped"
+pub table Status | label: Str {
+  placed         | "Placed"
+  pinned         | "Pinned"
+  held           | "Held back"
+  dropped        | "Dropped"
 }
 
 // A weighing that's held back has the spot of its preview, if it has one. `percent_high` is its
@@ -22,7 +22,7 @@ pub data Entry {
   percent_high: Int,
   is_joined: Bool,
   is_in_alley: Bool = false,
-  standing: Standing,
+  status: Status,
   spot: Spot? = none,
   place: Text = "",
   variety: Text = "",
@@ -44,7 +44,7 @@ pub fn entries(harvest: Harvest) -> List<Entry> {
       entry.is_in_alley = stop.cell.kind == :alley
       entry.look = picture.look_of(harvest, stop)
       if stop.fate is :weighed(_) {
-        entry.standing = if harvest.repairs.has(:pin(stop.spot, index)) { :pinned } else { :placed }
+        entry.status = if harvest.repairs.has(:pin(stop.spot, index)) { :pinned } else { :placed }
       }
     }
   }
@@ -61,7 +61,7 @@ fn unplaced(harvest: Harvest, index: Size, heaviest: F64) -> Entry {
     moisture: harvest.weighings[index].moisture,
     percent_high: (100.0 * share).round().to_int_clamped(0, 100),
     is_joined: harvest.repairs.has(:join(index)),
-    standing: if is_dropped { :dropped } else { :held },
+    status: if is_dropped { :dropped } else { :held },
     look: if is_dropped { :missing } else { :held },
   }
 }

@@ -16,7 +16,7 @@ pub fn by_variety(stops: [Stop]) -> Map<Text, Moisture> {
       }
     }
 
-    if stop.outcome is :measured(_) and stop.grain?.moisture is some(reading) {
+    if stop.outcome is :used(_) and stop.grain?.moisture is some(reading) {
       readings.get_or_insert(stop.cell.variety, []).push(reading)
     }
   }
@@ -36,7 +36,7 @@ pub fn by_variety(stops: [Stop]) -> Map<Text, Moisture> {
 
 // Only a plot that's used gives a reading, and only its own.
 pub spec fn readings_of(name: Str, stops: [Stop]) -> [F64] {
-  stops.filter_map(stop => if stop.cell.variety == name and stop.outcome is :measured(_) {
+  stops.filter_map(stop => if stop.cell.variety == name and stop.outcome is :used(_) {
     stop.grain?.moisture
   } else {
     none

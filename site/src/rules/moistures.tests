@@ -15,7 +15,7 @@ fn plots(trial: Trial) -> List<Text> {
   trial.harvest().stops.filter(stop => stop.cell.kind == :plot).map(stop => {
     moisture = stop.moisture()?.to_fixed(2) else "–"
     outcome = match stop.outcome {
-      :measured(amount) => wording.yield(amount, :metric)
+      :used(amount) => wording.yield(amount, :metric)
       :missing(gap) => Text(gap.label)
     }
 

@@ -95,7 +95,7 @@ pub fn look_of(harvest: Harvest, stop: Stop) -> Look {
     (:alley, _) => :alley
     (_, :missing(:held)) => :held
     (:border, _) => :border
-    (:plot, :measured(_)) => :crop
+    (:plot, :used(_)) => :crop
     (:plot, :missing(_)) => :missing
   }
 }
@@ -110,7 +110,7 @@ fn value_of(stop: Stop, layer: Layer) -> F64? {
 
 fn figure_of(harvest: Harvest, stop: Stop, layer: Layer) -> Text {
   if stop.fate == :skipped { return "skip" }
-  if layer == :yield and stop.outcome is :measured(amount) {
+  if layer == :yield and stop.outcome is :used(amount) {
     return wording.yield(amount, harvest.settings.units)
   }
 

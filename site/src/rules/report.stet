@@ -11,7 +11,7 @@ part proofs/report
 
 // Each of the trial's plots is in just one of the first three counts.
 pub data Tally {
-  measured: Int,
+  used: Int,
   held: Int,
   missing: Int,
   filled: Int,
@@ -19,12 +19,12 @@ pub data Tally {
   is_settled: Bool,
 }
 
-pub fn Tally.plots(self) -> Int { @measured + @held + @missing }
+pub fn Tally.plots(self) -> Int { @used + @held + @missing }
 
 pub fn tally(harvest: Harvest) -> Tally {
   claim are_counts_of(
     harvest.stops.filter(stop => stop.cell.kind == :plot),
-    result.measured,
+    result.used,
     result.held,
     result.missing,
   )
@@ -40,7 +40,7 @@ pub fn tally(harvest: Harvest) -> Tally {
   )
 
   plots = harvest.stops.filter(stop => stop.cell.kind == :plot)
-  measured = plots.count(plot => plot.outcome is :measured(_))
+  used = plots.count(plot => plot.outcome is :used(_))
   held = plots.count(plot => plot.outcome == :missing(:held))
   filled = harvest.stops.count(stop => stop.filled is not none)
 
@@ -54,21 +54,21 @@ pub fn tally(harvest: Harvest) -> Tally {
 
   // A stretch can disagree and have no plot to hold back, as between two pins side by side.
   is_settled = not harvest.stretches.any(stretch => stretch.is_held)
-  missing = plots.size - measured - held
-  Tally { measured, held, missing, filled, alleys_with_grain, is_settled }
+  missing = plots.size - used - held
+  Tally { used, held, missing, filled, alleys_with_grain, is_settled }
 }
 
-spec fn are_counts_of(plots: [Stop], measured: Int, held: Int, missing: Int) -> Bool {
-  measured == plots.count(plot => plot.outcome is :measured(_))
+spec fn are_counts_of(plots: [Stop], used: Int, held: Int, missing: Int) -> Bool {
+  used == plots.count(plot => plot.outcome is :used(_))
     and held == plots.count(plot => plot.fate is :held(_))
     and missing == plots.count(plot => plot.outcome is :missing(_) and plot.fate is not :held(_))
 }
 
 proof fn counts_add_up(plots: [Stop]) {
-  spec measured = plots.count(plot => plot.outcome is :measured(_))
+  spec used = plots.count(plot => plot.outcome is :used(_))
   spec held = plots.count(plot => plot.outcome == :missing(:held))
-  claim are_counts_of(plots, measured, held, plots.size - measured - held)
-  claim plots.filter_map(plot => plot.outcome.yield()).size == measured
+  claim are_counts_of(plots, used, held, plots.size - used - held)
+  claim plots.filter_map(plot => plot.outcome.yield()).size == used
 
   if not plots.is_empty() { counts_add_up(plots[..plots.size - 1]) }
 }
@@ -82,7 +82,7 @@ pub data Line {
   percent: F64?,
   error: F64?,
   moisture: F64?,
-  measured: Int,
+  used: Int,
   held: Int,
   missing: Int,
   doubtful: Int,
@@ -175,7 +175,7 @@ fn unmarked_lines(harvest: Harvest, adjusted: Map<Text, Precise>) -> List<Line> 
     percent: percent_of(variety, trial_mean),
     error: variety.standard_error(),
     moisture: variety.moisture(),
-    measured: variety.yields.size,
+    used: variety.yields.size,
     held: variety.held_count(),
     missing: variety.plots.size - variety.yields.size - variety.held_count(),
     doubtful: variety.plots.count(plot => plot.doubt is not none),
@@ -200,12 +200,12 @@ pub spec fn are_lines_of(all: [Line], stops: [Stop]) -> Bool {
     and every line in all { is_line_of(line, stops) and is_ranked(line, all) }
 }
 
-// Its mean is of the variety's own plots that were measured, and it counts each of the others.
+// Its mean is of the variety's own plots that were used, and it counts each of the others.
 spec fn is_line_of(line: Line, stops: [Stop]) -> Bool {
   own = varieties.plots_of(line.name, stops)
   not own.is_empty()
     and varieties.is_mean(line.mean, own.filter_map(plot => plot.outcome.yield()))
-    and are_counts_of(own, line.measured, line.held, line.missing)
+    and are_counts_of(own, line.used, line.held, line.missing)
     and line.doubtful == own.count(plot => plot.doubt is not none)
 }
 
@@ -257,7 +257,7 @@ pub type Figure =
   | percent
   | error
   | moisture
-  | measured
+  | used
   | held
   | missing
   | doubtful
@@ -273,7 +273,7 @@ pub fn Line.text(self, figure: Figure, units: Units) -> Text {
     :percent => @percent?.to_fixed(0) else ""
     :error => @error?.to_fixed(units.places) else ""
     :moisture => @moisture?.to_fixed(1) else ""
-    :measured => "{@measured}"
+    :used => "{@used}"
     :held => "{@held}"
     :missing => "{@missing}"
     :doubtful => "{@doubtful}"

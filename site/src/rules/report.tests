@@ -21,7 +21,7 @@ fn standard_error(amounts: [F64]) -> F64? {
   (squares / F64(2 * amounts.size * (amounts.size - 1)) / F64(amounts.size)).sqrt()
 }
 
-test "a drawn trial's figures are those of its measured plots alone" (
+test "a drawn trial's figures are those of its used plots alone" (
   first: Sown,
   others: List<Sown>,
   units: Units,
@@ -38,8 +38,7 @@ test "a drawn trial's figures are those of its measured plots alone" (
     used = own.filter(plot => plot.event.status == "Used")
     amounts = used.filter_map(plot => plot.by_hand(units))
     held = own.count(plot => plot.event == :doubled)
-    expect (line.measured, line.held, line.missing)
-      == (used.size, held, own.size - used.size - held)
+    expect (line.used, line.held, line.missing) == (used.size, held, own.size - used.size - held)
     expect is_near(line.mean.map(mean => F64(mean)), average(amounts))
     adjusted = book?.adjusted(line.name)
     expect is_near(line.adjusted.map(amount => F64(amount)), adjusted)

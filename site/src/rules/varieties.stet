@@ -2,7 +2,7 @@
 import ./grain { Precise, Yield }
 import ./harvest { Stop }
 
-// `yields` has one item for each plot that was measured, and `mean` is their average.
+// `yields` has one item for each plot that was used, and `mean` is their average.
 pub data Variety {
   name: Text,
   plots: List<Stop>,
@@ -86,7 +86,7 @@ pub spec fn is_mean(mean: Precise?, yields: [Yield]) -> Bool {
 pub fn mean_of(yields: [Yield]) -> Precise? {
   claim is_mean(result, yields)
 
-  // Nothing drags a variety below the worst plot that was really measured.
+  // Nothing drags a variety below the worst plot that was used.
   claim if result is some(mean) {
     any amount in yields { amount <= mean }
   }
@@ -95,14 +95,14 @@ pub fn mean_of(yields: [Yield]) -> Precise? {
   Precise.units(yields.sum(amount => amount.units) / yields.size)
 }
 
-// The mean of every measured plot in the trial.
+// The mean of every used plot in the trial.
 pub fn trial_mean(stops: [Stop]) -> Precise? {
   claim is_mean(result, stops.filter_map(stop => stop.outcome.yield()))
 
-  // No missing plot drags it below the worst that was really measured.
+  // No missing plot drags it below the worst that was used.
   claim (result is none) == every stop in stops { stop.outcome is :missing(_) }
   claim if result is some(mean) {
-    any stop in stops { stop.outcome is :measured(amount) and amount <= mean }
+    any stop in stops { stop.outcome is :used(amount) and amount <= mean }
   }
 
   mean_of(stops.filter_map(stop => stop.outcome.yield()))
@@ -126,10 +126,10 @@ pub fn Variety.standard_error(self) -> F64? {
   (squares / (count - 1.0) / count).sqrt()
 }
 
-// The mean moisture at harvest of the plots that were measured.
+// The mean moisture at harvest of the plots that were used.
 pub fn Variety.moisture(self) -> F64? {
-  measured = @plots.filter(plot => plot.outcome is :measured(_))
-  moistures = measured.filter_map(plot => plot.moisture())
+  used = @plots.filter(plot => plot.outcome is :used(_))
+  moistures = used.filter_map(plot => plot.moisture())
   if moistures.is_empty() { none } else { moistures.sum() / F64(moistures.size) }
 }
 

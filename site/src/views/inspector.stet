@@ -54,7 +54,7 @@ view Facts(harvest: Harvest, stop: Stop) {
       <dt>"Yield"</dt>
       <dd>
         match stop.outcome {
-          :measured(amount) => "{wording.yield(amount, units)} {units.yield}"
+          :used(amount) => "{wording.yield(amount, units)} {units.yield}"
           :missing(gap) => "{gap.label}"
         }
       </dd>

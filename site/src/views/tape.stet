@@ -35,7 +35,7 @@ view Bar(entry: Entry, is_chosen: Bool) {
     role="presentation"
     class="look-{entry.look.name}"
     class.chosen={is_chosen}
-    class.pinned={entry.standing == :pinned}
+    class.pinned={entry.status == :pinned}
     transform="translate({entry.number - 1})"
     on.click={session.choose(entry.spot)}
   >

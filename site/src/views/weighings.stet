@@ -1,7 +1,7 @@
 // The combine's list. A spare weighing is on no plot, so this is where it can be joined or dropped.
 import extra/data_table { FilterOption, column }
 import ../rules/harvest { Harvest }
-import ../rules/ledger { Entry, Standing }
+import ../rules/ledger { Entry, Status }
 import ../rules/plan { Spot }
 import ../rules/wording
 import ../session
@@ -15,7 +15,7 @@ pub view Weighings(harvest: Harvest, on.show: Spot) {
     column("moisture", "Moisture (%)"),
     column("place", "Place"),
     column("variety", "Variety"),
-    column("standing", "Status", options: Standing.all.map(it => FilterOption {
+    column("status", "Status", options: Status.all.map(it => FilterOption {
       value: it.name,
       label: it.label,
     })),
@@ -36,15 +36,15 @@ pub view Weighings(harvest: Harvest, on.show: Spot) {
           "moisture" => "{entry.moisture.map(it => wording.as_read(it)) else ""}"
           "place" => if entry.spot is some(spot) {
             <button class="link" on.click={on.show(spot)}>
-              {entry.place} if entry.standing == :held { "?" }
+              {entry.place} if entry.status == :held { "?" }
             </button>
           }
-          "standing" => <span
+          "status" => <span
             class="badge"
-            class.warning={entry.standing == :held}
-            class.primary={entry.standing == :pinned}
+            class.warning={entry.status == :held}
+            class.primary={entry.status == :pinned}
           >
-            {entry.standing.label}
+            {entry.status.label}
           </span>
           "actions" => <Actions entry={entry}/>
           else => "{@table.cell_text(entry, field)}"
@@ -57,7 +57,7 @@ pub view Weighings(harvest: Harvest, on.show: Spot) {
 view Actions(entry: Entry) {
   index = entry.number - 1
 
-  if entry.standing == :dropped {
+  if entry.status == :dropped {
     <OnceButton aria-label="Restore #{entry.number}" on.press={session.take_back(:drop(index))}>
       "Restore"
     </OnceButton>

@@ -53,7 +53,7 @@ view Progress(harvest: Harvest) {
 
   <div class="progress">
     <span role="status">
-      "{@tally.measured} of {@tally.plots()} plots have yields"
+      "{@tally.used} of {@tally.plots()} plots have yields"
       if @tally.held > 0 { " · {@tally.held} held back" }
       if @tally.missing > 0 { " · {@tally.missing} missing" }
     </span>

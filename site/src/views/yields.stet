@@ -41,7 +41,7 @@ pub view Yields(harvest: Harvest, level: Level) {
     column("percent", "% of trial", width: 84, searchable: false),
     column("error", "Std. error", width: 80, searchable: false),
     column("moisture", "Moisture (%)", width: 100, searchable: false),
-    column("measured", "Plots used", width: 80, searchable: false),
+    column("used", "Plots used", width: 80, searchable: false),
     column("held", "Held back", width: 80, searchable: false),
     column("missing", "Missing", width: 90, searchable: false),
     column("doubtful", "Doubtful", width: 96, searchable: false),
@@ -114,7 +114,7 @@ view Totals(
       <dd>{trial_mean.map(mean => wording.yield(mean, units)) else "–"}</dd>
       <dd>"{units.yield} at {moisture}% moisture"</dd>
     </div>
-    <div><dt>"Plots used"</dt><dd>"{tally.measured}"</dd><dd>"of {tally.plots()}"</dd></div>
+    <div><dt>"Plots used"</dt><dd>"{tally.used}"</dd><dd>"of {tally.plots()}"</dd></div>
     <div><dt>"Held back"</dt><dd>"{tally.held}"</dd><dd>"until their counts agree"</dd></div>
     <div><dt>"Missing"</dt><dd>"{tally.missing}"</dd><dd>"left out, and never a zero"</dd></div>
     <div>

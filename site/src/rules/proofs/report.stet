@@ -28,12 +28,10 @@ spec fn has_yields(name: Str, stops: [Stop]) -> Bool {
 }
 
 proof fn has_yields_just_if_used(name: Str, stops: [Stop]) {
-  spec is_used = any plot in comparison.used_plots(stops) { plot.variety == name }
-  spec is_measured = any stop in stops {
-    stop.cell.variety == name and stop.outcome is :measured(_)
-  }
+  spec is_compared = any plot in comparison.used_plots(stops) { plot.variety == name }
+  spec is_used = any stop in stops { stop.cell.variety == name and stop.outcome is :used(_) }
 
-  claim has_yields(name, stops) == is_used
+  claim has_yields(name, stops) == is_compared
 
-  prove has_yields(name, stops) == is_measured
+  prove has_yields(name, stops) == is_used
 }
