@@ -8,6 +8,8 @@ import ./plan { Cell, Plan, Spot }
 import ./repairs { Repair, Repairs }
 import ./route { Driving, Route }
 
+part proofs/harvest
+
 // Why a stop has no yield.
 pub table Gap | label: Str {
   held        | "Held back"
@@ -140,16 +142,7 @@ pub fn Harvest.new(
     any stop in stops { stop.spot == spot }
   }
 
-  prove every stop in stops {
-    stop.doubt == if stop.outcome is :used(_) { in_doubt.at(stop.spot) } else { none }
-  }
-
-  // This saves the prover a long search for the doubts.
-  prove every stretch in layout.stretches {
-    (any spot in stretch.spots { alleys_with_grain.has(spot) }) == any other in stops {
-      stretch.spots.has(other.spot) and casts_doubt(other, settings)
-    }
-  }
+  proof doubts_have_cause(stops, layout.stretches, Set.of(alleys_with_grain), in_doubt, settings)
 
   Harvest { plan, weighings, repairs, settings, stops, stretches: layout.stretches }
 }
