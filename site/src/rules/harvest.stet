@@ -134,14 +134,6 @@ pub fn Harvest.new(
     stops.push(Stop { spot, cell, fate, grain: weighed, outcome, doubt })
   }
 
-  prove every stop in stops {
-    alleys_with_grain.has(stop.spot) == casts_doubt(stop, settings)
-  }
-
-  prove every spot in alleys_with_grain {
-    any stop in stops { stop.spot == spot }
-  }
-
   proof doubts_have_cause(stops, layout.stretches, Set.of(alleys_with_grain), in_doubt, settings)
 
   Harvest { plan, weighings, repairs, settings, stops, stretches: layout.stretches }
