@@ -94,6 +94,7 @@ fn plot_rows(harvest: Harvest) -> List<Headed> {
   claim every row in result { has_plot_headings(row, harvest.settings) }
 
   units = harvest.settings.units
+  (weight, area) = ("Weight ({units.weight})", "Area (sq {units.length})")
   yield = yield_heading(harvest.settings)
   harvest.stops.filter(stop => stop.cell.kind == :plot).map(plot => {
     // The weight that a held plot shows is only a preview, and mustn't leave the page as a fact.
@@ -105,9 +106,9 @@ fn plot_rows(harvest: Harvest) -> List<Headed> {
       ("Range", "{plot.spot.range}"),
       ("Column", "{plot.spot.column}"),
       ("Weighings", if plot.fate is :weighed(load) { wording.numbers(load) } else { "" }),
-      ("Weight ({units.weight})", settled?.weight.text().without_trailing_zeros() else ""),
+      (weight, settled?.weight.text().without_trailing_zeros() else ""),
       ("Moisture (%)", if settled is none { "" } else { plot.moisture()?.to_fixed(2) else "" }),
-      ("Area (sq {units.length})", harvest.settings.area_of(plot.cell).to_fixed(2)),
+      (area, harvest.settings.area_of(plot.cell).to_fixed(2)),
       (yield, plot.outcome.yield().map(amount => wording.yield(amount, units)) else ""),
       ("Status", if plot.outcome is :missing(gap) { gap.label } else { "Used" }),
       ("Doubt", plot.doubt?.label else ""),
